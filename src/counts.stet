@@ -1,6 +1,6 @@
 // A table of long counts by total weight. Entry t is the number of coalitions that weigh t or
 // less, which is the coefficient of x^t in (1 + x^w1)(1 + x^w2)... / (1 - x), for weights w1, w2
-// and so on. So adding a member multiplies the table by 1 + x^w.
+// and so on. So adding a member multiplies the table by 1 + x^w, and taking one out divides it.
 //
 // The counts are written in base 2^48, and stored a digit at a time: plane 0 has the lowest digit
 // of every entry, plane 1 the next, and so on. Each digit has a 64-bit word, so it can double many
@@ -51,6 +51,54 @@ pub fn Table.multiply(edit self, weights: [Weight]) {
 
   // A carry can cause another, one plane further up.
   while @planes.any(plane => has_carry(plane.carries)) { @multiply_batch([]) }
+}
+
+// Takes out a member of this weight, which the table has to include. The quotient's low entries
+// are the table's own, and each later one is what's left after the one `weight` places before it.
+pub fn Table.divide(edit self, weight: Weight) {
+  for total in weight..@size { @subtract_entry(total, total - weight) }
+}
+
+// Returns the number of coalitions that a member of this weight tips, if the threshold is the
+// table's size. The table has to include that member.
+//
+// It needs just two entries of the quotient, and they depend only on every `weight`th entry. So it
+// divides those in place, and multiplies them back afterward.
+pub fn Table.decisive_count(edit self, weight: Weight) -> Nat {
+  last = @size - 1
+  steps = last / weight
+  if steps == 0 { return @entry(last) }
+
+  for step in reverse 0..steps {
+    @subtract_entry(last - step * weight, last - (step + 1) * weight)
+  }
+
+  count = @entry(last).checked_sub(@entry(last - weight)) else panic("the counts never fall")
+  for step in 0..steps { @add_entry(last - step * weight, last - (step + 1) * weight) }
+
+  count
+}
+
+fn Table.subtract_entry(edit self, target: Int, source: Int) {
+  var borrow: u64 = 0
+  for edit plane in @planes {
+    difference = plane.digits[target] -% plane.digits[source] -% borrow
+    plane.digits[target] = difference & digit_mask
+    borrow = difference >> 63
+  }
+
+  if borrow != 0 { panic("only a member of the table is divided out") }
+}
+
+fn Table.add_entry(edit self, target: Int, source: Int) {
+  var carry: u64 = 0
+  for edit plane in @planes {
+    sum = plane.digits[target] + plane.digits[source] + carry
+    plane.digits[target] = sum & digit_mask
+    carry = sum >> digit_bits
+  }
+
+  if carry != 0 { panic("an entry that's restored fits where it was") }
 }
 
 fn Table.multiply_batch(edit self, batch: [Weight]) {

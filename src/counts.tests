@@ -37,3 +37,30 @@ test "a batch has room for the largest digits and carries" {
   built.multiply(List.filled(members_per_batch, Weight(1)))
   expect built.entry(63) == Nat.from_u64(digit_mask + 0xffff).shl(members_per_batch)
 }
+
+test "dividing leaves the table of the others" (weights: List<SmallWeight>, size: SmallSize) {
+  members = weights.map(weight => Int(weight))
+  whole = table_of(members, size)
+  for at, weight in members.first_items(5) {
+    var quotient = copy whole
+    quotient.divide(weight)
+    expect quotient.entries() == plain.table_of(plain.without(members, at), size)
+  }
+}
+
+test "division borrows across planes" {
+  weights = List.filled_by(150, at => 1 + at % 3)
+  at = each(0, 1, 2)
+  var quotient = table_of(weights, 320)
+  quotient.divide(weights[at])
+  expect quotient.entries() == plain.table_of(plain.without(weights, at), 320)
+}
+
+test "a decisive count matches a recount, and leaves the table as it was" {
+  weights = [1, 7, 99, 100, 101, 500] + List.filled(110, 2)
+  at = each(0..7)
+  var whole = table_of(weights, 101)
+  before = whole.entries()
+  expect whole.decisive_count(weights[at]) == plain.recount(weights, 101, at)
+  expect whole.entries() == before
+}

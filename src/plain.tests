@@ -18,3 +18,17 @@ pub fn table_of(weights: [Int], size: Size) -> List<Nat> {
 
   at_most
 }
+
+pub fn without(weights: [Int], member: Int) -> List<Int> {
+  var others = copy weights
+  _ = others.remove(member)
+  others
+}
+
+// Counts the coalitions that a member tips, from a new table of the others.
+pub fn recount(weights: [Int], threshold: Size, member: Int) -> Nat {
+  at_most = table_of(without(weights, member), threshold)
+  losing = at_most.last() else Nat.zero()
+  still_losing = at_most.get(threshold - 1 - weights[member]) else Nat.zero()
+  losing.checked_sub(still_losing) else panic("joining never makes a coalition lose")
+}
