@@ -32,3 +32,21 @@ pub fn recount(weights: [Int], threshold: Size, member: Int) -> Nat {
   still_losing = at_most.get(threshold - 1 - weights[member]) else Nat.zero()
   losing.checked_sub(still_losing) else panic("joining never makes a coalition lose")
 }
+
+// Tries every coalition, and asks whether it loses without the member and wins with it.
+pub fn enumerate(weights: [Int], threshold: Int) -> List<Int> {
+  var counts = List.filled(weights.size, 0)
+  for coalition in 0..(1 << weights.size) {
+    var votes = 0
+    for member, weight in weights {
+      if (coalition >> member) % 2 == 1 { votes += weight }
+    }
+
+    for member, weight in weights {
+      is_outside = (coalition >> member) % 2 == 0
+      if is_outside and votes < threshold and votes + weight >= threshold { counts[member] += 1 }
+    }
+  }
+
+  counts
+}

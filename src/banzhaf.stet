@@ -1,0 +1,70 @@
+// Counts the coalitions that each member can tip, from one table that's as small as it can be.
+import big { Nat }
+import ./counts { Table, Weight }
+
+// Returns each member's count, in the order of `weights`.
+pub fn decisive_counts(weights: [Size], threshold: Size) -> List<Nat> {
+  claim follows_weight(weights, result)
+
+  unit = common_unit(weights)
+  size = table_size(Size(weights.sum()), threshold, unit)
+  if size == 0 { return List.filled(weights.size, Nat.zero()) }
+
+  var whole = Table.new(size)
+  whole.multiply(in_units(weights, unit))
+  read_counts(edit whole, weights, unit)
+}
+
+// Equal weights have equal counts, and a heavier member's is never less.
+pub spec fn follows_weight(weights: [Size], counts: [Nat]) -> Bool {
+  counts.size == weights.size and every light in 0..weights.size {
+    every heavy in 0..weights.size {
+      if weights[light] <= weights[heavy] { counts[light].value() <= counts[heavy].value() }
+    }
+  }
+}
+
+// Votes that only come in hundreds, say, can be counted as hundreds.
+fn common_unit(weights: [Size]) -> Weight {
+  var unit = 0
+  for weight in weights { unit = unit.gcd(weight) }
+  max(unit, 1)
+}
+
+// Returns the threshold in units, or the votes that block it if those are fewer, since both give
+// the same counts. That's 0 if every coalition wins, or if none does.
+fn table_size(total: Size, threshold: Size, unit: Weight) -> Size {
+  if threshold > total { return 0 }
+  blocking = total - threshold + 1
+  min(threshold, blocking).ceil_div(unit)
+}
+
+fn in_units(weights: [Size], unit: Weight) -> List<Weight> {
+  weights.filter(weight => weight > 0).map(weight => Weight(weight / unit))
+}
+
+// Divides once for each different weight. The table has to hold just these members.
+fn read_counts(edit whole: Table, weights: [Size], unit: Weight) -> List<Nat> {
+  claim follows_weight(weights, result)
+
+  // Each member with no votes may be in or out of any coalition, and so doubles the counts.
+  voteless = weights.count(weight => weight == 0)
+  levels = Set.of(weights).keys().sorted()
+  var level_counts = List<Nat>()
+  for weight in levels {
+    invariant every low in 0..level_counts.size {
+      every high in low..level_counts.size {
+        level_counts[low].value() <= level_counts[high].value()
+      }
+    }
+
+    count = if weight == 0 { Nat.zero() } else { whole.decisive_count(weight / unit).shl(voteless) }
+    if level_counts.last() is some(lighter) and count.compare(lighter) < 0 {
+      panic("a heavier member never gets less")
+    }
+
+    level_counts.push(count)
+  }
+
+  weights.map(weight => level_counts[levels.find(weight) else panic("every weight has a level")])
+}

@@ -1,0 +1,65 @@
+import ./definition
+import ./plain
+
+type SmallWeight = Int where 0 <= it <= 12
+type Few = List<SmallWeight> where it.size <= 7
+type SmallThreshold = Int where 0 <= it <= 50
+type Scale = Int where 1 <= it <= 4
+
+fn counted(weights: [Int], threshold: Size) -> Text {
+  "{decisive_counts(weights.map(weight => Size(weight)), threshold)}"
+}
+
+// The Council of the EEC in 1958, where Luxembourg's vote never mattered.
+expect counted([4, 4, 4, 2, 2, 1], 12) == "[10, 10, 10, 6, 6, 0]"
+
+// The UN Security Council, with each veto written as 7 votes.
+expect counted(List.filled(5, 7) + List.filled(10, 1), 39)
+  == "{List.filled(5, 848) + List.filled(10, 84)}"
+
+expect counted([], 1) == "[]"
+
+test "counts match trying every coalition" (few: Few, scale: Scale, threshold: SmallThreshold) {
+  weights = few.map(weight => weight * scale)
+  expect counted(weights, threshold) == "{plain.enumerate(weights, threshold)}"
+}
+
+test "so do those of every small assembly, at every threshold" {
+  choices = [0, 1, 2, 4, 6]
+  for code in 0..125 {
+    weights = [choices[code % 5], choices[code / 5 % 5], choices[code / 25], 2]
+    for threshold in 0..=weights.sum() + 2 {
+      expect counted(weights, threshold) == "{plain.enumerate(weights, threshold)}"
+    }
+  }
+}
+
+// This ties the program to the definition that the proofs are about.
+fn counts_of_few(few: Few, threshold: SmallThreshold) -> List<Nat> {
+  tested claim every member in 0..few.size {
+    result[member].value()
+      == definition.decisive_count(few.map(weight => Size(weight)), threshold, member)
+  }
+
+  decisive_counts(few.map(weight => Size(weight)), threshold)
+}
+
+test "counts match the definition" (few: Few, threshold: SmallThreshold) {
+  expect counts_of_few(few, threshold).size == few.size
+}
+
+test "long counts match a recount, below a majority and above it" {
+  weights = List.filled_by(120, at => at * at % 7)
+  threshold = each(60, 121, 200)
+  found = decisive_counts(weights.map(weight => Size(weight)), threshold)
+  for member in 0..4 {
+    expect found[member] == plain.recount(weights, threshold, member)
+  }
+}
+
+test "huge weights need no huge table if they share a unit, or the threshold is near an end" {
+  trillion = 1_000_000_000_000
+  expect counted([2 * trillion, trillion, trillion], 2 * trillion + 1) == "[3, 1, 1]"
+  expect counted([trillion, 1, 1], 2) == "[3, 1, 1]"
+  expect counted([trillion, 1, 1], trillion + 1) == "[3, 1, 1]"
+}
