@@ -1,0 +1,43 @@
+// Reads the members, from lines such as "Green Party 12".
+import unicode
+
+pub data Member { name: Text, weight: Size }
+
+pub table Problem | message: Str {
+  not_utf8        | "the line isn't UTF-8"
+  bad_line        | "expected a name, and then its votes as a whole number from 0 to 2^56"
+  repeated_name   | "an earlier line has the same name"
+  too_many_votes  | "the votes add up to more than 2^56"
+}
+
+pub type Roster {
+  pub readonly members: List<Member> = [],
+  pub readonly total: Size = 0,
+  name_keys: Set<Text> = Set(),
+}
+  claim @total == @members.sum(member => member.weight)
+
+pub fn Roster.new() -> Roster { Roster {} }
+
+// Skips a line that's blank or starts with #.
+pub fn Roster.add_line(edit self, line: [u8]) {
+  text = unicode.trim(line.utf8() else fail Problem.not_utf8)
+  if text.is_empty() or text.starts_with("#") { return }
+
+  member = parse_member(text) else fail Problem.bad_line
+  total = Size.of(@total + member.weight) else fail Problem.too_many_votes
+  if not @name_keys.add(unicode.name_key(member.name)) { fail Problem.repeated_name }
+
+  @members.push(member)
+  @total = total
+}
+
+pub fn Roster.weights(self) -> List<Size> { @members.map(member => member.weight) }
+
+// The last word is the weight, so a name may have spaces and digits in it.
+fn parse_member(text: Str) -> Member? {
+  digits = try text.words().last()
+  name = unicode.trim(text.trim_suffix(digits))
+  if name.is_empty() { return none }
+  Member { name, weight: try Size.of(try digits.parse_digits(10)) }
+}

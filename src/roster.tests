@@ -1,0 +1,32 @@
+fn roster_of(text: [u8]) -> Roster {
+  var roster = Roster.new()
+  for line in text.split('\n') { roster.add_line(line) }
+  roster
+}
+
+test "names may have spaces and digits, and comments and blank lines are skipped" {
+  roster = roster_of("# Seats\n\n  Green Party \t12 \nDistrict 9 9\nSámi 0")
+  expect roster.members.map(member => member.name) == ["Green Party", "District 9", "Sámi"]
+  expect roster.weights() == [12, 9, 0]
+  expect roster.total == 21
+}
+
+test "a line needs a name and a whole number" {
+  line = each("Red", "12", "Red -1", "Red +1", "Red 1.5", "Red 1,000", "Red 99999999999999999999")
+  expect roster_of(line) fails :bad_line
+}
+
+test "votes may total 2^56, and no more" {
+  expect roster_of("Red {1 << 56}\nBlue 0").total == 1 << 56
+  expect roster_of("Red {(1 << 56) + 1}") fails :bad_line
+  expect roster_of("Red {1 << 56}\nBlue 1") fails :too_many_votes
+}
+
+expect roster_of("Red 1\nRED 2") fails :repeated_name
+expect roster_of([0xff, ' ', '1']) fails :not_utf8
+
+test "any line is skipped, added or refused" (line: List<u8>) {
+  var roster = Roster.new()
+  roster.add_line(line) catch _ { expect roster.members.is_empty() }
+  expect roster.members.all(member => not member.name.is_empty())
+}
