@@ -8,11 +8,35 @@ pub fn decisive_counts(weights: [Size], threshold: Size) -> List<Nat> {
 
   unit = common_unit(weights)
   size = table_size(Size(weights.sum()), threshold, unit)
-  if size == 0 { return List.filled(weights.size, Nat.zero()) }
+  if size == 0 { return no_power(weights) }
 
   var whole = Table.new(size)
   whole.multiply(in_units(weights, unit))
   read_counts(edit whole, weights, unit)
+}
+
+pub data Comparison { before: List<Nat>, after: List<Nat> }
+
+// Returns the counts for two ways of holding the same votes. The table is built once, and then
+// only the members that differ are divided out of it or multiplied in.
+pub fn compare(before: [Size], after: [Size], threshold: Size) -> Comparison {
+  require before.sum() == after.sum()
+
+  claim follows_weight(before, result.before), follows_weight(after, result.after)
+
+  unit = common_unit(before + after)
+  size = table_size(Size(before.sum()), threshold, unit)
+  if size == 0 {
+    return Comparison { before: no_power(before), after: no_power(after) }
+  }
+
+  var whole = Table.new(size)
+  whole.multiply(in_units(before, unit))
+  counts_before = read_counts(edit whole, before, unit)
+
+  for weight in in_units(unmatched(before, after), unit) { whole.divide(weight) }
+  whole.multiply(in_units(unmatched(after, before), unit))
+  Comparison { before: counts_before, after: read_counts(edit whole, after, unit) }
 }
 
 // Equal weights have equal counts, and a heavier member's is never less.
@@ -22,6 +46,20 @@ pub spec fn follows_weight(weights: [Size], counts: [Nat]) -> Bool {
       if weights[light] <= weights[heavy] { counts[light].value() <= counts[heavy].value() }
     }
   }
+}
+
+fn no_power(weights: [Size]) -> List<Nat> { List.filled(weights.size, Nat.zero()) }
+
+// Returns what's left of `weights` once each of `others` has canceled one that's equal to it.
+fn unmatched(weights: [Size], others: [Size]) -> List<Size> {
+  var spare = Map<Size, Int>(), left = List<Size>()
+  for weight in others { spare.increment(weight) }
+  for weight in weights {
+    edit matches = spare.get_or_insert(weight, 0)
+    if matches > 0 { matches -= 1 } else { left.push(weight) }
+  }
+
+  left
 }
 
 // Votes that only come in hundreds, say, can be counted as hundreds.

@@ -63,3 +63,30 @@ test "huge weights need no huge table if they share a unit, or the threshold is 
   expect counted([trillion, 1, 1], 2) == "[3, 1, 1]"
   expect counted([trillion, 1, 1], trillion + 1) == "[3, 1, 1]"
 }
+
+test "counts after votes move match trying every coalition" (
+  few: Few,
+  moves: List<(u8, u8, u8)>,
+  scale: Scale,
+  threshold: SmallThreshold,
+) {
+  before = few.map(weight => weight * scale)
+  var after = before + [0]
+  for (from, to, wanted) in moves.first_items(3) {
+    votes = min(Int(wanted), after[Int(from) % after.size])
+    after[Int(from) % after.size] -= votes
+    after[Int(to) % after.size] += votes
+  }
+
+  found = compare(before.map(weight => Size(weight)), after.map(weight => Size(weight)), threshold)
+  expect "{found.before}" == "{plain.enumerate(before, threshold)}"
+  expect "{found.after}" == "{plain.enumerate(after, threshold)}"
+}
+
+test "long counts after votes move match a fresh count, whether they shrink or grow" {
+  many = List.filled_by(150, at => Size(2 + at % 3 * 2))
+  fewer = many[60..] + [Size(many[..60].sum() - 1), 1]
+  threshold = each(150, 301, 420)
+  expect compare(many, fewer, threshold).after == decisive_counts(fewer, threshold)
+  expect compare(fewer, many, threshold).after == decisive_counts(many, threshold)
+}

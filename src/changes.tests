@@ -1,0 +1,34 @@
+const members: List<Member> = [
+  Member { name: "Red", weight: 5 },
+  Member { name: "Blue", weight: 3 },
+  Member { name: "Gold", weight: 1 },
+]
+
+fn after(changes: [Change]) -> Text {
+  apply_all(members, changes).map(bloc => "{bloc.name()} {bloc.weight} {bloc.origins}").join(", ")
+}
+
+test "a merger takes the place of the first member that it names" {
+  expect after([:merge("Red", "Gold")]) == "Red + Gold 6 [0, 2], Blue 3 [1]"
+  expect after([:merge("gold", "RED")]) == "Blue 3 [1], Gold + Red 6 [2, 0]"
+}
+
+test "either name refers to a merged member" {
+  expect after([:merge("Red", "Gold"), :merge("Gold", "Blue")]) == "Red + Gold + Blue 9 [0, 2, 1]"
+}
+
+test "defectors join another member or form their own, and may leave none behind" {
+  expect after([:defect("Red", 5, "Gold")]) == "Red 0 [0], Blue 3 [1], Gold 6 [2]"
+  expect after([:split("Red", 2, "Pink")]) == "Red 3 [0], Blue 3 [1], Gold 1 [2], Pink 2 []"
+}
+
+test "a change that makes no sense is refused" {
+  expect after([:defect("Red", 1, "Glod")]) fails :unknown_name("Glod")
+  expect after([:split("Rde", 1, "Pink")]) fails :unknown_name("Rde")
+  expect after([:defect("Blue", 4, "Red")]) fails :too_few_votes("Blue", 3)
+  expect after([:split("Blue", 4, "Teal")]) fails :too_few_votes("Blue", 3)
+  expect after([:split("Red", 1, "gold")]) fails :name_taken("gold")
+  expect after([:split("Red", 1, " ")]) fails :blank_name
+  expect after([:defect("Red", 1, "Red")]) fails :same_member("Red")
+  expect after([:merge("Red", "Blue"), :merge("Blue", "Red")]) fails :same_member("Red + Blue")
+}
