@@ -1,11 +1,19 @@
 // Defections and mergers, which move votes between members.
+import cli
 import unicode
 import ./roster { Member }
 
+// The comments beside these cases are their --help.
 pub type Change =
-  | merge(first: Text, second: Text)
-  | defect(from: Text, votes: Size, to: Text)
-  | split(from: Text, votes: Size, name: Text)
+  | merge(first: Text, second: Text)            // what if two members voted as one?
+  | defect(from: Text, votes: Size, to: Text)   // what if some votes went to another member?
+  | split(from: Text, votes: Size, name: Text)  // what if some votes formed a new member?
+
+pub Change is cli.Cli {
+  merge as "--merge FIRST SECOND"
+  defect as "--defect FROM VOTES TO"
+  split as "--split FROM VOTES NEW"
+}
 
 pub type Refusal =
   | unknown_name(Text)
@@ -13,6 +21,16 @@ pub type Refusal =
   | blank_name
   | same_member(Text)
   | too_few_votes(name: Text, held: Size)
+
+pub fn Refusal.message(self) -> Text {
+  match self {
+    :unknown_name(name) => "no member is called \"{name}\""
+    :name_taken(name) => "there's already a member called \"{name}\""
+    :blank_name => "a new member needs a name"
+    :same_member(name) => "a change needs two members, but both are \"{name}\""
+    :too_few_votes(name, held) => "\"{name}\" has only {held.with_noun("vote", "votes")}"
+  }
+}
 
 // A member after some changes. Any of its `names` refers to it. `origins` has the positions in the
 // roster of the members that it's made of, so it's empty for one that a split made.

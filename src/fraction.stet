@@ -19,6 +19,17 @@ pub fn Fraction.of(take part: Nat, take whole: Nat) -> Fraction? {
   Fraction { numerator: part.to_integer(), denominator: whole }
 }
 
+pub fn Fraction.minus(self, other: Fraction) -> Fraction {
+  claim result.denominator.value() == @denominator.value() * other.denominator.value()
+  claim result.numerator.value()
+    == @numerator.value() * other.denominator.value()
+      - other.numerator.value() * @denominator.value()
+
+  left = @numerator.mul(other.denominator.to_integer())
+  right = other.numerator.mul(@denominator.to_integer())
+  Fraction { numerator: left.sub(right), denominator: @denominator.mul(other.denominator) }
+}
+
 // Returns the fraction in lowest terms, as in "5/21" or "1".
 pub fn Fraction.exact_text(self) -> Text {
   common = @numerator.magnitude.gcd(@denominator)
@@ -64,4 +75,10 @@ pub fn Fraction.percent_text(self) -> Text {
     :almost_nothing => "<0.0001"
     :almost_all => ">99.9999"
   }
+}
+
+// Returns the percentage with + or - before it, unless it's exactly zero.
+pub fn Fraction.signed_percent_text(self) -> Text {
+  sign = if @numerator.is_zero() { "" } else if @numerator.negative { "-" } else { "+" }
+  "{sign}{@percent_text()}"
 }

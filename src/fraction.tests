@@ -23,3 +23,10 @@ test "only zero reads as zero, and only one as 100" {
   expect fraction(1_999_999, 2_000_000).percent_text() == ">99.9999"
   expect fraction(7, 7).percent_text() == "100.0000"
 }
+
+test "a difference has a sign, however small it is" {
+  expect fraction(1, 3).minus(fraction(1, 2)).exact_text() == "-1/6"
+  expect fraction(1, 3).minus(fraction(1, 2)).signed_percent_text() == "-16.6667"
+  expect fraction(1, 9_999).minus(fraction(1, 10_000)).signed_percent_text() == "+<0.0001"
+  expect fraction(1, 3).minus(fraction(2, 6)).signed_percent_text() == "0.0000"
+}

@@ -1,10 +1,11 @@
-// power [FILE] [--threshold VOTES]
+// power [FILE] [--threshold VOTES] [--merge ...] [--defect ...] [--split ...]
 //
-// Exits with 1 for a mistake in the members, with 2 for a wrong option or input that can't be read,
-// and with 3 if output was lost.
+// Exits with 1 for a mistake in the members or in a change, with 2 for a wrong option or input that
+// can't be read, and with 3 if output was lost.
 import cli
 import io
 import system
+import ./changes { Change }
 import ./report
 import ./roster { Problem, Roster }
 
@@ -13,6 +14,7 @@ import ./roster { Problem, Roster }
 data Options {
   file: cli.File?,
   threshold: Size?,  // the votes that a coalition needs to win (default: more than half)
+  changes: List<Change>,
 }
 
 Options is cli.Cli { file as "FILE", threshold as "-t --threshold VOTES" }
@@ -44,7 +46,10 @@ fn read_roster(file: cli.File?) -> Roster {
 fn run(options: Options) {
   assembly = read_roster(options.file)
   threshold = options.threshold else (assembly.total / 2 + 1)
-  output = report.text(assembly, threshold)
+  output = report.text(assembly, threshold, options.changes) catch refusal {
+    fail Failure { exit_code: 1, message: refusal.message() }
+  }
+
   io.with_stdout(add => add(output)) catch e {
     fail Failure { exit_code: 3, message: "the output is incomplete: {e}" }
   }

@@ -1,5 +1,5 @@
 // These tests run the real main on a simulated machine.
-import server/scenarios { CommandResult, run_command, start_command }
+import server/scenarios { CommandResult, run_command, start_command, write_file }
 
 const eec = "France 4\nGermany 4\nItaly 4\nBelgium 2\nNetherlands 2\nLuxembourg 1\n"
 
@@ -68,11 +68,68 @@ test "a share that rounds to nothing isn't called powerless" with scenarios {
   })
 }
 
+// Returns the table that's printed after the change.
+fn changed(arguments: Str) -> Text {
+  (_, some(rows)) = run_command(arguments).stdout.cut_text("\nAfter the change:\n\n") else return ""
+  rows.trim_end()
+}
+
+test "a merger can cost its members power" with scenarios {
+  with_tool(() => {
+    expect changed("eec -t 12 --merge Belgium Netherlands") == """
+      Member                 Votes   % before    % after   Change  Decisive in  Exact share  Exact change
+      France                     4    23.8095    25.0000  +1.1905  6            1/4          1/84
+      Germany                    4    23.8095    25.0000  +1.1905  6            1/4          1/84
+      Italy                      4    23.8095    25.0000  +1.1905  6            1/4          1/84
+      Belgium + Netherlands      4    28.5714    25.0000  -3.5714  6            1/4          -1/28
+      Luxembourg                 1  powerless  powerless   0.0000  0            0            0
+      """
+  })
+}
+
+test "one defector can give a powerless member power" with scenarios {
+  with_tool(() => {
+    expect changed("eec -t 12 --defect France 1 Luxembourg") == """
+      Member       Votes   % before  % after    Change  Decisive in  Exact share  Exact change
+      France           3    23.8095  11.9048  -11.9048  5            5/42         -5/42
+      Germany          4    23.8095  26.1905   +2.3810  11           11/42        1/42
+      Italy            4    23.8095  26.1905   +2.3810  11           11/42        1/42
+      Belgium          2    14.2857  11.9048   -2.3810  5            5/42         -1/42
+      Netherlands      2    14.2857  11.9048   -2.3810  5            5/42         -1/42
+      Luxembourg       2  powerless  11.9048  +11.9048  5            5/42         5/42
+      """
+  })
+}
+
+test "changes are made in order, and a split makes a new member" with scenarios {
+  with_tool(() => {
+    write_file("two", "Red 6\nBlue 2")
+    expect changed("two --split Red 1 Pink --defect Red 2 Pink") == """
+      Member  Votes   % before  % after    Change  Decisive in  Exact share  Exact change
+      Red         3   100.0000  33.3333  -66.6667  2            1/3          -2/3
+      Blue        2  powerless  33.3333  +33.3333  2            1/3          1/3
+      Pink        3        new  33.3333  +33.3333  2            1/3          1/3
+      """
+    expect changed("two -t 9 --merge Red Blue") == """
+      Member      Votes   % before    % after  Change  Decisive in  Exact share  Exact change
+      Red + Blue      8  powerless  powerless       -  0            -            -
+      """
+  })
+}
+
+test "a change leaves the first table as it was" with scenarios {
+  with_tool(() => {
+    expect run_command("eec --split Italy 3 Sicily").stdout.starts_with(run_command("eec").stdout)
+  })
+}
+
 test "each mistake has its message and exit code" with scenarios {
   with_tool(() => {
     expect run_command("", input: "# Nobody\n") == refused(1, "there are no members")
     expect run_command("", input: "Red 1\n\nred 2\n")
       == refused(1, "line 3: an earlier line has the same name")
+    expect run_command("eec --merge Italy Spain") == refused(1, "no member is called \"Spain\"")
+    expect run_command("eec --split Italy 5 Sicily") == refused(1, "\"Italy\" has only 4 votes")
     expect run_command("missing") == refused(2, "\"missing\": no such file or folder")
     expect run_command("eec -t -1").exit_code == 2
     expect run_command("--help").stdout.contains("usage")

@@ -2,17 +2,28 @@
 // of digits.
 import big { Nat }
 import unicode
-import ./banzhaf
+import ./banzhaf { Comparison }
+import ./changes { Bloc, Change }
 import ./fraction { Fraction }
 import ./power { Power }
 import ./roster { Member, Roster }
 
-// Returns the whole output.
-pub fn text(assembly: Roster, threshold: Size) -> Text {
-  counts = banzhaf.decisive_counts(assembly.weights(), threshold)
-  heading =
-    "{assembly.members.size.with_noun("member", "members")} with {votes_text(assembly.total)}."
-  "{heading} A coalition wins with {votes_text(threshold)}.\n\n"
+// Returns the whole output, or fails if one of the changes can't be made.
+pub fn text(assembly: Roster, threshold: Size, wanted: [Change]) -> Text {
+  if wanted.is_empty() {
+    return power_now(assembly, threshold, banzhaf.decisive_counts(assembly.weights(), threshold))
+  }
+
+  blocs = changes.apply_all(assembly.members, wanted)
+  counts = banzhaf.compare(assembly.weights(), blocs.map(bloc => bloc.weight), threshold)
+  power_now(assembly, threshold, counts.before)
+    + "\nAfter the change:\n\n"
+    + change_table(blocs, counts)
+}
+
+fn power_now(assembly: Roster, threshold: Size, counts: [Nat]) -> Text {
+  members = assembly.members.size.with_noun("member", "members")
+  "{members} with {votes_text(assembly.total)}. A coalition wins with {votes_text(threshold)}.\n\n"
     + power_table(assembly.members, assembly.total, Power.of(counts))
 }
 
@@ -40,6 +51,37 @@ fn power_table(members: [Member], total: Size, power: Power) -> Text {
   }
 
   lines
+}
+
+// A merged member is compared with what its parts had between them.
+fn change_table(blocs: [Bloc], counts: Comparison) -> Text {
+  before = Power.of(blocs.map(bloc => Power.of(bloc.origins.map(at => counts.before[at])).total))
+  after = Power.of(counts.after)
+  var rows: List<List<Text>> = [
+    [
+      "Member", "Votes", "% before", "% after", "Change", "Decisive in", "Exact share",
+      "Exact change",
+    ],
+  ]
+  for at, bloc in blocs {
+    change = share_change(before, after, at)
+    rows.push([
+      bloc.name(),
+      "{bloc.weight}",
+      if bloc.origins.is_empty() { "new" } else { power_cell(before, at) },
+      power_cell(after, at),
+      change?.signed_percent_text() else "-",
+      "{after.counts[at]}",
+      after.share(at)?.exact_text() else "-",
+      change?.exact_text() else "-",
+    ])
+  }
+
+  unicode.format_table(rows, [:left, :right, :right, :right, :right])
+}
+
+fn share_change(before: Power, after: Power, member: Int) -> Fraction? {
+  (try after.share(member)).minus(try before.share(member))
 }
 
 fn power_cell(power: Power, member: Int) -> Text {

@@ -1,0 +1,67 @@
+#!/usr/bin/env python3
+"""Runs the built program on hundreds of members, and checks it with Python's own long integers."""
+import os
+import random
+import subprocess
+from fractions import Fraction
+from math import comb
+
+
+def run(weights, threshold, *changes):
+    """Returns the counts in each table that's printed, once its shares have been checked."""
+    members = "".join(f"m{at} {weight}\n" for at, weight in enumerate(weights))
+    command = [os.environ["PROGRAM"], "--threshold", str(threshold), *changes]
+    output = subprocess.run(command, input=members, stdout=subprocess.PIPE, text=True, check=True)
+    tables = []
+    for block, count_column in zip(output.stdout.split("\n\n")[1::2], [-2, -3]):
+        rows = [line.split() for line in block.splitlines()[1:]]
+        counts = [int(row[count_column]) for row in rows]
+        shares = [Fraction(row[count_column + 1]) for row in rows]
+        total = sum(counts)
+        assert shares == [Fraction(count, total) for count in counts]
+        assert sum(shares) == 1
+        tables.append(counts)
+    return tables
+
+
+def recount(weights, threshold, member):
+    """Multiplies out the others' polynomial, in one integer with a field for each total."""
+    width = len(weights)
+    below_threshold = (1 << width * threshold) - 1
+    product = 1
+    for weight in weights[:member] + weights[member + 1:]:
+        product = (product + (product << width * weight)) & below_threshold
+    tipped = product >> width * max(threshold - weights[member], 0)
+    return sum((tipped >> width * at) % (1 << width) for at in range(weights[member]))
+
+
+def count_of_two_kinds(kinds, threshold, weight):
+    """Counts by binomials, where the others are some members of each of two weights."""
+    (first_weight, firsts), (second_weight, seconds) = kinds
+    return sum(
+        comb(firsts, a) * comb(seconds, b)
+        for a in range(firsts + 1)
+        for b in range(seconds + 1)
+        if threshold - weight <= a * first_weight + b * second_weight < threshold
+    )
+
+
+# 400 members of mixed weights need three fifths, and then two merge and a third splits.
+generator = random.Random(1)
+weights = [generator.randint(1, 300) for _ in range(400)]
+threshold = sum(weights) * 3 // 5
+before, after = run(weights, threshold, "--merge", "m0", "m1", "--split", "m2", "1", "new")
+changed = [weights[0] + weights[1], weights[2] - 1] + weights[3:] + [1]
+assert before[0] == recount(weights, threshold, 0)
+assert after[-1] == recount(changed, threshold, len(changed) - 1)
+assert [after] == run(changed, threshold)
+
+# 600 members with over four million votes.
+threshold = 2_100_000
+[counts] = run([9973] * 250 + [5003] * 350, threshold)
+heavy = count_of_two_kinds([(9973, 249), (5003, 350)], threshold, 9973)
+light = count_of_two_kinds([(9973, 250), (5003, 349)], threshold, 5003)
+assert counts == [heavy] * 250 + [light] * 350
+
+# 3,000 members with a vote each, whose counts have 900 digits.
+assert run([1] * 3000, 1501) == [[comb(2999, 1500)] * 3000]
