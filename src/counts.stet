@@ -15,6 +15,7 @@ const digit_mask: u64 = (1 << digit_bits) - 1
 const members_per_batch = 64 - (digit_bits + 1)
 
 const lanes = 16
+const digits_per_block = 2048
 
 // A member with no votes would only double every count, so it's left out of the table.
 pub type Weight = Size where it > 0
@@ -47,7 +48,9 @@ pub fn Table.entry(self, total: Int) -> Nat {
 
 // Adds a member for each weight.
 pub fn Table.multiply(edit self, weights: [Weight]) {
-  for batch in weights.chunks(members_per_batch) { @multiply_batch(batch) }
+  // A heavier member is in none of the coalitions that the table counts.
+  light_enough = weights.filter(weight => weight < @size)
+  for batch in light_enough.chunks(members_per_batch) { @multiply_batch(batch) }
 
   // A carry can cause another, one plane further up.
   while @planes.any(plane => has_carry(plane.carries)) { @multiply_batch([]) }
@@ -106,7 +109,7 @@ fn Table.multiply_batch(edit self, batch: [Weight]) {
 
   @planes.parallel_each((_, edit plane) => {
     take_carries(edit plane.digits, plane.carries)
-    for weight in batch { add_shifted(edit plane.digits, weight) }
+    sweep(edit plane.digits, batch, digits_per_block)
     give_carries(edit plane.digits, edit plane.carries)
   })
 
@@ -115,6 +118,24 @@ fn Table.multiply_batch(edit self, batch: [Weight]) {
   for edit plane in @planes { swap(edit plane.carries, edit carries) }
   if has_carry(carries) {
     @planes.push(Plane { digits: List.filled(@size, u64(0)), carries })
+  }
+}
+
+// Does `add_shifted` for each weight in turn, but in one trip from the end of the plane, so that a
+// block is still in the cache when the next member gets to it. Each member trails the one before it
+// by its own weight, and so only reads digits that that one has finished.
+fn sweep(edit digits: [u64], batch: [Weight], block_size: Size) {
+  require block_size > 0
+
+  blocks = (digits.size + batch.sum()).ceil_div(block_size)
+  for block in 1..=blocks {
+    var start = digits.size - block * block_size
+    for weight in batch {
+      start += weight
+      low = max(start, weight)
+      high = min(start + block_size, digits.size)
+      if low < high { add_shifted(edit digits[low - weight..high], weight) }
+    }
   }
 }
 

@@ -38,6 +38,21 @@ test "a batch has room for the largest digits and carries" {
   expect built.entry(63) == Nat.from_u64(digit_mask + 0xffff).shl(members_per_batch)
 }
 
+test "a sweep in blocks matches a pass for each member" (
+  weights: List<SmallWeight>,
+  size: SmallSize,
+  block_size: SmallWeight,
+) {
+  batch = weights.first_items(members_per_batch).map(weight => Weight(weight))
+  var swept = List.filled_by(size, at => u64(at * at + 1)), expected = copy swept
+  for weight in batch {
+    for at in reverse weight..size { expected[at] += expected[at - weight] }
+  }
+
+  sweep(edit swept, batch, block_size)
+  expect swept == expected
+}
+
 test "dividing leaves the table of the others" (weights: List<SmallWeight>, size: SmallSize) {
   members = weights.map(weight => Int(weight))
   whole = table_of(members, size)
