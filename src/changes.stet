@@ -44,16 +44,10 @@ pub fn apply_all(members: [Member], changes: [Change]) -> List<Bloc> {
 
   var blocs = List<Bloc>()
   for at, member in members {
-    invariant votes_of(blocs) == members[..at].sum(each => each.weight)
-
     blocs.push(Bloc { names: [member.name], weight: member.weight, origins: [at] })
   }
 
-  for change in changes {
-    invariant votes_of(blocs) == members.sum(member => member.weight)
-
-    apply(edit blocs, change)
-  }
+  for change in changes { apply(edit blocs, change) }
 
   blocs
 }

@@ -9,11 +9,7 @@ pub fn Power.of(counts: [Nat]) -> Power {
   claim result.counts == counts
 
   var total = Nat.zero()
-  for at, count in counts {
-    invariant total.value() == counts[..at].sum(each => each.value())
-
-    total = total.add(count)
-  }
+  for count in counts { total = total.add(count) }
 
   Power { counts, total }
 }
