@@ -17,3 +17,18 @@
 4. The unrounded shares total exactly one whenever any member can be decisive.
 5. A defection or a merger neither makes nor loses a vote.
 6. The power shown after a defection or a merger is what a fresh count of the new members gives.
+
+## Other rules that a user would notice
+- A line's last word is its votes, in plain digits. All that comes before it is the name.
+- The votes may total at most 2^56, and the threshold may be at most that.
+- Names are compared without regard to case, and two members can't share one. Input with no members
+  is refused.
+- A member may have no votes, and one that loses all its votes stays in the list. It can be in or
+  out of any coalition, so it doubles the others' counts, and leaves their shares as they are.
+- A change never moves the threshold.
+- A merged member takes the first one's place in the list, and later changes can call it by the
+  name of any of its parts. Its share "before" is the sum of theirs.
+- `--defect` needs a member that exists, and `--split` a name that's free, so a misspelled name
+  never makes a new member by accident.
+- A percentage's half is rounded away from zero. One that would round to zero but isn't zero is
+  shown as `<0.0001`.
