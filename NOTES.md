@@ -8,6 +8,8 @@
   votes? They'd be 0/0, so none is printed, and every member is powerless. It isn't an error.
 - **Where do defectors go?** The spec doesn't say, so they may join another member or form a new
   one. Either way they vote as a bloc.
+- **Must it be one table, even where that would take gigabytes for a few members?** No: there it
+  counts another way, with the same answers (README.md, "How it counts").
 
 ## Rules that must always hold
 1. A member's count is exactly the number of coalitions that lose without it and win with it.

@@ -45,7 +45,9 @@ src/counts.stet describes the layout.
 
 The table has an entry for each vote up to the threshold, or up to the votes that block it if those
 are fewer, after dividing by any factor that all the weights share. An entry takes about 10 bytes
-for every 48 members. So weights in the billions need gigabytes, even for a few members. On 4 cores:
+for every 48 members. If that would be over 4 million entries and there are only a few dozen
+members, it pairs up the coalitions of each half of them instead (src/halves.stet). Hundreds of
+members with hundreds of millions of votes still need many gigabytes. On 4 cores:
 
 | Members | Votes | Time | Memory |
 |-:|-:|-:|-:|
@@ -53,10 +55,10 @@ for every 48 members. So weights in the billions need gigabytes, even for a few 
 | 500 | 2.5 million | 0.5 s | 140 MB |
 | 900 | 9 million | 6 s | 830 MB |
 | 10,000 | 10,000 | 0.6 s | 100 MB |
-| 27 | 450 million | 9 s | 2.2 GB |
+| 27 | 450 million | 0.02 s | 17 MB |
 
 ## What's proved, checked and tested
-**Proved of the program,** whatever counts the table gives:
+**Proved of the program,** whatever counts are found:
 - Members with equal weights get equal counts.
 - Each share is the member's count over the sum of all the counts, so the shares total exactly one.
   There are shares whenever any count is above zero.
@@ -72,7 +74,7 @@ block gives the same answer.
 **Checked on every run:** a heavier member's count is never less than a lighter one's. The program
 would stop before printing one that was.
 
-**Only tested:** that the table's counts are the true ones, before and after a change. They're
+**Only tested:** that the counts are the true ones, before and after a change. They're
 compared with the definition and with trying every coalition for small assemblies, with a plain
 table for 100 to 150 members, and with Python's integers for up to 3,000. Reading the input, which
 votes a change moves, which changes are refused, the figures that compare before with after, and

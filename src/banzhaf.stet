@@ -1,6 +1,7 @@
 // Counts the coalitions that each member can tip, from one table that's as small as it can be.
 import big { Nat }
 import ./counts { Table, Weight }
+import ./halves
 
 // Returns each member's count, in the order of `weights`.
 pub fn decisive_counts(weights: [Size], threshold: Size) -> List<Nat> {
@@ -9,6 +10,7 @@ pub fn decisive_counts(weights: [Size], threshold: Size) -> List<Nat> {
   unit = common_unit(weights)
   size = table_size(Size(weights.sum()), threshold, unit)
   if size == 0 { return no_power(weights) }
+  if needs_halves(weights, size) { return count_by_halves(weights, unit, size) }
 
   var whole = Table.new(size)
   whole.multiply(in_units(weights, unit))
@@ -28,6 +30,13 @@ pub fn compare(before: [Size], after: [Size], threshold: Size) -> Comparison {
   size = table_size(Size(before.sum()), threshold, unit)
   if size == 0 {
     return Comparison { before: no_power(before), after: no_power(after) }
+  }
+
+  if needs_halves(before, size) and needs_halves(after, size) {
+    return Comparison {
+      before: count_by_halves(before, unit, size),
+      after: count_by_halves(after, unit, size),
+    }
   }
 
   var whole = Table.new(size)
@@ -81,8 +90,22 @@ fn in_units(weights: [Size], unit: Weight) -> List<Weight> {
   weights.filter(weight => weight > 0).map(weight => Weight(weight / unit))
 }
 
-// Divides once for each different weight. The table has to hold just these members.
+fn needs_halves(weights: [Size], size: Size) -> Bool {
+  halves.is_better(weights.count(weight => weight > 0), size)
+}
+
+fn count_by_halves(weights: [Size], unit: Weight, threshold_in_units: Size) -> List<Nat> {
+  voting = in_units(weights, unit)
+  count_each(weights, weight => halves.decisive_count(voting, threshold_in_units, weight / unit))
+}
+
+// The table has to hold just these members.
 fn read_counts(edit whole: Table, weights: [Size], unit: Weight) -> List<Nat> {
+  count_each(weights, weight => whole.decisive_count(weight / unit))
+}
+
+// Calls `count_of` once for each different weight. It counts among the members that have votes.
+fn count_each(weights: [Size], count_of: fn(Weight) -> Nat) -> List<Nat> {
   claim follows_weight(weights, result)
 
   // Each member with no votes may be in or out of any coalition, and so doubles the counts.
@@ -96,7 +119,7 @@ fn read_counts(edit whole: Table, weights: [Size], unit: Weight) -> List<Nat> {
       }
     }
 
-    count = if weight == 0 { Nat.zero() } else { whole.decisive_count(weight / unit).shl(voteless) }
+    count = if weight == 0 { Nat.zero() } else { count_of(weight).shl(voteless) }
     if level_counts.last() is some(lighter) and count.compare(lighter) < 0 {
       panic("a heavier member never gets less")
     }

@@ -90,3 +90,16 @@ test "long counts after votes move match a fresh count, whether they shrink or g
   expect compare(many, fewer, threshold).after == decisive_counts(fewer, threshold)
   expect compare(fewer, many, threshold).after == decisive_counts(many, threshold)
 }
+
+// A table for these took gigabytes.
+expect counted([50, 2_147_483_647, 1], 1_073_741_850) == "[0, 4, 0]"
+
+test "a few huge weights match trying every coalition" (few: Few, tenths: SmallWeight) {
+  before = few.map(weight => weight * weight * 1_000_000_007 + weight % 3) + [5]
+  after = before[1..] + [before[0] - before[0] / 3, before[0] / 3]
+  threshold = before.sum() * tenths / 10
+  found = compare(before.map(weight => Size(weight)), after.map(weight => Size(weight)), threshold)
+  expect counted(before, threshold) == "{plain.enumerate(before, threshold)}"
+  expect "{found.before}" == "{plain.enumerate(before, threshold)}"
+  expect "{found.after}" == "{plain.enumerate(after, threshold)}"
+}

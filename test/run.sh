@@ -25,7 +25,12 @@ expect_text out '^Gold +1 +1\.0000 +20\.0000 +1 +1/5$'
 expect_exit 2 "$PROGRAM" missing
 expect_text err 'no such file or folder'
 
-# No machine has room for this table.
-printf 'Red 30000000000000001\nBlue 30000000000000000\n' > huge
+# A few members may have any weights.
+printf 'Red 30000000000000001\nBlue 30000000000000000\n' > few
+expect_exit 0 "$PROGRAM" few
+expect_text out '^Blue .* powerless'
+
+# Many such members need a table that no machine has room for.
+for member in $(seq 100 199); do echo "Member $member 100000000000$member"; done > huge
 expect_exit 102 "$PROGRAM" huge
 expect_text err 'ran out of memory'
