@@ -5,7 +5,7 @@ import ./halves
 
 // Returns each member's count, in the order of `weights`.
 pub fn decisive_counts(weights: [Size], threshold: Size) -> List<Nat> {
-  claim follows_weight(weights, result)
+  tested claim follows_weight(weights, result)
 
   unit = common_unit(weights)
   size = table_size(Size(weights.sum()), threshold, unit)
@@ -24,7 +24,7 @@ pub data Comparison { before: List<Nat>, after: List<Nat> }
 pub fn compare(before: [Size], after: [Size], threshold: Size) -> Comparison {
   require before.sum() == after.sum()
 
-  claim follows_weight(before, result.before), follows_weight(after, result.after)
+  tested claim follows_weight(before, result.before), follows_weight(after, result.after)
 
   unit = common_unit(before + after)
   size = table_size(Size(before.sum()), threshold, unit)
@@ -95,8 +95,13 @@ fn needs_halves(weights: [Size], size: Size) -> Bool {
 }
 
 fn count_by_halves(weights: [Size], unit: Weight, threshold_in_units: Size) -> List<Nat> {
-  voting = in_units(weights, unit)
-  count_each(weights, weight => halves.decisive_count(voting, threshold_in_units, weight / unit))
+  // The light half's totals are then close together, and many of the heavy half's are beyond them.
+  voting = in_units(weights, unit).sorted()
+  found = halves.decisive_counts(voting, threshold_in_units)
+  count_each(weights, weight => {
+    member = voting.find(weight / unit) else panic("every member with votes was counted")
+    Nat.from_u64(u64(found[member]))
+  })
 }
 
 // The table has to hold just these members.
@@ -106,7 +111,7 @@ fn read_counts(edit whole: Table, weights: [Size], unit: Weight) -> List<Nat> {
 
 // Calls `count_of` once for each different weight. It counts among the members that have votes.
 fn count_each(weights: [Size], count_of: fn(Weight) -> Nat) -> List<Nat> {
-  claim follows_weight(weights, result)
+  tested claim follows_weight(weights, result)
 
   // Each member with no votes may be in or out of any coalition, and so doubles the counts.
   voteless = weights.count(weight => weight == 0)

@@ -1,45 +1,117 @@
 // Counts for a few members with huge weights, where nearly all of a table would be totals that no
-// coalition has. It lists the coalitions of each half of the members, and counts pairs of them.
-import big { Nat }
+// coalition has. It pairs up the coalitions of one half of the members with those of the other.
+//
+// A member's count is the winning coalitions that it's in, less those that it isn't in. So each of
+// its own half's coalitions is scored by how many partners in the other half make it win, and that
+// gives the counts of the whole half at once. The totals are taken a small range at a time.
+import parallel
+import ./coalitions { Coalitions, Cut, Tally }
 import ./counts { Weight }
 
-const max_members = 62  // The count of their coalitions has to fit in an Int.
+const max_members = 2 * coalitions.max_members  // Their coalitions' count has to fit in an Int.
 
 // A table of up to this many entries is quick to build, however few the members are.
 const modest_table_size = 1 << 22
 
-// Whether these lists would be much smaller than a table that's too large to be quick.
+// Whether the halves have far fewer coalitions than a table that's too large to be quick.
 pub fn is_better(members: Size, table_size: Size) -> Bool {
   table_size > modest_table_size and members <= max_members and (4 << (members / 2)) < table_size
 }
 
-// Returns the number of coalitions that a member of this weight tips. It has to be in `weights`.
-pub fn decisive_count(weights: [Weight], threshold: Size, weight: Weight) -> Nat {
+// How the work is divided, which never changes a count.
+pub data Grain {
+  least_job: Size = 1 << 16,    // Fewer coalitions than this aren't shared between cores.
+  most_sorted: Size = 1 << 12,  // The most partners that are sorted at once.
+}
+
+const jobs_per_half = 8
+
+// Returns the number of coalitions that each member tips, in the order of `weights`.
+pub fn decisive_counts(weights: [Weight], threshold: Size, grain: Grain = Grain {}) -> List<Int> {
   require weights.size <= max_members
 
-  var others = copy weights
-  _ = others.remove(weights.find(weight) else panic("the member is one of these"))
-  left = sorted_totals(others[..others.size / 2])
-  right = sorted_totals(others[others.size / 2..])
-  tipped = pairs_below(left, right, threshold) - pairs_below(left, right, threshold - weight)
-  Nat.from_u64(u64(tipped))
+  (first, second) = (weights[..weights.size / 2], weights[weights.size / 2..])
+  parallel
+    .map([(first, second), (second, first)], ((own, others)) => {
+      Pairing.new(own, others, threshold, grain).decisive_counts()
+    })
+    .flatten()
 }
 
-// Returns the weight of each coalition.
-fn sorted_totals(weights: [Weight]) -> List<Int> {
-  var totals: List<Int> = [0]
-  for weight in weights { totals.append(totals.map(total => total + weight)) }
-  totals.sort_by_int(total => total)
-  totals
+// A partner's total here is what it needs from `own` to win: the threshold, less its votes.
+type Pairing { own: Coalitions, partners: Coalitions, own_votes: Int, grain: Grain }
+
+// Divides both halves' coalitions at the same total.
+type Edge { total: Int, own: Cut, partners: Cut }
+
+fn Pairing.new(own: [Weight], others: [Weight], threshold: Size, grain: Grain) -> Pairing {
+  // A partner's votes are all of its half's, less those of the coalition that it leaves out.
+  partners = Coalitions.of(others, threshold - others.sum())
+  Pairing { own: Coalitions.of(own, 0), partners, own_votes: own.sum(), grain }
 }
 
-// As the left total rises, fewer of the right ones fit beside it.
-fn pairs_below(left: [Int], right: [Int], limit: Int) -> Int {
-  var pairs = 0, fitting = right.size
-  for total in left {
-    while fitting > 0 and total + right[fitting - 1] >= limit { fitting -= 1 }
-    pairs += fitting
+fn Pairing.decisive_counts(self) -> List<Int> {
+  (own_bottom, own_top) = @own.outermost_cuts()
+  (partners_bottom, partners_top) = @partners.outermost_cuts()
+  bottom = Edge { total: Int.min_value(), own: own_bottom, partners: partners_bottom }
+  top = Edge { total: Int.max_value(), own: own_top, partners: partners_top }
+  low = @edge(0, bottom, top)
+  high = @edge(@own_votes + 1, low, top)
+
+  job_size = max(coalitions_between(low, high) / jobs_per_half, @grain.least_job)
+  edges = [low].list() + @job_ends(low, high, job_size)
+  margins = parallel.filled_by(edges.size - 1, job => {
+    var tally = @own.new_tally()
+    @score(edit tally, edges[job], edges[job + 1])
+    @own.margins(tally)
+  })
+
+  List.filled_by(margins[0].size, member => margins.sum(of_job => of_job[member]))
+}
+
+fn Pairing.edge(self, total: Int, low: Edge, high: Edge) -> Edge {
+  Edge {
+    total,
+    own: @own.cut(total, low.own, high.own),
+    partners: @partners.cut(total, low.partners, high.partners),
   }
+}
 
-  pairs
+fn Pairing.middle(self, low: Edge, high: Edge) -> Edge {
+  @edge(low.total + (high.total - low.total) / 2, low, high)
+}
+
+fn coalitions_between(low: Edge, high: Edge) -> Int {
+  high.own.lighter - low.own.lighter + high.partners.lighter - low.partners.lighter
+}
+
+fn Pairing.job_ends(self, low: Edge, high: Edge, job_size: Int) -> List<Edge> {
+  if coalitions_between(low, high) <= job_size or high.total - low.total == 1 { return [copy high] }
+  middle = @middle(low, high)
+  @job_ends(low, middle, job_size) + @job_ends(middle, high, job_size)
+}
+
+// Scores the half's own coalitions that are between two edges.
+fn Pairing.score(self, edit tally: Tally, low: Edge, high: Edge) {
+  if high.own.lighter == low.own.lighter { return }
+
+  partners = high.partners.lighter - low.partners.lighter
+  if partners == 0 or high.total - low.total == 1 {
+    @own.add_scores(edit tally, low.own, high.own, _ => high.partners.lighter)
+  } else if partners <= @grain.most_sorted {
+    @score_by_sorting(edit tally, low, high)
+  } else {
+    middle = @middle(low, high)
+    @score(edit tally, low, middle)
+    @score(edit tally, middle, high)
+  }
+}
+
+fn Pairing.score_by_sorting(self, edit tally: Tally, low: Edge, high: Edge) {
+  var needs = List<Int>()
+  @partners.each_total(low.partners, high.partners, need => needs.push(need))
+  needs.sort_by_int(need => need)
+  @own.add_scores(edit tally, low.own, high.own, total => {
+    low.partners.lighter + needs.partition_point(need => need <= total)
+  })
 }

@@ -1,13 +1,28 @@
+import random
 import ./plain
 
 type SmallWeight = Int where 1 <= it <= 12
 type Few = List<SmallWeight> where it.size <= 7
 type SmallThreshold = Int where 0 <= it <= 50
 
+// Divides even a small assembly's work, as a large one's would be.
+const fine_grain = Grain { least_job: 1, most_sorted: 3 }
+
 test "counts match trying every coalition" (few: Few, threshold: SmallThreshold) {
   weights = few.map(weight => Weight(weight))
-  found = weights.map(weight => decisive_count(weights, threshold, weight))
-  expect "{found}" == "{plain.enumerate(few.map(weight => Int(weight)), threshold)}"
+  expected = plain.enumerate(few.map(weight => Int(weight)), threshold)
+  expect decisive_counts(weights, threshold) == expected
+  expect decisive_counts(weights, threshold, fine_grain) == expected
+}
+
+test "counts for more members match the plain pairing, whether totals are crowded or far apart" {
+  spread = each(3, 500, 1_000_000_007)
+  var generator = random.new(u64(spread))
+  weights = List.filled_by(17, _ => 1 + generator.below(spread))
+  threshold = weights.sum() * each(1, 3, 5) / 6 + each(0, 1)
+  expected = List.filled_by(weights.size, member => plain.pair_halves(weights, threshold, member))
+  grain = each(Grain {}, fine_grain)
+  expect decisive_counts(weights.map(weight => Weight(weight)), threshold, grain) == expected
 }
 
 test "the table is used unless it's huge and the members are few" {

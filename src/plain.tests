@@ -50,3 +50,28 @@ pub fn enumerate(weights: [Int], threshold: Int) -> List<Int> {
 
   counts
 }
+
+// Counts the coalitions that a member tips, from the sorted totals of each half of the others.
+pub fn pair_halves(weights: [Int], threshold: Int, member: Int) -> Int {
+  others = without(weights, member)
+  left = sorted_totals(others[..others.size / 2])
+  right = sorted_totals(others[others.size / 2..])
+  pairs_below(left, right, threshold) - pairs_below(left, right, threshold - weights[member])
+}
+
+fn sorted_totals(weights: [Int]) -> List<Int> {
+  var totals: List<Int> = [0]
+  for weight in weights { totals.append(totals.map(total => total + weight)) }
+  totals.sorted()
+}
+
+// As the left total rises, fewer of the right ones fit beside it.
+fn pairs_below(left: [Int], right: [Int], limit: Int) -> Int {
+  var pairs = 0, fitting = right.size
+  for total in left {
+    while fitting > 0 and total + right[fitting - 1] >= limit { fitting -= 1 }
+    pairs += fitting
+  }
+
+  pairs
+}
