@@ -22,9 +22,13 @@ pub fn is_better(members: Size, table_size: Size) -> Bool {
 pub data Grain {
   least_job: Size = 1 << 16,    // Fewer coalitions than this aren't shared between cores.
   most_sorted: Size = 1 << 12,  // The most partners that are sorted at once.
+  most_cells: Size = 1 << 17,   // The widest range whose totals each get a cell.
 }
 
 const jobs_per_half = 8
+
+// Sorting costs about as much for each coalition as this many cells do.
+const cells_per_coalition = 32
 
 // Returns the number of coalitions that each member tips, in the order of `weights`.
 pub fn decisive_counts(weights: [Weight], threshold: Size, grain: Grain = Grain {}) -> List<Int> {
@@ -61,8 +65,8 @@ fn Pairing.decisive_counts(self) -> List<Int> {
   job_size = max(coalitions_between(low, high) / jobs_per_half, @grain.least_job)
   edges = [low].list() + @job_ends(low, high, job_size)
   margins = parallel.filled_by(edges.size - 1, job => {
-    var tally = @own.new_tally()
-    @score(edit tally, edges[job], edges[job + 1])
+    var tally = @own.new_tally(), cells = List<u32>()
+    @score(edit tally, edit cells, edges[job], edges[job + 1])
     @own.margins(tally)
   })
 
@@ -91,20 +95,40 @@ fn Pairing.job_ends(self, low: Edge, high: Edge, job_size: Int) -> List<Edge> {
   @job_ends(low, middle, job_size) + @job_ends(middle, high, job_size)
 }
 
-// Scores the half's own coalitions that are between two edges.
-fn Pairing.score(self, edit tally: Tally, low: Edge, high: Edge) {
+// Scores the half's own coalitions that are between two edges. `cells` is scratch space.
+fn Pairing.score(self, edit tally: Tally, edit cells: List<u32>, low: Edge, high: Edge) {
   if high.own.lighter == low.own.lighter { return }
 
   partners = high.partners.lighter - low.partners.lighter
-  if partners == 0 or high.total - low.total == 1 {
+  width = high.total - low.total
+  is_crowded = width / cells_per_coalition <= coalitions_between(low, high)
+  if partners == 0 or width == 1 {
     @own.add_scores(edit tally, low.own, high.own, _ => high.partners.lighter)
-  } else if partners <= @grain.most_sorted {
+  } else if is_crowded and width <= @grain.most_cells {
+    cells.clear()
+    cells.grow_to(width, 0)
+    @score_by_cells(edit tally, edit cells, low, high)
+  } else if not is_crowded and partners <= @grain.most_sorted {
     @score_by_sorting(edit tally, low, high)
   } else {
     middle = @middle(low, high)
-    @score(edit tally, low, middle)
-    @score(edit tally, middle, high)
+    @score(edit tally, edit cells, low, middle)
+    @score(edit tally, edit cells, middle, high)
   }
+}
+
+// Takes a zero for each total in the range, and turns it into the score of that total.
+fn Pairing.score_by_cells(self, edit tally: Tally, edit cells: [u32], low: Edge, high: Edge) {
+  start = low.total
+  @partners.each_total(low.partners, high.partners, need => { cells[need - start] += 1 })
+
+  var satisfied = u32(low.partners.lighter)
+  for edit cell in cells {
+    satisfied += cell
+    cell = satisfied
+  }
+
+  @own.add_scores(edit tally, low.own, high.own, total => cells[total - start])
 }
 
 fn Pairing.score_by_sorting(self, edit tally: Tally, low: Edge, high: Edge) {

@@ -6,7 +6,7 @@ type Few = List<SmallWeight> where it.size <= 7
 type SmallThreshold = Int where 0 <= it <= 50
 
 // Divides even a small assembly's work, as a large one's would be.
-const fine_grain = Grain { least_job: 1, most_sorted: 3 }
+const fine_grain = Grain { least_job: 1, most_sorted: 3, most_cells: 5 }
 
 test "counts match trying every coalition" (few: Few, threshold: SmallThreshold) {
   weights = few.map(weight => Weight(weight))
