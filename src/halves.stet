@@ -1,9 +1,10 @@
 // Counts for a few members with huge weights, where nearly all of a table would be totals that no
 // coalition has. It pairs up the coalitions of one half of the members with those of the other.
 //
-// A member's count is the winning coalitions that it's in, less those that it isn't in. So each of
-// its own half's coalitions is scored by how many partners in the other half make it win, and that
-// gives the counts of the whole half at once. The totals are taken a small range at a time.
+// A member's count is the winning coalitions that it's in, less those that it isn't in, and the
+// losing ones give the same with the sign changed. So each coalition of its own half gets a score:
+// the partners in the other half that it wins with, less those that it loses with. That gives the
+// counts of the whole half at once, twice over. The totals are taken a small range at a time.
 import parallel
 import ./coalitions { Coalitions, Cut, Tally }
 import ./counts { Weight }
@@ -43,7 +44,18 @@ pub fn decisive_counts(weights: [Weight], threshold: Size, grain: Grain = Grain 
 }
 
 // A partner's total here is what it needs from `own` to win: the threshold, less its votes.
-type Pairing { own: Coalitions, partners: Coalitions, own_votes: Int, grain: Grain }
+type Pairing { own: Coalitions, partners: Coalitions, own_votes: Int, rule: Rule, grain: Grain }
+
+// Under a majority rule, a coalition's score is the opposite of its complement's, so only the
+// lighter of the two is scored. If the votes can be split evenly, a tie has to score nothing. That
+// averages the thresholds on either side of it, which give the same counts.
+type Rule = majority | majority_with_ties | other
+
+table rule_of(excess_of_twice_threshold: Int) -> Rule {
+  1    => :majority
+  0    => :majority_with_ties
+  else => :other
+}
 
 // Divides both halves' coalitions at the same total.
 type Edge { total: Int, own: Cut, partners: Cut }
@@ -51,7 +63,8 @@ type Edge { total: Int, own: Cut, partners: Cut }
 fn Pairing.new(own: [Weight], others: [Weight], threshold: Size, grain: Grain) -> Pairing {
   // A partner's votes are all of its half's, less those of the coalition that it leaves out.
   partners = Coalitions.of(others, threshold - others.sum())
-  Pairing { own: Coalitions.of(own, 0), partners, own_votes: own.sum(), grain }
+  rule = rule_of(2 * threshold - own.sum() - others.sum())
+  Pairing { own: Coalitions.of(own, 0), partners, own_votes: own.sum(), rule, grain }
 }
 
 fn Pairing.decisive_counts(self) -> List<Int> {
@@ -60,7 +73,8 @@ fn Pairing.decisive_counts(self) -> List<Int> {
   bottom = Edge { total: Int.min_value(), own: own_bottom, partners: partners_bottom }
   top = Edge { total: Int.max_value(), own: own_top, partners: partners_top }
   low = @edge(0, bottom, top)
-  high = @edge(@own_votes + 1, low, top)
+  (end, copies) = if @rule is :other { (@own_votes + 1, 2) } else { (@own_votes.ceil_div(2), 1) }
+  high = @edge(end, low, top)
 
   job_size = max(coalitions_between(low, high) / jobs_per_half, @grain.least_job)
   edges = [low].list() + @job_ends(low, high, job_size)
@@ -70,7 +84,7 @@ fn Pairing.decisive_counts(self) -> List<Int> {
     @own.margins(tally)
   })
 
-  List.filled_by(margins[0].size, member => margins.sum(of_job => of_job[member]))
+  List.filled_by(margins[0].size, member => margins.sum(of_job => of_job[member]) / copies)
 }
 
 fn Pairing.edge(self, total: Int, low: Edge, high: Edge) -> Edge {
@@ -103,8 +117,9 @@ fn Pairing.score(self, edit tally: Tally, edit cells: List<u32>, low: Edge, high
   width = high.total - low.total
   is_crowded = width / cells_per_coalition <= coalitions_between(low, high)
   if partners == 0 or width == 1 {
-    @own.add_scores(edit tally, low.own, high.own, _ => high.partners.lighter)
-  } else if is_crowded and width <= @grain.most_cells {
+    score = @score_of(low.partners.lighter, partners)
+    @own.add_scores(edit tally, low.own, high.own, _ => score)
+  } else if is_crowded and width <= @grain.most_cells and 2 * partners <= u32.max_value() {
     cells.clear()
     cells.grow_to(width, 0)
     @score_by_cells(edit tally, edit cells, low, high)
@@ -117,18 +132,32 @@ fn Pairing.score(self, edit tally: Tally, edit cells: List<u32>, low: Edge, high
   }
 }
 
-// Takes a zero for each total in the range, and turns it into the score of that total.
+// Scores a total, given how many partners need less than it, and how many need just that.
+fn Pairing.score_of(self, needing_less: Int, needing_all: Int) -> Int {
+  2 * needing_less + (needing_all << @exact_win_shift()) - @partners.count()
+}
+
+// A partner that only just wins is worth two more than one that loses, or one more if it's a tie.
+fn Pairing.exact_win_shift(self) -> Int {
+  if @rule is :majority_with_ties { 0 } else { 1 }
+}
+
+// Takes a zero for each total in the range, and turns it into what that adds to the lowest score.
 fn Pairing.score_by_cells(self, edit tally: Tally, edit cells: [u32], low: Edge, high: Edge) {
   start = low.total
   @partners.each_total(low.partners, high.partners, need => { cells[need - start] += 1 })
+  accumulate(edit cells, @exact_win_shift())
+  lowest = @score_of(low.partners.lighter, 0)
+  @own.add_scores(edit tally, low.own, high.own, total => lowest + cells[total - start])
+}
 
-  var satisfied = u32(low.partners.lighter)
+fn accumulate(edit cells: [u32], exact_win_shift: Int) {
+  var before: u32 = 0
   for edit cell in cells {
-    satisfied += cell
-    cell = satisfied
+    here = cell
+    cell = 2 * before + (here << exact_win_shift)
+    before += here
   }
-
-  @own.add_scores(edit tally, low.own, high.own, total => cells[total - start])
 }
 
 fn Pairing.score_by_sorting(self, edit tally: Tally, low: Edge, high: Edge) {
@@ -136,6 +165,9 @@ fn Pairing.score_by_sorting(self, edit tally: Tally, low: Edge, high: Edge) {
   @partners.each_total(low.partners, high.partners, need => needs.push(need))
   needs.sort_by_int(need => need)
   @own.add_scores(edit tally, low.own, high.own, total => {
-    low.partners.lighter + needs.partition_point(need => need <= total)
+    less = needs.partition_point(need => need < total)
+    is_needed = needs.get(less) == total
+    exact = if is_needed { needs[less..].partition_point(need => need == total) } else { 0 }
+    @score_of(low.partners.lighter + less, exact)
   })
 }

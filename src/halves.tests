@@ -15,6 +15,21 @@ test "counts match trying every coalition" (few: Few, threshold: SmallThreshold)
   expect decisive_counts(weights, threshold, fine_grain) == expected
 }
 
+test "so do those near a majority, with ties and without" (few: Few) {
+  weights = few.map(weight => Weight(weight))
+  threshold = weights.sum() / 2 + each(0, 1)
+  expected = plain.enumerate(few.map(weight => Int(weight)), threshold)
+  expect decisive_counts(weights, threshold, each(Grain {}, fine_grain)) == expected
+}
+
+// The sorted partners then have many equal totals, and many coalitions tie.
+test "huge weights that repeat match trying every coalition" {
+  weights = List.filled_by(each(9, 10), at => 1_000_000_000 + at % 2 * 2)
+  threshold = weights.sum() / 2 + each(-2, 0, 1)
+  expect decisive_counts(weights.map(weight => Weight(weight)), threshold)
+    == plain.enumerate(weights, threshold)
+}
+
 test "counts for more members match the plain pairing, whether totals are crowded or far apart" {
   spread = each(3, 500, 1_000_000_007)
   var generator = random.new(u64(spread))
