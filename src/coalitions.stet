@@ -5,8 +5,11 @@ import ./counts { Weight }
 
 pub const max_members = 31
 
+// Some votes and an offset, neither of which is further from zero than the most votes there can be.
+pub type Total = Int where -(1 << 57) <= it <= 1 << 57
+
 // The coalitions of one group, lightest first. Bit i of an item of `members` stands for member i.
-pub type Group { pub readonly totals: List<Int>, members: List<u32> }
+pub type Group { pub readonly totals: List<Total>, members: List<u32> }
 
 pub type Coalitions { pub readonly outer: Group, pub readonly inner: Group }
 
@@ -22,7 +25,7 @@ pub fn Coalitions.of(weights: [Weight], offset: Int) -> Coalitions {
   require weights.size <= max_members
 
   // The inner group is the larger, so that runs are long.
-  outer_size = max(weights.size - 4, 0) / 2
+  outer_size = max(weights.size - 5, 0) / 2
   Coalitions {
     outer: Group.of(weights[..outer_size], offset),
     inner: Group.of(weights[outer_size..], 0),
@@ -96,7 +99,7 @@ fn Group.of(weights: [Weight], offset: Int) -> Group {
   var group = Group { totals: [offset], members: [0] }
   for member, weight in weights {
     size = group.totals.size
-    var totals = List.filled(2 * size, 0), members = List.filled(2 * size, u32(0))
+    var totals = List.filled(2 * size, Total(0)), members = List.filled(2 * size, u32(0))
     var without = 0, joined = 0
     for at in 0..2 * size {
       if without < size and group.totals[without] < group.totals[joined] + weight {

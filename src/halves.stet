@@ -6,7 +6,7 @@
 // the partners in the other half that it wins with, less those that it loses with. That gives the
 // counts of the whole half at once, twice over. The totals are taken a small range at a time.
 import parallel
-import ./coalitions { Coalitions, Cut, Tally }
+import ./coalitions { Coalitions, Cut, Tally, Total }
 import ./counts { Weight }
 
 const max_members = 2 * coalitions.max_members  // Their coalitions' count has to fit in an Int.
@@ -26,6 +26,7 @@ pub data Grain {
   most_cells: Size = 1 << 17,   // The widest range whose totals each get a cell.
 }
 
+const lanes = 16
 const jobs_per_half = 8
 
 // Sorting costs about as much for each coalition as this many cells do.
@@ -56,6 +57,8 @@ table rule_of(excess_of_twice_threshold: Int) -> Rule {
   0    => :majority_with_ties
   else => :other
 }
+
+type Score = Int where -(1 << coalitions.max_members) <= it <= 1 << coalitions.max_members
 
 // Divides both halves' coalitions at the same total.
 type Edge { total: Int, own: Cut, partners: Cut }
@@ -121,7 +124,7 @@ fn Pairing.score(self, edit tally: Tally, edit cells: List<u32>, low: Edge, high
     @own.add_scores(edit tally, low.own, high.own, _ => score)
   } else if is_crowded and width <= @grain.most_cells and 2 * partners <= u32.max_value() {
     cells.clear()
-    cells.grow_to(width, 0)
+    cells.grow_to(width.round_up(lanes), 0)
     @score_by_cells(edit tally, edit cells, low, high)
   } else if not is_crowded and partners <= @grain.most_sorted {
     @score_by_sorting(edit tally, low, high)
@@ -133,31 +136,52 @@ fn Pairing.score(self, edit tally: Tally, edit cells: List<u32>, low: Edge, high
 }
 
 // Scores a total, given how many partners need less than it, and how many need just that.
-fn Pairing.score_of(self, needing_less: Int, needing_all: Int) -> Int {
-  2 * needing_less + (needing_all << @exact_win_shift()) - @partners.count()
-}
-
-// A partner that only just wins is worth two more than one that loses, or one more if it's a tie.
-fn Pairing.exact_win_shift(self) -> Int {
-  if @rule is :majority_with_ties { 0 } else { 1 }
+fn Pairing.score_of(self, needing_less: Int, needing_all: Int) -> Score {
+  tying = if @rule is :majority_with_ties { needing_all } else { 0 }
+  winning = needing_less + needing_all - tying
+  losing = @partners.count() - needing_less - needing_all
+  winning - losing
 }
 
 // Takes a zero for each total in the range, and turns it into what that adds to the lowest score.
 fn Pairing.score_by_cells(self, edit tally: Tally, edit cells: [u32], low: Edge, high: Edge) {
-  start = low.total
+  start = Total(low.total)
   @partners.each_total(low.partners, high.partners, need => { cells[need - start] += 1 })
-  accumulate(edit cells, @exact_win_shift())
+  accumulate(edit cells, @rule is :majority_with_ties)
   lowest = @score_of(low.partners.lighter, 0)
   @own.add_scores(edit tally, low.own, high.own, total => lowest + cells[total - start])
 }
 
-fn accumulate(edit cells: [u32], exact_win_shift: Int) {
-  var before: u32 = 0
-  for edit cell in cells {
-    here = cell
-    cell = 2 * before + (here << exact_win_shift)
-    before += here
+// Turns the number of partners that need each total into what they add to its score. That's 2 for
+// each that wins, and 1 for each that ties.
+simd fn accumulate(edit cells: [u32], has_ties: Bool) {
+  require cells.size % lanes == 0
+
+  tie_mask = if has_ties { u32.max_value() } else { 0 }
+  var before = [u32(0); lanes]
+  for row in 0..cells.size / lanes {
+    edit here = cells[lanes * row..lanes * row + lanes]
+    var sums = [u32(0); lanes]
+    for lane in 0..lanes { sums[lane] = here[lane] }
+    add_earlier_lanes(edit sums, 1)
+    add_earlier_lanes(edit sums, 2)
+    add_earlier_lanes(edit sums, 4)
+    add_earlier_lanes(edit sums, 8)
+    for lane in 0..lanes { sums[lane] += before[lane] }
+    for lane in 0..lanes { before[lane] = sums[lanes - 1] }
+    for lane in 0..lanes {
+      here[lane] = sums[lane] + sums[lane] - (here[lane] & tie_mask)
+    }
   }
+}
+
+inline fn add_earlier_lanes(edit sums: [u32; lanes], distance: Size) {
+  var earlier = [u32(0); lanes]
+  for lane in 0..lanes {
+    earlier[lane] = if lane >= distance { sums[lane - distance] } else { 0 }
+  }
+
+  for lane in 0..lanes { sums[lane] += earlier[lane] }
 }
 
 fn Pairing.score_by_sorting(self, edit tally: Tally, low: Edge, high: Edge) {
