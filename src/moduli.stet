@@ -1,0 +1,96 @@
+// Long numbers, held as their remainders by several primes. Adding and subtracting then need no
+// carries, so each prime's share of the work is separate from the others'. A number that's less
+// than the primes' product is the only one with its remainders, so it's restored exactly.
+import big { Nat }
+
+// A remainder, in as few bits as the prime needs. `plus` and `minus` take two that are below it.
+pub trait Residue: Plain + Ordered {
+  of_int(number: Int) -> Self
+  int(self) -> Int
+  plus(self, other: Self, prime: Self) -> Self
+  minus(self, other: Self, prime: Self) -> Self
+}
+
+// A sum that's below the prime wraps to something larger when the prime is taken from it, and any
+// other sum comes down, so the least of the two is the remainder. A vector has no branches.
+pub u16 is Residue {
+  fn of_int(number: Int) -> u16 { u16(number) }
+  inline fn int(self) -> Int { self }
+
+  inline fn plus(self, other: u16, prime: u16) -> u16 {
+    min(@saturating_add(other), self +% other -% prime)
+  }
+
+  inline fn minus(self, other: u16, prime: u16) -> u16 {
+    self -% other +% if self < other { prime } else { 0 }
+  }
+}
+
+pub u32 is Residue {
+  fn of_int(number: Int) -> u32 { u32(number) }
+  inline fn int(self) -> Int { self }
+
+  inline fn plus(self, other: u32, prime: u32) -> u32 { @minus(prime -% other, prime) }
+
+  inline fn minus(self, other: u32, prime: u32) -> u32 {
+    self -% other +% if self < other { prime } else { 0 }
+  }
+}
+
+// The primes from 2^15 to 2^16 multiply to about 2^47,000, so longer numbers need larger ones.
+const most_narrow_bits = 45_000
+
+// Each number in `basis` leaves 1 by its own prime, and 0 by the rest.
+pub type Moduli { pub readonly primes: List<Int>, product: Nat, basis: List<Nat> }
+
+// Returns enough primes for the numbers up to 2^bits, and including it.
+pub fn Moduli.for_bits(bits: Size) -> Moduli {
+  Moduli.below(if bits <= most_narrow_bits { 1 << 16 } else { 1 << 32 }, bits)
+}
+
+// Returns enough of the largest primes below a limit, which is even.
+pub fn Moduli.below(limit: Size, bits: Size) -> Moduli {
+  var primes = List<Int>(), product = Nat.from_u64(1), candidate = limit - 1
+  while primes.is_empty() or product.bit_length() <= bits {
+    if candidate < 3 { panic("there are enough primes") }
+    if is_odd_prime(candidate) {
+      primes.push(candidate)
+      product = product.mul(nat(candidate))
+    }
+
+    candidate -= 2
+  }
+
+  Moduli { primes, product, basis: primes.map(prime => basis_of(prime, product)) }
+}
+
+// Whether every remainder fits in a u16.
+pub fn Moduli.are_narrow(self) -> Bool { @primes.all(prime => prime <= u16.max_value()) }
+
+// Returns the least number that has these remainders, by the Chinese remainder theorem.
+pub fn Moduli.restore(self, remainder_by: fn(Int) -> Int) -> Nat {
+  var sum = Nat.zero()
+  for at, number in @basis { sum = sum.add(number.mul(nat(remainder_by(at)))) }
+  divide(sum, @product).remainder
+}
+
+fn is_odd_prime(odd: Int) -> Bool {
+  for divisor in 3..=odd.isqrt() by 2 {
+    if odd % divisor == 0 { return false }
+  }
+
+  true
+}
+
+// By Fermat's little theorem, raising to the power `prime - 2` gives an inverse.
+fn basis_of(prime: Int, product: Nat) -> Nat {
+  others = divide(product, nat(prime)).quotient
+  inverse = big.pow_mod(others, nat(prime - 2), nat(prime)) else panic("a prime isn't zero")
+  others.mul(inverse)
+}
+
+fn nat(number: Int) -> Nat { Nat.from_u64(u64(number)) }
+
+fn divide(dividend: Nat, divisor: Nat) -> big.NatDivision {
+  dividend.div_rem(divisor) else panic("a product of primes isn't zero")
+}
