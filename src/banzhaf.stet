@@ -1,7 +1,8 @@
 // Counts the coalitions that each member can tip, from one table that's as small as it can be.
 import big { Nat }
-import ./counts { Table, Weight }
+import ./counts { Weight }
 import ./halves
+import ./planes { CountsByWeight }
 
 // Returns each member's count, in the order of `weights`.
 pub fn decisive_counts(weights: [Size], threshold: Size) -> List<Nat> {
@@ -12,9 +13,8 @@ pub fn decisive_counts(weights: [Size], threshold: Size) -> List<Nat> {
   if size == 0 { return no_power(weights) }
   if needs_halves(weights, size) { return count_by_halves(weights, unit, size) }
 
-  var whole = Table.new(size)
-  whole.multiply(in_units(weights, unit))
-  read_counts(edit whole, weights, unit)
+  found = planes.decisive_counts([in_units(weights, unit)], size)
+  read_counts(found[0], weights, unit)
 }
 
 pub data Comparison { before: List<Nat>, after: List<Nat> }
@@ -39,13 +39,11 @@ pub fn compare(before: [Size], after: [Size], threshold: Size) -> Comparison {
     }
   }
 
-  var whole = Table.new(size)
-  whole.multiply(in_units(before, unit))
-  counts_before = read_counts(edit whole, before, unit)
-
-  for weight in in_units(unmatched(before, after), unit) { whole.divide(weight) }
-  whole.multiply(in_units(unmatched(after, before), unit))
-  Comparison { before: counts_before, after: read_counts(edit whole, after, unit) }
+  found = planes.decisive_counts([in_units(before, unit), in_units(after, unit)], size)
+  Comparison {
+    before: read_counts(found[0], before, unit),
+    after: read_counts(found[1], after, unit),
+  }
 }
 
 // Equal weights have equal counts, and a heavier member's is never less.
@@ -58,18 +56,6 @@ pub spec fn follows_weight(weights: [Size], counts: [Nat]) -> Bool {
 }
 
 fn no_power(weights: [Size]) -> List<Nat> { List.filled(weights.size, Nat.zero()) }
-
-// Returns what's left of `weights` once each of `others` has canceled one that's equal to it.
-fn unmatched(weights: [Size], others: [Size]) -> List<Size> {
-  var spare = Map<Size, Int>(), left = List<Size>()
-  for weight in others { spare.increment(weight) }
-  for weight in weights {
-    edit matches = spare.get_or_insert(weight, 0)
-    if matches > 0 { matches -= 1 } else { left.push(weight) }
-  }
-
-  left
-}
 
 // Votes that only come in hundreds, say, can be counted as hundreds.
 fn common_unit(weights: [Size]) -> Weight {
@@ -104,9 +90,8 @@ fn count_by_halves(weights: [Size], unit: Weight, threshold_in_units: Size) -> L
   })
 }
 
-// The table has to hold just these members.
-fn read_counts(edit whole: Table, weights: [Size], unit: Weight) -> List<Nat> {
-  count_each(weights, weight => whole.decisive_count(weight / unit))
+fn read_counts(found: CountsByWeight, weights: [Size], unit: Weight) -> List<Nat> {
+  count_each(weights, weight => found.get(weight / unit) else panic("every weight was counted"))
 }
 
 // Calls `count_of` once for each different weight. It counts among the members that have votes.

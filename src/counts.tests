@@ -1,41 +1,57 @@
+import big { Nat }
 import ./plain
 
 type SmallWeight = Int where 1 <= it <= 40
 type SmallSize = Int where 1 <= it <= 80
 
-fn Table.entries(self) -> List<Nat> { List.filled_by(@size, total => @entry(total)) }
+const test_prime = 65_521
 
-fn table_of(weights: [Int], size: Size) -> Table {
-  var built = Table.new(size)
-  built.multiply(weights.map(weight => Weight(weight)))
-  built
+fn plane_of(weights: [Int], size: Size) -> Plane<u16> {
+  Plane.of(weights.map(weight => Weight(weight)), size, u16(test_prime))
 }
 
-expect "{table_of([1, 2, 2], 7).entries()}" == "[1, 2, 4, 6, 7, 8, 8]"
+fn remainder_of(count: Nat, prime: Int = test_prime) -> Int {
+  division = count.div_rem(Nat.from_u64(u64(prime))) else panic("a prime isn't zero")
+  Int(division.remainder.to_u64() else panic("a remainder is small"))
+}
+
+fn plain_plane(weights: [Int], size: Size) -> List<u16> {
+  plain.table_of(weights, size).map(count => u16(remainder_of(count)))
+}
+
+expect "{plane_of([1, 2, 2], 7).entries}" == "[1, 2, 4, 6, 7, 8, 8]"
 
 test "a table matches the plain one" (weights: List<SmallWeight>, size: SmallSize) {
   members = weights.map(weight => Int(weight))
-  expect table_of(members, size).entries() == plain.table_of(members, size)
+  expect plane_of(members, size).entries == plain_plane(members, size)
 }
 
-// Near the end of this table, every member doubles the counts, and the carries run furthest.
+// Near the end of this table, every member doubles the counts.
 test "counts that need several planes match the plain ones" {
   weights = List.filled(each(47, 48, 49, 96, 150), 1)
-  expect table_of(weights, 160).entries() == plain.table_of(weights, 160)
+  expect plane_of(weights, 160).entries == plain_plane(weights, 160)
 }
 
-test "members can be added to a table that already has several planes" {
+test "members can be added to a table that already has long counts" {
   weights = List.filled_by(130, at => 1 + at * at % 5)
-  var built = table_of(weights[..70], 200)
+  var built = plane_of(weights[..70], 200)
   built.multiply(weights[70..].map(weight => Weight(weight)))
-  expect built.entries() == plain.table_of(weights, 200)
+  expect built.entries == plain_plane(weights, 200)
 }
 
-test "a batch has room for the largest digits and carries" {
-  full = Plane { digits: List.filled(64, digit_mask), carries: List.filled(64, u16(0xffff)) }
-  var built = Table { size: 64, planes: [full] }
-  built.multiply(List.filled(members_per_batch, Weight(1)))
-  expect built.entry(63) == Nat.from_u64(digit_mask + 0xffff).shl(members_per_batch)
+test "a plane of wide remainders multiplies and divides" {
+  prime = 4_294_967_291
+  weights = List.filled_by(60, at => 1 + at * at % 37)
+  var wide = Plane.of((weights + [3, 50]).map(weight => Weight(weight)), 500, u32(prime))
+  wide.divide(3)
+  wide.divide(50)
+  expect wide.entries == plain.table_of(weights, 500).map(count => u32(remainder_of(count, prime)))
+}
+
+test "a batch has as many members as fit, and at least one" {
+  expect first_batch([2, 3, 4], 5) == [2, 3]
+  expect first_batch([2, 3, 4], 9) == [2, 3, 4]
+  expect first_batch([6, 1], 5) == [6]
 }
 
 test "a sweep in blocks matches a pass for each member" (
@@ -43,39 +59,38 @@ test "a sweep in blocks matches a pass for each member" (
   size: SmallSize,
   block_size: SmallWeight,
 ) {
-  batch = weights.first_items(members_per_batch).map(weight => Weight(weight))
-  var swept = List.filled_by(size, at => u64(at * at + 1)), expected = copy swept
+  scale = each(1, 7)
+  batch = weights.first_items(15).map(weight => Weight(weight * scale))
+  var swept = List.filled_by(size * scale, at => u16((at * at * 997 + 1) % test_prime))
+  var expected = swept.map(entry => Int(entry))
   for weight in batch {
-    for at in reverse weight..size { expected[at] += expected[at - weight] }
+    for at in reverse weight..expected.size { expected[at] += expected[at - weight] }
   }
 
-  sweep(edit swept, batch, block_size)
-  expect swept == expected
+  sweep(edit swept, batch, block_size * scale, u16(test_prime))
+  expect swept == expected.map(entry => u16(entry % test_prime))
 }
 
 test "dividing leaves the table of the others" (weights: List<SmallWeight>, size: SmallSize) {
   members = weights.map(weight => Int(weight))
-  whole = table_of(members, size)
+  whole = plane_of(members, size)
   for at, weight in members.first_items(5) {
     var quotient = copy whole
     quotient.divide(weight)
-    expect quotient.entries() == plain.table_of(plain.without(members, at), size)
+    expect quotient.entries == plain_plane(plain.without(members, at), size)
   }
 }
 
-test "division borrows across planes" {
-  weights = List.filled_by(150, at => 1 + at % 3)
-  at = each(0, 1, 2)
-  var quotient = table_of(weights, 320)
+test "long counts divide, by weights on either side of a vector's length" {
+  weights = [31, 32, 33] + List.filled_by(150, at => 1 + at % 3)
+  at = each(0..6)
+  var quotient = plane_of(weights, 320)
   quotient.divide(weights[at])
-  expect quotient.entries() == plain.table_of(plain.without(weights, at), 320)
+  expect quotient.entries == plain_plane(plain.without(weights, at), 320)
 }
 
-test "a decisive count matches a recount, and leaves the table as it was" {
+test "a decisive count matches a recount" {
   weights = [1, 7, 99, 100, 101, 500] + List.filled(110, 2)
-  at = each(0..7)
-  var whole = table_of(weights, 101)
-  before = whole.entries()
-  expect whole.decisive_count(weights[at]) == plain.recount(weights, 101, at)
-  expect whole.entries() == before
+  expect plane_of(weights, 101).decisive_counts(weights[..7].map(weight => Weight(weight)))
+    == List.filled_by(7, at => remainder_of(plain.recount(weights, 101, at)))
 }

@@ -1,0 +1,103 @@
+// Works through the table a plane at a time on each core, and restores the long counts.
+import big { Nat }
+import parallel
+import ./counts { Plane, Weight }
+import ./moduli { Moduli, Residue }
+
+// The number of coalitions that a member of each weight tips.
+pub type CountsByWeight = Map<Size, Nat>
+
+// Returns the counts for each assembly, at one threshold. The table is built for the first, and
+// then only the members that differ are divided out of it or multiplied in.
+pub fn decisive_counts(assemblies: [List<Weight>], threshold: Size) -> List<CountsByWeight> {
+  require assemblies.size > 0, threshold > 0
+
+  bits = assemblies.map(weights => count_bits(weights, threshold)).max() else 0
+  count_with(assemblies, threshold, Moduli.for_bits(bits))
+}
+
+// What it takes to reach an assembly from the one before, and the different weights that it has.
+type Stage { leaving: List<Weight>, joining: List<Weight>, levels: List<Weight> }
+
+fn count_with(assemblies: [List<Weight>], threshold: Size, moduli: Moduli) -> List<CountsByWeight> {
+  stages = List.filled_by(assemblies.size, at => {
+    Stage.between(if at == 0 { [] } else { assemblies[at - 1] }, assemblies[at])
+  })
+
+  are_narrow = moduli.are_narrow()
+  by_prime = parallel.map(moduli.primes, prime => {
+    if are_narrow {
+      remainders(stages, threshold, u16(prime))
+    } else {
+      remainders(stages, threshold, u32(prime))
+    }
+  })
+
+  List.filled_by(stages.size, stage => {
+    levels = stages[stage].levels
+    found = parallel.filled_by(levels.size, level => {
+      (Size(levels[level]), moduli.restore(prime => by_prime[prime][stage][level]))
+    })
+
+    Map.of_pairs(found)
+  })
+}
+
+// Returns what one plane gives for each level of each stage.
+fn remainders<R: Residue>(stages: [Stage], threshold: Size, prime: R) -> List<List<Int>> {
+  var plane = Plane.of(stages[0].joining, threshold, prime)
+  var found: List<List<Int>> = [plane.decisive_counts(stages[0].levels)]
+  for stage in stages[1..] {
+    for weight in stage.leaving { plane.divide(weight) }
+    plane.multiply(stage.joining)
+    found.push(plane.decisive_counts(stage.levels))
+  }
+
+  found
+}
+
+fn Stage.between(before: [Weight], after: [Weight]) -> Stage {
+  Stage {
+    leaving: unmatched(before, after),
+    joining: unmatched(after, before).sorted(),
+    levels: Set.of(after).keys().sorted(),
+  }
+}
+
+// Returns what's left of `weights` once each of `others` has canceled one that's equal to it.
+fn unmatched(weights: [Weight], others: [Weight]) -> List<Weight> {
+  var spare = Map<Size, Int>(), left = List<Weight>()
+  for weight in others { spare.increment(weight) }
+  for weight in weights {
+    edit matches = spare.get_or_insert(weight, 0)
+    if matches > 0 { matches -= 1 } else { left.push(weight) }
+  }
+
+  left
+}
+
+// Returns a power of two that no count is above, as its exponent. A member tips only coalitions of
+// the others, and only ones that lose. If the threshold is low, those are far fewer than all.
+fn count_bits(weights: [Weight], threshold: Size) -> Size {
+  // Every rate gives a true bound. As it doubles, the bounds fall and then rise.
+  var rate = 1.0 / F64(threshold), bits = losing_bits(weights, threshold, 0.0)
+  while losing_bits(weights, threshold, rate) < bits {
+    bits = losing_bits(weights, threshold, rate)
+    rate *= 2.0
+  }
+
+  // The margin is far more than the floats' rounding can add up to.
+  rounded_up = (bits * 1.0001 + 2.0).to_int() else panic("the bound is at most the members")
+  min(rounded_up, max(weights.size - 1, 0))
+}
+
+// Chernoff's bound on the losing coalitions, in bits. Each coalition is valued at
+// e^(rate * (threshold - its votes)), which is at least 1 if it loses, and the values are added up.
+fn losing_bits(weights: [Weight], threshold: Size, rate: F64) -> F64 {
+  var logarithm = rate * F64(threshold)
+  for weight in weights {
+    if weight < threshold { logarithm += (1.0 + (-rate * F64(weight)).exp()).ln() }
+  }
+
+  logarithm / F64(2).ln()
+}
