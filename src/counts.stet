@@ -19,13 +19,29 @@ pub type Weight = Size where it > 0
 
 pub type Plane<R: Residue> { entries: List<R>, prime: R }
 
-// Returns the plane for these members, with entries for the totals below `size`.
+// Returns the plane for these members, with entries for the totals below `size`. It's quickest if
+// the lightest come first, since it only computes entries for half of the votes that it has so far.
 pub fn Plane.of<R: Residue>(weights: [Weight], size: Size, prime: R) -> Plane<R> {
   require size > 0
 
-  var plane = Plane { entries: List.filled(size, R.of_int(1)), prime }
-  plane.multiply(weights)
-  plane
+  light_enough = weights.filter(weight => weight < size)
+  var entries = List.filled(size, R.of_int(0)), known = 0
+  var next = 0, votes = 0, coalitions = R.of_int(1)
+  while next < light_enough.size {
+    // All of a batch is swept as far as its last member needs, so it's small beside those before.
+    batch = first_batch(light_enough[next..], (votes / 8).clamp(entries_per_block, votes_per_batch))
+    needed = min((votes + batch.sum()).ceil_div(2).round_up(rows * lanes), size)
+    reflect(edit entries[..needed], known, votes, coalitions, prime)
+    sweep(edit entries[..needed], batch, entries_per_block, prime)
+
+    known = needed
+    next += batch.size
+    votes += batch.sum()
+    for _ in batch { coalitions = coalitions.plus(coalitions, prime) }
+  }
+
+  reflect(edit entries, known, votes, coalitions, prime)
+  Plane { entries, prime }
 }
 
 // Adds a member for each weight.
@@ -67,6 +83,26 @@ fn first_batch(weights: [Weight], most_votes: Size) -> [Weight] {
   }
 
   weights[..members]
+}
+
+// Fills in the entries after the first `known`, which have to reach half of the votes. Either a
+// coalition weighs t or less, or those outside it weigh less than the votes minus t.
+fn reflect<R: Residue>(edit entries: [R], known: Size, votes: Size, coalitions: R, prime: R) {
+  require known <= entries.size, known == entries.size or 2 * known >= votes
+
+  end = votes.clamp(known, entries.size)
+  if known < end {
+    (low, high) = (votes - end, votes - known)
+    subtract_reversed(edit entries[known..end], entries[..known][low..high], coalitions, prime)
+  }
+
+  entries[end..].fill(coalitions)
+}
+
+simd fn subtract_reversed<R: Residue>(edit target: [R], source: [R], from: R, prime: R) {
+  require target.size == source.size
+
+  for at in 0..target.size { target[at] = from.minus(source[source.size - 1 - at], prime) }
 }
 
 // Does `add_shifted` for each weight in turn, but in one trip from the end of the plane, so that a

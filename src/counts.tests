@@ -32,6 +32,15 @@ test "counts that need several planes match the plain ones" {
   expect plane_of(weights, 160).entries == plain_plane(weights, 160)
 }
 
+test "a table that grows over several batches matches one that's whole from the start" {
+  disorder = each(0, 901)
+  weights = List.filled_by(18, at => Weight(1 + at * at * at + at % 5 * disorder))
+  size = each(3000, weights.sum() / 2, weights.sum() / 2 + 1, weights.sum() + 9)
+  var whole = plane_of([], size)
+  whole.multiply(weights)
+  expect Plane.of(weights, size, u16(test_prime)).entries == whole.entries
+}
+
 test "members can be added to a table that already has long counts" {
   weights = List.filled_by(130, at => 1 + at * at % 5)
   var built = plane_of(weights[..70], 200)
