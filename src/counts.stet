@@ -9,7 +9,8 @@ import ./moduli { Residue }
 
 const lanes = 32
 const rows = 4
-const entries_per_block = 4096
+const entries_per_block = 8192
+const entries_per_read = 1 << 16
 
 // A sweep goes back to each entry until it's a batch's votes behind, so those should fit the cache.
 const votes_per_batch = 400_000
@@ -29,7 +30,8 @@ pub fn Plane.of<R: Residue>(weights: [Weight], size: Size, prime: R) -> Plane<R>
   var next = 0, votes = 0, coalitions = R.of_int(1)
   while next < light_enough.size {
     // All of a batch is swept as far as its last member needs, so it's small beside those before.
-    batch = first_batch(light_enough[next..], (votes / 8).clamp(entries_per_block, votes_per_batch))
+    batch =
+      first_batch(light_enough[next..], (votes / 16).clamp(entries_per_block, votes_per_batch))
     needed = min((votes + batch.sum()).ceil_div(2).round_up(rows * lanes), size)
     reflect(edit entries[..needed], known, votes, coalitions, prime)
     sweep(edit entries[..needed], batch, entries_per_block, prime)
@@ -65,13 +67,43 @@ pub fn Plane.divide(edit self, weight: Weight) { subtract_shifted(edit @entries,
 //
 // That's the quotient's last entry, less the one `weight` before it. Those two add up to the
 // table's last entry, and dividing as far as them takes only every `weight`th entry.
-pub fn Plane.decisive_counts(self, weights: [Weight]) -> List<Int> {
+pub fn Plane.decisive_counts(
+  self,
+  weights: [Weight],
+  block_size: Size = entries_per_read,
+) -> List<Int> {
+  require block_size > 0
+
+  // Every division goes through a block before any goes on, so it's loaded only once.
   last = @entries.size - 1
-  weights.map(weight => {
-    var quotient = 0
-    for total in last % weight..=last by weight { quotient = @entries[total].int() - quotient }
-    (2 * quotient - @entries[last].int()).floor_mod(@prime.int())
-  })
+  var divisions = weights.map(weight => Division { weight, next: last % weight, quotient: 0 })
+  for start in 0..@entries.size by block_size {
+    so_far = @entries.first_items(start + block_size)
+    for edit division in divisions { division.advance(so_far) }
+  }
+
+  for edit division in divisions { division.finish(@entries) }
+  divisions.map(division => (2 * division.quotient - @entries[last].int()).floor_mod(@prime.int()))
+}
+
+// A division by 1 + x^weight, of every `weight`th entry. `quotient` is its entry before `next`.
+type Division { weight: Weight, next: Size, quotient: Int }
+
+// Goes on four entries at a time, while it can.
+inline fn Division.advance<R: Residue>(edit self, entries: [R]) {
+  step = @weight
+  var next: Int = @next, quotient = @quotient
+  while next + 3 * step < entries.size {
+    added = entries[next + step].int() + entries[next + 3 * step].int()
+    quotient += added - entries[next].int() - entries[next + 2 * step].int()
+    next += 4 * step
+  }
+
+  (@next, @quotient) = (next, quotient)
+}
+
+fn Division.finish<R: Residue>(edit self, entries: [R]) {
+  for total in @next..entries.size by @weight { @quotient = entries[total].int() - @quotient }
 }
 
 // Returns as many of the first members as have at most these votes, but at least one.
@@ -131,7 +163,7 @@ simd fn add_shifted<R: Residue>(edit entries: [R], shift: Weight, prime: R) {
   while end - shift >= rows * lanes {
     start = end - rows * lanes
     var sums = [[prime; lanes]; rows]
-    for row in 0..rows {
+    for row in reverse 0..rows {
       at = start + row * lanes
       for lane in 0..lanes {
         sums[row][lane] = entries[at + lane].plus(entries[at - shift + lane], prime)

@@ -100,6 +100,7 @@ test "long counts divide, by weights on either side of a vector's length" {
 
 test "a decisive count matches a recount" {
   weights = [1, 7, 99, 100, 101, 500] + List.filled(110, 2)
-  expect plane_of(weights, 101).decisive_counts(weights[..7].map(weight => Weight(weight)))
+  levels = weights[..7].map(weight => Weight(weight))
+  expect plane_of(weights, 101).decisive_counts(levels, block_size: each(1, 10, 101, 200))
     == List.filled_by(7, at => remainder_of(plain.recount(weights, 101, at)))
 }
