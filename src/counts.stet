@@ -5,9 +5,10 @@
 // The counts are long, so they're held as remainders (see moduli.stet). A plane has every entry's
 // remainder by one prime, and needs nothing from the others. So it can have a core to itself, and
 // be dropped once it's been read.
+import ./chains
 import ./moduli { Residue }
 
-const lanes = 32
+pub const lanes = 32
 const rows = 4
 const entries_per_block = 8192
 const entries_per_read = 1 << 16
@@ -18,11 +19,12 @@ const votes_per_batch = 400_000
 // A member with no votes would only double every count, so it's left out of the table.
 pub type Weight = Size where it > 0
 
-pub type Plane<R: Residue> { entries: List<R>, prime: R }
+// `is_chained` says whether to add members by chains.stet, which never changes an entry.
+pub type Plane<R: Residue> { entries: List<R>, prime: R, is_chained: Bool }
 
 // Returns the plane for these members, with entries for the totals below `size`. It's quickest if
 // the lightest come first, since it only computes entries for half of the votes that it has so far.
-pub fn Plane.of<R: Residue>(weights: [Weight], size: Size, prime: R) -> Plane<R> {
+pub fn Plane.of<R: Residue>(weights: [Weight], size: Size, prime: R, is_chained: Bool) -> Plane<R> {
   require size > 0
 
   light_enough = weights.filter(weight => weight < size)
@@ -34,7 +36,7 @@ pub fn Plane.of<R: Residue>(weights: [Weight], size: Size, prime: R) -> Plane<R>
       first_batch(light_enough[next..], (votes / 16).clamp(entries_per_block, votes_per_batch))
     needed = min((votes + batch.sum()).ceil_div(2).round_up(rows * lanes), size)
     reflect(edit entries[..needed], known, votes, coalitions, prime)
-    sweep(edit entries[..needed], batch, entries_per_block, prime)
+    sweep(edit entries[..needed], batch, entries_per_block, prime, is_chained)
 
     known = needed
     next += batch.size
@@ -43,7 +45,7 @@ pub fn Plane.of<R: Residue>(weights: [Weight], size: Size, prime: R) -> Plane<R>
   }
 
   reflect(edit entries, known, votes, coalitions, prime)
-  Plane { entries, prime }
+  Plane { entries, prime, is_chained }
 }
 
 // Adds a member for each weight.
@@ -53,7 +55,7 @@ pub fn Plane.multiply(edit self, weights: [Weight]) {
   var next = 0
   while next < light_enough.size {
     batch = first_batch(light_enough[next..], votes_per_batch)
-    sweep(edit @entries, batch, entries_per_block, @prime)
+    sweep(edit @entries, batch, entries_per_block, @prime, @is_chained)
     next += batch.size
   }
 }
@@ -141,19 +143,48 @@ simd fn subtract_reversed<R: Residue>(edit target: [R], source: [R], from: R, pr
 // block is still in the cache when the next member gets to it. Each member trails the one before it
 // by at least its own weight, and so only reads entries that that one has finished. Rounding that
 // up starts every block at a whole vector.
-fn sweep<R: Residue>(edit entries: [R], batch: [Weight], block_size: Size, prime: R) {
+fn sweep<R: Residue>(
+  edit entries: [R],
+  batch: [Weight],
+  block_size: Size,
+  prime: R,
+  is_chained: Bool,
+) {
   require block_size > 0
 
   trail = batch.sum(weight => weight.round_up(lanes))
   for block in reverse -trail.ceil_div(block_size)..entries.size.ceil_div(block_size) {
-    var start = block * block_size
-    for weight in batch {
-      start += weight.round_up(lanes)
-      low = max(start, weight)
-      high = min(start + block_size, entries.size)
-      if low < high { add_shifted(edit entries[low - weight..high], weight, prime) }
+    var start = block * block_size, next = 0
+    while next < batch.size {
+      // A chain needs whole blocks, so it can't start before the plane or run past its end.
+      room = if is_chained and start >= 0 { entries.size - block_size - start } else { 0 }
+      (members, length) = members_within(batch[next..], room)
+      if members > 1 {
+        chained = batch[next..next + members]
+        chains.add_members(edit entries[start..], chained, block_size, prime)
+        start += length
+        next += members
+      } else {
+        weight = batch[next]
+        start += weight.round_up(lanes)
+        low = max(start, weight)
+        high = min(start + block_size, entries.size)
+        if low < high { add_shifted(edit entries[low - weight..high], weight, prime) }
+        next += 1
+      }
     }
   }
+}
+
+// Returns how many of the first members trail a sweep by at most `room`, and how far the last does.
+fn members_within(weights: [Weight], room: Int) -> (Int, Int) {
+  var length = 0
+  for members, weight in weights {
+    if length + weight.round_up(lanes) > room { return (members, length) }
+    length += weight.round_up(lanes)
+  }
+
+  (weights.size, length)
 }
 
 // Adds to each entry the one that was `shift` places before it. It works from the end, and loads

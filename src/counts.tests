@@ -7,7 +7,7 @@ type SmallSize = Int where 1 <= it <= 80
 const test_prime = 65_521
 
 fn plane_of(weights: [Int], size: Size) -> Plane<u16> {
-  Plane.of(weights.map(weight => Weight(weight)), size, u16(test_prime))
+  Plane.of(weights.map(weight => Weight(weight)), size, u16(test_prime), is_chained: false)
 }
 
 fn remainder_of(count: Nat, prime: Int = test_prime) -> Int {
@@ -38,7 +38,8 @@ test "a table that grows over several batches matches one that's whole from the 
   size = each(3000, weights.sum() / 2, weights.sum() / 2 + 1, weights.sum() + 9)
   var whole = plane_of([], size)
   whole.multiply(weights)
-  expect Plane.of(weights, size, u16(test_prime)).entries == whole.entries
+  expect Plane.of(weights, size, u16(test_prime), is_chained: each(false, true)).entries
+    == whole.entries
 }
 
 test "members can be added to a table that already has long counts" {
@@ -51,7 +52,7 @@ test "members can be added to a table that already has long counts" {
 test "a plane of wide remainders multiplies and divides" {
   prime = 4_294_967_291
   weights = List.filled_by(60, at => 1 + at * at % 37)
-  var wide = Plane.of((weights + [3, 50]).map(weight => Weight(weight)), 500, u32(prime))
+  var wide = Plane.of((weights + [3, 50]).map(weight => Weight(weight)), 500, u32(prime), false)
   wide.divide(3)
   wide.divide(50)
   expect wide.entries == plain.table_of(weights, 500).map(count => u32(remainder_of(count, prime)))
@@ -63,6 +64,17 @@ test "a batch has as many members as fit, and at least one" {
   expect first_batch([6, 1], 5) == [6]
 }
 
+fn check_sweep(batch: [Weight], size: Size, block_size: Size, is_chained: Bool) {
+  var swept = List.filled_by(size, at => u16((at * at * 997 + 1) % test_prime))
+  var expected = swept.map(entry => Int(entry))
+  for weight in batch {
+    for at in reverse weight..size { expected[at] += expected[at - weight] }
+  }
+
+  sweep(edit swept, batch, block_size, u16(test_prime), is_chained)
+  expect swept == expected.map(entry => u16(entry % test_prime))
+}
+
 test "a sweep in blocks matches a pass for each member" (
   weights: List<SmallWeight>,
   size: SmallSize,
@@ -70,14 +82,13 @@ test "a sweep in blocks matches a pass for each member" (
 ) {
   scale = each(1, 7)
   batch = weights.first_items(15).map(weight => Weight(weight * scale))
-  var swept = List.filled_by(size * scale, at => u16((at * at * 997 + 1) % test_prime))
-  var expected = swept.map(entry => Int(entry))
-  for weight in batch {
-    for at in reverse weight..expected.size { expected[at] += expected[at - weight] }
-  }
+  check_sweep(batch, size * scale, block_size * scale, is_chained: false)
+}
 
-  sweep(edit swept, batch, block_size * scale, u16(test_prime))
-  expect swept == expected.map(entry => u16(entry % test_prime))
+test "so does one in chains, for every shuffle, and weights shorter and longer than a link" {
+  first = each(1, 9, 17, 25)
+  batch = List.filled_by(8, at => Weight(first + at + at % 3 * at % 4 * 320))
+  check_sweep(batch, 4099, each(1, 2) * chains.entries_per_link, is_chained: true)
 }
 
 test "dividing leaves the table of the others" (weights: List<SmallWeight>, size: SmallSize) {

@@ -1,5 +1,6 @@
 // Works through the table a plane at a time on each core, and restores the long counts.
 import big { Nat }
+import chip { VectorWidth }
 import parallel
 import ./counts { Plane, Weight }
 import ./moduli { Moduli, Residue }
@@ -9,17 +10,26 @@ pub type CountsByWeight = Map<Size, Nat>
 
 // Returns the counts for each assembly, at one threshold. The table is built for the first, and
 // then only the members that differ are divided out of it or multiplied in.
-pub fn decisive_counts(assemblies: [List<Weight>], threshold: Size) -> List<CountsByWeight> {
+pub fn decisive_counts(
+  assemblies: [List<Weight>],
+  threshold: Size,
+  width: VectorWidth,
+) -> List<CountsByWeight> {
   require assemblies.size > 0, threshold > 0
 
   bits = assemblies.map(weights => count_bits(weights, threshold)).max() else 0
-  count_with(assemblies, threshold, Moduli.for_bits(bits))
+  count_with(assemblies, threshold, Moduli.for_bits(bits), width)
 }
 
 // What it takes to reach an assembly from the one before, and the different weights that it has.
 type Stage { leaving: List<Weight>, joining: List<Weight>, levels: List<Weight> }
 
-fn count_with(assemblies: [List<Weight>], threshold: Size, moduli: Moduli) -> List<CountsByWeight> {
+fn count_with(
+  assemblies: [List<Weight>],
+  threshold: Size,
+  moduli: Moduli,
+  width: VectorWidth,
+) -> List<CountsByWeight> {
   stages = List.filled_by(assemblies.size, at => {
     Stage.between(if at == 0 { [] } else { assemblies[at - 1] }, assemblies[at])
   })
@@ -27,9 +37,9 @@ fn count_with(assemblies: [List<Weight>], threshold: Size, moduli: Moduli) -> Li
   are_narrow = moduli.are_narrow()
   by_prime = parallel.map(moduli.primes, prime => {
     if are_narrow {
-      remainders(stages, threshold, u16(prime))
+      remainders(stages, threshold, u16(prime), is_chained: width is :bytes64)
     } else {
-      remainders(stages, threshold, u32(prime))
+      remainders(stages, threshold, u32(prime), is_chained: false)
     }
   })
 
@@ -44,8 +54,13 @@ fn count_with(assemblies: [List<Weight>], threshold: Size, moduli: Moduli) -> Li
 }
 
 // Returns what one plane gives for each level of each stage.
-fn remainders<R: Residue>(stages: [Stage], threshold: Size, prime: R) -> List<List<Int>> {
-  var plane = Plane.of(stages[0].joining, threshold, prime)
+fn remainders<R: Residue>(
+  stages: [Stage],
+  threshold: Size,
+  prime: R,
+  is_chained: Bool,
+) -> List<List<Int>> {
+  var plane = Plane.of(stages[0].joining, threshold, prime, is_chained)
   var found: List<List<Int>> = [plane.decisive_counts(stages[0].levels)]
   for stage in stages[1..] {
     for weight in stage.leaving { plane.divide(weight) }

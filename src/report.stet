@@ -1,6 +1,7 @@
 // Lays out what's printed. The exact numbers come last in each row, since they can have hundreds
 // of digits.
 import big { Nat }
+import chip { VectorWidth }
 import unicode
 import ./banzhaf { Comparison }
 import ./changes { Bloc, Change }
@@ -9,13 +10,14 @@ import ./power { Power }
 import ./roster { Member, Roster }
 
 // Returns the whole output, or fails if one of the changes can't be made.
-pub fn text(assembly: Roster, threshold: Size, wanted: [Change]) -> Text {
+pub fn text(assembly: Roster, threshold: Size, wanted: [Change], width: VectorWidth) -> Text {
   if wanted.is_empty() {
-    return power_now(assembly, threshold, banzhaf.decisive_counts(assembly.weights(), threshold))
+    counts = banzhaf.decisive_counts(assembly.weights(), threshold, width)
+    return power_now(assembly, threshold, counts)
   }
 
   blocs = changes.apply_all(assembly.members, wanted)
-  counts = banzhaf.compare(assembly.weights(), blocs.map(bloc => bloc.weight), threshold)
+  counts = banzhaf.compare(assembly.weights(), blocs.map(bloc => bloc.weight), threshold, width)
   power_now(assembly, threshold, counts.before)
     + "\nAfter the change:\n\n"
     + change_table(blocs, counts)
