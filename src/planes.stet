@@ -1,9 +1,14 @@
 // Works through the table a plane at a time on each core, and restores the long counts.
 import big { Nat }
 import chip { VectorWidth }
-import parallel
 import ./counts { Plane, Weight }
 import ./moduli { Moduli, Residue }
+import ./spread
+
+// Starting the cores takes about as long as adding this many entries, or restoring this many
+// counts.
+const entries_for_cores = 1 << 22
+const levels_for_cores = 100
 
 // The number of coalitions that a member of each weight tips.
 pub type CountsByWeight = Map<Size, Nat>
@@ -35,7 +40,9 @@ fn count_with(
   })
 
   are_narrow = moduli.are_narrow()
-  by_prime = parallel.map(moduli.primes, prime => {
+  is_large = threshold >= entries_for_cores / max(assemblies[0].size, 1) / moduli.primes.size
+  by_prime = spread.filled_by(moduli.primes.size, is_large, at => {
+    prime = moduli.primes[at]
     if are_narrow {
       remainders(stages, threshold, u16(prime), is_chained: width is :bytes64)
     } else {
@@ -45,7 +52,7 @@ fn count_with(
 
   List.filled_by(stages.size, stage => {
     levels = stages[stage].levels
-    found = parallel.filled_by(levels.size, level => {
+    found = spread.filled_by(levels.size, levels.size >= levels_for_cores, level => {
       (Size(levels[level]), moduli.restore(prime => by_prime[prime][stage][level]))
     })
 

@@ -8,6 +8,10 @@ import ./changes { Bloc, Change }
 import ./fraction { Fraction }
 import ./power { Power }
 import ./roster { Member, Roster }
+import ./spread
+
+// Most of a row's time goes on reducing its fractions, which are short if the members are few.
+const rows_for_cores = 100
 
 // Returns the whole output, or fails if one of the changes can't be made.
 pub fn text(assembly: Roster, threshold: Size, wanted: [Change], width: VectorWidth) -> Text {
@@ -35,17 +39,18 @@ fn power_table(members: [Member], total: Size, power: Power) -> Text {
   var rows: List<List<Text>> = [
     ["Member", "Votes", "% of votes", "% of power", "Decisive in", "Exact share"],
   ]
-  for at, member in members {
+  rows += spread.filled_by(members.size, members.size >= rows_for_cores, at => {
+    member = members[at]
     of_votes = Fraction.of(Nat.from_u64(u64(member.weight)), Nat.from_u64(u64(total)))
-    rows.push([
+    [
       member.name,
       "{member.weight}",
       of_votes?.percent_text() else "-",
       power_cell(power, at),
       "{power.counts[at]}",
       power.share(at)?.exact_text() else "-",
-    ])
-  }
+    ].list()
+  })
 
   var lines = unicode.format_table(rows, [:left, :right, :right, :right])
   if power.total.is_zero() {
@@ -65,9 +70,10 @@ fn change_table(blocs: [Bloc], counts: Comparison) -> Text {
       "Exact change",
     ],
   ]
-  for at, bloc in blocs {
+  rows += spread.filled_by(blocs.size, blocs.size >= rows_for_cores, at => {
+    bloc = blocs[at]
     change = share_change(before, after, at)
-    rows.push([
+    [
       bloc.name(),
       "{bloc.weight}",
       if bloc.origins.is_empty() { "new" } else { power_cell(before, at) },
@@ -76,8 +82,8 @@ fn change_table(blocs: [Bloc], counts: Comparison) -> Text {
       "{after.counts[at]}",
       after.share(at)?.exact_text() else "-",
       change?.exact_text() else "-",
-    ])
-  }
+    ].list()
+  })
 
   unicode.format_table(rows, [:left, :right, :right, :right, :right])
 }
