@@ -11,7 +11,12 @@ import ./moduli { Residue }
 pub const lanes = 32
 const rows = 4
 const entries_per_block = 8192
-const entries_per_read = 1 << 16
+
+// Light members are divided through a block that fits the nearest cache. A heavier one would find
+// too few of its entries there to be worth the visit, and so waits for several blocks.
+const entries_per_read = 1 << 14
+const heavy_weight = 2048
+const blocks_per_heavy_read = 8
 
 // A sweep goes back to each entry until it's a batch's votes behind, so those should fit the cache.
 const votes_per_batch = 400_000
@@ -65,7 +70,8 @@ pub fn Plane.multiply(edit self, weights: [Weight]) {
 pub fn Plane.divide(edit self, weight: Weight) { subtract_shifted(edit @entries, weight, @prime) }
 
 // Returns the remainder of the number of coalitions that a member of each weight tips, if the
-// threshold is the table's size. The table has to include those members.
+// threshold is the table's size. The table has to include those members. It's quickest if the
+// lightest come first.
 //
 // That's the quotient's last entry, less the one `weight` before it. Those two add up to the
 // table's last entry, and dividing as far as them takes only every `weight`th entry.
@@ -79,9 +85,11 @@ pub fn Plane.decisive_counts(
   // Every division goes through a block before any goes on, so it's loaded only once.
   last = @entries.size - 1
   var divisions = weights.map(weight => Division { weight, next: last % weight, quotient: 0 })
-  for start in 0..@entries.size by block_size {
-    so_far = @entries.first_items(start + block_size)
-    for edit division in divisions { division.advance(so_far) }
+  light = weights.partition_point(weight => weight < heavy_weight)
+  for block in 1..=@entries.size.ceil_div(block_size) {
+    so_far = @entries.first_items(block * block_size)
+    active = if block % blocks_per_heavy_read == 0 { divisions.size } else { light }
+    for edit division in divisions[..active] { division.advance(so_far) }
   }
 
   for edit division in divisions { division.finish(@entries) }

@@ -115,3 +115,11 @@ test "a decisive count matches a recount" {
   expect plane_of(weights, 101).decisive_counts(levels, block_size: each(1, 10, 101, 200))
     == List.filled_by(7, at => remainder_of(plain.recount(weights, 101, at)))
 }
+
+test "so does that of a heavy member, which is divided several blocks at a time" {
+  weights = [3, 700, heavy_weight, heavy_weight + 1, 2500, 3001, 4100]
+  threshold = 4 * heavy_weight + 1000
+  levels = weights.map(weight => Weight(weight))
+  expect plane_of(weights, threshold).decisive_counts(levels, block_size: each(100, 1100))
+    == plain.enumerate(weights, threshold)
+}
