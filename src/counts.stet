@@ -65,9 +65,28 @@ pub fn Plane.multiply(edit self, weights: [Weight]) {
   }
 }
 
-// Takes out a member of this weight, which the table has to include. The quotient's low entries
-// are the table's own, and each later one is what's left after the one `weight` places before it.
-pub fn Plane.divide(edit self, weight: Weight) { subtract_shifted(edit @entries, weight, @prime) }
+// Takes out a member of each weight, which the table has to include. A quotient's low entries are
+// the table's own, and each later one is what's left after the one `weight` places before it.
+//
+// This is a sweep the other way. Each member waits until the one before has done with an entry.
+pub fn Plane.divide(edit self, weights: [Weight], block_size: Size = entries_per_block) {
+  require block_size > 0
+
+  light_enough = weights.filter(weight => weight < @entries.size)
+  trail = light_enough.sum(weight => weight.round_up(lanes))
+  for block in 0..(@entries.size + trail).ceil_div(block_size) {
+    var start = block * block_size
+    for weight in light_enough {
+      low = max(start, weight)
+      high = min(start + block_size, @entries.size)
+      if low < high {
+        subtract_shifted(edit @entries[low - weight..high], weight, @prime)
+      }
+
+      start -= weight.round_up(lanes)
+    }
+  }
+}
 
 // Returns the remainder of the number of coalitions that a member of each weight tips, if the
 // threshold is the table's size. The table has to include those members. It's quickest if the

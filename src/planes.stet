@@ -70,7 +70,7 @@ fn remainders<R: Residue>(
   var plane = Plane.of(stages[0].joining, threshold, prime, is_chained)
   var found: List<List<Int>> = [plane.decisive_counts(stages[0].levels)]
   for stage in stages[1..] {
-    for weight in stage.leaving { plane.divide(weight) }
+    plane.divide(stage.leaving)
     plane.multiply(stage.joining)
     found.push(plane.decisive_counts(stage.levels))
   }
