@@ -37,8 +37,10 @@ pub fn Plane.of<R: Residue>(weights: [Weight], size: Size, prime: R, is_chained:
   var next = 0, votes = 0, coalitions = R.of_int(1)
   while next < light_enough.size {
     // All of a batch is swept as far as its last member needs, so it's small beside those before.
-    batch =
-      first_batch(light_enough[next..], (votes / 16).clamp(entries_per_block, votes_per_batch))
+    batch = first_batch(
+      light_enough[next..],
+      min(votes / 16, size).clamp(entries_per_block, votes_per_batch),
+    )
     needed = min((votes + batch.sum()).ceil_div(2).round_up(rows * lanes), size)
     reflect(edit entries[..needed], known, votes, coalitions, prime)
     sweep(edit entries[..needed], batch, entries_per_block, prime, is_chained)
@@ -135,15 +137,10 @@ fn Division.finish<R: Residue>(edit self, entries: [R]) {
   for total in @next..entries.size by @weight { @quotient = entries[total].int() - @quotient }
 }
 
-// Returns as many of the first members as have at most these votes, but at least one.
-fn first_batch(weights: [Weight], most_votes: Size) -> [Weight] {
-  var votes = weights[0], members = 1
-  while members < weights.size and votes + weights[members] <= most_votes {
-    votes += weights[members]
-    members += 1
-  }
-
-  weights[..members]
+// Returns as many of the first members as trail a sweep by at most `room`, but at least one.
+fn first_batch(weights: [Weight], room: Size) -> [Weight] {
+  (members, _) = members_within(weights, room)
+  weights[..max(members, 1)]
 }
 
 // Fills in the entries after the first `known`, which have to reach half of the votes. Either a

@@ -58,9 +58,9 @@ test "a plane of wide remainders multiplies and divides" {
 }
 
 test "a batch has as many members as fit, and at least one" {
-  expect first_batch([2, 3, 4], 5) == [2, 3]
-  expect first_batch([2, 3, 4], 9) == [2, 3, 4]
-  expect first_batch([6, 1], 5) == [6]
+  expect first_batch([2, 33, 4], 96) == [2, 33]
+  expect first_batch([2, 33, 4], 128) == [2, 33, 4]
+  expect first_batch([65, 1], 64) == [65]
 }
 
 fn check_sweep(batch: [Weight], size: Size, block_size: Size, is_chained: Bool) {

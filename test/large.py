@@ -1,5 +1,6 @@
 #!/usr/bin/env python3
 """Runs the built program on hundreds of members, and checks it with Python's own long integers."""
+import hashlib
 import os
 import random
 import subprocess
@@ -46,6 +47,20 @@ def count_of_two_kinds(kinds, threshold, weight):
     )
 
 
+def log_normal(members, votes):
+    """Returns a few large weights and many small ones, which add up to `votes`."""
+    generator = random.Random(1)
+    sizes = [generator.lognormvariate(0, 1) for _ in range(members)]
+    total = sum(sizes)
+    weights = [max(1, round(size / total * votes)) for size in sizes]
+    weights[0] += votes - sum(weights)
+    return weights
+
+
+def digest(tables):
+    return hashlib.sha256(repr(tables).encode()).hexdigest()[:16]
+
+
 # 400 members of mixed weights need three fifths, and then two merge and a third splits.
 generator = random.Random(1)
 weights = [generator.randint(1, 300) for _ in range(400)]
@@ -65,3 +80,10 @@ assert counts == [heavy] * 250 + [light] * 350
 
 # 3,000 members with a vote each, whose counts have 900 digits.
 assert run([1] * 3000, 1501) == [[comb(2999, 1500)] * 3000]
+
+# Python would take too long over a shareholders' meeting and a federation. Their digests come from
+# this program's first version, which held the counts as digits and paired halves for each member.
+changes = "--merge m1 m2 --defect m3 100 m4 --split m5 77 new".split()
+assert digest(run(log_normal(800, 12_000_000), 6_000_001, *changes)) == "80d8a5d81ff1afa1"
+states = log_normal(51, 330_000_000)
+assert digest(run(states, 165_000_001)) == "fa18d50d1d874895"
