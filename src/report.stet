@@ -39,7 +39,7 @@ fn power_table(members: [Member], total: Size, power: Power) -> Text {
   var rows: List<List<Text>> = [
     ["Member", "Votes", "% of votes", "% of power", "Decisive in", "Exact share"],
   ]
-  rows += spread.filled_by(members.size, members.size >= rows_for_cores, at => {
+  rows.append(spread.filled_by(members.size, members.size >= rows_for_cores, at => {
     member = members[at]
     of_votes = Fraction.of(Nat.from_u64(u64(member.weight)), Nat.from_u64(u64(total)))
     [
@@ -50,7 +50,7 @@ fn power_table(members: [Member], total: Size, power: Power) -> Text {
       "{power.counts[at]}",
       power.share(at)?.exact_text() else "-",
     ].list()
-  })
+  }))
 
   var lines = unicode.format_table(rows, [:left, :right, :right, :right])
   if power.total.is_zero() {
@@ -70,7 +70,7 @@ fn change_table(blocs: [Bloc], counts: Comparison) -> Text {
       "Exact change",
     ],
   ]
-  rows += spread.filled_by(blocs.size, blocs.size >= rows_for_cores, at => {
+  rows.append(spread.filled_by(blocs.size, blocs.size >= rows_for_cores, at => {
     bloc = blocs[at]
     change = share_change(before, after, at)
     [
@@ -83,7 +83,7 @@ fn change_table(blocs: [Bloc], counts: Comparison) -> Text {
       after.share(at)?.exact_text() else "-",
       change?.exact_text() else "-",
     ].list()
-  })
+  }))
 
   unicode.format_table(rows, [:left, :right, :right, :right, :right])
 }
