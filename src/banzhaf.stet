@@ -11,7 +11,7 @@ pub fn decisive_counts(
   threshold: Size,
   width: VectorWidth = :bytes64,
 ) -> List<Nat> {
-  tested claim follows_weight(weights, result)
+  claim follows_weight(weights, result)
 
   unit = common_unit(weights)
   size = table_size(Size(weights.sum()), threshold, unit)
@@ -34,7 +34,7 @@ pub fn compare(
 ) -> Comparison {
   require before.sum() == after.sum()
 
-  tested claim follows_weight(before, result.before), follows_weight(after, result.after)
+  claim follows_weight(before, result.before), follows_weight(after, result.after)
 
   unit = common_unit(before + after)
   size = table_size(Size(before.sum()), threshold, unit)
@@ -106,7 +106,7 @@ fn read_counts(found: CountsByWeight, weights: [Size], unit: Weight) -> List<Nat
 
 // Calls `count_of` once for each different weight. It counts among the members that have votes.
 fn count_each(weights: [Size], count_of: fn(Weight) -> Nat) -> List<Nat> {
-  tested claim follows_weight(weights, result)
+  claim follows_weight(weights, result)
 
   // Each member with no votes may be in or out of any coalition, and so doubles the counts.
   voteless = weights.count(weight => weight == 0)
