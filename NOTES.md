@@ -10,6 +10,10 @@
   one. Either way they vote as a bloc.
 - **Must it be one table, even where that would take gigabytes for a few members?** No: there it
   counts another way, with the same answers (README.md, "How it counts").
+- **Must all of the table be in memory at once, and must each division be stored in it?** No. Each
+  core holds the table's remainders by one prime at a time. A change divides its members out in
+  place. To read a member's count, the same division runs over the same table, but keeps only the
+  latest entry of the quotient, so there's nothing to multiply back.
 
 ## Rules that must always hold
 1. A member's count is exactly the number of coalitions that lose without it and win with it.

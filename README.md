@@ -44,18 +44,24 @@ out in place. A change divides out and multiplies in just the members that it to
 src/counts.stet describes the layout.
 
 The table has an entry for each vote up to the threshold, or up to the votes that block it if those
-are fewer, after dividing by any factor that all the weights share. An entry takes about 10 bytes
-for every 48 members. If that would be over 4 million entries and there are only a few dozen
-members, it pairs up the coalitions of each half of them instead (src/halves.stet). Hundreds of
-members with hundreds of millions of votes still need many gigabytes. On 4 cores:
+are fewer, after dividing by any factor that all the weights share. Its long counts are held as
+remainders by enough primes to restore them exactly, about one for every 16 members. Each core works
+on one prime's plane at a time, so memory is 2 bytes an entry for each core, or 4 if the counts may
+have over 45,000 bits. Set `STET_CORES` to use fewer cores, and so less memory.
+
+If the table would have over 4 million entries and there are only a few dozen members, it pairs up
+the coalitions of each half of them instead (src/halves.stet). Any more members than that, with
+hundreds of millions of votes, still need hundreds of megabytes for each core. On 4 cores with
+AVX-512, for weights that are drawn log-normally, apart from the 10,000 equal ones:
 
 | Members | Votes | Time | Memory |
 |-:|-:|-:|-:|
-| 500 | 250,000 | 0.1 s | 17 MB |
-| 500 | 2.5 million | 0.5 s | 140 MB |
-| 900 | 9 million | 6 s | 830 MB |
-| 10,000 | 10,000 | 0.6 s | 100 MB |
-| 27 | 450 million | 0.02 s | 17 MB |
+| 500 | 250,000 | 0.01 s | 5 MB |
+| 500 | 2.5 million | 0.04 s | 13 MB |
+| 800, with three changes | 12 million | 0.4 s | 53 MB |
+| 10,000 | 10,000 | 0.25 s | 105 MB |
+| 27 | 450 million | 0.001 s | 3 MB |
+| 51 | 330 million | 0.04 s | 12 MB |
 
 ## What's proved, checked and tested
 **Proved of the program,** whatever counts are found:
@@ -74,8 +80,9 @@ block gives the same answer.
 **Checked on every run:** a heavier member's count is never less than a lighter one's. The program
 would stop before printing one that was.
 
-**Only tested:** that the counts are the true ones, before and after a change. They're
-compared with the definition and with trying every coalition for small assemblies, with a plain
-table for 100 to 150 members, and with Python's integers for up to 3,000. Reading the input, which
-votes a change moves, which changes are refused, the figures that compare before with after, and
-turning numbers into rows of text are only tested too.
+**Only tested:** that the counts are the true ones, before and after a change, which includes that
+enough primes are used. They're compared with the definition and with trying every coalition for
+small assemblies, with a plain pairing of halves for 17 members, with a plain table for up to 150,
+with Python's integers for up to 3,000, and with what this program's first version found for 800
+members and for 51. Reading the input, which votes a change moves, which changes are refused, the
+figures that compare before with after, and turning numbers into rows of text are only tested too.
