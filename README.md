@@ -72,6 +72,7 @@ AVX-512, for weights that are drawn log-normally, apart from the 10,000 equal on
 - A percentage is rounded to the nearest 0.0001, except that only zero is rounded to zero, and one
   just short of 100 may be shown as `>99.9999`.
 - Changes that are accepted neither make nor lose a vote.
+- The step that's done differently with AVX-512 gives the same entries as it does without.
 
 **Proved of the definition** of a count, in src/definition.stet: equal weights get equal power, a
 heavier member never gets less, any member can be divided out, and counting against the votes that

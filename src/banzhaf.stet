@@ -1,16 +1,11 @@
 // Counts the coalitions that each member can tip, from one table that's as small as it can be.
 import big { Nat }
-import chip { VectorWidth }
 import ./counts { Weight }
 import ./halves
 import ./planes { CountsByWeight }
 
-// Returns each member's count, in the order of `weights`. `width` changes only the speed.
-pub fn decisive_counts(
-  weights: [Size],
-  threshold: Size,
-  width: VectorWidth = :bytes64,
-) -> List<Nat> {
+// Returns each member's count, in the order of `weights`.
+pub fn decisive_counts(weights: [Size], threshold: Size) -> List<Nat> {
   claim follows_weight(weights, result)
 
   unit = common_unit(weights)
@@ -18,7 +13,7 @@ pub fn decisive_counts(
   if size == 0 { return no_power(weights) }
   if needs_halves(weights, size) { return count_by_halves(weights, unit, size) }
 
-  found = planes.decisive_counts([in_units(weights, unit)], size, width)
+  found = planes.decisive_counts([in_units(weights, unit)], size)
   read_counts(found[0], weights, unit)
 }
 
@@ -26,12 +21,7 @@ pub data Comparison { before: List<Nat>, after: List<Nat> }
 
 // Returns the counts for two ways of holding the same votes. The table is built once, and then
 // only the members that differ are divided out of it or multiplied in.
-pub fn compare(
-  before: [Size],
-  after: [Size],
-  threshold: Size,
-  width: VectorWidth = :bytes64,
-) -> Comparison {
+pub fn compare(before: [Size], after: [Size], threshold: Size) -> Comparison {
   require before.sum() == after.sum()
 
   claim follows_weight(before, result.before), follows_weight(after, result.after)
@@ -49,7 +39,7 @@ pub fn compare(
     }
   }
 
-  found = planes.decisive_counts([in_units(before, unit), in_units(after, unit)], size, width)
+  found = planes.decisive_counts([in_units(before, unit), in_units(after, unit)], size)
   Comparison {
     before: read_counts(found[0], before, unit),
     after: read_counts(found[1], after, unit),

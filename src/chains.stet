@@ -1,13 +1,16 @@
 // Adds several members to a plane with the entries held in registers. In a sweep, the entries that
-// one member has just finished are the ones that the next adds to its own, so they needn't be
-// loaded again. They're moved into line by a shuffle, and every load and store is a whole vector.
-//
-// That takes AVX-512 and 16-bit entries. Anywhere else it gives the same answers, but slowly.
+// one member has just finished are the ones that the next adds to its own. With AVX-512 they
+// needn't be loaded again: a shuffle moves them into line, and every load and store is a whole
+// vector.
 import ./counts { Weight, lanes }
 import ./moduli { Residue }
 
 const rows = 16
 pub const entries_per_link = rows * lanes
+
+// A link of the chain, and the row after it.
+type Held<R> = [[R; lanes]; rows + 1]
+type Offset = Int where 0 <= it < lanes
 
 // Adds each member to one block of `entries`. The first block only supplies the first member, and
 // each later one is its member's weight further on, rounded up to a whole vector.
@@ -19,57 +22,119 @@ pub simd fn add_members<R: Residue>(
 ) {
   require block_size % entries_per_link == 0
 
-  var lane_numbers = [u16(0); lanes]
-  for lane in 0..lanes { lane_numbers[lane] = u16(lane) }
-
   for link in reverse 0..block_size / entries_per_link {
     var start: Size = link * entries_per_link, held = [[prime; lanes]; rows + 1]
-    load_rows(edit held, 0, rows, entries[start..start + entries_per_link])
+    load_link(edit held, entries[start..start + entries_per_link], 0)
     for weight in batch {
-      // Rounding the weight up takes the shuffle this far into the row after the held ones.
-      excess = u16(-weight & (lanes - 1))
-      end = start + entries_per_link
-      load_rows(edit held, rows, 1, entries[end..end + lanes])
+      invariant start + entries_per_link <= entries.size
+      invariant holds(held, rows, entries[start..], 0)
 
-      var picks = [u16(0); lanes]
-      for lane in 0..lanes { picks[lane] = lane_numbers[lane] + excess }
+      // Rounding the weight up takes the member this far into the row after the link.
+      excess = -weight & (lanes - 1)
+      source = entries[start..start + entries_per_link + lanes]
+      for lane in 0..lanes { held[rows][lane] = source[entries_per_link + lane] }
+      shift_link(edit held, source, excess)
 
       start += weight + excess
-      add_shuffled(edit entries[start..start + entries_per_link], edit held, picks, prime)
+      add_link(edit entries[start..start + entries_per_link], edit held, prime)
     }
   }
 }
 
-inline fn load_rows<R: Residue>(
-  edit held: [[R; lanes]; rows + 1],
-  first: Size,
-  count: Size,
-  source: [R],
-) {
-  require first + count <= rows + 1, source.size == count * lanes
+// The first `count` rows have the entries of `source` from `offset` on.
+spec fn holds<R: Residue>(held: Held<R>, count: Int, source: [R], offset: Int) -> Bool {
+  0 <= count <= rows + 1
+    and offset >= 0
+    and offset + count * lanes <= source.size
+    and every row in 0..count {
+      every lane in 0..lanes {
+        identical(held[row][lane], source[offset + row * lanes + lane])
+      }
+    }
+}
 
-  for row in 0..count {
-    for lane in 0..lanes { held[first + row][lane] = source[row * lanes + lane] }
+inline fn load_link<R: Residue>(edit held: Held<R>, source: [R], offset: Offset) {
+  require offset + entries_per_link <= source.size
+
+  claim holds(held, rows, source, offset), identical(held[rows], old held[rows])
+
+  for row in 0..rows {
+    for lane in 0..lanes { held[row][lane] = source[offset + row * lanes + lane] }
   }
 }
 
-// Adds to each row of `target` the lanes that `picks` names in its held row and the next, and then
-// holds the sums.
-inline fn add_shuffled<R: Residue>(
-  edit target: [R],
-  edit held: [[R; lanes]; rows + 1],
-  picks: [u16; lanes],
-  prime: R,
-) {
-  require target.size == entries_per_link
+// Moves the link `offset` entries along `source`, all of which it holds.
+inline fn shift_link<R: Residue>(edit held: Held<R>, source: [R], offset: Offset) {
+  proved require holds(held, rows + 1, source, 0)
+
+  claim same as load_link
+
+  if has_avx512() { shuffle_link(edit held, offset) } else { load_link(edit held, source, offset) }
+}
+
+inline fn shuffle_link<R: Residue>(edit held: Held<R>, offset: Offset) {
+  claim identical(held[rows], old held[rows])
+  claim every row in 0..rows {
+    is_shuffle(held[row], old held[row], old held[row + 1], offset)
+  }
+
+  var picks = [u16(0); lanes]
+  for lane in 0..lanes {
+    invariant every done in 0..lane { picks[done] == done + offset }
+
+    picks[lane] = u16(lane) + u16(offset)
+  }
 
   for row in 0..rows {
-    var pair = [prime; 2 * lanes]
-    for lane in 0..lanes { pair[lane] = held[row][lane] }
-    for lane in 0..lanes { pair[lanes + lane] = held[row + 1][lane] }
+    invariant every later in row..=rows { identical(held[later], old held[later]) }
+    invariant every done in 0..row {
+      is_shuffle(held[done], old held[done], old held[done + 1], offset)
+    }
+
+    held[row] = shuffled(held[row], held[row + 1], picks)
+  }
+}
+
+spec fn is_shuffle<R: Residue>(
+  row: [R; lanes],
+  low: [R; lanes],
+  high: [R; lanes],
+  offset: Offset,
+) -> Bool {
+  every lane in 0..lanes { identical(row[lane], lane_of(low, high, lane + offset)) }
+}
+
+spec fn lane_of<R: Residue>(low: [R; lanes], high: [R; lanes], lane: Int) -> R {
+  require 0 <= lane < 2 * lanes
+
+  if lane < lanes { low[lane] } else { high[lane - lanes] }
+}
+
+inline fn shuffled<R: Residue>(
+  low: [R; lanes],
+  high: [R; lanes],
+  picks: [u16; lanes],
+) -> [R; lanes] {
+  proved require every lane in 0..lanes { picks[lane] < 2 * lanes }
+
+  claim every lane in 0..lanes { identical(result[lane], lane_of(low, high, picks[lane])) }
+
+  var pair = [low[0]; 2 * lanes], row = low
+  for lane in 0..lanes { pair[lane] = low[lane] }
+  for lane in 0..lanes { pair[lanes + lane] = high[lane] }
+  for lane in 0..lanes { row[lane] = pair[Int(picks[lane])] }
+  row
+}
+
+// Adds the link to `target`, and then holds the sums.
+inline fn add_link<R: Residue>(edit target: [R], edit held: Held<R>, prime: R) {
+  require target.size == entries_per_link
+
+  claim holds(held, rows, target, 0)
+
+  for row in 0..rows {
     for lane in 0..lanes {
-      picked = pair[Int(picks[lane] & (2 * lanes - 1))]
-      held[row][lane] = picked.plus(target[row * lanes + lane], prime)
+      held[row][lane] = held[row][lane].plus(target[row * lanes + lane], prime)
     }
 
     for lane in 0..lanes { target[row * lanes + lane] = held[row][lane] }

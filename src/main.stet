@@ -2,7 +2,6 @@
 //
 // Exits with 1 for a mistake in the members or in a change, with 2 for a wrong option or input that
 // can't be read, and with 3 if output was lost.
-import chip { Chip }
 import cli
 import io
 import system
@@ -47,7 +46,7 @@ fn read_roster(file: cli.File?) -> Roster {
 fn run(options: Options) {
   assembly = read_roster(options.file)
   threshold = options.threshold else (assembly.total / 2 + 1)
-  output = report.text(assembly, threshold, options.changes, Chip.vector_width()) catch refusal {
+  output = report.text(assembly, threshold, options.changes) catch refusal {
     fail Failure { exit_code: 1, message: refusal.message() }
   }
 

@@ -1,6 +1,5 @@
 // Works through the table a plane at a time on each core, and restores the long counts.
 import big { Nat }
-import chip { VectorWidth }
 import ./counts { Plane, Weight }
 import ./moduli { Moduli, Residue }
 import ./spread
@@ -15,26 +14,17 @@ pub type CountsByWeight = Map<Size, Nat>
 
 // Returns the counts for each assembly, at one threshold. The table is built for the first, and
 // then only the members that differ are divided out of it or multiplied in.
-pub fn decisive_counts(
-  assemblies: [List<Weight>],
-  threshold: Size,
-  width: VectorWidth,
-) -> List<CountsByWeight> {
+pub fn decisive_counts(assemblies: [List<Weight>], threshold: Size) -> List<CountsByWeight> {
   require assemblies.size > 0, threshold > 0
 
   bits = assemblies.map(weights => count_bits(weights, threshold)).max() else 0
-  count_with(assemblies, threshold, Moduli.for_bits(bits), width)
+  count_with(assemblies, threshold, Moduli.for_bits(bits))
 }
 
 // What it takes to reach an assembly from the one before, and the different weights that it has.
 type Stage { leaving: List<Weight>, joining: List<Weight>, levels: List<Weight> }
 
-fn count_with(
-  assemblies: [List<Weight>],
-  threshold: Size,
-  moduli: Moduli,
-  width: VectorWidth,
-) -> List<CountsByWeight> {
+fn count_with(assemblies: [List<Weight>], threshold: Size, moduli: Moduli) -> List<CountsByWeight> {
   stages = List.filled_by(assemblies.size, at => {
     Stage.between(if at == 0 { [] } else { assemblies[at - 1] }, assemblies[at])
   })
@@ -43,8 +33,10 @@ fn count_with(
   is_large = threshold >= entries_for_cores / max(assemblies[0].size, 1) / moduli.primes.size
   by_prime = spread.filled_by(moduli.primes.size, is_large, at => {
     prime = moduli.primes[at]
+
+    // A chain's shuffle is quick only for 16-bit entries.
     if are_narrow {
-      remainders(stages, threshold, u16(prime), is_chained: width is :bytes64)
+      remainders(stages, threshold, u16(prime), is_chained: true)
     } else {
       remainders(stages, threshold, u32(prime), is_chained: false)
     }

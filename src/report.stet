@@ -1,7 +1,6 @@
 // Lays out what's printed. The exact numbers come last in each row, since they can have hundreds
 // of digits.
 import big { Nat }
-import chip { VectorWidth }
 import unicode
 import ./banzhaf { Comparison }
 import ./changes { Bloc, Change }
@@ -14,14 +13,14 @@ import ./spread
 const rows_for_cores = 100
 
 // Returns the whole output, or fails if one of the changes can't be made.
-pub fn text(assembly: Roster, threshold: Size, wanted: [Change], width: VectorWidth) -> Text {
+pub fn text(assembly: Roster, threshold: Size, wanted: [Change]) -> Text {
   if wanted.is_empty() {
-    counts = banzhaf.decisive_counts(assembly.weights(), threshold, width)
+    counts = banzhaf.decisive_counts(assembly.weights(), threshold)
     return power_now(assembly, threshold, counts)
   }
 
   blocs = changes.apply_all(assembly.members, wanted)
-  counts = banzhaf.compare(assembly.weights(), blocs.map(bloc => bloc.weight), threshold, width)
+  counts = banzhaf.compare(assembly.weights(), blocs.map(bloc => bloc.weight), threshold)
   power_now(assembly, threshold, counts.before)
     + "\nAfter the change:\n\n"
     + change_table(blocs, counts)
