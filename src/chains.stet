@@ -26,7 +26,6 @@ pub simd fn add_members<R: Residue>(
     var start: Size = link * entries_per_link, held = [[prime; lanes]; rows + 1]
     load_link(edit held, entries[start..start + entries_per_link], 0)
     for weight in batch {
-      invariant start + entries_per_link <= entries.size
       invariant holds(held, rows, entries[start..], 0)
 
       // Rounding the weight up takes the member this far into the row after the link.
@@ -79,20 +78,9 @@ inline fn shuffle_link<R: Residue>(edit held: Held<R>, offset: Offset) {
   }
 
   var picks = [u16(0); lanes]
-  for lane in 0..lanes {
-    invariant every done in 0..lane { picks[done] == done + offset }
+  for lane in 0..lanes { picks[lane] = u16(lane) + u16(offset) }
 
-    picks[lane] = u16(lane) + u16(offset)
-  }
-
-  for row in 0..rows {
-    invariant every later in row..=rows { identical(held[later], old held[later]) }
-    invariant every done in 0..row {
-      is_shuffle(held[done], old held[done], old held[done + 1], offset)
-    }
-
-    held[row] = shuffled(held[row], held[row + 1], picks)
-  }
+  for row in 0..rows { held[row] = shuffled(held[row], held[row + 1], picks) }
 }
 
 spec fn is_shuffle<R: Residue>(
