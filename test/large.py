@@ -4,6 +4,8 @@ import hashlib
 import os
 import random
 import subprocess
+from bisect import bisect_left
+from collections import Counter
 from fractions import Fraction
 from math import comb
 
@@ -34,6 +36,32 @@ def recount(weights, threshold, member):
         product = (product + (product << width * weight)) & below_threshold
     tipped = product >> width * max(threshold - weights[member], 0)
     return sum((tipped >> width * at) % (1 << width) for at in range(weights[member]))
+
+
+def pair_halves(weights, threshold, member):
+    """Counts from the sorted totals of each half of the others."""
+    others = weights[:member] + weights[member + 1:]
+    left, right = totals_of(others[::2]), sorted(totals_of(others[1::2]))
+    least = threshold - weights[member]
+    return sum(
+        bisect_left(right, threshold - total) - bisect_left(right, least - total) for total in left
+    )
+
+
+def totals_of(weights):
+    totals = [0]
+    for weight in weights:
+        totals += [total + weight for total in totals]
+    return totals
+
+
+def count_by_total(weights, threshold, member):
+    """Counts the others' coalitions at each total that they have. It suits weights that repeat."""
+    coalitions = Counter({0: 1})
+    for weight in weights[:member] + weights[member + 1:]:
+        coalitions += {total + weight: count for total, count in coalitions.items()}
+    least = threshold - weights[member]
+    return sum(count for total, count in coalitions.items() if least <= total < threshold)
 
 
 def count_of_two_kinds(kinds, threshold, weight):
@@ -80,6 +108,23 @@ assert counts == [heavy] * 250 + [light] * 350
 
 # 3,000 members with a vote each, whose counts have 900 digits.
 assert run([1] * 3000, 1501) == [[comb(2999, 1500)] * 3000]
+
+# 34 members hold the most votes that there can be, and then two merge and a third splits. The
+# thresholds are a majority, a tie, two thirds and each end.
+weights = log_normal(34, 1 << 56)
+changed = [weights[0] + weights[1], weights[2] - 12345] + weights[3:] + [12345]
+for threshold in [(1 << 55) + 1, 1 << 55, (2 << 56) // 3, 1, 1 << 56]:
+    tables = run(weights, threshold, "--merge", "m0", "m1", "--split", "m2", "12345", "new")
+    for members, counts in zip([weights, changed], tables, strict=True):
+        for member in [0, 1, 17, 33]:
+            assert counts[member] == pair_halves(members, threshold, member)
+
+# So do the most members whose halves are paired, and an odd number, with weights that repeat.
+for members, threshold in [(62, (1 << 55) + 1), (62, 1 << 55), (55, (2 << 56) // 3)]:
+    weights = [(1 << 56) // members + at % 3 - 1 for at in range(members)]
+    weights[-1] += (1 << 56) - sum(weights)
+    [counts] = run(weights, threshold)
+    assert counts == [count_by_total(weights, threshold, member) for member in range(members)]
 
 # Python would take too long over a shareholders' meeting and a federation. Their digests come from
 # this program's first version, which held the counts as digits and paired halves for each member.
