@@ -1,30 +1,12 @@
 #!/usr/bin/env python3
 """Runs the built program on hundreds of members, and checks it with Python's own long integers."""
-import hashlib
-import os
 import random
-import subprocess
 from bisect import bisect_left
 from collections import Counter
-from fractions import Fraction
 from math import comb
 
-
-def run(weights, threshold, *changes):
-    """Returns the counts in each table that's printed, once its shares have been checked."""
-    members = "".join(f"m{at} {weight}\n" for at, weight in enumerate(weights))
-    command = [os.environ["PROGRAM"], "--threshold", str(threshold), *changes]
-    output = subprocess.run(command, input=members, stdout=subprocess.PIPE, text=True, check=True)
-    tables = []
-    for block, count_column in zip(output.stdout.split("\n\n")[1::2], [-2, -3]):
-        rows = [line.split() for line in block.splitlines()[1:]]
-        counts = [int(row[count_column]) for row in rows]
-        shares = [Fraction(row[count_column + 1]) for row in rows]
-        total = sum(counts)
-        assert shares == [Fraction(count, total) for count in counts]
-        assert sum(shares) == 1
-        tables.append(counts)
-    return tables
+from helpers import FEDERATION, FEDERATION_DIGEST, MEETING, MEETING_CHANGES, MEETING_DIGEST
+from helpers import digest, log_normal, run
 
 
 def recount(weights, threshold, member):
@@ -75,20 +57,6 @@ def count_of_two_kinds(kinds, threshold, weight):
     )
 
 
-def log_normal(members, votes):
-    """Returns a few large weights and many small ones, which add up to `votes`."""
-    generator = random.Random(1)
-    sizes = [generator.lognormvariate(0, 1) for _ in range(members)]
-    total = sum(sizes)
-    weights = [max(1, round(size / total * votes)) for size in sizes]
-    weights[0] += votes - sum(weights)
-    return weights
-
-
-def digest(tables):
-    return hashlib.sha256(repr(tables).encode()).hexdigest()[:16]
-
-
 # 400 members of mixed weights need three fifths, and then two merge and a third splits.
 generator = random.Random(1)
 weights = [generator.randint(1, 300) for _ in range(400)]
@@ -126,9 +94,7 @@ for members, threshold in [(62, (1 << 55) + 1), (62, 1 << 55), (55, (2 << 56) //
     [counts] = run(weights, threshold)
     assert counts == [count_by_total(weights, threshold, member) for member in range(members)]
 
-# Python would take too long over a shareholders' meeting and a federation. Their digests come from
-# this program's first version, which held the counts as digits and paired halves for each member.
-changes = "--merge m1 m2 --defect m3 100 m4 --split m5 77 new".split()
-assert digest(run(log_normal(800, 12_000_000), 6_000_001, *changes)) == "80d8a5d81ff1afa1"
-states = log_normal(51, 330_000_000)
-assert digest(run(states, 165_000_001)) == "fa18d50d1d874895"
+# A shareholders' meeting and a federation take Python too long for every run, so these are digests
+# of their counts. They came from this program's first version, and slow/loads.py recounts them.
+assert digest(run(MEETING, 6_000_001, *MEETING_CHANGES)) == MEETING_DIGEST
+assert digest(run(FEDERATION, 165_000_001)) == FEDERATION_DIGEST

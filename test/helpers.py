@@ -1,0 +1,45 @@
+"""What the scripts share: running the built program, and the two loads that it was tuned for."""
+import hashlib
+import os
+import random
+import subprocess
+from fractions import Fraction
+
+
+def run(weights, threshold, *changes):
+    """Returns the counts in each table that's printed, once its shares have been checked."""
+    members = "".join(f"m{at} {weight}\n" for at, weight in enumerate(weights))
+    command = [os.environ["PROGRAM"], "--threshold", str(threshold), *changes]
+    output = subprocess.run(command, input=members, stdout=subprocess.PIPE, text=True, check=True)
+    tables = []
+    for block, count_column in zip(output.stdout.split("\n\n")[1::2], [-2, -3]):
+        rows = [line.split() for line in block.splitlines()[1:]]
+        counts = [int(row[count_column]) for row in rows]
+        shares = [Fraction(row[count_column + 1]) for row in rows]
+        total = sum(counts)
+        assert shares == [Fraction(count, total) for count in counts]
+        assert sum(shares) == 1
+        tables.append(counts)
+    return tables
+
+
+def log_normal(members, votes):
+    """Returns a few large weights and many small ones, which add up to `votes`."""
+    generator = random.Random(1)
+    sizes = [generator.lognormvariate(0, 1) for _ in range(members)]
+    total = sum(sizes)
+    weights = [max(1, round(size / total * votes)) for size in sizes]
+    weights[0] += votes - sum(weights)
+    return weights
+
+
+def digest(tables):
+    return hashlib.sha256(repr(tables).encode()).hexdigest()[:16]
+
+
+MEETING = log_normal(800, 12_000_000)
+MEETING_CHANGES = "--merge m1 m2 --defect m3 100 m4 --split m5 77 new".split()
+MEETING_DIGEST = "80d8a5d81ff1afa1"
+
+FEDERATION = log_normal(51, 330_000_000)
+FEDERATION_DIGEST = "fa18d50d1d874895"
