@@ -3,7 +3,8 @@
 // needn't be loaded again: a shuffle moves them into line, and every load and store is a whole
 // vector.
 import ./counts { Weight, lanes }
-import ./moduli { Residue }
+import ./moduli { Residue, sum_mod }
+import ./sweeps { Sweep, trail_of }
 
 const rows = 16
 pub const entries_per_link = rows * lanes
@@ -19,14 +20,25 @@ pub simd fn add_members<R: Residue>(
   batch: [Weight],
   block_size: Size,
   prime: R,
+  sweep: ProofOnly<Sweep>,
 ) {
   require block_size % entries_per_link == 0
+  proved require sweep.batch == batch, sweep.prime == prime.int(), sweep.prime > 0
+  proved require sweep.is_at(entries, block_size)
+
+  claim sweep.is_at(entries, 0)
 
   for link in reverse 0..block_size / entries_per_link {
+    invariant sweep.is_at(entries, link * entries_per_link)
+
+    spec front = link * entries_per_link
+    proof sweeps.block_starts(sweep, entries, front, entries_per_link)
     var start: Size = link * entries_per_link, held = [[prime; lanes]; rows + 1]
     load_link(edit held, entries[start..start + entries_per_link], 0)
-    for weight in batch {
+    for done, weight in batch {
+      invariant start == front + trail_of(batch[..done])
       invariant holds(held, rows, entries[start..], 0)
+      invariant sweep.has_reached(entries, front, entries_per_link, done)
 
       // Rounding the weight up takes the member this far into the row after the link.
       excess = -weight & (lanes - 1)
@@ -34,9 +46,20 @@ pub simd fn add_members<R: Residue>(
       for lane in 0..lanes { held[rows][lane] = source[entries_per_link + lane] }
       shift_link(edit held, source, excess)
 
+      prove weight + excess == sweeps.padded(weight)
+      proof sweeps.trail_splits(batch, done, done + 1)
+      spec before = entries
       start += weight + excess
+      prove holds(held, rows, before, start - weight)
+      spec link_held = held
       add_link(edit entries[start..start + entries_per_link], edit held, prime)
+      proof {
+        link_is_added(link_held, before, entries, start, weight, prime)
+        sweeps.one_more_member(sweep, before, entries, front, entries_per_link, done)
+      }
     }
+
+    proof sweeps.block_ends(sweep, entries, front, entries_per_link)
   }
 }
 
@@ -118,7 +141,7 @@ inline fn shuffled<R: Residue>(
 inline fn add_link<R: Residue>(edit target: [R], edit held: Held<R>, prime: R) {
   require target.size == entries_per_link
 
-  claim holds(held, rows, target, 0)
+  claim holds(held, rows, target, 0), is_sum(target, old held, old target, prime)
 
   for row in 0..rows {
     for lane in 0..lanes {
@@ -126,5 +149,40 @@ inline fn add_link<R: Residue>(edit target: [R], edit held: Held<R>, prime: R) {
     }
 
     for lane in 0..lanes { target[row * lanes + lane] = held[row][lane] }
+  }
+}
+
+spec fn is_sum<R: Residue>(sums: [R], held: Held<R>, target: [R], prime: R) -> Bool {
+  sums.size == entries_per_link and target.size == entries_per_link and every row in 0..rows {
+    every lane in 0..lanes {
+      identical(sums[row * lanes + lane], held[row][lane].plus(target[row * lanes + lane], prime))
+    }
+  }
+}
+
+proof fn link_is_added<R: Residue>(
+  held: Held<R>,
+  before: [R],
+  after: [R],
+  start: Int,
+  weight: Size,
+  prime: R,
+) {
+  spec end = start + entries_per_link
+
+  require weight <= start, end <= before.size, after.size == before.size
+  require every at in 0..before.size { before[at].int() < prime.int() }
+  require holds(held, rows, before, start - weight)
+  require is_sum(after[start..end], held, before[start..end], prime)
+  require every at in 0..after.size { start <= at < end or identical(after[at], before[at]) }
+
+  claim sweeps.adds_shifted(before, after, weight, start, end, prime.int())
+
+  prove every at in start..end {
+    after[at].int() == sum_mod(before[at].int(), before[at - weight].int(), prime.int())
+  } by {
+    (row, lane) = ((at - start) / lanes, (at - start) % lanes)
+    prove identical(held[row][lane], before[at - weight])
+    prove identical(after[start..end][row * lanes + lane], held[row][lane].plus(before[at], prime))
   }
 }

@@ -6,7 +6,9 @@
 // remainder by one prime, and needs nothing from the others. So it can have a core to itself, and
 // be dropped once it's been read.
 import ./chains
-import ./moduli { Residue }
+import ./model { is_table }
+import ./moduli { Residue, sum_mod }
+import ./sweeps { Sweep, trail_of }
 
 pub const lanes = 32
 const rows = 4
@@ -24,47 +26,98 @@ const votes_per_batch = 400_000
 // A member with no votes would only double every count, so it's left out of the table.
 pub type Weight = Size where it > 0
 
+// The weights of the members that a table is of. Only the proofs keep them.
+type Members = ProofOnly<List<Size>>
+
 // `is_chained` says whether to add members by chains.stet, which never changes an entry.
-pub type Plane<R: Residue> { entries: List<R>, prime: R, is_chained: Bool }
+pub type Plane<R: Residue> {
+  pub readonly entries: List<R>,
+  pub readonly prime: R,
+  is_chained: Bool,
+  pub readonly members: Members,
+}
+  claim @prime.int() > 1, @entries.size > 0
 
 // Returns the plane for these members, with entries for the totals below `size`. It's quickest if
 // the lightest come first, since it only computes entries for half of the votes that it has so far.
 pub fn Plane.of<R: Residue>(weights: [Weight], size: Size, prime: R, is_chained: Bool) -> Plane<R> {
-  require size > 0
+  require size > 0, prime.int() > 1
+
+  claim is_table(result.entries, weights, prime.int())
+  claim result.members == weights, result.entries.size == size, identical(result.prime, prime)
 
   light_enough = weights.filter(weight => weight < size)
-  var entries = List.filled(size, R.of_int(0)), known = 0
-  var next = 0, votes = 0, coalitions = R.of_int(1)
+  var entries = List.filled(size, R.of_int(0)), known: Size = 0
+  var next = 0, votes: Size = 0, coalitions = R.of_int(1)
+  proof model.table_of_nobody(prime.int())
   while next < light_enough.size {
+    spec so_far = light_enough[..next]
+
+    invariant 0 <= next <= light_enough.size, entries.size == size, votes == so_far.sum()
+    invariant known == min(((votes + 1) / 2 + 127) / 128 * 128, size)
+    invariant 0 <= known <= size, is_table(entries[..known], so_far, prime.int())
+    invariant coalitions.int() == model.all_coalitions(next, prime.int())
+
     // All of a batch is swept as far as its last member needs, so it's small beside those before.
     batch = first_batch(
       light_enough[next..],
       min(votes / 16, size).clamp(entries_per_block, votes_per_batch),
     )
     needed = min((votes + batch.sum()).ceil_div(2).round_up(rows * lanes), size)
-    reflect(edit entries[..needed], known, votes, coalitions, prime)
-    sweep(edit entries[..needed], batch, entries_per_block, prime, is_chained)
+    members: Members = proof_only(so_far)
+    prove every weight in members { 0 < weight <= 1 << 56 }
+    prove batch.sum() >= 0
+    prove needed == min(((votes + batch.sum() + 1) / 2 + 127) / 128 * 128, size)
+    prove known <= needed
+    prove known == needed or 2 * known >= votes
+    prove votes == members.sum()
+    prove coalitions.int() == model.all_coalitions(members.size, prime.int())
+    prove if known <= needed { is_table(entries[..needed][..known], members, prime.int()) }
+    reflect(edit entries[..needed], known, votes, coalitions, prime, members)
+    sweep(edit entries[..needed], batch, entries_per_block, prime, is_chained, members)
+    prove members + batch == light_enough[..next + batch.size]
+
+    for done in 0..batch.size {
+      invariant coalitions.int() == model.all_coalitions(next + done, prime.int())
+
+      proof model.coalitions_double(next + done, prime.int())
+      coalitions = coalitions.plus(coalitions, prime)
+    }
 
     known = needed
     next += batch.size
     votes += batch.sum()
-    for _ in batch { coalitions = coalitions.plus(coalitions, prime) }
   }
 
-  reflect(edit entries, known, votes, coalitions, prime)
-  Plane { entries, prime, is_chained }
+  reflect(edit entries, known, votes, coalitions, prime, proof_only(light_enough))
+  proof model.heavy_members_add_nothing(entries, [], weights, prime.int())
+  Plane { entries, prime, is_chained, members: proof_only(weights) }
 }
 
 // Adds a member for each weight.
 pub fn Plane.multiply(edit self, weights: [Weight]) {
+  proved require is_table(@entries, @members, @prime.int())
+
+  claim is_table(@entries, @members, @prime.int())
+  claim @members == old @members + weights
+  claim @entries.size == old @entries.size, identical(@prime, old @prime)
+
   // A heavier member is in none of the coalitions that the table counts.
   light_enough = weights.filter(weight => weight < @entries.size)
   var next = 0
   while next < light_enough.size {
+    invariant 0 <= next <= light_enough.size, @entries.size == old @entries.size
+    invariant is_table(@entries, @members + light_enough[..next], @prime.int())
+
     batch = first_batch(light_enough[next..], votes_per_batch)
-    sweep(edit @entries, batch, entries_per_block, @prime, @is_chained)
+    members: Members = proof_only(@members + light_enough[..next])
+    sweep(edit @entries, batch, entries_per_block, @prime, @is_chained, members)
+    prove members + batch == @members + light_enough[..next + batch.size]
     next += batch.size
   }
+
+  proof model.heavy_members_add_nothing(@entries, @members, weights, @prime.int())
+  @members = proof_only(@members + weights)
 }
 
 // Takes out a member of each weight, which the table has to include. A quotient's low entries are
@@ -139,14 +192,28 @@ fn Division.finish<R: Residue>(edit self, entries: [R]) {
 
 // Returns as many of the first members as trail a sweep by at most `room`, but at least one.
 fn first_batch(weights: [Weight], room: Size) -> [Weight] {
+  claim result.size <= weights.size, result == weights[..result.size]
+
   (members, _) = members_within(weights, room)
   weights[..max(members, 1)]
 }
 
 // Fills in the entries after the first `known`, which have to reach half of the votes. Either a
 // coalition weighs t or less, or those outside it weigh less than the votes minus t.
-fn reflect<R: Residue>(edit entries: [R], known: Size, votes: Size, coalitions: R, prime: R) {
+fn reflect<R: Residue>(
+  edit entries: [R],
+  known: Size,
+  votes: Size,
+  coalitions: R,
+  prime: R,
+  members: Members,
+) {
   require known <= entries.size, known == entries.size or 2 * known >= votes
+  proved require prime.int() > 0, is_table(entries[..known], members, prime.int())
+  proved require votes == members.sum()
+  proved require coalitions.int() == model.all_coalitions(members.size, prime.int())
+
+  claim is_table(entries, members, prime.int())
 
   end = votes.clamp(known, entries.size)
   if known < end {
@@ -155,10 +222,23 @@ fn reflect<R: Residue>(edit entries: [R], known: Size, votes: Size, coalitions: 
   }
 
   entries[end..].fill(coalitions)
+  prove every total in known..entries.size {
+    entries[total].int() == model.entry(members, total, prime.int())
+  } by {
+    model.entry_by_complement(members, total, prime.int())
+    if total < end {
+      prove (old entries)[..known][votes - 1 - total].int()
+        == model.entry(members, votes - 1 - total, prime.int())
+    }
+  }
 }
 
 simd fn subtract_reversed<R: Residue>(edit target: [R], source: [R], from: R, prime: R) {
   require target.size == source.size
+
+  claim every at in 0..target.size {
+    identical(target[at], from.minus(source[source.size - 1 - at], prime))
+  }
 
   for at in 0..target.size { target[at] = from.minus(source[source.size - 1 - at], prime) }
 }
@@ -173,37 +253,72 @@ fn sweep<R: Residue>(
   block_size: Size,
   prime: R,
   is_chained: Bool,
+  members: Members,
 ) {
   require block_size > 0
+  proved require prime.int() > 0, is_table(entries, members, prime.int())
 
+  claim is_table(entries, members + batch, prime.int())
+
+  spec whole = Sweep { members, batch, origin: 0, prime: prime.int() }
   trail = batch.sum(weight => weight.round_up(lanes))
-  for block in reverse -trail.ceil_div(block_size)..entries.size.ceil_div(block_size) {
+  prove trail == trail_of(batch)
+  (first_block, blocks) = (-trail.ceil_div(block_size), entries.size.ceil_div(block_size))
+  proof sweeps.sweep_starts(whole, entries, blocks * block_size)
+  for block in reverse first_block..blocks {
+    invariant whole.is_at(entries, block * block_size)
+
+    spec front = block * block_size
+    proof sweeps.block_starts(whole, entries, front, block_size)
     var start = block * block_size, next = 0
     while next < batch.size {
+      invariant 0 <= next <= batch.size, start == front + trail_of(batch[..next])
+      invariant whole.has_reached(entries, front, block_size, next)
+
+      spec before = entries
+
       // A chain needs whole blocks, so it can't start before the plane or run past its end.
       room = if is_chained and start >= 0 { entries.size - block_size - start } else { 0 }
-      (members, length) = members_within(batch[next..], room)
-      if members > 1 {
-        chained = batch[next..next + members]
-        chains.add_members(edit entries[start..], chained, block_size, prime)
+      (count, length) = members_within(batch[next..], room)
+      if count > 1 {
+        chained = batch[next..next + count]
+        prove chained == batch[next..][..count]
+        proof sweeps.trail_splits(batch, next, next + count)
+        proof sweeps.chain_starts(whole, entries, front, block_size, next, next + count)
+        part: ProofOnly<Sweep> = proof_only(whole.part(next, next + count, start))
+        end = start + length + block_size
+        chains.add_members(edit entries[start..end], chained, block_size, prime, part)
+        proof sweeps.chain_ends(whole, before, entries, front, block_size, next, next + count)
         start += length
-        next += members
+        next += count
       } else {
         weight = batch[next]
         start += weight.round_up(lanes)
         low = max(start, weight)
         high = min(start + block_size, entries.size)
         if low < high { add_shifted(edit entries[low - weight..high], weight, prime) }
+        proof sweeps.trail_splits(batch, next, next + 1)
+        proof sweeps.one_more_member(whole, before, entries, front, block_size, next)
         next += 1
       }
     }
+
+    proof sweeps.block_ends(whole, entries, front, block_size)
   }
+
+  proof sweeps.sweep_ends(whole, entries, first_block * block_size)
 }
 
 // Returns how many of the first members trail a sweep by at most `room`, and how far the last does.
 fn members_within(weights: [Weight], room: Int) -> (Int, Int) {
+  claim 0 <= result.0 <= weights.size, result.1 == trail_of(weights[..result.0])
+  claim result.0 == 0 or result.1 <= room
+
   var length = 0
   for members, weight in weights {
+    invariant length == trail_of(weights[..members]), members == 0 or length <= room
+
+    proof sweeps.trail_splits(weights, members, members + 1)
     if length + weight.round_up(lanes) > room { return (members, length) }
     length += weight.round_up(lanes)
   }
@@ -214,8 +329,12 @@ fn members_within(weights: [Weight], room: Int) -> (Int, Int) {
 // Adds to each entry the one that was `shift` places before it. It works from the end, and loads
 // its rows before it stores them, so it only reads entries that it hasn't changed yet.
 simd fn add_shifted<R: Residue>(edit entries: [R], shift: Weight, prime: R) {
+  claim is_added_from(shift, entries, old entries, shift, prime)
+
   var end: Size = entries.size
   while end - shift >= rows * lanes {
+    invariant is_added_from(end, entries, old entries, shift, prime)
+
     start = end - rows * lanes
     var sums = [[prime; lanes]; rows]
     for row in reverse 0..rows {
@@ -225,14 +344,46 @@ simd fn add_shifted<R: Residue>(edit entries: [R], shift: Weight, prime: R) {
       }
     }
 
+    prove every row in 0..rows {
+      every lane in 0..lanes {
+        identical(
+          sums[row][lane],
+          shifted_sum(old entries, start + row * lanes + lane, shift, prime),
+        )
+      }
+    }
+
     for row in reverse 0..rows {
+      invariant is_added_from(start + row * lanes, entries, old entries, shift, prime)
+
       for lane in 0..lanes { entries[start + row * lanes + lane] = sums[row][lane] }
+      prove every at in start + row * lanes..start + row * lanes + lanes {
+        identical(entries[at], sums[row][at - start - row * lanes])
+      }
     }
 
     end = start
   }
 
-  for at in reverse shift..end { entries[at] = entries[at].plus(entries[at - shift], prime) }
+  for at in reverse shift..end {
+    invariant is_added_from(at, entries, old entries, shift, prime)
+
+    entries[at] = entries[at].plus(entries[at - shift], prime)
+  }
+}
+
+spec fn shifted_sum<R: Residue>(entries: [R], at: Int, shift: Size, prime: R) -> R {
+  if shift <= at < entries.size { entries[at].plus(entries[at - shift], prime) } else { prime }
+}
+
+spec fn is_added_from<R: Residue>(from: Int, now: [R], before: [R], shift: Size, prime: R) -> Bool {
+  now.size == before.size and every at in 0..now.size {
+    if at >= max(from, shift) {
+      identical(now[at], shifted_sum(before, at, shift, prime))
+    } else {
+      identical(now[at], before[at])
+    }
+  }
 }
 
 // Undoes `add_shifted`. It works from the start, since it needs the entries that it has changed.

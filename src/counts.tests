@@ -70,7 +70,7 @@ fn check_sweep(batch: [Weight], size: Size, block_size: Size, is_chained: Bool) 
     for at in reverse weight..size { expected[at] += expected[at - weight] }
   }
 
-  sweep(edit swept, batch, block_size, u16(test_prime), is_chained)
+  sweep(edit swept, batch, block_size, u16(test_prime), is_chained, proof_only([]))
   expect swept == expected.map(entry => u16(entry % test_prime))
 }
 

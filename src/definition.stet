@@ -80,12 +80,14 @@ pub proof fn equal_weights_get_equal_power(weights: [Size], threshold: Int, one:
   heavier_never_gets_less(weights, threshold, other, one)
 }
 
-spec fn coalition_count(members: Int) -> Int {
+pub spec fn coalition_count(members: Int) -> Int {
+  claim result >= 1
+
   if members <= 0 { 1 } else { 2 * coalition_count(members - 1) }
 }
 
 // Either a coalition is below the limit, or those outside it are below the opposite limit.
-proof fn complements_cover_all(weights: [Size], limit: Int) {
+pub proof fn complements_cover_all(weights: [Size], limit: Int) {
   claim lighter_than(weights, limit) + lighter_than(weights, weights.sum() - limit + 1)
     == coalition_count(weights.size)
 
@@ -108,4 +110,31 @@ pub proof fn blocking_gives_the_same_count(weights: [Size], threshold: Int, memb
 
   complements_cover_all(weights.without(member), threshold)
   complements_cover_all(weights.without(member), threshold - weights[member])
+}
+
+// A member that wins alone is in no losing coalition.
+pub proof fn heavy_members_are_in_none(members: [Size], more: [Size], heavy: Int, limit: Int) {
+  require limit <= heavy
+
+  claim lighter_than(members + more, limit)
+    == lighter_than(members + more.filter(weight => weight < heavy), limit)
+
+  if more.last() is some(last) {
+    others = more[..more.size - 1]
+    light = members + others.filter(weight => weight < heavy)
+    heavy_members_are_in_none(members, others, heavy, limit)
+    heavy_members_are_in_none(members, others, heavy, limit - last)
+    with_member(members + others, last, limit)
+    with_member(light, last, limit)
+    prove members + more == members + others + [last]
+    prove members + more.filter(weight => weight < heavy)
+      == if last < heavy { light + [last] } else { light }
+  }
+}
+
+pub proof fn with_member(weights: [Size], weight: Size, limit: Int) {
+  claim lighter_than(weights + [weight], limit)
+    == lighter_than(weights, limit) + lighter_than(weights, limit - weight)
+
+  prove (weights + [weight])[..weights.size] == weights
 }

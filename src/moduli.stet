@@ -6,9 +6,28 @@ import big { Nat }
 // A remainder, in as few bits as the prime needs. `plus` and `minus` take two that are below it.
 pub trait Residue: Plain + Ordered {
   of_int(number: Int) -> Self
+    claim result.int() == number
+
   int(self) -> Int
+    claim 0 <= result <= u32.max_value()
+
   plus(self, other: Self, prime: Self) -> Self
+    claim if max(@int(), other.int()) < prime.int() {
+      result.int() == sum_mod(@int(), other.int(), prime.int())
+    }
+
   minus(self, other: Self, prime: Self) -> Self
+    claim if max(@int(), other.int()) < prime.int() {
+      result.int() == difference_mod(@int(), other.int(), prime.int())
+    }
+}
+
+pub spec fn sum_mod(one: Int, other: Int, prime: Int) -> Int {
+  if one + other < prime { one + other } else { one + other - prime }
+}
+
+pub spec fn difference_mod(one: Int, other: Int, prime: Int) -> Int {
+  if one >= other { one - other } else { one - other + prime }
 }
 
 // A sum that's below the prime wraps to something larger when the prime is taken from it, and any

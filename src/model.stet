@@ -1,0 +1,106 @@
+// What a plane's entries should be, in terms of the definition, and how they change as members come
+// and go. Nothing here is built into the program.
+import ./definition { lighter_than }
+import ./moduli { Residue, difference_mod, sum_mod }
+
+// The remainder of the number of coalitions that weigh `total` or less.
+pub spec fn entry(members: [Size], total: Int, prime: Int) -> Int {
+  opaque
+
+  claim if prime > 0 { 0 <= result < prime }
+  claim if total < 0 { result == 0 }
+
+  if prime > 0 { lighter_than(members, total + 1) % prime } else { 0 }
+}
+
+pub spec fn is_table<R: Residue>(entries: [R], members: [Size], prime: Int) -> Bool {
+  every total in 0..entries.size { entries[total].int() == entry(members, total, prime) }
+}
+
+pub proof fn remainder_of_sum(one: Int, other: Int, prime: Int) {
+  require one >= 0, other >= 0, prime > 0
+
+  claim (one + other) % prime == sum_mod(one % prime, other % prime, prime)
+
+  carry = if one % prime + other % prime < prime { 0 } else { 1 }
+  remainder = sum_mod(one % prime, other % prime, prime)
+  division_is_unique(one + other, prime, one / prime + other / prime + carry, remainder)
+}
+
+// Adding a member multiplies the table by 1 + x^weight.
+pub proof fn entry_with(members: [Size], weight: Size, total: Int, prime: Int) {
+  require prime > 0
+
+  claim entry(members + [weight], total, prime)
+    == sum_mod(entry(members, total, prime), entry(members, total - weight, prime), prime)
+
+  definition.with_member(members, weight, total + 1)
+  remainder_of_sum(
+    lighter_than(members, total + 1),
+    lighter_than(members, total + 1 - weight),
+    prime,
+  )
+  unfold entry(members + [weight], total, prime)
+  unfold entry(members, total, prime)
+  unfold entry(members, total - weight, prime)
+}
+
+// The remainder of the number of all the coalitions.
+pub spec fn all_coalitions(members: Int, prime: Int) -> Int {
+  opaque
+
+  claim if prime > 0 { 0 <= result < prime }
+
+  if prime > 0 { definition.coalition_count(members) % prime } else { 0 }
+}
+
+pub proof fn table_of_nobody(prime: Int) {
+  require prime > 1
+
+  claim all_coalitions(0, prime) == 1
+
+  unfold all_coalitions(0, prime)
+}
+
+pub proof fn coalitions_double(members: Int, prime: Int) {
+  require members >= 0, prime > 0
+
+  claim all_coalitions(members + 1, prime)
+    == sum_mod(all_coalitions(members, prime), all_coalitions(members, prime), prime)
+
+  remainder_of_sum(definition.coalition_count(members), definition.coalition_count(members), prime)
+  unfold all_coalitions(members, prime)
+  unfold all_coalitions(members + 1, prime)
+}
+
+pub proof fn entry_by_complement(members: [Size], total: Int, prime: Int) {
+  require prime > 0
+
+  spec opposite = members.sum() - 1 - total
+  claim entry(members, total, prime)
+    == difference_mod(all_coalitions(members.size, prime), entry(members, opposite, prime), prime)
+
+  definition.complements_cover_all(members, total + 1)
+  remainder_of_sum(lighter_than(members, total + 1), lighter_than(members, opposite + 1), prime)
+  unfold entry(members, total, prime)
+  unfold entry(members, opposite, prime)
+  unfold all_coalitions(members.size, prime)
+}
+
+pub proof fn heavy_members_add_nothing<R: Residue>(
+  entries: [R],
+  members: [Size],
+  more: [Size],
+  prime: Int,
+) {
+  spec light = members + more.filter(weight => weight < entries.size)
+  claim is_table(entries, members + more, prime) == is_table(entries, light, prime)
+
+  prove every total in 0..entries.size {
+    entry(members + more, total, prime) == entry(light, total, prime)
+  } by {
+    definition.heavy_members_are_in_none(members, more, entries.size, total + 1)
+    unfold entry(members + more, total, prime)
+    unfold entry(light, total, prime)
+  }
+}

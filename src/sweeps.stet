@@ -1,0 +1,327 @@
+// How far a sweep has got, for the proofs in counts.stet and chains.stet. Each member of a batch
+// trails the one before it, so partway through, entries have had different numbers of them added.
+// Nothing here is built into the program.
+import ./counts { lanes }
+import ./model { entry }
+import ./moduli { Residue, sum_mod }
+
+// Adds `batch` to a table of `members`, or to the part of one that starts at the total `origin`.
+pub spec data Sweep { members: List<Size>, batch: List<Size>, origin: Int, prime: Int }
+
+pub spec fn padded(weight: Size) -> Int { (weight + lanes - 1) / lanes * lanes }
+
+// How far the last of these members is behind the front of a sweep.
+pub spec fn trail_of(batch: [Size]) -> Int {
+  claim result >= 0
+
+  batch.sum(weight => padded(weight))
+}
+
+// How many of these members are at most `distance` behind the front.
+pub spec fn within(batch: [Size], distance: Int) -> Int {
+  claim 0 <= result <= batch.size
+  claim if distance < 0 { result == 0 }
+
+  if batch.size == 0 or trail_of(batch) <= distance { return batch.size }
+  within(batch[..batch.size - 1], distance)
+}
+
+pub proof fn trail_splits(batch: [Size], from: Int, to: Int) {
+  require 0 <= from <= to <= batch.size
+
+  claim trail_of(batch[..to]) == trail_of(batch[..from]) + trail_of(batch[from..to])
+  claim if to == from + 1 { trail_of(batch[from..to]) == padded(batch[from]) }
+}
+
+pub proof fn within_by_trail(batch: [Size], count: Int, distance: Int) {
+  require 0 < count <= batch.size
+
+  claim (within(batch, distance) >= count) == (trail_of(batch[..count]) <= distance)
+
+  trail_splits(batch, count, batch.size)
+  if count < batch.size {
+    within_by_trail(batch[..batch.size - 1], count, distance)
+    prove batch[..batch.size - 1][..count] == batch[..count]
+  }
+}
+
+proof fn within_grows(batch: [Size], near: Int, far: Int) {
+  require near <= far
+
+  claim within(batch, near) <= within(batch, far)
+}
+
+// What entry `at` is once the first `count` of the batch have been added to it.
+pub spec fn Sweep.entry_after(self, count: Int, at: Int) -> Int {
+  opaque
+
+  claim if @prime > 0 { 0 <= result < @prime }
+
+  entry(@members + @batch[..count.clamp(0, @batch.size)], @origin + at, @prime)
+}
+
+// How many members an entry has had added, if it's `distance` behind the front. The first `done`
+// have finished the current block, and the rest are still a block further back.
+pub spec fn Sweep.added(self, distance: Int, block_size: Int, done: Int) -> Int {
+  max(min(within(@batch, distance), done), within(@batch, distance - block_size))
+}
+
+pub spec fn Sweep.has_reached<R: Residue>(
+  self,
+  entries: [R],
+  front: Int,
+  block_size: Int,
+  done: Int,
+) -> Bool {
+  every at in 0..entries.size {
+    entries[at].int() == @entry_after(@added(at - front, block_size, done), at)
+  }
+}
+
+// Every member has finished the blocks from `front` on.
+pub spec fn Sweep.is_at<R: Residue>(self, entries: [R], front: Int) -> Bool {
+  every at in 0..entries.size {
+    entries[at].int() == @entry_after(within(@batch, at - front), at)
+  }
+}
+
+// Each entry from `low` to `high` has had the one `weight` before it added, and the rest are kept.
+pub spec fn adds_shifted<R: Residue>(
+  before: [R],
+  after: [R],
+  weight: Int,
+  low: Int,
+  high: Int,
+  prime: Int,
+) -> Bool {
+  weight >= 0 and after.size == before.size and every at in 0..after.size {
+    if max(low, weight) <= at < high {
+      after[at].int() == sum_mod(before[at].int(), before[at - weight].int(), prime)
+    } else {
+      after[at].int() == before[at].int()
+    }
+  }
+}
+
+proof fn next_entry(sweep: Sweep, done: Int, at: Int) {
+  require 0 <= done < sweep.batch.size, sweep.prime > 0
+
+  spec weight = sweep.batch[done]
+  claim sweep.entry_after(done + 1, at)
+    == sum_mod(sweep.entry_after(done, at), sweep.entry_after(done, at - weight), sweep.prime)
+  claim if sweep.origin + at < weight { sweep.entry_after(done, at - weight) == 0 }
+
+  prove sweep.members + sweep.batch[..done + 1] == sweep.members + sweep.batch[..done] + [weight]
+  model.entry_with(sweep.members + sweep.batch[..done], weight, sweep.origin + at, sweep.prime)
+  unfold sweep.entry_after(done + 1, at)
+  unfold sweep.entry_after(done, at)
+  unfold sweep.entry_after(done, at - weight)
+}
+
+// A member's block has had just the members before it added, and so has each entry that it reads.
+proof fn block_is_ready(sweep: Sweep, distance: Int, block_size: Int, done: Int) {
+  require 0 <= done < sweep.batch.size, block_size > 0
+
+  spec start = trail_of(sweep.batch[..done + 1])
+  claim if start <= distance < start + block_size {
+    sweep.added(distance, block_size, done) == done
+      and sweep.added(distance - sweep.batch[done], block_size, done) == done
+      and sweep.added(distance, block_size, done + 1) == done + 1
+  } else {
+    sweep.added(distance, block_size, done + 1) == sweep.added(distance, block_size, done)
+  }
+
+  trail_splits(sweep.batch, done, done + 1)
+  within_by_trail(sweep.batch, done + 1, distance)
+  within_by_trail(sweep.batch, done + 1, distance - block_size)
+  within_by_trail(sweep.batch, done + 1, distance - sweep.batch[done] - block_size)
+  if done > 0 {
+    within_by_trail(sweep.batch, done, distance - sweep.batch[done])
+  }
+}
+
+pub proof fn one_more_member<R: Residue>(
+  sweep: Sweep,
+  before: [R],
+  after: [R],
+  front: Int,
+  block_size: Int,
+  done: Int,
+) {
+  require 0 <= done < sweep.batch.size, block_size > 0, sweep.prime > 0
+  require sweep.has_reached(before, front, block_size, done)
+
+  spec start = front + trail_of(sweep.batch[..done + 1])
+
+  require sweep.origin == 0 or start >= sweep.batch[done]
+  require adds_shifted(before, after, sweep.batch[done], start, start + block_size, sweep.prime)
+
+  claim sweep.has_reached(after, front, block_size, done + 1)
+
+  prove every at in 0..after.size {
+    after[at].int() == sweep.entry_after(sweep.added(at - front, block_size, done + 1), at)
+  } by {
+    block_is_ready(sweep, at - front, block_size, done)
+    next_entry(sweep, done, at)
+  }
+}
+
+pub proof fn block_starts<R: Residue>(sweep: Sweep, entries: [R], front: Int, block_size: Int) {
+  require sweep.is_at(entries, front + block_size)
+
+  claim sweep.has_reached(entries, front, block_size, 0)
+}
+
+pub proof fn block_ends<R: Residue>(sweep: Sweep, entries: [R], front: Int, block_size: Int) {
+  require block_size > 0, sweep.has_reached(entries, front, block_size, sweep.batch.size)
+
+  claim sweep.is_at(entries, front)
+
+  prove every at in 0..entries.size {
+    entries[at].int() == sweep.entry_after(within(sweep.batch, at - front), at)
+  } by {
+    within_grows(sweep.batch, at - front - block_size, at - front)
+  }
+}
+
+pub proof fn sweep_starts<R: Residue>(sweep: Sweep, entries: [R], front: Int) {
+  require sweep.origin == 0, front >= entries.size
+  require model.is_table(entries, sweep.members, sweep.prime)
+
+  claim sweep.is_at(entries, front)
+
+  prove sweep.members + sweep.batch[..0] == sweep.members
+  prove every at in 0..entries.size { entries[at].int() == sweep.entry_after(0, at) } by {
+    unfold sweep.entry_after(0, at)
+  }
+}
+
+pub proof fn sweep_ends<R: Residue>(sweep: Sweep, entries: [R], front: Int) {
+  require sweep.origin == 0, front + trail_of(sweep.batch) <= 0, sweep.is_at(entries, front)
+
+  claim model.is_table(entries, sweep.members + sweep.batch, sweep.prime)
+
+  prove every at in 0..entries.size {
+    entries[at].int() == entry(sweep.members + sweep.batch, at, sweep.prime)
+  } by {
+    prove within(sweep.batch, at - front) == sweep.batch.size
+    unfold sweep.entry_after(sweep.batch.size, at)
+  }
+}
+
+// The sweep that a chain makes for some of the batch, over the entries from `start` on.
+pub spec fn Sweep.part(self, from: Int, to: Int, start: Int) -> Sweep {
+  require 0 <= from <= to <= @batch.size
+
+  Sweep {
+    members: @members + @batch[..from],
+    batch: @batch[from..to],
+    origin: @origin + start,
+    prime: @prime,
+  }
+}
+
+proof fn entry_of_part(sweep: Sweep, from: Int, to: Int, start: Int, count: Int, at: Int) {
+  require 0 <= from <= to <= sweep.batch.size, 0 <= count <= to - from
+
+  claim sweep.part(from, to, start).entry_after(count, at)
+    == sweep.entry_after(from + count, start + at)
+
+  prove sweep.members + sweep.batch[..from] + sweep.batch[from..to][..count]
+    == sweep.members + sweep.batch[..from + count]
+
+  unfold sweep.part(from, to, start).entry_after(count, at)
+  unfold sweep.entry_after(from + count, start + at)
+}
+
+proof fn within_part(batch: [Size], from: Int, to: Int, distance: Int) {
+  require 0 <= from <= to <= batch.size
+  decreases to
+
+  claim from + within(batch[from..to], distance - trail_of(batch[..from]))
+    == max(from, min(within(batch, distance), to))
+
+  if from < to {
+    within_part(batch, from, to - 1, distance)
+    within_by_trail(batch, to, distance)
+    trail_splits(batch, from, to)
+    prove batch[from..to][..to - from - 1] == batch[from..to - 1]
+  }
+}
+
+// A chain only changes the entries from its first member's source to the end of its last's block.
+proof fn added_in_part(sweep: Sweep, from: Int, to: Int, distance: Int, block_size: Int) {
+  require 0 <= from < to <= sweep.batch.size, block_size > 0
+
+  spec start = trail_of(sweep.batch[..from])
+  spec batch = sweep.batch[from..to]
+  claim if start <= distance < start + trail_of(batch) + block_size {
+    sweep.added(distance, block_size, from) == from + within(batch, distance - block_size - start)
+      and sweep.added(distance, block_size, to) == from + within(batch, distance - start)
+  } else {
+    sweep.added(distance, block_size, to) == sweep.added(distance, block_size, from)
+  }
+
+  trail_splits(sweep.batch, from, to)
+  within_part(sweep.batch, from, to, distance)
+  within_part(sweep.batch, from, to, distance - block_size)
+  within_by_trail(sweep.batch, to, distance - block_size)
+  within_grows(sweep.batch, distance - block_size, distance)
+  if from > 0 { within_by_trail(sweep.batch, from, distance) }
+}
+
+pub proof fn chain_starts<R: Residue>(
+  sweep: Sweep,
+  entries: [R],
+  front: Int,
+  block_size: Int,
+  from: Int,
+  to: Int,
+) {
+  require 0 <= from < to <= sweep.batch.size, block_size > 0
+
+  spec start = front + trail_of(sweep.batch[..from])
+  spec end = start + trail_of(sweep.batch[from..to]) + block_size
+  spec part = sweep.part(from, to, start)
+
+  require 0 <= start, end <= entries.size, sweep.has_reached(entries, front, block_size, from)
+
+  claim part.is_at(entries[start..end], block_size)
+
+  prove every at in 0..end - start {
+    entries[start + at].int() == part.entry_after(within(part.batch, at - block_size), at)
+  } by {
+    added_in_part(sweep, from, to, start + at - front, block_size)
+    entry_of_part(sweep, from, to, start, within(part.batch, at - block_size), at)
+  }
+}
+
+pub proof fn chain_ends<R: Residue>(
+  sweep: Sweep,
+  before: [R],
+  after: [R],
+  front: Int,
+  block_size: Int,
+  from: Int,
+  to: Int,
+) {
+  require 0 <= from < to <= sweep.batch.size, block_size > 0, after.size == before.size
+
+  spec start = front + trail_of(sweep.batch[..from])
+  spec end = start + trail_of(sweep.batch[from..to]) + block_size
+  spec part = sweep.part(from, to, start)
+
+  require 0 <= start, end <= after.size, sweep.has_reached(before, front, block_size, from)
+  require part.is_at(after[start..end], 0)
+  require every at in 0..after.size { start <= at < end or identical(after[at], before[at]) }
+
+  claim sweep.has_reached(after, front, block_size, to)
+
+  prove every at in 0..after.size {
+    after[at].int() == sweep.entry_after(sweep.added(at - front, block_size, to), at)
+  } by {
+    added_in_part(sweep, from, to, at - front, block_size)
+    entry_of_part(sweep, from, to, start, within(part.batch, at - start), at - start)
+    if start <= at < end { prove identical(after[at], after[start..end][at - start]) }
+  }
+}
