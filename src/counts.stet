@@ -27,7 +27,7 @@ const votes_per_batch = 400_000
 pub type Weight = Size where it > 0
 
 // The weights of the members that a table is of. Only the proofs keep them.
-type Members = ProofOnly<List<Size>>
+pub type Members = ProofOnly<List<Size>>
 
 // `is_chained` says whether to add members by chains.stet, which never changes an entry.
 pub type Plane<R: Residue> {
@@ -37,13 +37,13 @@ pub type Plane<R: Residue> {
   pub readonly members: Members,
 }
   claim @prime.int() > 1, @entries.size > 0
+  claim is_table(@entries, @members, @prime.int())
 
 // Returns the plane for these members, with entries for the totals below `size`. It's quickest if
 // the lightest come first, since it only computes entries for half of the votes that it has so far.
 pub fn Plane.of<R: Residue>(weights: [Weight], size: Size, prime: R, is_chained: Bool) -> Plane<R> {
   require size > 0, prime.int() > 1
 
-  claim is_table(result.entries, weights, prime.int())
   claim result.members == weights, result.entries.size == size, identical(result.prime, prime)
 
   light_enough = weights.filter(weight => weight < size)
@@ -96,9 +96,6 @@ pub fn Plane.of<R: Residue>(weights: [Weight], size: Size, prime: R, is_chained:
 
 // Adds a member for each weight.
 pub fn Plane.multiply(edit self, weights: [Weight]) {
-  proved require is_table(@entries, @members, @prime.int())
-
-  claim is_table(@entries, @members, @prime.int())
   claim @members == old @members + weights
   claim @entries.size == old @entries.size, identical(@prime, old @prime)
 
@@ -124,23 +121,55 @@ pub fn Plane.multiply(edit self, weights: [Weight]) {
 // the table's own, and each later one is what's left after the one `weight` places before it.
 //
 // This is a sweep the other way. Each member waits until the one before has done with an entry.
-pub fn Plane.divide(edit self, weights: [Weight], block_size: Size = entries_per_block) {
+pub fn Plane.divide(
+  edit self,
+  weights: [Weight],
+  staying: Members,
+  block_size: Size = entries_per_block,
+) {
   require block_size > 0
+  proved require is_permutation(@members, staying + weights)
+
+  claim @members == staying, @entries.size == old @entries.size, identical(@prime, old @prime)
 
   light_enough = weights.filter(weight => weight < @entries.size)
   trail = light_enough.sum(weight => weight.round_up(lanes))
-  for block in 0..(@entries.size + trail).ceil_div(block_size) {
+  prove trail == trail_of(light_enough)
+  spec whole = Sweep { members: staying, batch: light_enough, origin: 0, prime: @prime.int() }
+  proof {
+    model.table_ignores_order(@entries, @members, staying + weights, @prime.int())
+    model.heavy_members_add_nothing(@entries, staying, weights, @prime.int())
+    sweeps.division_starts(whole, @entries, block_size)
+  }
+
+  blocks = (@entries.size + trail).ceil_div(block_size)
+  for block in 0..blocks {
+    spec front = block * block_size
+
+    invariant @entries.size == old @entries.size, whole.has_divided(@entries, front, block_size, 0)
+
     var start = block * block_size
-    for weight in light_enough {
+    for done, weight in light_enough {
+      invariant @entries.size == old @entries.size, start == front - trail_of(light_enough[..done])
+      invariant whole.has_divided(@entries, front, block_size, done)
+
+      spec before = @entries
       low = max(start, weight)
       high = min(start + block_size, @entries.size)
       if low < high {
         subtract_shifted(edit @entries[low - weight..high], weight, @prime)
       }
 
+      proof sweeps.one_less_member(whole, before, @entries, @prime, front, block_size, done)
+      proof sweeps.trail_splits(light_enough, done, done + 1)
       start -= weight.round_up(lanes)
     }
+
+    proof sweeps.next_block(whole, @entries, front, block_size)
   }
+
+  proof sweeps.division_ends(whole, @entries, blocks * block_size, block_size)
+  @members = staying
 }
 
 // Returns the remainder of the number of coalitions that a member of each weight tips, if the
@@ -388,16 +417,31 @@ spec fn is_added_from<R: Residue>(from: Int, now: [R], before: [R], shift: Size,
 
 // Undoes `add_shifted`. It works from the start, since it needs the entries that it has changed.
 simd fn subtract_shifted<R: Residue>(edit entries: [R], shift: Weight, prime: R) {
+  claim sweeps.subtracts_shifted(old entries, entries, shift, 0, entries.size, prime)
+
   var start: Size = shift
   while shift >= lanes and entries.size - start >= lanes {
+    invariant start >= shift, sweeps.subtracts_shifted(old entries, entries, shift, 0, start, prime)
+
+    spec before = entries
     var row = [prime; lanes]
     for lane in 0..lanes {
       row[lane] = entries[start + lane].minus(entries[start - shift + lane], prime)
     }
 
     for lane in 0..lanes { entries[start + lane] = row[lane] }
+    prove every at in start..start + lanes {
+      identical(entries[at], before[at].minus(before[at - shift], prime))
+    } by {
+      prove identical(entries[at], row[at - start])
+    }
+
     start += lanes
   }
 
-  for at in start..entries.size { entries[at] = entries[at].minus(entries[at - shift], prime) }
+  for at in start..entries.size {
+    invariant sweeps.subtracts_shifted(old entries, entries, shift, 0, at, prime)
+
+    entries[at] = entries[at].minus(entries[at - shift], prime)
+  }
 }

@@ -53,7 +53,7 @@ test "a plane of wide remainders multiplies and divides" {
   prime = 4_294_967_291
   weights = List.filled_by(60, at => 1 + at * at % 37)
   var wide = Plane.of((weights + [3, 50]).map(weight => Weight(weight)), 500, u32(prime), false)
-  wide.divide([3, 50])
+  wide.divide([3, 50], proof_only(weights.map(weight => Size(weight))))
   expect wide.entries == plain.table_of(weights, 500).map(count => u32(remainder_of(count, prime)))
 }
 
@@ -95,7 +95,7 @@ test "dividing leaves the table of the others" (weights: List<SmallWeight>, size
   whole = plane_of(members, size)
   for at, weight in members.first_items(5) {
     var quotient = copy whole
-    quotient.divide([weight])
+    quotient.divide([weight], proof_only(whole.members.without(at)))
     expect quotient.entries == plain_plane(plain.without(members, at), size)
   }
 }
@@ -104,14 +104,14 @@ test "long counts divide, by weights on either side of a vector's length" {
   weights = [31, 32, 33] + List.filled_by(150, at => 1 + at % 3)
   at = each(0..6)
   var quotient = plane_of(weights, 320)
-  quotient.divide([weights[at]])
+  quotient.divide([weights[at]], proof_only(quotient.members.without(at)))
   expect quotient.entries == plain_plane(plain.without(weights, at), 320)
 }
 
 test "several members divide out in one trip" (weights: List<SmallWeight>, block_size: SmallSize) {
   leaving = weights.first_items(6).map(weight => 3 * weight)
   var quotient = plane_of(leaving + [2, 45, 170], 300)
-  quotient.divide(leaving.map(weight => Weight(weight)), block_size)
+  quotient.divide(leaving.map(weight => Weight(weight)), proof_only([2, 45, 170]), block_size)
   expect quotient.entries == plain_plane([2, 45, 170], 300)
 }
 

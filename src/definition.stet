@@ -138,3 +138,20 @@ pub proof fn with_member(weights: [Size], weight: Size, limit: Int) {
 
   prove (weights + [weight])[..weights.size] == weights
 }
+
+pub proof fn order_is_ignored(one: [Size], other: [Size], limit: Int) {
+  require is_permutation(one, other)
+
+  claim lighter_than(one, limit) == lighter_than(other, limit)
+
+  permutation_size(one, other)
+  if one.last() is some(last) {
+    permutation_count_of(one, other, last)
+    prove other.has(last)
+    member = other.find(last) else 0
+    prove is_permutation(one[..one.size - 1], other.without(member))
+    any_member_divides_out(other, member, limit)
+    order_is_ignored(one[..one.size - 1], other.without(member), limit)
+    order_is_ignored(one[..one.size - 1], other.without(member), limit - last)
+  }
+}

@@ -104,3 +104,25 @@ pub proof fn heavy_members_add_nothing<R: Residue>(
     unfold entry(light, total, prime)
   }
 }
+
+pub proof fn table_ignores_order<R: Residue>(entries: [R], one: [Size], other: [Size], prime: Int) {
+  require is_permutation(one, other), is_table(entries, one, prime)
+
+  claim is_table(entries, other, prime)
+
+  prove every total in 0..entries.size {
+    entry(one, total, prime) == entry(other, total, prime)
+  } by {
+    entry_ignores_order(one, other, total, prime)
+  }
+}
+
+pub proof fn entry_ignores_order(one: [Size], other: [Size], total: Int, prime: Int) {
+  require is_permutation(one, other)
+
+  claim entry(one, total, prime) == entry(other, total, prime)
+
+  definition.order_is_ignored(one, other, total + 1)
+  unfold entry(one, total, prime)
+  unfold entry(other, total, prime)
+}

@@ -1,6 +1,6 @@
 // Works through the table a plane at a time on each core, and restores the long counts.
 import big { Nat }
-import ./counts { Plane, Weight }
+import ./counts { Members, Plane, Weight }
 import ./moduli { Moduli, Residue }
 import ./spread
 
@@ -22,7 +22,22 @@ pub fn decisive_counts(assemblies: [List<Weight>], threshold: Size) -> List<Coun
 }
 
 // What it takes to reach an assembly from the one before, and the different weights that it has.
-type Stage { leaving: List<Weight>, joining: List<Weight>, levels: List<Weight> }
+type Stage {
+  leaving: List<Weight>,
+  joining: List<Weight>,
+  levels: List<Weight>,
+  before: Members,
+  staying: Members,
+  after: Members,
+}
+  claim is_permutation(@before, @staying + @leaving), is_permutation(@staying + @joining, @after)
+
+// The first stage starts from nobody, and each later one from where the last ended.
+spec fn are_linked(stages: [Stage]) -> Bool {
+  every at in 0..stages.size {
+    if at == 0 { stages[at].before.size == 0 } else { stages[at].before == stages[at - 1].after }
+  }
+}
 
 fn count_with(assemblies: [List<Weight>], threshold: Size, moduli: Moduli) -> List<CountsByWeight> {
   stages = List.filled_by(assemblies.size, at => {
@@ -59,10 +74,16 @@ fn remainders<R: Residue>(
   prime: R,
   is_chained: Bool,
 ) -> List<List<Int>> {
+  proved require are_linked(stages)
+
   var plane = Plane.of(stages[0].joining, threshold, prime, is_chained)
   var found: List<List<Int>> = [plane.decisive_counts(stages[0].levels)]
-  for stage in stages[1..] {
-    plane.divide(stage.leaving)
+  for at in 1..stages.size {
+    invariant is_permutation(plane.members, stages[at - 1].after)
+
+    stage = stages[at]
+    proof permutation_transitive(plane.members, stage.before, stage.staying + stage.leaving)
+    plane.divide(stage.leaving, stage.staying)
     plane.multiply(stage.joining)
     found.push(plane.decisive_counts(stage.levels))
   }
@@ -71,23 +92,85 @@ fn remainders<R: Residue>(
 }
 
 fn Stage.between(before: [Weight], after: [Weight]) -> Stage {
+  claim result.before == before, result.after == after
+
+  leaving = unmatched(before, after)
+  joining = unmatched(after, before).sorted()
+  spec staying = canceled(before, leaving)
+  proof stage_is_balanced(before, after, leaving, joining)
   Stage {
-    leaving: unmatched(before, after),
-    joining: unmatched(after, before).sorted(),
+    leaving,
+    joining,
     levels: Set.of(after).keys().sorted(),
+    before: proof_only(before),
+    staying: proof_only(staying),
+    after: proof_only(after),
   }
 }
 
 // Returns what's left of `weights` once each of `others` has canceled one that's equal to it.
 fn unmatched(weights: [Weight], others: [Weight]) -> List<Weight> {
+  claim is_difference(result, weights, others)
+
   var spare = Map<Size, Int>(), left = List<Weight>()
-  for weight in others { spare.increment(weight) }
-  for weight in weights {
+  for at, weight in others {
+    invariant every each: Weight { (spare.get(each) else 0) == others[..at].count_of(each) }
+
+    spare.increment(weight)
+  }
+
+  for at, weight in weights {
+    invariant every each: Weight {
+      (spare.get(each) else 0) == max(others.count_of(each) - weights[..at].count_of(each), 0)
+        and left.count_of(each) == max(weights[..at].count_of(each) - others.count_of(each), 0)
+    }
+
     edit matches = spare.get_or_insert(weight, 0)
     if matches > 0 { matches -= 1 } else { left.push(weight) }
   }
 
   left
+}
+
+spec fn is_difference(left: [Weight], weights: [Weight], others: [Weight]) -> Bool {
+  every weight: Weight {
+    left.count_of(weight) == max(weights.count_of(weight) - others.count_of(weight), 0)
+  }
+}
+
+spec fn canceled(weights: [Weight], others: [Weight]) -> [Weight] {
+  last = others.last() else return weights
+  left = canceled(weights, others[..others.size - 1])
+  if left.find(last) is some(at) { left.without(at) } else { left }
+}
+
+proof fn canceled_counts(weights: [Weight], others: [Weight], weight: Weight) {
+  claim canceled(weights, others).count_of(weight)
+    == max(weights.count_of(weight) - others.count_of(weight), 0)
+}
+
+proof fn stage_is_balanced(
+  before: [Weight],
+  after: [Weight],
+  leaving: [Weight],
+  joining: [Weight],
+) {
+  require is_difference(leaving, before, after), is_difference(joining, after, before)
+
+  spec staying = canceled(before, leaving)
+  claim is_permutation(before, staying + leaving), is_permutation(staying + joining, after)
+
+  prove every weight in before + (staying + leaving) {
+    before.count_of(weight) == (staying + leaving).count_of(weight)
+  } by {
+    canceled_counts(before, leaving, weight)
+  }
+
+  prove every weight in staying + joining + after {
+    (staying + joining).count_of(weight) == after.count_of(weight)
+  } by {
+    canceled_counts(before, leaving, weight)
+  }
 }
 
 // Returns a power of two that no count is above, as its exponent. A member tips only coalitions of

@@ -3,7 +3,7 @@
 // Nothing here is built into the program.
 import ./counts { lanes }
 import ./model { entry }
-import ./moduli { Residue, sum_mod }
+import ./moduli { Residue, difference_mod, sum_mod }
 
 // Adds `batch` to a table of `members`, or to the part of one that starts at the total `origin`.
 pub spec data Sweep { members: List<Size>, batch: List<Size>, origin: Int, prime: Int }
@@ -323,5 +323,188 @@ pub proof fn chain_ends<R: Residue>(
     added_in_part(sweep, from, to, at - front, block_size)
     entry_of_part(sweep, from, to, start, within(part.batch, at - start), at - start)
     if start <= at < end { prove identical(after[at], after[start..end][at - start]) }
+  }
+}
+
+// A division is a sweep the other way. It starts with the table of `members` and `batch`, and takes
+// the batch out in order. This is entry `at` once the first `count` have gone.
+pub spec fn Sweep.entry_without(self, count: Int, at: Int) -> Int {
+  opaque
+
+  claim if @prime > 0 { 0 <= result < @prime }
+  claim if at < 0 { result == 0 }
+
+  entry(@members + @batch[count.clamp(0, @batch.size)..], at, @prime)
+}
+
+// How many members have left an entry that's `distance` behind the last one that the first has
+// left.
+pub spec fn gone_within(batch: [Size], distance: Int) -> Int {
+  if distance < 0 { 0 } else { min(1 + within(batch, distance), batch.size) }
+}
+
+// The first `done` members have finished the block that starts at `front`.
+pub spec fn Sweep.gone(self, distance: Int, block_size: Int, done: Int) -> Int {
+  max(min(gone_within(@batch, distance + block_size), done), gone_within(@batch, distance))
+}
+
+pub spec fn Sweep.has_divided<R: Residue>(
+  self,
+  entries: [R],
+  front: Int,
+  block_size: Int,
+  done: Int,
+) -> Bool {
+  every at in 0..entries.size {
+    entries[at].int() == @entry_without(@gone(front - 1 - at, block_size, done), at)
+  }
+}
+
+// Each entry from `low` to `high` has lost the new one `weight` before it, and the rest are kept.
+pub spec fn subtracts_shifted<R: Residue>(
+  before: [R],
+  after: [R],
+  weight: Int,
+  low: Int,
+  high: Int,
+  prime: R,
+) -> Bool {
+  weight > 0 and after.size == before.size and every at in 0..after.size {
+    if max(low, weight) <= at < high {
+      identical(after[at], before[at].minus(after[at - weight], prime))
+    } else {
+      identical(after[at], before[at])
+    }
+  }
+}
+
+proof fn entry_of_quotient(sweep: Sweep, done: Int, at: Int) {
+  require 0 <= done < sweep.batch.size, sweep.prime > 0
+
+  spec weight = sweep.batch[done]
+  claim sweep.entry_without(done + 1, at) == difference_mod(
+    sweep.entry_without(done, at),
+    sweep.entry_without(done + 1, at - weight),
+    sweep.prime,
+  )
+
+  others = sweep.members + sweep.batch[done + 1..]
+  prove sweep.batch[done..] == [weight] + sweep.batch[done + 1..]
+  model.entry_ignores_order(sweep.members + sweep.batch[done..], others + [weight], at, sweep.prime)
+  model.entry_with(others, weight, at, sweep.prime)
+  unfold sweep.entry_without(done, at)
+  unfold sweep.entry_without(done + 1, at)
+  unfold sweep.entry_without(done + 1, at - weight)
+}
+
+// Just the members before it have left a member's block, and no later one has left what it reads.
+proof fn block_is_ready_to_divide(sweep: Sweep, distance: Int, block_size: Int, done: Int) {
+  require 0 <= done < sweep.batch.size, block_size > 0
+
+  spec start = trail_of(sweep.batch[..done])
+  claim if start - block_size <= distance < start {
+    sweep.gone(distance, block_size, done) == done
+      and sweep.gone(distance, block_size, done + 1) == done + 1
+      and sweep.gone(distance + sweep.batch[done], block_size, done + 1) == done + 1
+  } else {
+    sweep.gone(distance, block_size, done + 1) == sweep.gone(distance, block_size, done)
+  }
+
+  trail_splits(sweep.batch, done, done + 1)
+  within_by_trail(sweep.batch, done + 1, distance + sweep.batch[done])
+  if done > 0 {
+    within_by_trail(sweep.batch, done, distance)
+    within_by_trail(sweep.batch, done, distance + block_size)
+    within_by_trail(sweep.batch, done, distance + sweep.batch[done] + block_size)
+  }
+}
+
+pub proof fn one_less_member<R: Residue>(
+  sweep: Sweep,
+  before: [R],
+  after: [R],
+  prime: R,
+  front: Int,
+  block_size: Int,
+  done: Int,
+) {
+  require 0 <= done < sweep.batch.size, block_size > 0, sweep.prime > 0, sweep.prime == prime.int()
+  require sweep.has_divided(before, front, block_size, done)
+
+  spec start = front - trail_of(sweep.batch[..done])
+
+  require subtracts_shifted(before, after, sweep.batch[done], start, start + block_size, prime)
+
+  claim sweep.has_divided(after, front, block_size, done + 1)
+
+  prove every at in 0..after.size {
+    after[at].int() == sweep.entry_without(sweep.gone(front - 1 - at, block_size, done + 1), at)
+  } by {
+    entry_is_divided(sweep, before, after, prime, front, block_size, done, at)
+  }
+}
+
+proof fn entry_is_divided<R: Residue>(
+  sweep: Sweep,
+  before: [R],
+  after: [R],
+  prime: R,
+  front: Int,
+  block_size: Int,
+  done: Int,
+  at: Int,
+) {
+  require 0 <= done < sweep.batch.size, block_size > 0, sweep.prime > 0, sweep.prime == prime.int()
+  require sweep.has_divided(before, front, block_size, done), 0 <= at < after.size
+
+  spec start = front - trail_of(sweep.batch[..done])
+
+  require subtracts_shifted(before, after, sweep.batch[done], start, start + block_size, prime)
+  decreases at
+
+  claim after[at].int() == sweep.entry_without(sweep.gone(front - 1 - at, block_size, done + 1), at)
+
+  block_is_ready_to_divide(sweep, front - 1 - at, block_size, done)
+  entry_of_quotient(sweep, done, at)
+  if at >= sweep.batch[done] {
+    entry_is_divided(sweep, before, after, prime, front, block_size, done, at - sweep.batch[done])
+  }
+}
+
+pub proof fn division_starts<R: Residue>(sweep: Sweep, entries: [R], block_size: Int) {
+  require model.is_table(entries, sweep.members + sweep.batch, sweep.prime)
+
+  claim sweep.has_divided(entries, 0, block_size, 0)
+
+  prove every at in 0..entries.size { entries[at].int() == sweep.entry_without(0, at) } by {
+    unfold sweep.entry_without(0, at)
+  }
+}
+
+pub proof fn next_block<R: Residue>(sweep: Sweep, entries: [R], front: Int, block_size: Int) {
+  require block_size > 0, sweep.has_divided(entries, front, block_size, sweep.batch.size)
+
+  claim sweep.has_divided(entries, front + block_size, block_size, 0)
+
+  prove every at in 0..entries.size {
+    sweep.gone(front - 1 - at, block_size, sweep.batch.size)
+      == sweep.gone(front + block_size - 1 - at, block_size, 0)
+  } by {
+    within_grows(sweep.batch, front - 1 - at, front - 1 - at + block_size)
+  }
+}
+
+pub proof fn division_ends<R: Residue>(sweep: Sweep, entries: [R], front: Int, block_size: Int) {
+  require front >= entries.size + trail_of(sweep.batch)
+  require sweep.has_divided(entries, front, block_size, 0)
+
+  claim model.is_table(entries, sweep.members, sweep.prime)
+
+  prove sweep.members + sweep.batch[sweep.batch.size..] == sweep.members
+  prove every at in 0..entries.size {
+    entries[at].int() == entry(sweep.members, at, sweep.prime)
+  } by {
+    prove within(sweep.batch, front - 1 - at) == sweep.batch.size
+    unfold sweep.entry_without(sweep.batch.size, at)
   }
 }
