@@ -6,6 +6,7 @@
 // remainder by one prime, and needs nothing from the others. So it can have a core to itself, and
 // be dropped once it's been read.
 import ./chains
+import ./definition { count_for_weight }
 import ./model { is_table }
 import ./moduli { Residue, sum_mod }
 import ./sweeps { Sweep, trail_of }
@@ -185,28 +186,80 @@ pub fn Plane.decisive_counts(
 ) -> List<Int> {
   require block_size > 0
 
+  claim result.size == weights.size
+  claim every at, weight in weights {
+    if @members.has(weight) {
+      result[at] == count_for_weight(@members, @entries.size, weight) % @prime.int()
+    }
+  }
+
   // Every division goes through a block before any goes on, so it's loaded only once.
   last = @entries.size - 1
   var divisions = weights.map(weight => Division { weight, next: last % weight, quotient: 0 })
   light = weights.partition_point(weight => weight < heavy_weight)
-  for block in 1..=@entries.size.ceil_div(block_size) {
+  whole: ProofOnly<List<R>> = proof_only(@entries)
+  for block in 1..@entries.size.ceil_div(block_size) + 1 {
+    invariant are_under_way(divisions, weights, @entries)
+
     so_far = @entries.first_items(block * block_size)
     active = if block % blocks_per_heavy_read == 0 { divisions.size } else { light }
-    for edit division in divisions[..active] { division.advance(so_far) }
+    for at in 0..active {
+      invariant are_under_way(divisions, weights, @entries)
+
+      divisions[at].advance(so_far, whole)
+    }
   }
 
-  for edit division in divisions { division.finish(@entries) }
-  divisions.map(division => (2 * division.quotient - @entries[last].int()).floor_mod(@prime.int()))
+  List.filled_by(weights.size, at => @count_from(divisions[at]))
+}
+
+// Finishes a division, and returns the remainder of its member's count.
+fn Plane.count_from(self, division: Division) -> Int {
+  proved require division.is_under_way(@entries)
+
+  claim if @members.has(division.weight) {
+    result == count_for_weight(@members, @entries.size, division.weight) % @prime.int()
+  }
+
+  count = 2 * division.finish(@entries) - @entries[@entries.size - 1].int()
+  remainder = count.floor_mod(@prime.int())
+  proof if @members.has(division.weight) {
+    model.reads_the_count(@entries, @members, division.weight, @prime.int(), remainder)
+  }
+
+  remainder
 }
 
 // A division by 1 + x^weight, of every `weight`th entry. `quotient` is its entry before `next`.
 type Division { weight: Weight, next: Size, quotient: Int }
 
+spec fn Division.outcome<R: Residue>(self, entries: [R]) -> Int {
+  model.last_quotient(entries, @weight, @next, @quotient)
+}
+
+// It will end as it would have from the start.
+spec fn Division.is_under_way<R: Residue>(self, entries: [R]) -> Bool {
+  @outcome(entries) == model.last_quotient(entries, @weight, (entries.size - 1) % @weight, 0)
+}
+
+spec fn are_under_way<R: Residue>(divisions: [Division], weights: [Weight], entries: [R]) -> Bool {
+  divisions.size == weights.size and every at in 0..divisions.size {
+    divisions[at].weight == weights[at] and divisions[at].is_under_way(entries)
+  }
+}
+
 // Goes on four entries at a time, while it can.
-inline fn Division.advance<R: Residue>(edit self, entries: [R]) {
+inline fn Division.advance<R: Residue>(edit self, entries: [R], whole: ProofOnly<List<R>>) {
+  proved require entries.is_prefix_of(whole)
+
+  claim @weight == old @weight, @outcome(whole) == (old self).outcome(whole)
+
   step = @weight
   var next: Int = @next, quotient = @quotient
   while next + 3 * step < entries.size {
+    invariant next >= 0, model.last_quotient(whole, step, next, quotient) == @outcome(whole)
+
+    proof unfold model.last_quotient(whole, step, next, quotient) 4
     added = entries[next + step].int() + entries[next + 3 * step].int()
     quotient += added - entries[next].int() - entries[next + 2 * step].int()
     next += 4 * step
@@ -215,8 +268,19 @@ inline fn Division.advance<R: Residue>(edit self, entries: [R]) {
   (@next, @quotient) = (next, quotient)
 }
 
-fn Division.finish<R: Residue>(edit self, entries: [R]) {
-  for total in @next..entries.size by @weight { @quotient = entries[total].int() - @quotient }
+// Returns the quotient's last entry.
+fn Division.finish<R: Residue>(self, entries: [R]) -> Int {
+  claim result == @outcome(entries)
+
+  var next: Int = @next, quotient = @quotient
+  while next < entries.size {
+    invariant next >= 0, model.last_quotient(entries, @weight, next, quotient) == @outcome(entries)
+
+    quotient = entries[next].int() - quotient
+    next += @weight
+  }
+
+  quotient
 }
 
 // Returns as many of the first members as trail a sweep by at most `room`, but at least one.

@@ -155,3 +155,50 @@ pub proof fn order_is_ignored(one: [Size], other: [Size], limit: Int) {
     order_is_ignored(one[..one.size - 1], other.without(member), limit - last)
   }
 }
+
+// The count of a member that has this weight, or 0 if none has.
+pub spec fn count_for_weight(weights: [Size], threshold: Int, weight: Size) -> Int {
+  opaque
+
+  member = weights.find(weight) else return 0
+  decisive_count(weights, threshold, member)
+}
+
+pub proof fn count_among(weights: [Size], others: [Size], weight: Size, threshold: Int) {
+  require is_permutation(weights, others + [weight])
+
+  claim weights.has(weight)
+  claim count_for_weight(weights, threshold, weight)
+    == lighter_than(others, threshold) - lighter_than(others, threshold - weight)
+
+  permutation_count_of(weights, others + [weight], weight)
+  prove weights.has(weight)
+  member = weights.find(weight) else 0
+  prove is_permutation(weights.without(member), others)
+  order_is_ignored(weights.without(member), others, threshold)
+  order_is_ignored(weights.without(member), others, threshold - weight)
+  unfold count_for_weight(weights, threshold, weight)
+}
+
+pub proof fn count_of_member(weights: [Size], threshold: Int, member: Int) {
+  require 0 <= member < weights.size
+
+  claim count_for_weight(weights, threshold, weights[member])
+    == decisive_count(weights, threshold, member)
+  claim 0 <= decisive_count(weights, threshold, member)
+
+  count_among(weights, weights.without(member), weights[member], threshold)
+  a_higher_limit_admits_more(weights.without(member), threshold - weights[member], threshold)
+}
+
+pub proof fn count_ignores_order(one: [Size], other: [Size], threshold: Int, weight: Size) {
+  require is_permutation(one, other), other.has(weight)
+
+  claim one.has(weight)
+  claim count_for_weight(one, threshold, weight) == count_for_weight(other, threshold, weight)
+
+  others = other.without(other.find(weight) else 0)
+  permutation_transitive(one, other, others + [weight])
+  count_among(one, others, weight, threshold)
+  count_among(other, others, weight, threshold)
+}

@@ -1,6 +1,7 @@
 // What a plane's entries should be, in terms of the definition, and how they change as members come
 // and go. Nothing here is built into the program.
-import ./definition { lighter_than }
+import big { is_congruent }
+import ./definition { count_for_weight, lighter_than }
 import ./moduli { Residue, difference_mod, sum_mod }
 
 // The remainder of the number of coalitions that weigh `total` or less.
@@ -125,4 +126,86 @@ pub proof fn entry_ignores_order(one: [Size], other: [Size], total: Int, prime: 
   definition.order_is_ignored(one, other, total + 1)
   unfold entry(one, total, prime)
   unfold entry(other, total, prime)
+}
+
+// The last entry of a division by 1 + x^weight, of every `weight`th entry, if `quotient` is its
+// entry before `next`. Its remainder is never taken, so it may be any size, or negative.
+pub spec fn last_quotient<R: Residue>(entries: [R], weight: Int, next: Int, quotient: Int) -> Int {
+  decreases entries.size - next
+
+  if weight <= 0 or next < 0 or next >= entries.size { return quotient }
+  last_quotient(entries, weight, next + weight, entries[next].int() - quotient)
+}
+
+// Each entry of that division is the others' own, give or take some multiple of the prime.
+proof fn quotient_counts_others<R: Residue>(
+  entries: [R],
+  others: [Size],
+  weight: Size,
+  prime: Int,
+  next: Int,
+  steps: Int,
+  multiple: Int,
+) {
+  require weight > 0, prime > 0, is_table(entries, others + [weight], prime)
+  require next >= 0, steps >= 0, next + steps * weight == entries.size - 1 + weight
+  decreases steps
+
+  spec quotient = lighter_than(others, next - weight + 1) + multiple * prime
+  claim is_congruent(
+    last_quotient(entries, weight, next, quotient),
+    lighter_than(others, entries.size),
+    prime,
+  )
+
+  if steps == 0 {
+    big.congruent_by_multiple(quotient, lighter_than(others, entries.size), multiple, prime)
+  } else {
+    mul_nonnegative(steps - 1, weight)
+    definition.with_member(others, weight, next + 1)
+    unfold entry(others + [weight], next, prime)
+    later = -(lighter_than(others + [weight], next + 1) / prime) - multiple
+    prove entries[next].int() - quotient == lighter_than(others, next + 1) + later * prime
+    quotient_counts_others(entries, others, weight, prime, next + weight, steps - 1, later)
+  }
+}
+
+// What's read from a plane for a member of this weight.
+pub spec fn count_read<R: Residue>(entries: [R], weight: Size) -> Int {
+  require entries.size > 0, weight > 0
+
+  last = entries.size - 1
+  2 * last_quotient(entries, weight, last % weight, 0) - entries[last].int()
+}
+
+pub proof fn reads_the_count<R: Residue>(
+  entries: [R],
+  members: [Size],
+  weight: Size,
+  prime: Int,
+  remainder: Int,
+) {
+  require entries.size > 0, weight > 0, prime > 0, is_table(entries, members, prime)
+  require members.has(weight), 0 <= remainder < prime
+  require is_congruent(count_read(entries, weight), remainder, prime)
+
+  claim remainder == count_for_weight(members, entries.size, weight) % prime
+
+  (size, last) = (entries.size, entries.size - 1)
+  member = members.find(weight) else 0
+  others = members.without(member)
+  table_ignores_order(entries, members, others + [weight], prime)
+  quotient_counts_others(entries, others, weight, prime, last % weight, last / weight + 1, 0)
+  definition.count_of_member(members, size, member)
+  definition.any_member_divides_out(members, member, size)
+  unfold entry(members, last, prime)
+
+  quotient = last_quotient(entries, weight, last % weight, 0)
+  big.difference_is_multiple(quotient, lighter_than(others, size), prime)
+  big.difference_is_multiple(count_read(entries, weight), remainder, prime)
+  multiple = (count_read(entries, weight) - remainder) / prime
+    - 2 * ((quotient - lighter_than(others, size)) / prime)
+    - lighter_than(members, size) / prime
+  prove count_for_weight(members, size, weight) == multiple * prime + remainder
+  division_is_unique(count_for_weight(members, size, weight), prime, multiple, remainder)
 }

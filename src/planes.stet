@@ -1,6 +1,7 @@
 // Works through the table a plane at a time on each core, and restores the long counts.
 import big { Nat }
 import ./counts { Members, Plane, Weight }
+import ./definition { count_for_weight }
 import ./moduli { Moduli, Residue }
 import ./spread
 
@@ -28,9 +29,18 @@ type Stage {
   levels: List<Weight>,
   before: Members,
   staying: Members,
-  after: Members,
+  after: ProofOnly<List<Weight>>,
 }
   claim is_permutation(@before, @staying + @leaving), is_permutation(@staying + @joining, @after)
+  claim every weight in @levels { @after.has(weight) }
+  claim every weight in @after { @levels.has(weight) }
+
+// `found` has the remainder of each level's count.
+spec fn Stage.leaves(self, found: [Int], threshold: Size, prime: Int) -> Bool {
+  prime > 0 and found.size == @levels.size and every level, weight in @levels {
+    found[level] == count_for_weight(@after, threshold, weight) % prime
+  }
+}
 
 // The first stage starts from nobody, and each later one from where the last ended.
 spec fn are_linked(stages: [Stage]) -> Bool {
@@ -76,19 +86,40 @@ fn remainders<R: Residue>(
 ) -> List<List<Int>> {
   proved require are_linked(stages)
 
+  claim result.size == stages.size
+  claim every at, stage in stages { stage.leaves(result[at], threshold, prime.int()) }
+
   var plane = Plane.of(stages[0].joining, threshold, prime, is_chained)
-  var found: List<List<Int>> = [plane.decisive_counts(stages[0].levels)]
+  var found: List<List<Int>> = [stages[0].read(plane)]
   for at in 1..stages.size {
     invariant is_permutation(plane.members, stages[at - 1].after)
+    invariant plane.entries.size == threshold, identical(plane.prime, prime), found.size == at
+    invariant every done in 0..at { stages[done].leaves(found[done], threshold, prime.int()) }
 
     stage = stages[at]
     proof permutation_transitive(plane.members, stage.before, stage.staying + stage.leaving)
     plane.divide(stage.leaving, stage.staying)
     plane.multiply(stage.joining)
-    found.push(plane.decisive_counts(stage.levels))
+    found.push(stage.read(plane))
   }
 
   found
+}
+
+fn Stage.read<R: Residue>(self, plane: Plane<R>) -> List<Int> {
+  proved require is_permutation(plane.members, @after)
+
+  claim @leaves(result, plane.entries.size, plane.prime.int())
+
+  prove every weight in @levels {
+    plane.members.has(weight)
+      and count_for_weight(plane.members, plane.entries.size, weight)
+        == count_for_weight(@after, plane.entries.size, weight)
+  } by {
+    definition.count_ignores_order(plane.members, @after, plane.entries.size, weight)
+  }
+
+  plane.decisive_counts(@levels)
 }
 
 fn Stage.between(before: [Weight], after: [Weight]) -> Stage {
