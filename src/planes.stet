@@ -1,5 +1,6 @@
 // Works through the table a plane at a time on each core, and restores the long counts.
 import big { Nat }
+import ./bound
 import ./counts { Members, Plane, Weight }
 import ./definition { count_for_weight }
 import ./moduli { Moduli, Residue }
@@ -18,7 +19,7 @@ pub type CountsByWeight = Map<Size, Nat>
 pub fn decisive_counts(assemblies: [List<Weight>], threshold: Size) -> List<CountsByWeight> {
   require assemblies.size > 0, threshold > 0
 
-  bits = assemblies.map(weights => count_bits(weights, threshold)).max() else 0
+  bits = assemblies.map(weights => bound.count_bits(weights, threshold)).max() else 0
   count_with(assemblies, threshold, Moduli.for_bits(bits))
 }
 
@@ -202,30 +203,4 @@ proof fn stage_is_balanced(
   } by {
     canceled_counts(before, leaving, weight)
   }
-}
-
-// Returns a power of two that no count is above, as its exponent. A member tips only coalitions of
-// the others, and only ones that lose. If the threshold is low, those are far fewer than all.
-fn count_bits(weights: [Weight], threshold: Size) -> Size {
-  // Every rate gives a true bound. As it doubles, the bounds fall and then rise.
-  var rate = 1.0 / F64(threshold), bits = losing_bits(weights, threshold, 0.0)
-  while losing_bits(weights, threshold, rate) < bits {
-    bits = losing_bits(weights, threshold, rate)
-    rate *= 2.0
-  }
-
-  // The margin is far more than the floats' rounding can add up to.
-  rounded_up = (bits * 1.0001 + 2.0).to_int() else panic("the bound is at most the members")
-  min(rounded_up, max(weights.size - 1, 0))
-}
-
-// Chernoff's bound on the losing coalitions, in bits. Each coalition is valued at
-// e^(rate * (threshold - its votes)), which is at least 1 if it loses, and the values are added up.
-fn losing_bits(weights: [Weight], threshold: Size, rate: F64) -> F64 {
-  var logarithm = rate * F64(threshold)
-  for weight in weights {
-    if weight < threshold { logarithm += (1.0 + (-rate * F64(weight)).exp()).ln() }
-  }
-
-  logarithm / F64(2).ln()
 }
