@@ -1,7 +1,9 @@
 // Long numbers, held as their remainders by several primes. Adding and subtracting then need no
 // carries, so each prime's share of the work is separate from the others'. A number that's less
 // than the primes' product is the only one with its remainders, so it's restored exactly.
-import big { Nat }
+part proofs/moduli
+
+import big { Nat, is_congruent }
 
 // A remainder, in as few bits as the prime needs. `plus` and `minus` take two that are below it.
 pub trait Residue: Plain + Ordered {
@@ -60,19 +62,29 @@ pub u32 is Residue {
 const most_narrow_bits = 45_000
 
 // Each number in `basis` leaves 1 by its own prime, and 0 by the rest.
-pub type Moduli { pub readonly primes: List<Int>, product: Nat, basis: List<Nat> }
+pub type Moduli { pub readonly primes: List<Int>, pub readonly product: Nat, basis: List<Nat> }
+  claim is_basis(@basis, @primes, @product.value())
 
 // Returns enough primes for the numbers up to 2^bits, and including it.
 pub fn Moduli.for_bits(bits: Size) -> Moduli {
+  claim result.product.value() > Int(2).power(bits)
+
   Moduli.below(if bits <= most_narrow_bits { 1 << 16 } else { 1 << 32 }, bits)
 }
 
 // Returns enough of the largest primes below a limit, which is even.
 pub fn Moduli.below(limit: Size, bits: Size) -> Moduli {
+  claim result.product.value() > Int(2).power(bits)
+
+  largest = nat(1).shl(bits)
+  proof powers_agree(bits)
   var primes = List<Int>(), product = Nat.from_u64(1), candidate = limit - 1
-  while primes.is_empty() or product.bit_length() <= bits {
+  while product.compare(largest) <= 0 {
+    invariant every prime in primes { prime > 1 and is_congruent(product.value(), 0, prime) }
+
     if candidate < 3 { panic("there are enough primes") }
     if is_odd_prime(candidate) {
+      proof one_more_factor(primes, product.value(), candidate)
       primes.push(candidate)
       product = product.mul(nat(candidate))
     }
@@ -80,17 +92,55 @@ pub fn Moduli.below(limit: Size, bits: Size) -> Moduli {
     candidate -= 2
   }
 
-  Moduli { primes, product, basis: primes.map(prime => basis_of(prime, product)) }
+  // This would fail if two of the primes had a common factor, so no proof needs them to be prime.
+  basis = primes.map(prime => basis_of(prime, product))
+  ones = List.filled(primes.size, 1)
+  proof combination_of_ones(basis, ones, basis.size)
+  if combine(basis, ones, product).to_u64() != 1 { panic("remainders of 1 are restored as 1") }
+
+  Moduli { primes, product, basis }
 }
 
 // Whether every remainder fits in a u16.
 pub fn Moduli.are_narrow(self) -> Bool { @primes.all(prime => prime <= u16.max_value()) }
 
 // Returns the least number that has these remainders, by the Chinese remainder theorem.
-pub fn Moduli.restore(self, remainder_by: fn(Int) -> Int) -> Nat {
+pub fn Moduli.restore(self, remainders: [Int]) -> Nat {
+  require remainders.size == @primes.size
+
+  claim every number: Number {
+    if 0 <= number.value < @product.value() and @leaves(number.value, remainders) {
+      result.value() == number.value
+    }
+  } by {
+    restores(self, remainders, number.value)
+  }
+
+  combine(@basis, remainders, @product)
+}
+
+// A whole number of any length, for claims about all of them.
+pub spec data Number { value: Int }
+
+pub spec fn Moduli.leaves(self, number: Int, remainders: [Int]) -> Bool {
+  remainders.size == @primes.size
+    and every at, prime in @primes { prime > 0 and remainders[at] == number % prime }
+}
+
+fn combine(basis: [Nat], remainders: [Int], product: Nat) -> Nat {
+  require remainders.size == basis.size
+
+  claim product.value() > 0
+    and result.value() == combination(basis, remainders, basis.size) % product.value()
+
   var sum = Nat.zero()
-  for at, number in @basis { sum = sum.add(number.mul(nat(remainder_by(at)))) }
-  divide(sum, @product).remainder
+  for at, number in basis {
+    invariant sum.value() == combination(basis, remainders, at)
+
+    sum = sum.add(number.mul(nat(remainders[at])))
+  }
+
+  divide(sum, product).remainder
 }
 
 fn is_odd_prime(odd: Int) -> Bool {
@@ -103,8 +153,22 @@ fn is_odd_prime(odd: Int) -> Bool {
 
 // By Fermat's little theorem, raising to the power `prime - 2` gives an inverse.
 fn basis_of(prime: Int, product: Nat) -> Nat {
+  claim if is_congruent(product.value(), 0, prime) and product.value() > 0 {
+    is_congruent(result.value() * prime, 0, product.value())
+  }
+
   others = divide(product, nat(prime)).quotient
   inverse = big.pow_mod(others, nat(prime - 2), nat(prime)) else panic("a prime isn't zero")
+  proof if is_congruent(product.value(), 0, prime) and product.value() > 0 {
+    multiply_both_sides(others.value() * prime, product.value(), inverse.value())
+    big.congruent_by_multiple(
+      others.value() * inverse.value() * prime,
+      0,
+      inverse.value(),
+      product.value(),
+    )
+  }
+
   others.mul(inverse)
 }
 

@@ -1,7 +1,7 @@
 fn round_trip(moduli: Moduli, number: Nat) -> Nat {
-  moduli.restore(at => {
-    Int(divide(number, nat(moduli.primes[at])).remainder.to_u64() else panic("a prime is small"))
-  })
+  moduli.restore(moduli.primes.map(prime => {
+    Int(divide(number, nat(prime)).remainder.to_u64() else panic("a prime is small"))
+  }))
 }
 
 expect Moduli.for_bits(0).primes == [65_521]

@@ -2,8 +2,8 @@
 import big { Nat }
 import ./bound
 import ./counts { Members, Plane, Weight }
-import ./definition { count_for_weight }
-import ./moduli { Moduli, Residue }
+import ./definition { count_for_weight, decisive_count }
+import ./moduli { Moduli, Number, Residue }
 import ./spread
 
 // Starting the cores takes about as long as adding this many entries, or restoring this many
@@ -14,13 +14,31 @@ const levels_for_cores = 100
 // The number of coalitions that a member of each weight tips.
 pub type CountsByWeight = Map<Size, Nat>
 
+// Every count that `found` has is the true one for its weight.
+pub spec fn are_counts(found: CountsByWeight, weights: [Size], threshold: Size) -> Bool {
+  every weight, count in found {
+    count.value() == count_for_weight(weights, threshold, weight)
+  }
+}
+
 // Returns the counts for each assembly, at one threshold. The table is built for the first, and
 // then only the members that differ are divided out of it or multiplied in.
 pub fn decisive_counts(assemblies: [List<Weight>], threshold: Size) -> List<CountsByWeight> {
   require assemblies.size > 0, threshold > 0
 
-  bits = assemblies.map(weights => bound.count_bits(weights, threshold)).max() else 0
-  count_with(assemblies, threshold, Moduli.for_bits(bits))
+  claim result.size == assemblies.size
+  claim every at, weights in assemblies { are_counts(result[at], weights, threshold) }
+
+  each_bits = assemblies.map(weights => bound.count_bits(weights, threshold))
+  bits = each_bits.max() else 0
+  moduli = Moduli.for_bits(bits)
+  prove every at, weights in assemblies {
+    are_below(weights, threshold, moduli.product.value())
+  } by {
+    power_grows_with_exponent(2, each_bits[at], bits)
+  }
+
+  count_with(assemblies, threshold, moduli)
 }
 
 // What it takes to reach an assembly from the one before, and the different weights that it has.
@@ -51,12 +69,19 @@ spec fn are_linked(stages: [Stage]) -> Bool {
 }
 
 fn count_with(assemblies: [List<Weight>], threshold: Size, moduli: Moduli) -> List<CountsByWeight> {
+  proved require every weights in assemblies {
+    are_below(weights, threshold, moduli.product.value())
+  }
+
+  claim result.size == assemblies.size
+  claim every at, weights in assemblies { are_counts(result[at], weights, threshold) }
+
   stages = List.filled_by(assemblies.size, at => {
     Stage.between(if at == 0 { [] } else { assemblies[at - 1] }, assemblies[at])
   })
 
-  are_narrow = moduli.are_narrow()
   is_large = threshold >= entries_for_cores / max(assemblies[0].size, 1) / moduli.primes.size
+  are_narrow = moduli.are_narrow()
   by_prime = spread.filled_by(moduli.primes.size, is_large, at => {
     prime = moduli.primes[at]
 
@@ -68,14 +93,52 @@ fn count_with(assemblies: [List<Weight>], threshold: Size, moduli: Moduli) -> Li
     }
   })
 
-  List.filled_by(stages.size, stage => {
-    levels = stages[stage].levels
-    found = spread.filled_by(levels.size, levels.size >= levels_for_cores, level => {
-      (Size(levels[level]), moduli.restore(prime => by_prime[prime][stage][level]))
-    })
+  prove every at, prime in moduli.primes { are_left(by_prime[at], stages, threshold, prime) }
+  List.filled_by(stages.size, at => restore_stage(stages, at, threshold, moduli, by_prime))
+}
 
-    Map.of_pairs(found)
+fn restore_stage(
+  stages: [Stage],
+  stage: Size,
+  threshold: Size,
+  moduli: Moduli,
+  by_prime: [List<List<Int>>],
+) -> CountsByWeight {
+  require stage < stages.size, by_prime.size == moduli.primes.size
+  proved require every at, prime in moduli.primes {
+    are_left(by_prime[at], stages, threshold, prime)
+  }
+
+  proved require are_below(stages[stage].after, threshold, moduli.product.value())
+
+  claim are_counts(result, stages[stage].after, threshold)
+
+  levels = stages[stage].levels
+  found = spread.filled_by(levels.size, levels.size >= levels_for_cores, level => {
+    (Size(levels[level]), moduli.restore(by_prime.map(of_prime => of_prime[stage][level])))
   })
+
+  spec members = stages[stage].after
+  prove every level, weight in levels {
+    found[level].0 == weight
+      and found[level].1.value() == count_for_weight(members, threshold, weight)
+  } by {
+    count = Number { value: count_for_weight(members, threshold, weight) }
+    definition.count_of_member(members, threshold, members.find(weight) else 0)
+    prove 0 <= count.value < moduli.product.value()
+    prove moduli.leaves(count.value, by_prime.map(of_prime => of_prime[stage][level]))
+  }
+
+  Map.of_pairs(found)
+}
+
+spec fn are_below(weights: [Size], threshold: Size, limit: Int) -> Bool {
+  every member in 0..weights.size { decisive_count(weights, threshold, member) < limit }
+}
+
+spec fn are_left(found: [List<Int>], stages: [Stage], threshold: Size, prime: Int) -> Bool {
+  found.size == stages.size
+    and every at, stage in stages { stage.leaves(found[at], threshold, prime) }
 }
 
 // Returns what one plane gives for each level of each stage.
@@ -87,8 +150,7 @@ fn remainders<R: Residue>(
 ) -> List<List<Int>> {
   proved require are_linked(stages)
 
-  claim result.size == stages.size
-  claim every at, stage in stages { stage.leaves(result[at], threshold, prime.int()) }
+  claim are_left(result, stages, threshold, prime.int())
 
   var plane = Plane.of(stages[0].joining, threshold, prime, is_chained)
   var found: List<List<Int>> = [stages[0].read(plane)]

@@ -1,0 +1,93 @@
+// Why a number is restored exactly.
+part of moduli
+
+// All that restoring needs. Each number times its own prime is a multiple of the product, and
+// together they leave 1.
+spec fn is_basis(basis: [Nat], primes: [Int], product: Int) -> Bool {
+  basis.size == primes.size
+    and product > 0
+    and basis.sum(number => number.value()) % product == 1
+    and every at, prime in primes {
+      prime > 1 and is_congruent(basis[at].value() * prime, 0, product)
+    }
+}
+
+// The sum of the first `count` of the basis, each times its remainder.
+spec fn combination(basis: [Nat], remainders: [Int], count: Int) -> Int {
+  require count <= basis.size, count <= remainders.size
+  decreases count
+
+  if count <= 0 { return 0 }
+  combination(basis, remainders, count - 1) + basis[count - 1].value() * remainders[count - 1]
+}
+
+proof fn combination_of_ones(basis: [Nat], ones: [Int], count: Int) {
+  require 0 <= count <= basis.size, ones.size == basis.size, every each in ones { each == 1 }
+  decreases count
+
+  claim combination(basis, ones, count) == basis[..count].sum(number => number.value())
+
+  if count > 0 { combination_of_ones(basis, ones, count - 1) }
+}
+
+proof fn powers_agree(bits: Int) { claim big.power(2, bits) == Int(2).power(bits) }
+
+proof fn one_more_factor(primes: [Int], product: Int, factor: Int) {
+  require factor > 1, every prime in primes { is_congruent(product, 0, prime) }
+
+  claim every prime in primes + [factor] { is_congruent(product * factor, 0, prime) }
+
+  big.congruent_by_multiple(product * factor, 0, product, factor)
+  prove every prime in primes { is_congruent(product * factor, 0, prime) } by {
+    big.congruent_to_remainder(factor, prime)
+    big.congruent_products(product, 0, factor, factor, prime)
+  }
+}
+
+// Putting the whole number in place of its remainder only adds multiples of the product.
+proof fn remainders_stand_in(moduli: Moduli, remainders: [Int], number: Int, count: Int) {
+  require 0 <= count <= moduli.basis.size, number >= 0, moduli.leaves(number, remainders)
+  decreases count
+
+  spec so_far = combination(moduli.basis, remainders, count)
+  spec whole = number * moduli.basis[..count].sum(each => each.value())
+  claim so_far >= 0, is_congruent(so_far, whole, moduli.product.value())
+
+  if count > 0 {
+    (last, product) = (count - 1, moduli.product.value())
+    (prime, factor) = (moduli.primes[last], moduli.basis[last].value())
+    earlier_sum = moduli.basis[..last].sum(each => each.value())
+    earlier = combination(moduli.basis, remainders, last)
+    remainders_stand_in(moduli, remainders, number, last)
+    big.difference_is_multiple(earlier, number * earlier_sum, product)
+    big.difference_is_multiple(factor * prime, 0, product)
+    multiply_both_sides(number, number / prime * prime + remainders[last], factor)
+    multiply_both_sides(factor * prime, factor * prime / product * product, number / prime)
+    multiply_both_sides(
+      moduli.basis[..count].sum(each => each.value()),
+      earlier_sum + factor,
+      number,
+    )
+    mul_nonnegative(factor, remainders[last])
+    multiple =
+      (earlier - number * earlier_sum) / product - factor * prime / product * (number / prime)
+    big.congruent_by_multiple(so_far, whole, multiple, product)
+  }
+}
+
+proof fn restores(moduli: Moduli, remainders: [Int], number: Int) {
+  spec product = moduli.product.value()
+  claim if 0 <= number < product and moduli.leaves(number, remainders) {
+    combination(moduli.basis, remainders, moduli.basis.size) % product == number
+  }
+
+  if 0 <= number < product and moduli.leaves(number, remainders) {
+    sum = moduli.basis.sum(each => each.value())
+    restored = combination(moduli.basis, remainders, moduli.basis.size)
+    remainders_stand_in(moduli, remainders, number, moduli.basis.size)
+    multiply_both_sides(sum, sum / product * product + 1, number)
+    big.congruent_by_multiple(number * sum, number, number * (sum / product), product)
+    big.congruence_is_transitive(restored, number * sum, number, product)
+    big.same_remainder(restored, number, product)
+  }
+}
