@@ -1,7 +1,10 @@
 // Every coalition of up to 31 members, in little memory. The members are divided into an outer and
 // an inner group, and a coalition is one of the first's joined with one of the second's. So for
 // each outer coalition, those whose totals are in some range are one run of the sorted inner ones.
-import ./counts { Weight }
+part proofs/coalitions
+
+import ./counts { Members, Weight }
+import ./definition { coalition_count, lighter_than }
 
 pub const max_members = 31
 
@@ -9,13 +12,46 @@ pub const max_members = 31
 pub type Total = Int where -(1 << 57) <= it <= 1 << 57
 
 // The coalitions of one group, lightest first. Bit i of an item of `members` stands for member i.
-pub type Group { pub readonly totals: List<Total>, members: List<u32> }
+pub type Group {
+  pub readonly totals: List<Total>,
+  members: List<u32>,
+  pub readonly weights: Members,
+  pub readonly offset: ProofOnly<Int>,
+}
+  claim is_rising(@totals), is_permutation(@totals, all_totals(@weights, @offset))
+  claim are_labels(@members, @totals, all_totals(@weights, @offset))
 
 pub type Coalitions { pub readonly outer: Group, pub readonly inner: Group }
+  claim @inner.offset == 0
+
+pub spec fn Coalitions.weights(self) -> [Size] { @outer.weights + @inner.weights }
+
+// How many of the coalitions have a total below this one.
+pub spec fn Coalitions.below(self, total: Int) -> Int {
+  lighter_than(@weights(), total - @outer.offset)
+}
 
 // Divides the coalitions at a total. For each outer one, `ends` has how many inner ones join it to
 // weigh less than that, and `lighter` is the sum of those.
-pub type Cut { pub readonly ends: List<u32>, pub readonly lighter: Int }
+pub type Cut {
+  pub readonly ends: List<u32>,
+  pub readonly lighter: Int,
+  pub readonly total: ProofOnly<Int>,
+}
+
+pub spec fn Coalitions.has_cut(self, cut: Cut) -> Bool {
+  cut.lighter == @below(cut.total) and @ends_at(cut.ends, cut.total)
+}
+
+spec fn Coalitions.ends_at(self, ends: [u32], total: Int) -> Bool {
+  ends.size == @outer.totals.size
+    and every at, outer in @outer.totals { splits(@inner.totals, ends[at], total - outer) }
+}
+
+// The first `end` totals are below the limit, and the rest aren't.
+pub spec fn splits(totals: [Int], end: Int, limit: Int) -> Bool {
+  0 <= end <= totals.size and every at in 0..totals.size { (at < end) == (totals[at] < limit) }
+}
 
 // A number for each coalition, kept only as its sum over each outer and each inner one.
 pub data Tally { outer: List<Int>, inner: List<Int> }
@@ -23,6 +59,8 @@ pub data Tally { outer: List<Int>, inner: List<Int> }
 // Every total has `offset` added to it.
 pub fn Coalitions.of(weights: [Weight], offset: Int) -> Coalitions {
   require weights.size <= max_members
+
+  claim result.weights() == weights, result.outer.offset == offset
 
   // The inner group is the larger, so that runs are long.
   outer_size = max(weights.size - 5, 0) / 2
@@ -32,28 +70,55 @@ pub fn Coalitions.of(weights: [Weight], offset: Int) -> Coalitions {
   }
 }
 
-pub fn Coalitions.count(self) -> Int { @outer.totals.size * @inner.totals.size }
+pub fn Coalitions.count(self) -> Int {
+  claim result == coalition_count(@weights().size)
+
+  proof counts_multiply(self)
+  @outer.totals.size * @inner.totals.size
+}
 
 // Returns the cut below the lightest coalition, and the one above the heaviest.
 pub fn Coalitions.outermost_cuts(self) -> (Cut, Cut) {
+  claim @has_cut(result.0), result.0.total == Int.min_value()
+  claim @has_cut(result.1), result.1.total == Int.max_value()
+
   runs = @outer.totals.size
+  (starts, ends) = (List.filled(runs, u32(0)), List.filled(runs, u32(@inner.totals.size)))
+  proof {
+    counts_multiply(self)
+    ends_add_up(self, starts, Int.min_value())
+    ends_add_up(self, ends, Int.max_value())
+  }
+
   (
-    Cut { ends: List.filled(runs, u32(0)), lighter: 0 },
-    Cut { ends: List.filled(runs, u32(@inner.totals.size)), lighter: @count() },
+    Cut { ends: starts, lighter: 0, total: proof_only(Int.min_value()) },
+    Cut { ends, lighter: @count(), total: proof_only(Int.max_value()) },
   )
 }
 
 // Returns the cut at a total that's between two other cuts.
 pub fn Coalitions.cut(self, total: Int, low: Cut, high: Cut) -> Cut {
+  proved require @has_cut(low), @has_cut(high), low.total <= total <= high.total
+
+  claim @has_cut(result), result.total == total
+
   var ends = copy low.ends, lighter = 0
   for at, outer in @outer.totals {
+    invariant ends.size == low.ends.size, lighter == ends[..at].sum()
+    invariant every later in at..ends.size { ends[later] == low.ends[later] }
+    invariant every done in 0..at {
+      splits(@inner.totals, ends[done], total - @outer.totals[done])
+    }
+
     room = total - outer
     run = @inner.totals[low.ends[at]..high.ends[at]]
     ends[at] += u32(run.partition_point(inner => inner < room))
+    prove splits(@inner.totals, ends[at], room)
     lighter += ends[at]
   }
 
-  Cut { ends, lighter }
+  proof ends_add_up(self, ends, total)
+  Cut { ends, lighter, total: proof_only(total) }
 }
 
 // Calls `visit` with the total of each coalition between two cuts, in no particular order.
@@ -94,28 +159,81 @@ pub fn Coalitions.margins(self, tally: Tally) -> List<Int> {
   @outer.margins(tally.outer) + @inner.margins(tally.inner)
 }
 
-// Each member doubles the list, by a merge of the coalitions without it and those with it.
 fn Group.of(weights: [Weight], offset: Int) -> Group {
-  var group = Group { totals: [offset], members: [0] }
-  for member, weight in weights {
-    size = group.totals.size
-    var totals = List.filled(2 * size, Total(0)), members = List.filled(2 * size, u32(0))
-    var without = 0, joined = 0
-    for at in 0..2 * size {
-      if without < size and group.totals[without] < group.totals[joined] + weight {
-        (totals[at], members[at]) = (group.totals[without], group.members[without])
-        without += 1
-      } else {
-        totals[at] = group.totals[joined] + weight
-        members[at] = group.members[joined] | (u32(1) << member)
-        joined += 1
-      }
-    }
+  claim result.weights == weights, result.offset == offset
 
-    group = Group { totals, members }
+  var group = Group {
+    totals: [offset],
+    members: [0],
+    weights: proof_only([]),
+    offset: proof_only(offset),
+  }
+
+  for member, weight in weights {
+    invariant group.weights == weights[..member], group.offset == offset
+
+    group = group.with_member(member, weight)
   }
 
   group
+}
+
+// A member doubles the list, by a merge of the coalitions without it and those with it.
+fn Group.with_member(self, member: Size, weight: Weight) -> Group {
+  require member < max_members
+  proved require member == @weights.size
+
+  claim result.weights == @weights + [weight], result.offset == @offset
+
+  size = @totals.size
+  var totals = List.filled(2 * size, Total(0)), members = List.filled(2 * size, u32(0))
+  var without = 0, joined = 0
+  spec all = all_totals(@weights + [weight], @offset)
+  proof group_doubles(self, weight)
+  for at in 0..2 * size {
+    invariant totals.size == 2 * size, members.size == 2 * size
+    invariant 0 <= without <= size, 0 <= joined <= size, without + joined == at
+    invariant is_rising(totals[..at])
+    invariant every done in 0..at {
+      (without == size or totals[done] <= @totals[without])
+        and (joined == size or totals[done] <= @totals[joined] + weight)
+    }
+
+    invariant is_permutation(totals[..at], @totals[..without] + shifted(@totals[..joined], weight))
+    invariant every done in 0..at {
+      members[done] < all.size and totals[done] == all[members[done]]
+    }
+
+    invariant every done in 0..without { has_label(members[..at], @members[done]) }
+    invariant every done in 0..joined { has_label(members[..at], @members[done] + size) }
+
+    spec (earlier_totals, earlier_members) = (totals[..at], members[..at])
+    if without < size and @totals[without] < @totals[joined] + weight {
+      (totals[at], members[at]) = (@totals[without], @members[without])
+      proof merge_takes_one(earlier_totals, @totals, weight, without, joined)
+      without += 1
+    } else {
+      totals[at] = @totals[joined] + weight
+      members[at] = with_bit(@members[joined], member)
+      proof merge_takes_one(earlier_totals, @totals, weight, without, joined)
+      joined += 1
+    }
+
+    prove totals[..at + 1] == earlier_totals + [totals[at]]
+    prove members[..at + 1] == earlier_members + [members[at]]
+    proof one_more_label(earlier_members, members[at])
+  }
+
+  proof merge_is_whole(self, weight, totals, members)
+  Group { totals, members, weights: proof_only(@weights + [weight]), offset: @offset }
+}
+
+inline fn with_bit(members: u32, member: Size) -> u32 {
+  require member < max_members
+
+  claim if members < 1 << member { result == members + (1 << member) } by bits
+
+  members | (u32(1) << member)
 }
 
 // In the order of their bits, the last member's coalitions are the upper half. Adding those to the
