@@ -1,10 +1,11 @@
 // Every coalition of up to 31 members, in little memory. The members are divided into an outer and
 // an inner group, and a coalition is one of the first's joined with one of the second's. So for
 // each outer coalition, those whose totals are in some range are one run of the sorted inner ones.
-part proofs/coalitions
+part proofs/coalitions, proofs/tallies
 
 import ./counts { Members, Weight }
 import ./definition { coalition_count, lighter_than }
+import ./scoring { Scoring }
 
 pub const max_members = 31
 
@@ -19,6 +20,7 @@ pub type Group {
   pub readonly offset: ProofOnly<Int>,
 }
   claim is_rising(@totals), is_permutation(@totals, all_totals(@weights, @offset))
+  claim @weights.size <= max_members
   claim are_labels(@members, @totals, all_totals(@weights, @offset))
 
 pub type Coalitions { pub readonly outer: Group, pub readonly inner: Group }
@@ -54,7 +56,18 @@ pub spec fn splits(totals: [Int], end: Int, limit: Int) -> Bool {
 }
 
 // A number for each coalition, kept only as its sum over each outer and each inner one.
-pub data Tally { outer: List<Int>, inner: List<Int> }
+pub data Tally { outer: List<Int>, inner: List<Int>, scores: ProofOnly<Scoring> }
+
+// The tally has the score of every coalition.
+pub spec fn Coalitions.has_tally(self, tally: Tally) -> Bool {
+  @outer.has_sums(tally.outer, @inner.weights, tally.scores)
+    and @inner.has_sums(tally.inner, @outer.weights, tally.scores)
+}
+
+spec fn Group.has_sums(self, sums: [Int], others: [Size], scores: Scoring) -> Bool {
+  sums.size == @totals.size
+    and every at, total in @totals { sums[at] == scores.over(others, total) }
+}
 
 // Every total has `offset` added to it.
 pub fn Coalitions.of(weights: [Weight], offset: Int) -> Coalitions {
@@ -128,8 +141,23 @@ pub inline fn Coalitions.each_total(self, low: Cut, high: Cut, visit: fn(Int)) {
   }
 }
 
-pub fn Coalitions.new_tally(self) -> Tally {
-  Tally { outer: List.filled(@outer.totals.size, 0), inner: List.filled(@inner.totals.size, 0) }
+pub fn Coalitions.new_tally(self, scores: ProofOnly<Scoring>) -> Tally {
+  claim result.scores == scores, if scores.from == scores.to { @has_tally(result) }
+
+  proof if scores.from == scores.to {
+    prove every total in @outer.totals + @inner.totals {
+      scores.over(@outer.weights, total) == 0 and scores.over(@inner.weights, total) == 0
+    } by {
+      scoring.empty_range(scores, @outer.weights, total)
+      scoring.empty_range(scores, @inner.weights, total)
+    }
+  }
+
+  Tally {
+    outer: List.filled(@outer.totals.size, 0),
+    inner: List.filled(@inner.totals.size, 0),
+    scores,
+  }
 }
 
 // Adds to the tally a score for each coalition between two cuts, which depends only on its total.
@@ -140,23 +168,81 @@ pub inline fn Coalitions.add_scores(
   high: Cut,
   score_of: fn(Int) -> Int,
 ) {
+  spec scores = (old tally).scores
+  proved require @outer.offset == 0, @has_cut(low), @has_cut(high)
+  proved require scores.from <= low.total <= high.total, scores.to == low.total, @has_tally(tally)
+  proved require every total in low.total..high.total {
+    score_of(total) == scores.against(scores.others, total)
+  }
+
+  claim @has_tally(tally), tally.scores == scores.between(scores.from, high.total)
+
+  spec added = scores.between(low.total, high.total)
   for at, outer in @outer.totals {
+    invariant tally.outer.size == @outer.totals.size, tally.inner.size == @inner.totals.size
+    invariant every row, total in @outer.totals {
+      tally.outer[row]
+        == (old tally).outer[row]
+          + if row < at { sum_over(added, @inner.totals, [], total) } else { 0 }
+    }
+
+    invariant every column, total in @inner.totals {
+      tally.inner[column]
+        == (old tally).inner[column] + sum_over(added, @outer.totals[..at], [], total)
+    }
+
+    spec before = tally.inner
+    proof run_is_scored(self, low, high, added, at)
     run = @inner.totals[low.ends[at]..high.ends[at]]
     edit inner_scores = tally.inner[low.ends[at]..high.ends[at]]
     var sum = 0
     for place, inner in run {
+      invariant sum == sum_over(added, run[..place], [], outer), inner_scores.size == run.size
+      invariant every column in 0..run.size {
+        inner_scores[column]
+          == before[low.ends[at] + column]
+            + if column < place { added.of(outer + run[column]) } else { 0 }
+      }
+
+      proof one_more_total(added, run, place, [], outer)
       score = score_of(outer + inner)
+      prove score == added.of(outer + inner)
       inner_scores[place] += score
       sum += score
     }
 
     tally.outer[at] += sum
+    prove every column, total in @inner.totals {
+      tally.inner[column] == before[column] + added.of(outer + total)
+    }
+
+    prove every total in @inner.totals {
+      sum_over(added, @outer.totals[..at + 1], [], total)
+        == sum_over(added, @outer.totals[..at], [], total) + added.of(outer + total)
+    } by {
+      one_more_total(added, @outer.totals, at, [], total)
+    }
   }
+
+  proof {
+    sums_grow(@outer, @inner, (old tally).outer, tally.outer, scores, high.total)
+    sums_grow(@inner, @outer, (old tally).inner, tally.inner, scores, high.total)
+  }
+
+  tally.scores = proof_only(scores.between(scores.from, high.total))
 }
 
 // Returns for each member the scores of the coalitions that it's in, less those of the rest.
 pub fn Coalitions.margins(self, tally: Tally) -> List<Int> {
-  @outer.margins(tally.outer) + @inner.margins(tally.inner)
+  proved require @outer.offset == 0, @has_tally(tally)
+
+  claim result.size == @weights().size
+  claim every member in 0..result.size { result[member] == tally.scores.margin(@weights(), member) }
+
+  outer = @outer.margins(tally.outer, @inner.weights, tally.scores)
+  inner = @inner.margins(tally.inner, @outer.weights, tally.scores)
+  proof margins_join(tally.scores, @outer.weights, @inner.weights, outer, inner)
+  outer + inner
 }
 
 fn Group.of(weights: [Weight], offset: Int) -> Group {
@@ -238,21 +324,61 @@ inline fn with_bit(members: u32, member: Size) -> u32 {
 
 // In the order of their bits, the last member's coalitions are the upper half. Adding those to the
 // lower half leaves the same problem for the other members.
-fn Group.margins(self, scores: [Int]) -> List<Int> {
-  var by_members = List.filled(scores.size, 0)
-  for at, score in scores { by_members[@members[at]] = score }
+fn Group.margins(self, sums: [Int], others: Members, scores: ProofOnly<Scoring>) -> List<Int> {
+  proved require @offset == 0, @has_sums(sums, others, scores)
 
-  var margins = List.filled(scores.size.trailing_zeros(), 0)
-  for member in reverse 0..margins.size {
-    half = 1 << member
-    var margin = 0
-    for at in 0..half {
-      margin += by_members[half + at] - by_members[at]
-      by_members[at] += by_members[half + at]
+  claim are_margins(result, scores, @weights, others)
+
+  spec all = all_totals(@weights, 0)
+  var by_members = List.filled(sums.size, 0)
+  for at, sum in sums {
+    invariant by_members.size == sums.size
+    invariant every done in 0..at {
+      by_members[@members[done]] == scores.over(others, all[@members[done]])
     }
 
-    margins[member] = margin
+    by_members[@members[at]] = sum
+  }
+
+  prove every label in 0..all.size { by_members[label] == scores.over(others, all[label]) } by {
+    unfold has_label(@members, label)
+  }
+
+  proof group_size(self)
+  var margins = List.filled(sums.size.trailing_zeros(), 0)
+  prove others + @weights[margins.size..] == others and @weights[..margins.size] == @weights
+  for member in reverse 0..margins.size {
+    invariant margins.size == @weights.size
+    invariant is_folded(by_members, scores, @weights[..member], others + @weights[member..])
+    invariant every done in member..margins.size {
+      margins[done] == margin_among(scores, @weights, others, done)
+    }
+
+    spec before = by_members
+    margins[member] = fold(edit by_members, 1 << member)
+    proof fold_gives_margin(scores, @weights, others, member, before, by_members)
   }
 
   margins
+}
+
+// Adds the second `half` sums to the first, and returns how much more they came to.
+inline fn fold(edit sums: [Int], half: Size) -> Int {
+  require 2 * half <= sums.size
+
+  claim result == (old sums)[half..2 * half].sum() - (old sums)[..half].sum()
+  claim every at in 0..half { sums[at] == (old sums)[at] + (old sums)[half + at] }
+
+  var margin = 0
+  for at in 0..half {
+    invariant margin == (old sums)[half..half + at].sum() - (old sums)[..at].sum()
+    invariant every each in 0..sums.size {
+      sums[each] == (old sums)[each] + if each < at { (old sums)[half + each] } else { 0 }
+    }
+
+    margin += sums[half + at] - sums[at]
+    sums[at] += sums[half + at]
+  }
+
+  margin
 }

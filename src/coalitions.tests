@@ -37,7 +37,11 @@ test "a margin is the scores with a member, less those without" (few: Few) {
 
   coalitions = Coalitions.of(weights, 0)
   (bottom, top) = coalitions.outermost_cuts()
-  var tally = coalitions.new_tally()
+
+  // The proofs are about the scores that the pairing gives, and a test keeps no such value.
+  unused: ProofOnly<Scoring> =
+    proof_only(Scoring { others: [], threshold: 0, tie_threshold: 0, from: 0, to: 0 })
+  var tally = coalitions.new_tally(unused)
   coalitions.add_scores(edit tally, bottom, top, total => total * total)
   expect coalitions.margins(tally) == expected
 }

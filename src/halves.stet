@@ -8,6 +8,7 @@
 import parallel
 import ./coalitions { Coalitions, Cut, Tally, Total }
 import ./counts { Weight }
+import ./scoring { Scoring }
 
 const max_members = 2 * coalitions.max_members  // Their coalitions' count has to fit in an Int.
 
@@ -45,7 +46,20 @@ pub fn decisive_counts(weights: [Weight], threshold: Size, grain: Grain = Grain 
 }
 
 // A partner's total here is what it needs from `own` to win: the threshold, less its votes.
-type Pairing { own: Coalitions, partners: Coalitions, own_votes: Int, rule: Rule, grain: Grain }
+type Pairing {
+  own: Coalitions,
+  partners: Coalitions,
+  own_votes: Int,
+  rule: Rule,
+  grain: Grain,
+  threshold: ProofOnly<Size>,
+}
+
+// How the totals in a range are scored.
+spec fn Pairing.scores(self, from: Int, to: Int) -> Scoring {
+  tie_threshold = if @rule is :majority_with_ties { @threshold + 1 } else { Int(@threshold) }
+  Scoring { others: @partners.weights(), threshold: @threshold, tie_threshold, from, to }
+}
 
 // Under a majority rule, a coalition's score is the opposite of its complement's, so only the
 // lighter of the two is scored. If the votes can be split evenly, a tie has to score nothing. That
@@ -67,7 +81,14 @@ fn Pairing.new(own: [Weight], others: [Weight], threshold: Size, grain: Grain) -
   // A partner's votes are all of its half's, less those of the coalition that it leaves out.
   partners = Coalitions.of(others, threshold - others.sum())
   rule = rule_of(2 * threshold - own.sum() - others.sum())
-  Pairing { own: Coalitions.of(own, 0), partners, own_votes: own.sum(), rule, grain }
+  Pairing {
+    own: Coalitions.of(own, 0),
+    partners,
+    own_votes: own.sum(),
+    rule,
+    grain,
+    threshold: proof_only(threshold),
+  }
 }
 
 fn Pairing.decisive_counts(self) -> List<Int> {
@@ -81,13 +102,14 @@ fn Pairing.decisive_counts(self) -> List<Int> {
 
   job_size = max(coalitions_between(low, high) / jobs_per_half, @grain.least_job)
   edges = [low].list() + @job_ends(low, high, job_size)
-  margins = parallel.filled_by(edges.size - 1, job => {
-    var tally = @own.new_tally(), cells = List<u32>()
-    @score(edit tally, edit cells, edges[job], edges[job + 1])
-    @own.margins(tally)
-  })
-
+  margins = parallel.filled_by(edges.size - 1, job => @margins(edges[job], edges[job + 1]))
   List.filled_by(margins[0].size, member => margins.sum(of_job => of_job[member]) / copies)
+}
+
+fn Pairing.margins(self, low: Edge, high: Edge) -> List<Int> {
+  var tally = @own.new_tally(proof_only(@scores(low.total, low.total))), cells = List<u32>()
+  @score(edit tally, edit cells, low, high)
+  @own.margins(tally)
 }
 
 fn Pairing.edge(self, total: Int, low: Edge, high: Edge) -> Edge {
