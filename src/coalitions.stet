@@ -134,10 +134,56 @@ pub fn Coalitions.cut(self, total: Int, low: Cut, high: Cut) -> Cut {
   Cut { ends, lighter, total: proof_only(total) }
 }
 
-// Calls `visit` with the total of each coalition between two cuts, in no particular order.
-pub inline fn Coalitions.each_total(self, low: Cut, high: Cut, visit: fn(Int)) {
+// Returns the total of each coalition between two cuts, in no particular order.
+pub fn Coalitions.totals_between(self, low: Cut, high: Cut) -> List<Int> {
+  proved require @has_cut(low), @has_cut(high), low.total <= high.total
+
+  claim every limit in low.total..high.total + 1 {
+    count_below(result, limit) == @below(limit) - low.lighter
+  } by {
+    runs_are_the_range(self, low, high, limit)
+  }
+
+  var totals = List<Int>()
   for at, outer in @outer.totals {
-    for inner in @inner.totals[low.ends[at]..high.ends[at]] { visit(outer + inner) }
+    invariant totals == @runs(low, high, at)
+
+    run = @inner.totals[low.ends[at]..high.ends[at]]
+    for place, inner in run {
+      invariant totals == @runs(low, high, at) + shifted(run[..place], outer)
+
+      totals.push(outer + inner)
+    }
+  }
+
+  totals
+}
+
+pub spec fn count_below(totals: [Int], limit: Int) -> Int { totals.count(total => total < limit) }
+
+// Takes a zero for each total from `start` on, and counts the coalitions between two cuts there.
+pub inline fn Coalitions.count_totals(self, edit cells: [u32], start: Total, low: Cut, high: Cut) {
+  proved require @has_cut(low), @has_cut(high), start == low.total, low.total <= high.total
+  proved require every cell in cells { cell == 0 }
+
+  claim every at in 0..min(high.total - start, cells.size) {
+    cells[at] == @below(start + at + 1) - @below(start + at)
+  } by {
+    runs_have_each_total(self, low, high, start + at)
+  }
+
+  for at, outer in @outer.totals {
+    invariant are_counted(cells, start, @runs(low, high, at))
+
+    run = @inner.totals[low.ends[at]..high.ends[at]]
+    for place, inner in run {
+      spec seen = @runs(low, high, at) + shifted(run[..place], outer)
+
+      invariant are_counted(cells, start, seen)
+
+      prove @runs(low, high, at) + shifted(run[..place + 1], outer) == seen + [outer + inner]
+      cells[outer + inner - start] += 1
+    }
   }
 }
 

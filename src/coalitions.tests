@@ -18,8 +18,7 @@ test "the coalitions between two cuts are those in that range" (few: Few, from: 
   coalitions = Coalitions.of(weights, -3)
   (bottom, top) = coalitions.outermost_cuts()
   low = coalitions.cut(start, bottom, top)
-  var found = List<Int>()
-  coalitions.each_total(low, coalitions.cut(end, low, top), total => found.push(total))
+  found = coalitions.totals_between(low, coalitions.cut(end, low, top))
 
   expect found.sorted() == every_total.filter(total => start <= total < end).sorted()
   expect low.lighter == every_total.count(total => total < start)

@@ -168,7 +168,7 @@ fn Pairing.score_of(self, needing_less: Int, needing_all: Int) -> Score {
 // Takes a zero for each total in the range, and turns it into what that adds to the lowest score.
 fn Pairing.score_by_cells(self, edit tally: Tally, edit cells: [u32], low: Edge, high: Edge) {
   start = Total(low.total)
-  @partners.each_total(low.partners, high.partners, need => { cells[need - start] += 1 })
+  @partners.count_totals(edit cells, start, low.partners, high.partners)
   accumulate(edit cells, @rule is :majority_with_ties)
   lowest = @score_of(low.partners.lighter, 0)
   @own.add_scores(edit tally, low.own, high.own, total => lowest + cells[total - start])
@@ -179,25 +179,87 @@ fn Pairing.score_by_cells(self, edit tally: Tally, edit cells: [u32], low: Edge,
 simd fn accumulate(edit cells: [u32], has_ties: Bool) {
   require cells.size % lanes == 0
 
+  claim is_accumulated(cells, old cells, cells.size, has_ties)
+
   tie_mask = if has_ties { u32.max_value() } else { 0 }
   var before = [u32(0); lanes]
   for row in 0..cells.size / lanes {
+    spec base = lanes * row
+
+    invariant is_accumulated(cells, old cells, base, has_ties)
+    invariant every lane in 0..lanes { before[lane] == sum_before(old cells, base) }
+
+    spec earlier = cells
     edit here = cells[lanes * row..lanes * row + lanes]
     var sums = [u32(0); lanes]
     for lane in 0..lanes { sums[lane] = here[lane] }
+    prove are_spans(sums, old cells, base, 1) by {
+      prove every lane in 0..lanes {
+        sums[lane] == sum_before(old cells, base + lane + 1) - sum_before(old cells, base + lane)
+      } by {
+        unfold sum_before(old cells, base + lane + 1)
+      }
+    }
+
     add_earlier_lanes(edit sums, 1)
+    prove are_spans(sums, old cells, base, 2)
     add_earlier_lanes(edit sums, 2)
+    prove are_spans(sums, old cells, base, 4)
     add_earlier_lanes(edit sums, 4)
+    prove are_spans(sums, old cells, base, 8)
     add_earlier_lanes(edit sums, 8)
+    prove are_spans(sums, old cells, base, 16)
     for lane in 0..lanes { sums[lane] += before[lane] }
+    prove every lane in 0..lanes { sums[lane] == sum_before(old cells, base + lane + 1) }
     for lane in 0..lanes { before[lane] = sums[lanes - 1] }
     for lane in 0..lanes {
       here[lane] = sums[lane] + sums[lane] - (here[lane] & tie_mask)
     }
+
+    prove every lane in 0..lanes {
+      here[lane] == 2 * sums[lane] - if has_ties { Int(earlier[base + lane]) } else { 0 }
+    }
+
+    prove every at in base..base + lanes {
+      cells[at] == 2 * sum_before(old cells, at + 1) - if has_ties { Int(earlier[at]) } else { 0 }
+    } by {
+      prove cells[at] == cells[base..base + lanes][at - base],
+        sums[at - base] == sum_before(old cells, at + 1)
+    }
+  }
+}
+
+spec fn sum_before(cells: [u32], end: Int) -> Int {
+  opaque
+
+  decreases end
+
+  if 0 < end <= cells.size { sum_before(cells, end - 1) + cells[end - 1] } else { 0 }
+}
+
+spec fn is_accumulated(now: [u32], before: [u32], end: Int, has_ties: Bool) -> Bool {
+  now.size == before.size and every at in 0..now.size {
+    if at < end {
+      now[at] == 2 * sum_before(before, at + 1) - if has_ties { Int(before[at]) } else { 0 }
+    } else {
+      now[at] == before[at]
+    }
+  }
+}
+
+// Each lane has the sum of the `span` cells that end at its own, or of as many as its row has.
+spec fn are_spans(sums: [u32; lanes], cells: [u32], base: Int, span: Int) -> Bool {
+  every lane in 0..lanes {
+    sums[lane]
+      == sum_before(cells, base + lane + 1) - sum_before(cells, base + max(lane + 1 - span, 0))
   }
 }
 
 inline fn add_earlier_lanes(edit sums: [u32; lanes], distance: Size) {
+  claim every lane in 0..lanes {
+    sums[lane] == (old sums)[lane] + if lane >= distance { (old sums)[lane - distance] } else { 0 }
+  }
+
   var earlier = [u32(0); lanes]
   for lane in 0..lanes {
     earlier[lane] = if lane >= distance { sums[lane - distance] } else { 0 }
@@ -207,8 +269,7 @@ inline fn add_earlier_lanes(edit sums: [u32; lanes], distance: Size) {
 }
 
 fn Pairing.score_by_sorting(self, edit tally: Tally, low: Edge, high: Edge) {
-  var needs = List<Int>()
-  @partners.each_total(low.partners, high.partners, need => needs.push(need))
+  var needs = @partners.totals_between(low.partners, high.partners)
   needs.sort_by_int(need => need)
   @own.add_scores(edit tally, low.own, high.own, total => {
     less = needs.partition_point(need => need < total)

@@ -229,3 +229,101 @@ proof fn ends_add_up(coalitions: Coalitions, ends: [u32], total: Int) {
   prove ends[..ends.size].sum() == pairs_below(outer.totals[..ends.size], inner.weights, total)
   runs_add_up(coalitions, total)
 }
+
+// The totals between two cuts that the first `rows` outer coalitions are part of.
+spec fn Coalitions.runs(self, low: Cut, high: Cut, rows: Int) -> [Int] {
+  decreases rows
+
+  if rows <= 0 { [] } else { @runs(low, high, rows - 1) + @run(low, high, rows - 1) }
+}
+
+spec fn Coalitions.run(self, low: Cut, high: Cut, row: Int) -> [Int] {
+  outer = @outer.totals.get(row) else return []
+  (start, end) = (low.ends.get(row) else 0, high.ends.get(row) else 0)
+  if start <= end <= @inner.totals.size { shifted(@inner.totals[start..end], outer) } else { [] }
+}
+
+spec fn are_counted(cells: [u32], start: Int, totals: [Int]) -> Bool {
+  every at, cell in cells { cell == totals.count_of(start + at) }
+}
+
+proof fn pairs_with_nobody(totals: [Int], limit: Int) {
+  claim pairs_below(totals, [], limit) == count_below(totals, limit)
+
+  if totals.size > 0 { pairs_with_nobody(totals[..totals.size - 1], limit) }
+}
+
+pub proof fn split_is_the_count(totals: [Int], end: Int, limit: Int) {
+  require splits(totals, end, limit)
+
+  claim count_below(totals, limit) == end
+
+  split_counts(totals, end, limit)
+  pairs_with_nobody(totals, limit)
+}
+
+proof fn shift_moves_the_limit(totals: [Int], more: Int, limit: Int) {
+  claim count_below(shifted(totals, more), limit) == count_below(totals, limit - more)
+}
+
+proof fn run_is_the_range(coalitions: Coalitions, low: Cut, high: Cut, row: Int, limit: Int) {
+  require coalitions.has_cut(low), coalitions.has_cut(high), low.total <= limit <= high.total
+  require 0 <= row < coalitions.outer.totals.size
+
+  spec outer = coalitions.outer.totals[row]
+  claim count_below(coalitions.run(low, high, row), limit)
+    == lighter_than(coalitions.inner.weights, limit - outer) - low.ends[row]
+
+  (totals, start, end) = (coalitions.inner.totals, low.ends[row], high.ends[row])
+  prove splits(totals, start, low.total - outer), splits(totals, end, high.total - outer)
+  if end < start { prove totals[end] < low.total - outer }
+  pairs_of_group(coalitions.inner, [], limit - outer)
+  pairs_with_nobody(totals, limit - outer)
+  split_is_the_count(totals[..start], start, limit - outer)
+  split_is_the_count(totals[end..], 0, limit - outer)
+  shift_moves_the_limit(totals[start..end], outer, limit)
+  prove totals == totals[..start] + totals[start..end] + totals[end..]
+}
+
+proof fn first_runs(coalitions: Coalitions, low: Cut, high: Cut, rows: Int, limit: Int) {
+  require coalitions.has_cut(low), coalitions.has_cut(high), low.total <= limit <= high.total
+  require 0 <= rows <= coalitions.outer.totals.size
+  decreases rows
+
+  claim count_below(coalitions.runs(low, high, rows), limit)
+    == pairs_below(coalitions.outer.totals[..rows], coalitions.inner.weights, limit)
+      - low.ends[..rows].sum()
+
+  if rows > 0 {
+    first_runs(coalitions, low, high, rows - 1, limit)
+    run_is_the_range(coalitions, low, high, rows - 1, limit)
+  }
+}
+
+proof fn runs_are_the_range(coalitions: Coalitions, low: Cut, high: Cut, limit: Int) {
+  require coalitions.has_cut(low), coalitions.has_cut(high), low.total <= limit <= high.total
+
+  claim count_below(coalitions.runs(low, high, coalitions.outer.totals.size), limit)
+    == coalitions.below(limit) - low.lighter
+
+  first_runs(coalitions, low, high, coalitions.outer.totals.size, limit)
+  runs_add_up(coalitions, limit)
+  ends_add_up(coalitions, low.ends, low.total)
+}
+
+proof fn count_of_total(totals: [Int], total: Int) {
+  claim totals.count_of(total) == count_below(totals, total + 1) - count_below(totals, total)
+
+  if totals.size > 0 { count_of_total(totals[..totals.size - 1], total) }
+}
+
+proof fn runs_have_each_total(coalitions: Coalitions, low: Cut, high: Cut, total: Int) {
+  require coalitions.has_cut(low), coalitions.has_cut(high), low.total <= total < high.total
+
+  claim coalitions.runs(low, high, coalitions.outer.totals.size).count_of(total)
+    == coalitions.below(total + 1) - coalitions.below(total)
+
+  runs_are_the_range(coalitions, low, high, total)
+  runs_are_the_range(coalitions, low, high, total + 1)
+  count_of_total(coalitions.runs(low, high, coalitions.outer.totals.size), total)
+}
