@@ -24,7 +24,7 @@ pub type Group {
   claim are_labels(@members, @totals, all_totals(@weights, @offset))
 
 pub type Coalitions { pub readonly outer: Group, pub readonly inner: Group }
-  claim @inner.offset == 0
+  claim @inner.offset == 0, @outer.weights.size + @inner.weights.size <= max_members
 
 pub spec fn Coalitions.weights(self) -> [Size] { @outer.weights + @inner.weights }
 
@@ -84,7 +84,7 @@ pub fn Coalitions.of(weights: [Weight], offset: Int) -> Coalitions {
 }
 
 pub fn Coalitions.count(self) -> Int {
-  claim result == coalition_count(@weights().size)
+  claim result == coalition_count(@weights().size), result <= 1 << max_members
 
   proof counts_multiply(self)
   @outer.totals.size * @inner.totals.size
@@ -218,7 +218,7 @@ pub inline fn Coalitions.add_scores(
   proved require @outer.offset == 0, @has_cut(low), @has_cut(high)
   proved require scores.from <= low.total <= high.total, scores.to == low.total, @has_tally(tally)
   proved require every total in low.total..high.total {
-    score_of(total) == scores.against(scores.others, total)
+    if score_of(total) returns score { score == scores.against(scores.others, total) }
   }
 
   claim @has_tally(tally), tally.scores == scores.between(scores.from, high.total)
@@ -273,6 +273,23 @@ pub inline fn Coalitions.add_scores(
   proof {
     sums_grow(@outer, @inner, (old tally).outer, tally.outer, scores, high.total)
     sums_grow(@inner, @outer, (old tally).inner, tally.inner, scores, high.total)
+  }
+
+  tally.scores = proof_only(scores.between(scores.from, high.total))
+}
+
+// Takes the tally past a range that has no coalitions, which changes none of its sums.
+pub inline fn Coalitions.skip(self, edit tally: Tally, low: Cut, high: Cut) {
+  spec scores = (old tally).scores
+  proved require @outer.offset == 0, @has_cut(low), @has_cut(high), low.lighter == high.lighter
+  proved require scores.from <= low.total <= high.total, scores.to == low.total, @has_tally(tally)
+
+  claim @has_tally(tally), tally.scores == scores.between(scores.from, high.total)
+
+  proof {
+    range_is_empty(self, low, high, scores.between(low.total, high.total))
+    sums_grow(@outer, @inner, tally.outer, tally.outer, scores, high.total)
+    sums_grow(@inner, @outer, tally.inner, tally.inner, scores, high.total)
   }
 
   tally.scores = proof_only(scores.between(scores.from, high.total))

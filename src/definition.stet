@@ -38,7 +38,7 @@ pub proof fn any_member_divides_out(weights: [Size], member: Int, limit: Int) {
   }
 }
 
-proof fn a_higher_limit_admits_more(weights: [Size], low: Int, high: Int) {
+pub proof fn a_higher_limit_admits_more(weights: [Size], low: Int, high: Int) {
   require low <= high
 
   claim lighter_than(weights, low) <= lighter_than(weights, high)

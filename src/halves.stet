@@ -5,9 +5,12 @@
 // losing ones give the same with the sign changed. So each coalition of its own half gets a score:
 // the partners in the other half that it wins with, less those that it loses with. That gives the
 // counts of the whole half at once, twice over. The totals are taken a small range at a time.
+part proofs/halves
+
 import parallel
-import ./coalitions { Coalitions, Cut, Tally, Total }
+import ./coalitions { Coalitions, Cut, Tally, Total, count_below }
 import ./counts { Weight }
+import ./definition { coalition_count, count_for_weight, lighter_than }
 import ./scoring { Scoring }
 
 const max_members = 2 * coalitions.max_members  // Their coalitions' count has to fit in an Int.
@@ -37,12 +40,18 @@ const cells_per_coalition = 32
 pub fn decisive_counts(weights: [Weight], threshold: Size, grain: Grain = Grain {}) -> List<Int> {
   require weights.size <= max_members
 
+  claim result.size == weights.size
+  claim every member, weight in weights {
+    result[member] == count_for_weight(weights, threshold, weight)
+  }
+
   (first, second) = (weights[..weights.size / 2], weights[weights.size / 2..])
-  parallel
-    .map([(first, second), (second, first)], ((own, others)) => {
-      Pairing.new(own, others, threshold, grain).decisive_counts()
-    })
-    .flatten()
+  by_half = parallel.map([(first, second), (second, first)], ((own, others)) => {
+    Pairing.new(own, others, threshold, grain).decisive_counts()
+  })
+
+  proof halves_join(weights, threshold, first.size, by_half[0], by_half[1])
+  by_half[0] + by_half[1]
 }
 
 // A partner's total here is what it needs from `own` to win: the threshold, less its votes.
@@ -54,11 +63,25 @@ type Pairing {
   grain: Grain,
   threshold: ProofOnly<Size>,
 }
+  claim @own.outer.offset == 0, @own_votes == @own.weights().sum()
+  claim @partners.outer.offset == @threshold - @partners.weights().sum()
+  claim if @rule is not :other {
+    @threshold + tie_threshold(@rule, @threshold) == @own_votes + @partners.weights().sum() + 1
+  }
+
+spec fn tie_threshold(rule: Rule, threshold: Int) -> Int {
+  if rule is :majority_with_ties { threshold + 1 } else { threshold }
+}
 
 // How the totals in a range are scored.
 spec fn Pairing.scores(self, from: Int, to: Int) -> Scoring {
-  tie_threshold = if @rule is :majority_with_ties { @threshold + 1 } else { Int(@threshold) }
-  Scoring { others: @partners.weights(), threshold: @threshold, tie_threshold, from, to }
+  Scoring {
+    others: @partners.weights(),
+    threshold: @threshold,
+    tie_threshold: tie_threshold(@rule, @threshold),
+    from,
+    to,
+  }
 }
 
 // Under a majority rule, a coalition's score is the opposite of its complement's, so only the
@@ -77,7 +100,26 @@ type Score = Int where -(1 << coalitions.max_members) <= it <= 1 << coalitions.m
 // Divides both halves' coalitions at the same total.
 type Edge { total: Int, own: Cut, partners: Cut }
 
+spec fn Pairing.has_edge(self, edge: Edge) -> Bool {
+  @own.has_cut(edge.own)
+    and @partners.has_cut(edge.partners)
+    and edge.own.total == edge.total
+    and edge.partners.total == edge.total
+}
+
+spec fn Pairing.has_range(self, low: Edge, high: Edge) -> Bool {
+  @has_edge(low) and @has_edge(high) and low.total <= high.total
+}
+
+// The tally has the score of each of the half's own coalitions in this range, and no others.
+spec fn Pairing.has_scored(self, tally: Tally, from: Int, to: Int) -> Bool {
+  from <= to and tally.scores == @scores(from, to) and @own.has_tally(tally)
+}
+
 fn Pairing.new(own: [Weight], others: [Weight], threshold: Size, grain: Grain) -> Pairing {
+  claim result.own.weights() == own, result.partners.weights() == others
+  claim result.threshold == threshold
+
   // A partner's votes are all of its half's, less those of the coalition that it leaves out.
   partners = Coalitions.of(others, threshold - others.sum())
   rule = rule_of(2 * threshold - own.sum() - others.sum())
@@ -92,27 +134,50 @@ fn Pairing.new(own: [Weight], others: [Weight], threshold: Size, grain: Grain) -
 }
 
 fn Pairing.decisive_counts(self) -> List<Int> {
+  claim are_counts(result, @own.weights(), @partners.weights(), @threshold)
+
   (own_bottom, own_top) = @own.outermost_cuts()
   (partners_bottom, partners_top) = @partners.outermost_cuts()
   bottom = Edge { total: Int.min_value(), own: own_bottom, partners: partners_bottom }
   top = Edge { total: Int.max_value(), own: own_top, partners: partners_top }
   low = @edge(0, bottom, top)
   (end, copies) = if @rule is :other { (@own_votes + 1, 2) } else { (@own_votes.ceil_div(2), 1) }
+  prove @own_votes >= 0
   high = @edge(end, low, top)
 
   job_size = max(coalitions_between(low, high) / jobs_per_half, @grain.least_job)
   edges = [low].list() + @job_ends(low, high, job_size)
   margins = parallel.filled_by(edges.size - 1, job => @margins(edges[job], edges[job + 1]))
+  prove every job in 0..margins.size {
+    @has_margins(margins[job], edges[job].total, edges[job + 1].total)
+  }
+
+  prove every member, weight in @own.weights() {
+    margins.sum(of_job => of_job[member])
+      == copies * count_for_weight(@own.weights() + @partners.weights(), @threshold, weight)
+  } by {
+    jobs_add_up(self, edges, margins, member, margins.size)
+    margin_is_the_count(self, member)
+  }
+
   List.filled_by(margins[0].size, member => margins.sum(of_job => of_job[member]) / copies)
 }
 
 fn Pairing.margins(self, low: Edge, high: Edge) -> List<Int> {
+  proved require @has_range(low, high)
+
+  claim @has_margins(result, low.total, high.total)
+
   var tally = @own.new_tally(proof_only(@scores(low.total, low.total))), cells = List<u32>()
   @score(edit tally, edit cells, low, high)
   @own.margins(tally)
 }
 
 fn Pairing.edge(self, total: Int, low: Edge, high: Edge) -> Edge {
+  proved require @has_range(low, high), low.total <= total <= high.total
+
+  claim @has_edge(result), result.total == total
+
   Edge {
     total,
     own: @own.cut(total, low.own, high.own),
@@ -121,6 +186,10 @@ fn Pairing.edge(self, total: Int, low: Edge, high: Edge) -> Edge {
 }
 
 fn Pairing.middle(self, low: Edge, high: Edge) -> Edge {
+  proved require @has_range(low, high)
+
+  claim @has_range(low, result), @has_range(result, high)
+
   @edge(low.total + (high.total - low.total) / 2, low, high)
 }
 
@@ -129,20 +198,37 @@ fn coalitions_between(low: Edge, high: Edge) -> Int {
 }
 
 fn Pairing.job_ends(self, low: Edge, high: Edge, job_size: Int) -> List<Edge> {
+  proved require @has_range(low, high)
+
+  claim result.size > 0 and @divides([low] + result, low.total, high.total)
+
   if coalitions_between(low, high) <= job_size or high.total - low.total == 1 { return [copy high] }
   middle = @middle(low, high)
-  @job_ends(low, middle, job_size) + @job_ends(middle, high, job_size)
+  (lower, upper) = (@job_ends(low, middle, job_size), @job_ends(middle, high, job_size))
+  proof divisions_join(self, low, lower, middle, upper, high.total)
+  lower + upper
 }
 
 // Scores the half's own coalitions that are between two edges. `cells` is scratch space.
 fn Pairing.score(self, edit tally: Tally, edit cells: List<u32>, low: Edge, high: Edge) {
-  if high.own.lighter == low.own.lighter { return }
+  proved require @has_range(low, high), @has_scored(tally, tally.scores.from, low.total)
+
+  claim @has_scored(tally, old tally.scores.from, high.total)
+
+  if high.own.lighter == low.own.lighter { return @own.skip(edit tally, low.own, high.own) }
 
   partners = high.partners.lighter - low.partners.lighter
   width = high.total - low.total
   is_crowded = width / cells_per_coalition <= coalitions_between(low, high)
   if partners == 0 or width == 1 {
     score = @score_of(low.partners.lighter, partners)
+    prove every total in low.total..high.total { score == @true_score(total) } by {
+      score_by_needs(self, total)
+      more_are_below(@partners, low.total, total)
+      more_are_below(@partners, total, total + 1)
+      more_are_below(@partners, total + 1, high.total)
+    }
+
     @own.add_scores(edit tally, low.own, high.own, _ => score)
   } else if is_crowded and width <= @grain.most_cells and 2 * partners <= u32.max_value() {
     cells.clear()
@@ -159,6 +245,8 @@ fn Pairing.score(self, edit tally: Tally, edit cells: List<u32>, low: Edge, high
 
 // Scores a total, given how many partners need less than it, and how many need just that.
 fn Pairing.score_of(self, needing_less: Int, needing_all: Int) -> Score {
+  claim result == @score_from(needing_less, needing_all)
+
   tying = if @rule is :majority_with_ties { needing_all } else { 0 }
   winning = needing_less + needing_all - tying
   losing = @partners.count() - needing_less - needing_all
@@ -167,10 +255,23 @@ fn Pairing.score_of(self, needing_less: Int, needing_all: Int) -> Score {
 
 // Takes a zero for each total in the range, and turns it into what that adds to the lowest score.
 fn Pairing.score_by_cells(self, edit tally: Tally, edit cells: [u32], low: Edge, high: Edge) {
+  proved require @has_range(low, high), @has_scored(tally, tally.scores.from, low.total)
+  proved require cells.size >= high.total - low.total, every cell in cells { cell == 0 }
+
+  claim @has_scored(tally, old tally.scores.from, high.total)
+
   start = Total(low.total)
   @partners.count_totals(edit cells, start, low.partners, high.partners)
+  spec needing = cells
   accumulate(edit cells, @rule is :majority_with_ties)
   lowest = @score_of(low.partners.lighter, 0)
+  prove every total in low.total..high.total {
+    lowest + cells[total - start] == @true_score(total)
+  } by {
+    score_by_needs(self, total)
+    cells_add_up(@partners, needing, start, high.total - start, total - start + 1)
+  }
+
   @own.add_scores(edit tally, low.own, high.own, total => lowest + cells[total - start])
 }
 
@@ -229,32 +330,6 @@ simd fn accumulate(edit cells: [u32], has_ties: Bool) {
   }
 }
 
-spec fn sum_before(cells: [u32], end: Int) -> Int {
-  opaque
-
-  decreases end
-
-  if 0 < end <= cells.size { sum_before(cells, end - 1) + cells[end - 1] } else { 0 }
-}
-
-spec fn is_accumulated(now: [u32], before: [u32], end: Int, has_ties: Bool) -> Bool {
-  now.size == before.size and every at in 0..now.size {
-    if at < end {
-      now[at] == 2 * sum_before(before, at + 1) - if has_ties { Int(before[at]) } else { 0 }
-    } else {
-      now[at] == before[at]
-    }
-  }
-}
-
-// Each lane has the sum of the `span` cells that end at its own, or of as many as its row has.
-spec fn are_spans(sums: [u32; lanes], cells: [u32], base: Int, span: Int) -> Bool {
-  every lane in 0..lanes {
-    sums[lane]
-      == sum_before(cells, base + lane + 1) - sum_before(cells, base + max(lane + 1 - span, 0))
-  }
-}
-
 inline fn add_earlier_lanes(edit sums: [u32; lanes], distance: Size) {
   claim every lane in 0..lanes {
     sums[lane] == (old sums)[lane] + if lane >= distance { (old sums)[lane - distance] } else { 0 }
@@ -269,12 +344,45 @@ inline fn add_earlier_lanes(edit sums: [u32; lanes], distance: Size) {
 }
 
 fn Pairing.score_by_sorting(self, edit tally: Tally, low: Edge, high: Edge) {
+  proved require @has_range(low, high), @has_scored(tally, tally.scores.from, low.total)
+
+  claim @has_scored(tally, old tally.scores.from, high.total)
+
   var needs = @partners.totals_between(low.partners, high.partners)
   needs.sort_by_int(need => need)
-  @own.add_scores(edit tally, low.own, high.own, total => {
-    less = needs.partition_point(need => need < total)
-    is_needed = needs.get(less) == total
-    exact = if is_needed { needs[less..].partition_point(need => need == total) } else { 0 }
-    @score_of(low.partners.lighter + less, exact)
-  })
+  prove every total in low.total..high.total {
+    if @score_among(needs, low.partners.lighter, total) returns score {
+      score == @true_score(total)
+    }
+  } by {
+    score_by_needs(self, total)
+    prove count_below(needs, total) == @partners.below(total) - low.partners.lighter
+    prove count_below(needs, total + 1) == @partners.below(total + 1) - low.partners.lighter
+  }
+
+  @own.add_scores(
+    edit tally,
+    low.own,
+    high.own,
+    total => @score_among(needs, low.partners.lighter, total),
+  )
+}
+
+// Scores a total, given the sorted needs of the partners near it, and how many need less than
+// those.
+inline fn Pairing.score_among(self, needs: [Int], lighter: Int, total: Int) -> Int {
+  spec below = count_below(needs, total)
+  claim if needs.is_sorted() {
+    result == @score_from(lighter + below, count_below(needs, total + 1) - below)
+  }
+
+  less = needs.partition_point(need => need < total)
+  is_needed = needs.get(less) == total
+  exact = if is_needed { needs[less..].partition_point(need => need == total) } else { 0 }
+  proof if needs.is_sorted() {
+    coalitions.split_is_the_count(needs, less, total)
+    coalitions.split_is_the_count(needs, less + exact, total + 1)
+  }
+
+  @score_of(lighter + less, exact)
 }

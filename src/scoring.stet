@@ -1,6 +1,6 @@
 // What the pairing of halves adds up, and why that gives the counts. Nothing here is built into the
 // program.
-import ./definition { coalition_count, lighter_than }
+import ./definition { coalition_count, count_for_weight, lighter_than }
 
 // How a half's coalitions are scored against those of `others`. Only the totals in `from..to` score
 // anything. A tie scores nothing if `tie_threshold` is one above the threshold, and wins if it's
@@ -106,4 +106,130 @@ pub proof fn ranges_join(scoring: Scoring, end: Int, weights: [Size], votes: Int
     unfold scoring.between(scoring.to, end).of(votes)
     unfold scoring.between(scoring.from, end).of(votes)
   }
+}
+
+pub proof fn no_margin(scoring: Scoring, weights: [Size], member: Int) {
+  require scoring.from == scoring.to, 0 <= member < weights.size
+
+  claim scoring.margin(weights, member) == 0
+
+  empty_range(scoring, weights.without(member), 0)
+  empty_range(scoring, weights.without(member), weights[member])
+  unfold scoring.margin(weights, member)
+}
+
+pub proof fn margins_join(scoring: Scoring, end: Int, weights: [Size], member: Int) {
+  require scoring.from <= scoring.to <= end, 0 <= member < weights.size
+
+  claim scoring.margin(weights, member) + scoring.between(scoring.to, end).margin(weights, member)
+    == scoring.between(scoring.from, end).margin(weights, member)
+
+  ranges_join(scoring, end, weights.without(member), 0)
+  ranges_join(scoring, end, weights.without(member), weights[member])
+  unfold scoring.margin(weights, member)
+  unfold scoring.between(scoring.to, end).margin(weights, member)
+  unfold scoring.between(scoring.from, end).margin(weights, member)
+}
+
+proof fn against_more(scoring: Scoring, weights: [Size], votes: Int) {
+  require weights.size > 0
+
+  spec last = weights[weights.size - 1]
+  spec fewer = scoring.others + weights[..weights.size - 1]
+  claim scoring.against(scoring.others + weights, votes)
+    == scoring.against(fewer, votes) + scoring.against(fewer, votes + last)
+
+  prove scoring.others + weights == fewer + [last]
+  definition.with_member(fewer, last, scoring.threshold - votes)
+  definition.with_member(fewer, last, scoring.tie_threshold - votes)
+}
+
+// If every total scores, then the members may as well be partners.
+proof fn over_all(scoring: Scoring, weights: [Size], votes: Int) {
+  require scoring.from <= votes, votes + weights.sum() < scoring.to
+
+  claim scoring.over(weights, votes) == scoring.against(scoring.others + weights, votes)
+
+  if weights.last() is some(last) {
+    prove weights.sum() == weights[..weights.size - 1].sum() + last
+    over_all(scoring, weights[..weights.size - 1], votes)
+    over_all(scoring, weights[..weights.size - 1], votes + last)
+    against_more(scoring, weights, votes)
+  } else {
+    prove scoring.others + weights == scoring.others
+    unfold scoring.of(votes)
+  }
+}
+
+// Just the lighter of each coalition and its complement scores, and their scores are opposites.
+pub spec fn Scoring.is_majority(self, own_votes: Int) -> Bool {
+  @from == 0
+    and @to == (own_votes + 1) / 2
+    and @threshold + @tie_threshold == own_votes + @others.sum() + 1
+}
+
+proof fn over_lighter(scoring: Scoring, own_votes: Int, weights: [Size], votes: Int) {
+  require scoring.is_majority(own_votes), 0 <= votes, votes + weights.sum() <= own_votes
+
+  claim scoring.over(weights, votes) - scoring.over(weights, own_votes - votes - weights.sum())
+    == scoring.against(scoring.others + weights, votes)
+
+  if weights.last() is some(last) {
+    prove weights.sum() == weights[..weights.size - 1].sum() + last
+    over_lighter(scoring, own_votes, weights[..weights.size - 1], votes)
+    over_lighter(scoring, own_votes, weights[..weights.size - 1], votes + last)
+    against_more(scoring, weights, votes)
+  } else {
+    prove scoring.others + weights == scoring.others
+    definition.complements_cover_all(scoring.others, scoring.threshold - votes)
+    definition.complements_cover_all(scoring.others, scoring.tie_threshold - votes)
+    unfold scoring.of(votes)
+    unfold scoring.of(own_votes - votes)
+  }
+}
+
+// Joining gains a member its count at each of the two thresholds.
+proof fn gain_is_two_counts(scoring: Scoring, own: [Size], member: Int) {
+  require 0 <= member < own.size
+
+  spec rest = scoring.others + own.without(member)
+  claim scoring.against(rest, own[member]) - scoring.against(rest, 0)
+    == count_for_weight(own + scoring.others, scoring.threshold, own[member])
+      + count_for_weight(own + scoring.others, scoring.tie_threshold, own[member])
+
+  prove is_permutation(own, own.without(member) + [own[member]])
+  definition.count_among(own + scoring.others, rest, own[member], scoring.threshold)
+  definition.count_among(own + scoring.others, rest, own[member], scoring.tie_threshold)
+}
+
+pub proof fn margin_of_all(scoring: Scoring, own: [Size], member: Int) {
+  require 0 <= member < own.size, scoring.from == 0, scoring.to == own.sum() + 1
+  require scoring.tie_threshold == scoring.threshold
+
+  claim scoring.margin(own, member)
+    == 2 * count_for_weight(own + scoring.others, scoring.threshold, own[member])
+
+  prove own.without(member).sum() == own.sum() - own[member]
+
+  over_all(scoring, own.without(member), 0)
+  over_all(scoring, own.without(member), own[member])
+  gain_is_two_counts(scoring, own, member)
+  unfold scoring.margin(own, member)
+}
+
+pub proof fn margin_of_lighter(scoring: Scoring, own: [Size], member: Int) {
+  require 0 <= member < own.size, scoring.is_majority(own.sum())
+
+  claim scoring.margin(own, member)
+    == count_for_weight(own + scoring.others, scoring.threshold, own[member])
+
+  prove own.without(member).sum() == own.sum() - own[member]
+
+  over_lighter(scoring, own.sum(), own.without(member), 0)
+  over_lighter(scoring, own.sum(), own.without(member), own[member])
+  gain_is_two_counts(scoring, own, member)
+  definition.blocking_gives_the_same_count(own + scoring.others, scoring.threshold, member)
+  definition.count_of_member(own + scoring.others, scoring.threshold, member)
+  definition.count_of_member(own + scoring.others, scoring.tie_threshold, member)
+  unfold scoring.margin(own, member)
 }

@@ -139,10 +139,12 @@ proof fn exponents_add(one: Int, other: Int) {
   claim coalition_count(one + other) == coalition_count(one) * coalition_count(other)
 }
 
-proof fn counts_multiply(coalitions: Coalitions) {
+pub proof fn counts_multiply(coalitions: Coalitions) {
   claim coalitions.outer.totals.size * coalitions.inner.totals.size
     == coalition_count(coalitions.weights().size)
+  claim coalition_count(coalitions.weights().size) <= 1 << max_members
 
+  count_is_a_shift(coalitions.weights().size)
   exponents_add(coalitions.outer.weights.size, coalitions.inner.weights.size)
 }
 

@@ -218,3 +218,42 @@ proof fn fold_gives_margin(
   scoring.over_ignores_order(scores, rest + earlier, others + weights.without(member), 0)
   scoring.over_ignores_order(scores, rest + earlier, others + weights.without(member), weight)
 }
+
+proof fn ends_are_equal(low: [u32], high: [u32]) {
+  require low.size == high.size, every at in 0..low.size { low[at] <= high[at] }
+
+  claim low.sum() <= high.sum(), if low.sum() == high.sum() { low == high }
+
+  if low.size > 0 { ends_are_equal(low[..low.size - 1], high[..low.size - 1]) }
+}
+
+proof fn range_is_empty(coalitions: Coalitions, low: Cut, high: Cut, scores: Scoring) {
+  require coalitions.has_cut(low), coalitions.has_cut(high), low.lighter == high.lighter
+  require scores.from == low.total <= high.total == scores.to
+
+  spec outer = coalitions.outer.totals
+  spec inner = coalitions.inner.totals
+  claim every total in outer { sum_over(scores, inner, [], total) == 0 }
+  claim every total in inner { sum_over(scores, outer, [], total) == 0 }
+
+  prove every row in 0..outer.size { low.ends[row] <= high.ends[row] } by {
+    run_is_scored(coalitions, low, high, scores, row)
+  }
+
+  ends_add_up(coalitions, low.ends, low.total)
+  ends_add_up(coalitions, high.ends, high.total)
+  ends_are_equal(low.ends, high.ends)
+  prove every row in 0..outer.size {
+    every column in 0..inner.size { scores.of(outer[row] + inner[column]) == 0 }
+  } by {
+    run_is_scored(coalitions, low, high, scores, row)
+  }
+
+  prove every total in outer { sum_over(scores, inner, [], total) == 0 } by {
+    nothing_to_sum(scores, inner, total)
+  }
+
+  prove every total in inner { sum_over(scores, outer, [], total) == 0 } by {
+    nothing_to_sum(scores, outer, total)
+  }
+}
