@@ -1,20 +1,31 @@
 // Counts the coalitions that each member can tip, from one table that's as small as it can be.
+part proofs/banzhaf
+
 import big { Nat }
 import ./counts { Weight }
+import ./definition { count_for_weight, decisive_count, lighter_than }
 import ./halves
+import ./moduli
 import ./planes { CountsByWeight }
 
 // Returns each member's count, in the order of `weights`.
 pub fn decisive_counts(weights: [Size], threshold: Size) -> List<Nat> {
-  claim follows_weight(weights, result)
+  claim are_true(result, weights, threshold)
+  claim follows_weight(weights, result) by { true_counts_follow_weight(result, weights, threshold) }
 
   unit = common_unit(weights)
   size = table_size(Size(weights.sum()), threshold, unit)
-  if size == 0 { return no_power(weights) }
-  if needs_halves(weights, size) { return count_by_halves(weights, unit, size) }
+  if size == 0 { return no_power(weights, threshold) }
 
-  found = planes.decisive_counts([in_units(weights, unit)], size)
-  read_counts(found[0], weights, unit)
+  found = if needs_halves(weights, size) {
+    [count_by_halves(weights, unit, size)].list()
+  } else {
+    planes.decisive_counts([in_units(weights, unit)], size)
+  }
+
+  counts = read_counts(found[0], weights, unit)
+  proof read_counts_are_true(counts, found[0], weights, threshold, unit, size)
+  counts
 }
 
 pub data Comparison { before: List<Nat>, after: List<Nat> }
@@ -24,25 +35,41 @@ pub data Comparison { before: List<Nat>, after: List<Nat> }
 pub fn compare(before: [Size], after: [Size], threshold: Size) -> Comparison {
   require before.sum() == after.sum()
 
-  claim follows_weight(before, result.before), follows_weight(after, result.after)
+  claim are_true(result.before, before, threshold), are_true(result.after, after, threshold)
+  claim follows_weight(before, result.before), follows_weight(after, result.after) by {
+    true_counts_follow_weight(result.before, before, threshold)
+    true_counts_follow_weight(result.after, after, threshold)
+  }
 
   unit = common_unit(before + after)
   size = table_size(Size(before.sum()), threshold, unit)
   if size == 0 {
-    return Comparison { before: no_power(before), after: no_power(after) }
+    return Comparison { before: no_power(before, threshold), after: no_power(after, threshold) }
   }
 
-  if needs_halves(before, size) and needs_halves(after, size) {
-    return Comparison {
-      before: count_by_halves(before, unit, size),
-      after: count_by_halves(after, unit, size),
-    }
+  found = if needs_halves(before, size) and needs_halves(after, size) {
+    [count_by_halves(before, unit, size), count_by_halves(after, unit, size)].list()
+  } else {
+    planes.decisive_counts([in_units(before, unit), in_units(after, unit)], size)
   }
 
-  found = planes.decisive_counts([in_units(before, unit), in_units(after, unit)], size)
-  Comparison {
+  counts = Comparison {
     before: read_counts(found[0], before, unit),
     after: read_counts(found[1], after, unit),
+  }
+
+  proof {
+    read_counts_are_true(counts.before, found[0], before, threshold, unit, size)
+    read_counts_are_true(counts.after, found[1], after, threshold, unit, size)
+  }
+
+  counts
+}
+
+// Each count is the number of coalitions that lose without that member and win with it.
+pub spec fn are_true(counts: [Nat], weights: [Size], threshold: Int) -> Bool {
+  counts.size == weights.size and every member in 0..weights.size {
+    counts[member].value() == decisive_count(weights, threshold, member)
   }
 }
 
@@ -55,24 +82,44 @@ pub spec fn follows_weight(weights: [Size], counts: [Nat]) -> Bool {
   }
 }
 
-fn no_power(weights: [Size]) -> List<Nat> { List.filled(weights.size, Nat.zero()) }
+fn no_power(weights: [Size], threshold: Size) -> List<Nat> {
+  require threshold == 0 or threshold > weights.sum()
+
+  claim are_true(result, weights, threshold)
+
+  proof nobody_is_decisive(weights, threshold)
+  List.filled(weights.size, Nat.zero())
+}
 
 // Votes that only come in hundreds, say, can be counted as hundreds.
 fn common_unit(weights: [Size]) -> Weight {
+  claim divides_all(result, weights)
+
   var unit = 0
-  for weight in weights { unit = unit.gcd(weight) }
+  for at, weight in weights {
+    invariant unit >= 0, divides_all(unit, weights[..at])
+
+    proof factor_divides_all(unit.gcd(weight), unit, weights[..at])
+    unit = unit.gcd(weight)
+  }
+
   max(unit, 1)
 }
 
 // Returns the threshold in units, or the votes that block it if those are fewer, since both give
 // the same counts. That's 0 if every coalition wins, or if none does.
 fn table_size(total: Size, threshold: Size, unit: Weight) -> Size {
+  claim (result == 0) == (threshold == 0 or threshold > total)
+  claim result == 0 or is_in_units(min(threshold, total - threshold + 1), unit, result)
+
   if threshold > total { return 0 }
   blocking = total - threshold + 1
   min(threshold, blocking).ceil_div(unit)
 }
 
 fn in_units(weights: [Size], unit: Weight) -> List<Weight> {
+  claim result == units_of(weights, unit)
+
   weights.filter(weight => weight > 0).map(weight => Weight(weight / unit))
 }
 
@@ -80,42 +127,32 @@ fn needs_halves(weights: [Size], size: Size) -> Bool {
   halves.is_better(weights.count(weight => weight > 0), size)
 }
 
-fn count_by_halves(weights: [Size], unit: Weight, threshold_in_units: Size) -> List<Nat> {
+fn count_by_halves(weights: [Size], unit: Weight, size: Size) -> CountsByWeight {
+  claim planes.are_counts(result, units_of(weights, unit), size)
+
   // The light half's totals are then close together, and many of the heavy half's are beyond them.
   voting = in_units(weights, unit).sorted()
-  found = halves.decisive_counts(voting, threshold_in_units)
-  count_each(weights, weight => {
-    member = voting.find(weight / unit) else panic("every member with votes was counted")
-    Nat.from_u64(u64(found[member]))
-  })
+  found = halves.decisive_counts(voting, size)
+  prove every weight in voting {
+    count_for_weight(voting, size, weight)
+      == count_for_weight(units_of(weights, unit), size, weight)
+  } by {
+    definition.count_ignores_order(units_of(weights, unit), voting, size, weight)
+  }
+
+  Map.of_pairs(List.filled_by(voting.size, at => (Size(voting[at]), Nat.from_u64(u64(found[at])))))
 }
 
+// `found` was counted in units, among the members that have votes.
 fn read_counts(found: CountsByWeight, weights: [Size], unit: Weight) -> List<Nat> {
-  count_each(weights, weight => found.get(weight / unit) else panic("every weight was counted"))
-}
-
-// Calls `count_of` once for each different weight. It counts among the members that have votes.
-fn count_each(weights: [Size], count_of: fn(Weight) -> Nat) -> List<Nat> {
-  claim follows_weight(weights, result)
+  claim are_read(result, found, weights, unit)
 
   // Each member with no votes may be in or out of any coalition, and so doubles the counts.
   voteless = weights.count(weight => weight == 0)
-  levels = Set.of(weights).keys().sorted()
-  var level_counts = List<Nat>()
-  for weight in levels {
-    invariant every low in 0..level_counts.size {
-      every high in low..level_counts.size {
-        level_counts[low].value() <= level_counts[high].value()
-      }
-    }
-
-    count = if weight == 0 { Nat.zero() } else { count_of(weight).shl(voteless) }
-    if level_counts.last() is some(lighter) and count.compare(lighter) < 0 {
-      panic("a heavier member never gets less")
-    }
-
-    level_counts.push(count)
-  }
-
-  weights.map(weight => level_counts[levels.find(weight) else panic("every weight has a level")])
+  proof moduli.powers_agree(voteless)
+  weights.map(weight => {
+    if weight == 0 { return Nat.zero() }
+    count = found.get(weight / unit) else panic("every weight was counted")
+    count.shl(voteless)
+  })
 }

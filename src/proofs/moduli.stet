@@ -30,7 +30,7 @@ proof fn combination_of_ones(basis: [Nat], ones: [Int], count: Int) {
   if count > 0 { combination_of_ones(basis, ones, count - 1) }
 }
 
-proof fn powers_agree(bits: Int) { claim big.power(2, bits) == Int(2).power(bits) }
+pub proof fn powers_agree(bits: Int) { claim big.power(2, bits) == Int(2).power(bits) }
 
 proof fn one_more_factor(primes: [Int], product: Int, factor: Int) {
   require factor > 1, every prime in primes { is_congruent(product, 0, prime) }
