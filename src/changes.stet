@@ -38,24 +38,126 @@ pub data Bloc { names: List<Text>, weight: Size, origins: List<Size> }
 
 pub fn Bloc.name(self) -> Text { @names.join(" + ") }
 
+spec fn Bloc.is_called(self, name: Str) -> Bool {
+  any each in @names { unicode.name_key(each) == unicode.name_key(name) }
+}
+
 // Makes the changes in order.
 pub fn apply_all(members: [Member], changes: [Change]) -> List<Bloc> {
   claim if succeeds { votes_of(result) == members.sum(member => member.weight) }
+  claim if succeeds { has_each_origin(result, members.size) }
+  claim if succeeds {
+    any history: History { history.leads(members, changes, result) }
+  }
+
+  claim if fails { apply failed _ }
 
   var blocs = List<Bloc>()
   for at, member in members {
+    invariant are_unchanged(blocs, members[..at]), has_each_origin(blocs, at)
+
     blocs.push(Bloc { names: [member.name], weight: member.weight, origins: [at] })
   }
 
-  for change in changes { apply(edit blocs, change) }
+  spec var history = History { states: [blocs] }
+  for done, change in changes {
+    invariant has_each_origin(blocs, members.size), history.leads(members, changes[..done], blocs)
 
+    apply(edit blocs, change)
+    spec history = History { states: history.states + [blocs] }
+  }
+
+  prove history.leads(members, changes, blocs)
   blocs
 }
 
 spec fn votes_of(blocs: [Bloc]) -> Int { blocs.sum(bloc => bloc.weight) }
 
+pub spec fn times_among(blocs: [Bloc], origin: Size) -> Int {
+  blocs.sum(bloc => bloc.origins.count_of(origin))
+}
+
+// Each member of the roster is part of just one bloc.
+pub spec fn has_each_origin(blocs: [Bloc], members: Int) -> Bool {
+  every origin: Size {
+    times_among(blocs, origin) == if origin < members { 1 } else { 0 }
+  }
+}
+
+// The blocs before the first change, and after each one.
+spec data History { states: List<List<Bloc>> }
+
+spec fn History.leads(self, members: [Member], changes: [Change], end: [Bloc]) -> Bool {
+  @states.size == changes.size + 1
+    and are_unchanged(@states[0], members)
+    and @states[changes.size] == end
+    and every at, change in changes { is_made(change, @states[at], @states[at + 1]) }
+}
+
+spec fn are_unchanged(blocs: [Bloc], members: [Member]) -> Bool {
+  blocs.size == members.size and every at, bloc in blocs {
+    bloc.names == [members[at].name] and bloc.weight == members[at].weight and bloc.origins == [at]
+  }
+}
+
+// All that a change does.
+spec fn is_made(change: Change, before: [Bloc], after: [Bloc]) -> Bool {
+  before.size <= Size.max_items() and match change {
+    :merge(first, second) => find(before, first) is some(kept)
+      and find(before, second) is some(joining)
+      and are_merged(before, after, kept, joining)
+    :defect(from, votes, to) => find(before, from) is some(source)
+      and find(before, to) is some(target)
+      and are_moved(before, after, source, votes, target)
+    :split(from, votes, name) => find(before, from) is some(source)
+      and are_moved(before + [new_bloc(name)], after, source, votes, before.size)
+  }
+}
+
+spec fn are_merged(before: [Bloc], after: [Bloc], kept: Int, joining: Int) -> Bool {
+  place = if kept < joining { kept } else { kept - 1 }
+  0 <= kept < before.size
+    and 0 <= joining < before.size
+    and kept != joining
+    and after.size == before.size - 1
+    and after[place].weight == before[kept].weight + before[joining].weight
+    and after[place].names == before[kept].names + before[joining].names
+    and after[place].origins == before[kept].origins + before[joining].origins
+    and every at, bloc in after { at == place or bloc == before.without(joining)[at] }
+}
+
+spec fn are_moved(before: [Bloc], after: [Bloc], source: Int, votes: Int, target: Int) -> Bool {
+  source != target and after.size == before.size and every at, bloc in after {
+    gain = if at == source { -votes } else if at == target { votes } else { 0 }
+    bloc.weight == before[at].weight + gain
+      and bloc.names == before[at].names
+      and bloc.origins == before[at].origins
+  }
+}
+
+// A change that isn't refused.
+spec fn is_possible(change: Change, blocs: [Bloc]) -> Bool {
+  match change {
+    :merge(first, second) =>
+      find(blocs, first) is some(kept) and find(blocs, second) is some(joining) and kept != joining
+    :defect(from, votes, to) => find(blocs, from) is some(source)
+      and find(blocs, to) is some(target)
+      and source != target
+      and votes <= blocs[source].weight
+    :split(from, votes, name) => find(blocs, from) is some(source)
+      and not unicode.trim(name).is_empty()
+      and find(blocs, name) is none
+      and votes <= blocs[source].weight
+  }
+}
+
 fn apply(edit blocs: List<Bloc>, change: Change) {
   claim votes_of(blocs) == votes_of(old blocs)
+  claim succeeds == is_possible(change, old blocs)
+  claim if succeeds { is_made(change, old blocs, blocs) }
+  claim if succeeds {
+    every origin: Size { times_among(blocs, origin) == times_among(old blocs, origin) }
+  }
 
   match change {
     :merge(first, second) => {
@@ -74,11 +176,13 @@ fn apply(edit blocs: List<Bloc>, change: Change) {
       if unicode.trim(name).is_empty() { fail Refusal.blank_name }
       if find(blocs, name) is not none { fail Refusal.name_taken(name) }
 
-      blocs.push(Bloc { names: [unicode.trim(name)], weight: 0, origins: [] })
+      blocs.push(new_bloc(name))
       move_votes(edit blocs, source, votes, blocs.size - 1)
     }
   }
 }
+
+fn new_bloc(name: Str) -> Bloc { Bloc { names: [unicode.trim(name)], weight: 0, origins: [] } }
 
 fn move_votes(edit blocs: [Bloc], source: Int, votes: Size, target: Int) {
   require 0 <= source < blocs.size, 0 <= target < blocs.size, source != target
@@ -90,6 +194,9 @@ fn move_votes(edit blocs: [Bloc], source: Int, votes: Size, target: Int) {
 }
 
 fn find(blocs: [Bloc], name: Str) -> Int? {
+  claim if result is some(at) { 0 <= at < blocs.size and blocs[at].is_called(name) }
+  claim result is not none or every bloc in blocs { not bloc.is_called(name) }
+
   key = unicode.name_key(name)
   blocs.find_where(bloc => bloc.names.any(each => unicode.name_key(each) == key))
 }
