@@ -70,6 +70,8 @@ fn Fraction.rounded(self) -> Rounded {
 
 // Returns the fraction's size as a percentage, with no sign and no % after it.
 pub fn Fraction.percent_text(self) -> Text {
+  claim (result == "0.0000") == (@numerator.value() == 0)
+
   match @rounded() {
     :millionths(n) => "{n / per_percent}.{(n % per_percent).zero_pad(4)}"
     :almost_nothing => "<0.0001"

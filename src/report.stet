@@ -2,11 +2,12 @@
 // of digits.
 import big { Nat }
 import unicode
-import ./banzhaf { Comparison }
+import ./banzhaf
 import ./changes { Bloc, Change }
 import ./fraction { Fraction }
 import ./power { Power }
 import ./roster { Member, Roster }
+import ./shift { Shift }
 import ./spread
 
 // Most of a row's time goes on reducing its fractions, which are short if the members are few.
@@ -14,6 +15,18 @@ const rows_for_cores = 100
 
 // Returns the whole output, or fails if one of the changes can't be made.
 pub fn text(assembly: Roster, threshold: Size, wanted: [Change]) -> Text {
+  // Each table is laid out from the true counts of its own members, at this threshold.
+  claim before power_now(shown, needed, counts) {
+    shown.members == assembly.members
+      and needed == threshold
+      and banzhaf.are_true(counts, assembly.weights(), threshold)
+  }
+
+  claim before Shift.of(blocs, counts) {
+    banzhaf.are_true(counts.before, assembly.weights(), threshold)
+      and banzhaf.are_true(counts.after, blocs.map(bloc => bloc.weight), threshold)
+  }
+
   if wanted.is_empty() {
     counts = banzhaf.decisive_counts(assembly.weights(), threshold)
     return power_now(assembly, threshold, counts)
@@ -23,7 +36,7 @@ pub fn text(assembly: Roster, threshold: Size, wanted: [Change]) -> Text {
   counts = banzhaf.compare(assembly.weights(), blocs.map(bloc => bloc.weight), threshold)
   power_now(assembly, threshold, counts.before)
     + "\nAfter the change:\n\n"
-    + change_table(blocs, counts)
+    + change_table(blocs, Shift.of(blocs, counts))
 }
 
 fn power_now(assembly: Roster, threshold: Size, counts: [Nat]) -> Text {
@@ -59,10 +72,7 @@ fn power_table(members: [Member], total: Size, power: Power) -> Text {
   lines
 }
 
-// A merged member is compared with what its parts had between them.
-fn change_table(blocs: [Bloc], counts: Comparison) -> Text {
-  before = Power.of(blocs.map(bloc => Power.of(bloc.origins.map(at => counts.before[at])).total))
-  after = Power.of(counts.after)
+fn change_table(blocs: [Bloc], shift: Shift) -> Text {
   var rows: List<List<Text>> = [
     [
       "Member", "Votes", "% before", "% after", "Change", "Decisive in", "Exact share",
@@ -71,24 +81,20 @@ fn change_table(blocs: [Bloc], counts: Comparison) -> Text {
   ]
   rows.append(spread.filled_by(blocs.size, blocs.size >= rows_for_cores, at => {
     bloc = blocs[at]
-    change = share_change(before, after, at)
+    change = shift.change(at)
     [
       bloc.name(),
       "{bloc.weight}",
-      if bloc.origins.is_empty() { "new" } else { power_cell(before, at) },
-      power_cell(after, at),
+      if bloc.origins.is_empty() { "new" } else { power_cell(shift.before, at) },
+      power_cell(shift.after, at),
       change?.signed_percent_text() else "-",
-      "{after.counts[at]}",
-      after.share(at)?.exact_text() else "-",
+      "{shift.after.counts[at]}",
+      shift.after.share(at)?.exact_text() else "-",
       change?.exact_text() else "-",
     ].list()
   }))
 
   unicode.format_table(rows, [:left, :right, :right, :right, :right])
-}
-
-fn share_change(before: Power, after: Power, member: Int) -> Fraction? {
-  (try after.share(member)).minus(try before.share(member))
 }
 
 fn power_cell(power: Power, member: Int) -> Text {

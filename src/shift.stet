@@ -1,0 +1,122 @@
+// Compares each bloc's power after the changes with what its parts had between them before.
+import big { Nat }
+import ./banzhaf { Comparison }
+import ./changes { Bloc }
+import ./fraction { Fraction }
+import ./power { Power }
+
+// Both have an item for each bloc.
+pub type Shift { pub readonly before: Power, pub readonly after: Power }
+
+pub fn Shift.of(blocs: [Bloc], counts: Comparison) -> Shift {
+  proved require changes.has_each_origin(blocs, counts.before.size)
+
+  claim result.after.counts == counts.after
+
+  // The counts are over the same total as in the first table, so a bloc's share is its parts' sum.
+  claim result.before.counts.size == blocs.size
+  claim every at, bloc in blocs {
+    result.before.counts[at].value() == count_of_all(bloc.origins, counts.before)
+  }
+
+  claim result.before.total.value() == counts.before.sum(count => count.value())
+
+  before = blocs.map(bloc => add_counts(bloc.origins, counts.before))
+  proof {
+    blocs_add_up(blocs, before, counts.before)
+    each_counts_once(blocs, counts.before, counts.before.size)
+  }
+
+  Shift { before: Power.of(before), after: Power.of(counts.after) }
+}
+
+// Returns a bloc's share after, less its share before. That's none if either has no shares.
+pub fn Shift.change(self, bloc: Int) -> Fraction? {
+  require 0 <= bloc < @before.counts.size, bloc < @after.counts.size
+
+  spec had_of = @before.total.value()
+  spec has_of = @after.total.value()
+  claim (result is not none) == (had_of > 0 and has_of > 0)
+  claim if result is some(change) {
+    change.numerator.value()
+        == @after.counts[bloc].value() * had_of - @before.counts[bloc].value() * has_of
+      and change.denominator.value() == has_of * had_of
+  }
+
+  (try @after.share(bloc)).minus(try @before.share(bloc))
+}
+
+fn add_counts(members: [Size], counts: [Nat]) -> Nat {
+  claim result.value() == count_of_all(members, counts)
+
+  var sum = Nat.zero()
+  for at, member in members {
+    invariant sum.value() == count_of_all(members[..at], counts)
+
+    sum = sum.add(counts[member])
+  }
+
+  sum
+}
+
+pub spec fn count_of_all(members: [Size], counts: [Nat]) -> Int {
+  members.sum(member => if member < counts.size { counts[member].value() } else { 0 })
+}
+
+spec fn count_of_blocs(blocs: [Bloc], counts: [Nat]) -> Int {
+  blocs.sum(bloc => count_of_all(bloc.origins, counts))
+}
+
+proof fn blocs_add_up(blocs: [Bloc], sums: [Nat], counts: [Nat]) {
+  require sums.size == blocs.size
+  require every at, bloc in blocs { sums[at].value() == count_of_all(bloc.origins, counts) }
+
+  claim sums.sum(sum => sum.value()) == count_of_blocs(blocs, counts)
+
+  if blocs.size > 0 {
+    blocs_add_up(blocs[..blocs.size - 1], sums[..blocs.size - 1], counts)
+  }
+}
+
+proof fn last_in_bloc(members: [Size], counts: [Nat], last: Size) {
+  require last < counts.size
+
+  claim count_of_all(members, counts[..last + 1])
+    == count_of_all(members, counts[..last]) + members.count_of(last) * counts[last].value()
+
+  if members.size > 0 { last_in_bloc(members[..members.size - 1], counts, last) }
+}
+
+proof fn last_in_blocs(blocs: [Bloc], counts: [Nat], last: Size) {
+  require last < counts.size
+
+  claim count_of_blocs(blocs, counts[..last + 1])
+    == count_of_blocs(blocs, counts[..last])
+      + changes.times_among(blocs, last) * counts[last].value()
+
+  if blocs.last() is some(bloc) {
+    others = blocs[..blocs.size - 1]
+    last_in_blocs(others, counts, last)
+    last_in_bloc(bloc.origins, counts, last)
+    multiply_both_sides(
+      changes.times_among(blocs, last),
+      changes.times_among(others, last) + bloc.origins.count_of(last),
+      counts[last].value(),
+    )
+  }
+}
+
+proof fn each_counts_once(blocs: [Bloc], counts: [Nat], members: Size) {
+  require changes.has_each_origin(blocs, counts.size), members <= counts.size
+  decreases members
+
+  claim count_of_blocs(blocs, counts[..members]) == counts[..members].sum(count => count.value())
+
+  if members > 0 {
+    each_counts_once(blocs, counts, Size(members - 1))
+    last_in_blocs(blocs, counts, Size(members - 1))
+    prove changes.times_among(blocs, Size(members - 1)) == 1
+  } else {
+    prove every bloc in blocs { count_of_all(bloc.origins, counts[..0]) == 0 }
+  }
+}
