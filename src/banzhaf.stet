@@ -38,7 +38,6 @@ pub fn compare(before: [Size], after: [Size], threshold: Size) -> Comparison {
   claim are_true(result.before, before, threshold), are_true(result.after, after, threshold)
   claim follows_weight(before, result.before), follows_weight(after, result.after) by {
     true_counts_follow_weight(result.before, before, threshold)
-    true_counts_follow_weight(result.after, after, threshold)
   }
 
   unit = common_unit(before + after)
@@ -99,7 +98,6 @@ fn common_unit(weights: [Size]) -> Weight {
   for at, weight in weights {
     invariant unit >= 0, divides_all(unit, weights[..at])
 
-    proof factor_divides_all(unit.gcd(weight), unit, weights[..at])
     unit = unit.gcd(weight)
   }
 

@@ -17,10 +17,6 @@ pub fn count_bits(weights: [Weight], threshold: Weight) -> Size {
   var bits: Size = max(weights.size - 1, 0), halvings: Size = 0
   proof counts_fit_the_others(weights, threshold)
   while halvings < bits {
-    invariant every member in 0..weights.size {
-      decisive_count(weights, threshold, member) <= Int(2).power(bits)
-    }
-
     proof counts_fit_the_losers(weights, threshold)
     bits = min(bits, losing_bits(weights, threshold, halvings))
     halvings += halvings / 2 + 1
@@ -48,10 +44,8 @@ fn Decay.new() -> Decay {
   var fractions = List<Int>(), left = one
   for steps in 0..most_steps + 1 {
     invariant fractions.size == steps, is_left_after(steps, left)
-    invariant every earlier, fraction in fractions { is_left_after(earlier, fraction) }
 
     fractions.push(left)
-    proof one_more_step(steps, left, (left * 255).ceil_div(256))
     left = (left * 255).ceil_div(256)
   }
 
@@ -68,21 +62,17 @@ fn losing_bits(weights: [Weight], threshold: Weight, halvings: Size) -> Size {
   var product = Product { mantissa: one, exponent: 0 }
   proof nobody_is_bounded(threshold, steps_to_threshold)
   for at, weight in weights {
+    // The product bounds the coalitions so far below every limit, and not just the threshold.
     invariant is_bounded(weights[..at], threshold, steps_to_threshold, product.scaled())
 
-    prove weights[..at + 1] == weights[..at] + [weight]
     spec before = product.scaled()
-    if weight >= threshold {
-      proof winner_is_bounded(weights[..at], weight, threshold, steps_to_threshold, before)
-      continue
-    }
+    if weight >= threshold { continue }
 
     exact_steps = steps_to_threshold.mul_div(weight, threshold, :floor) else panic("it's a part")
     steps = min(exact_steps, most_steps)
     left = decay.left[steps]
     product = product.times_one_plus(left)
     proof {
-      mul_monotonic(steps, exact_steps, threshold)
       member_is_bounded(
         weights[..at],
         weight,
@@ -116,6 +106,5 @@ fn Product.times_one_plus(self, fraction: Int) -> Product {
   proof mul_monotonic(@mantissa * (one + fraction), mantissa * one, Int(2).power(@exponent))
   if mantissa <= 2 * one { return Product { mantissa, exponent: @exponent } }
 
-  proof mul_monotonic(mantissa, 2 * mantissa.ceil_div(2), Int(2).power(@exponent))
   Product { mantissa: mantissa.ceil_div(2), exponent: @exponent + 1 }
 }

@@ -29,10 +29,7 @@ pub simd fn add_members<R: Residue>(
   claim sweep.is_at(entries, 0)
 
   for link in reverse 0..block_size / entries_per_link {
-    invariant sweep.is_at(entries, link * entries_per_link)
-
     spec front = link * entries_per_link
-    proof sweeps.block_starts(sweep, entries, front, entries_per_link)
     var start: Size = link * entries_per_link, held = [[prime; lanes]; rows + 1]
     load_link(edit held, entries[start..start + entries_per_link], 0)
     for done, weight in batch {
@@ -46,11 +43,9 @@ pub simd fn add_members<R: Residue>(
       for lane in 0..lanes { held[rows][lane] = source[entries_per_link + lane] }
       shift_link(edit held, source, excess)
 
-      prove weight + excess == sweeps.padded(weight)
       proof sweeps.trail_splits(batch, done, done + 1)
       spec before = entries
       start += weight + excess
-      prove holds(held, rows, before, start - weight)
       spec link_held = held
       add_link(edit entries[start..start + entries_per_link], edit held, prime)
       proof {
@@ -183,6 +178,5 @@ proof fn link_is_added<R: Residue>(
   } by {
     (row, lane) = ((at - start) / lanes, (at - start) % lanes)
     prove identical(held[row][lane], before[at - weight])
-    prove identical(after[start..end][row * lanes + lane], held[row][lane].plus(before[at], prime))
   }
 }

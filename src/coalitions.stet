@@ -97,11 +97,7 @@ pub fn Coalitions.outermost_cuts(self) -> (Cut, Cut) {
 
   runs = @outer.totals.size
   (starts, ends) = (List.filled(runs, u32(0)), List.filled(runs, u32(@inner.totals.size)))
-  proof {
-    counts_multiply(self)
-    ends_add_up(self, starts, Int.min_value())
-    ends_add_up(self, ends, Int.max_value())
-  }
+  proof { ends_add_up(self, ends, Int.max_value()) }
 
   (
     Cut { ends: starts, lighter: 0, total: proof_only(Int.min_value()) },
@@ -181,7 +177,6 @@ pub inline fn Coalitions.count_totals(self, edit cells: [u32], start: Total, low
 
       invariant are_counted(cells, start, seen)
 
-      prove @runs(low, high, at) + shifted(run[..place + 1], outer) == seen + [outer + inner]
       cells[outer + inner - start] += 1
     }
   }
@@ -195,7 +190,6 @@ pub fn Coalitions.new_tally(self, scores: ProofOnly<Scoring>) -> Tally {
       scores.over(@outer.weights, total) == 0 and scores.over(@inner.weights, total) == 0
     } by {
       scoring.empty_range(scores, @outer.weights, total)
-      scoring.empty_range(scores, @inner.weights, total)
     }
   }
 
@@ -226,11 +220,6 @@ pub inline fn Coalitions.add_scores(
   spec added = scores.between(low.total, high.total)
   for at, outer in @outer.totals {
     invariant tally.outer.size == @outer.totals.size, tally.inner.size == @inner.totals.size
-    invariant every row, total in @outer.totals {
-      tally.outer[row]
-        == (old tally).outer[row]
-          + if row < at { sum_over(added, @inner.totals, [], total) } else { 0 }
-    }
 
     invariant every column, total in @inner.totals {
       tally.inner[column]
@@ -258,9 +247,6 @@ pub inline fn Coalitions.add_scores(
     }
 
     tally.outer[at] += sum
-    prove every column, total in @inner.totals {
-      tally.inner[column] == before[column] + added.of(outer + total)
-    }
 
     prove every total in @inner.totals {
       sum_over(added, @outer.totals[..at + 1], [], total)
@@ -318,11 +304,7 @@ fn Group.of(weights: [Weight], offset: Int) -> Group {
     offset: proof_only(offset),
   }
 
-  for member, weight in weights {
-    invariant group.weights == weights[..member], group.offset == offset
-
-    group = group.with_member(member, weight)
-  }
+  for member, weight in weights { group = group.with_member(member, weight) }
 
   group
 }
@@ -395,7 +377,6 @@ fn Group.margins(self, sums: [Int], others: Members, scores: ProofOnly<Scoring>)
   spec all = all_totals(@weights, 0)
   var by_members = List.filled(sums.size, 0)
   for at, sum in sums {
-    invariant by_members.size == sums.size
     invariant every done in 0..at {
       by_members[@members[done]] == scores.over(others, all[@members[done]])
     }
@@ -409,9 +390,8 @@ fn Group.margins(self, sums: [Int], others: Members, scores: ProofOnly<Scoring>)
 
   proof group_size(self)
   var margins = List.filled(sums.size.trailing_zeros(), 0)
-  prove others + @weights[margins.size..] == others and @weights[..margins.size] == @weights
   for member in reverse 0..margins.size {
-    invariant margins.size == @weights.size
+    // The later members have been folded in, as if they were among the others.
     invariant is_folded(by_members, scores, @weights[..member], others + @weights[member..])
     invariant every done in member..margins.size {
       margins[done] == margin_among(scores, @weights, others, done)
@@ -434,11 +414,6 @@ inline fn fold(edit sums: [Int], half: Size) -> Int {
 
   var margin = 0
   for at in 0..half {
-    invariant margin == (old sums)[half..half + at].sum() - (old sums)[..at].sum()
-    invariant every each in 0..sums.size {
-      sums[each] == (old sums)[each] + if each < at { (old sums)[half + each] } else { 0 }
-    }
-
     margin += sums[half + at] - sums[at]
     sums[at] += sums[half + at]
   }

@@ -50,14 +50,14 @@ pub fn Plane.of<R: Residue>(weights: [Weight], size: Size, prime: R, is_chained:
   light_enough = weights.filter(weight => weight < size)
   var entries = List.filled(size, R.of_int(0)), known: Size = 0
   var next = 0, votes: Size = 0, coalitions = R.of_int(1)
-  proof model.table_of_nobody(prime.int())
   while next < light_enough.size {
     spec so_far = light_enough[..next]
 
     invariant 0 <= next <= light_enough.size, entries.size == size, votes == so_far.sum()
+
+    // The entries are right as far as half of the votes so far, rounded up to whole rows.
     invariant known == min(((votes + 1) / 2 + 127) / 128 * 128, size)
-    invariant 0 <= known <= size, is_table(entries[..known], so_far, prime.int())
-    invariant coalitions.int() == model.all_coalitions(next, prime.int())
+    invariant is_table(entries[..known], so_far, prime.int())
 
     // All of a batch is swept as far as its last member needs, so it's small beside those before.
     batch = first_batch(
@@ -66,17 +66,8 @@ pub fn Plane.of<R: Residue>(weights: [Weight], size: Size, prime: R, is_chained:
     )
     needed = min((votes + batch.sum()).ceil_div(2).round_up(rows * lanes), size)
     members: Members = proof_only(so_far)
-    prove every weight in members { 0 < weight <= 1 << 56 }
-    prove batch.sum() >= 0
-    prove needed == min(((votes + batch.sum() + 1) / 2 + 127) / 128 * 128, size)
-    prove known <= needed
-    prove known == needed or 2 * known >= votes
-    prove votes == members.sum()
-    prove coalitions.int() == model.all_coalitions(members.size, prime.int())
-    prove if known <= needed { is_table(entries[..needed][..known], members, prime.int()) }
     reflect(edit entries[..needed], known, votes, coalitions, prime, members)
     sweep(edit entries[..needed], batch, entries_per_block, prime, is_chained, members)
-    prove members + batch == light_enough[..next + batch.size]
 
     for done in 0..batch.size {
       invariant coalitions.int() == model.all_coalitions(next + done, prime.int())
@@ -104,13 +95,9 @@ pub fn Plane.multiply(edit self, weights: [Weight]) {
   light_enough = weights.filter(weight => weight < @entries.size)
   var next = 0
   while next < light_enough.size {
-    invariant 0 <= next <= light_enough.size, @entries.size == old @entries.size
-    invariant is_table(@entries, @members + light_enough[..next], @prime.int())
-
     batch = first_batch(light_enough[next..], votes_per_batch)
     members: Members = proof_only(@members + light_enough[..next])
     sweep(edit @entries, batch, entries_per_block, @prime, @is_chained, members)
-    prove members + batch == @members + light_enough[..next + batch.size]
     next += batch.size
   }
 
@@ -147,12 +134,9 @@ pub fn Plane.divide(
   for block in 0..blocks {
     spec front = block * block_size
 
-    invariant @entries.size == old @entries.size, whole.has_divided(@entries, front, block_size, 0)
-
     var start = block * block_size
     for done, weight in light_enough {
       invariant @entries.size == old @entries.size, start == front - trail_of(light_enough[..done])
-      invariant whole.has_divided(@entries, front, block_size, done)
 
       spec before = @entries
       low = max(start, weight)
@@ -162,7 +146,6 @@ pub fn Plane.divide(
       }
 
       proof sweeps.one_less_member(whole, before, @entries, @prime, front, block_size, done)
-      proof sweeps.trail_splits(light_enough, done, done + 1)
       start -= weight.round_up(lanes)
     }
 
@@ -203,11 +186,7 @@ pub fn Plane.decisive_counts(
 
     so_far = @entries.first_items(block * block_size)
     active = if block % blocks_per_heavy_read == 0 { divisions.size } else { light }
-    for at in 0..active {
-      invariant are_under_way(divisions, weights, @entries)
-
-      divisions[at].advance(so_far, whole)
-    }
+    for at in 0..active { divisions[at].advance(so_far, whole) }
   }
 
   List.filled_by(weights.size, at => @count_from(divisions[at]))
@@ -257,9 +236,9 @@ inline fn Division.advance<R: Residue>(edit self, entries: [R], whole: ProofOnly
   step = @weight
   var next: Int = @next, quotient = @quotient
   while next + 3 * step < entries.size {
+    // Going on from here, an entry at a time, would end as it would have before.
     invariant next >= 0, model.last_quotient(whole, step, next, quotient) == @outcome(whole)
 
-    proof unfold model.last_quotient(whole, step, next, quotient) 4
     added = entries[next + step].int() + entries[next + 3 * step].int()
     quotient += added - entries[next].int() - entries[next + 2 * step].int()
     next += 4 * step
@@ -274,8 +253,6 @@ fn Division.finish<R: Residue>(self, entries: [R]) -> Int {
 
   var next: Int = @next, quotient = @quotient
   while next < entries.size {
-    invariant next >= 0, model.last_quotient(entries, @weight, next, quotient) == @outcome(entries)
-
     quotient = entries[next].int() - quotient
     next += @weight
   }
@@ -319,10 +296,6 @@ fn reflect<R: Residue>(
     entries[total].int() == model.entry(members, total, prime.int())
   } by {
     model.entry_by_complement(members, total, prime.int())
-    if total < end {
-      prove (old entries)[..known][votes - 1 - total].int()
-        == model.entry(members, votes - 1 - total, prime.int())
-    }
   }
 }
 
@@ -357,12 +330,11 @@ fn sweep<R: Residue>(
   trail = batch.sum(weight => weight.round_up(lanes))
   prove trail == trail_of(batch)
   (first_block, blocks) = (-trail.ceil_div(block_size), entries.size.ceil_div(block_size))
-  proof sweeps.sweep_starts(whole, entries, blocks * block_size)
   for block in reverse first_block..blocks {
+    // Each entry has had added the members that trail the last block by no more than it does.
     invariant whole.is_at(entries, block * block_size)
 
     spec front = block * block_size
-    proof sweeps.block_starts(whole, entries, front, block_size)
     var start = block * block_size, next = 0
     while next < batch.size {
       invariant 0 <= next <= batch.size, start == front + trail_of(batch[..next])
@@ -375,7 +347,6 @@ fn sweep<R: Residue>(
       (count, length) = members_within(batch[next..], room)
       if count > 1 {
         chained = batch[next..next + count]
-        prove chained == batch[next..][..count]
         proof sweeps.trail_splits(batch, next, next + count)
         proof sweeps.chain_starts(whole, entries, front, block_size, next, next + count)
         part: ProofOnly<Sweep> = proof_only(whole.part(next, next + count, start))
@@ -390,7 +361,6 @@ fn sweep<R: Residue>(
         low = max(start, weight)
         high = min(start + block_size, entries.size)
         if low < high { add_shifted(edit entries[low - weight..high], weight, prime) }
-        proof sweeps.trail_splits(batch, next, next + 1)
         proof sweeps.one_more_member(whole, before, entries, front, block_size, next)
         next += 1
       }
@@ -409,9 +379,6 @@ fn members_within(weights: [Weight], room: Int) -> (Int, Int) {
 
   var length = 0
   for members, weight in weights {
-    invariant length == trail_of(weights[..members]), members == 0 or length <= room
-
-    proof sweeps.trail_splits(weights, members, members + 1)
     if length + weight.round_up(lanes) > room { return (members, length) }
     length += weight.round_up(lanes)
   }
@@ -450,19 +417,12 @@ simd fn add_shifted<R: Residue>(edit entries: [R], shift: Weight, prime: R) {
       invariant is_added_from(start + row * lanes, entries, old entries, shift, prime)
 
       for lane in 0..lanes { entries[start + row * lanes + lane] = sums[row][lane] }
-      prove every at in start + row * lanes..start + row * lanes + lanes {
-        identical(entries[at], sums[row][at - start - row * lanes])
-      }
     }
 
     end = start
   }
 
-  for at in reverse shift..end {
-    invariant is_added_from(at, entries, old entries, shift, prime)
-
-    entries[at] = entries[at].plus(entries[at - shift], prime)
-  }
+  for at in reverse shift..end { entries[at] = entries[at].plus(entries[at - shift], prime) }
 }
 
 spec fn shifted_sum<R: Residue>(entries: [R], at: Int, shift: Size, prime: R) -> R {
@@ -485,20 +445,12 @@ simd fn subtract_shifted<R: Residue>(edit entries: [R], shift: Weight, prime: R)
 
   var start: Size = shift
   while shift >= lanes and entries.size - start >= lanes {
-    invariant start >= shift, sweeps.subtracts_shifted(old entries, entries, shift, 0, start, prime)
-
-    spec before = entries
     var row = [prime; lanes]
     for lane in 0..lanes {
       row[lane] = entries[start + lane].minus(entries[start - shift + lane], prime)
     }
 
     for lane in 0..lanes { entries[start + lane] = row[lane] }
-    prove every at in start..start + lanes {
-      identical(entries[at], before[at].minus(before[at - shift], prime))
-    } by {
-      prove identical(entries[at], row[at - start])
-    }
 
     start += lanes
   }

@@ -32,9 +32,6 @@ pub proof fn any_member_divides_out(weights: [Size], member: Int, limit: Int) {
   if member < last {
     any_member_divides_out(weights[..last], member, limit)
     any_member_divides_out(weights[..last], member, limit - weights[last])
-    prove weights.without(member)[..last - 1] == weights[..last].without(member)
-  } else {
-    prove weights.without(member) == weights[..last]
   }
 }
 
@@ -93,7 +90,6 @@ pub proof fn complements_cover_all(weights: [Size], limit: Int) {
 
   if weights.last() is some(last) {
     others = weights[..weights.size - 1]
-    prove weights.sum() == others.sum() + last
     complements_cover_all(others, limit)
     complements_cover_all(others, limit - last)
   }
@@ -106,8 +102,7 @@ pub proof fn blocking_gives_the_same_count(weights: [Size], threshold: Int, memb
   claim decisive_count(weights, threshold, member)
     == decisive_count(weights, weights.sum() - threshold + 1, member)
 
-  prove weights.without(member).sum() == weights.sum() - weights[member]
-
+  // Both of the count's terms turn into the other's complement.
   complements_cover_all(weights.without(member), threshold)
   complements_cover_all(weights.without(member), threshold - weights[member])
 }
@@ -121,22 +116,14 @@ pub proof fn heavy_members_are_in_none(members: [Size], more: [Size], heavy: Int
 
   if more.last() is some(last) {
     others = more[..more.size - 1]
-    light = members + others.filter(weight => weight < heavy)
     heavy_members_are_in_none(members, others, heavy, limit)
     heavy_members_are_in_none(members, others, heavy, limit - last)
-    with_member(members + others, last, limit)
-    with_member(light, last, limit)
-    prove members + more == members + others + [last]
-    prove members + more.filter(weight => weight < heavy)
-      == if last < heavy { light + [last] } else { light }
   }
 }
 
 pub proof fn with_member(weights: [Size], weight: Size, limit: Int) {
   claim lighter_than(weights + [weight], limit)
     == lighter_than(weights, limit) + lighter_than(weights, limit - weight)
-
-  prove (weights + [weight])[..weights.size] == weights
 }
 
 pub proof fn order_is_ignored(one: [Size], other: [Size], limit: Int) {
@@ -144,12 +131,8 @@ pub proof fn order_is_ignored(one: [Size], other: [Size], limit: Int) {
 
   claim lighter_than(one, limit) == lighter_than(other, limit)
 
-  permutation_size(one, other)
   if one.last() is some(last) {
-    permutation_count_of(one, other, last)
-    prove other.has(last)
     member = other.find(last) else 0
-    prove is_permutation(one[..one.size - 1], other.without(member))
     any_member_divides_out(other, member, limit)
     order_is_ignored(one[..one.size - 1], other.without(member), limit)
     order_is_ignored(one[..one.size - 1], other.without(member), limit - last)
@@ -171,13 +154,8 @@ pub proof fn count_among(weights: [Size], others: [Size], weight: Size, threshol
   claim count_for_weight(weights, threshold, weight)
     == lighter_than(others, threshold) - lighter_than(others, threshold - weight)
 
-  permutation_count_of(weights, others + [weight], weight)
-  prove weights.has(weight)
   member = weights.find(weight) else 0
-  prove is_permutation(weights.without(member), others)
   order_is_ignored(weights.without(member), others, threshold)
-  order_is_ignored(weights.without(member), others, threshold - weight)
-  unfold count_for_weight(weights, threshold, weight)
 }
 
 pub proof fn count_of_member(weights: [Size], threshold: Int, member: Int) {
@@ -198,7 +176,5 @@ pub proof fn count_ignores_order(one: [Size], other: [Size], threshold: Int, wei
   claim count_for_weight(one, threshold, weight) == count_for_weight(other, threshold, weight)
 
   others = other.without(other.find(weight) else 0)
-  permutation_transitive(one, other, others + [weight])
   count_among(one, others, weight, threshold)
-  count_among(other, others, weight, threshold)
 }

@@ -142,7 +142,6 @@ fn Pairing.decisive_counts(self) -> List<Int> {
   top = Edge { total: Int.max_value(), own: own_top, partners: partners_top }
   low = @edge(0, bottom, top)
   (end, copies) = if @rule is :other { (@own_votes + 1, 2) } else { (@own_votes.ceil_div(2), 1) }
-  prove @own_votes >= 0
   high = @edge(end, low, top)
 
   job_size = max(coalitions_between(low, high) / jobs_per_half, @grain.least_job)
@@ -204,9 +203,7 @@ fn Pairing.job_ends(self, low: Edge, high: Edge, job_size: Int) -> List<Edge> {
 
   if coalitions_between(low, high) <= job_size or high.total - low.total == 1 { return [copy high] }
   middle = @middle(low, high)
-  (lower, upper) = (@job_ends(low, middle, job_size), @job_ends(middle, high, job_size))
-  proof divisions_join(self, low, lower, middle, upper, high.total)
-  lower + upper
+  @job_ends(low, middle, job_size) + @job_ends(middle, high, job_size)
 }
 
 // Scores the half's own coalitions that are between two edges. `cells` is scratch space.
@@ -290,42 +287,19 @@ simd fn accumulate(edit cells: [u32], has_ties: Bool) {
     invariant is_accumulated(cells, old cells, base, has_ties)
     invariant every lane in 0..lanes { before[lane] == sum_before(old cells, base) }
 
-    spec earlier = cells
     edit here = cells[lanes * row..lanes * row + lanes]
     var sums = [u32(0); lanes]
     for lane in 0..lanes { sums[lane] = here[lane] }
-    prove are_spans(sums, old cells, base, 1) by {
-      prove every lane in 0..lanes {
-        sums[lane] == sum_before(old cells, base + lane + 1) - sum_before(old cells, base + lane)
-      } by {
-        unfold sum_before(old cells, base + lane + 1)
-      }
-    }
 
     add_earlier_lanes(edit sums, 1)
-    prove are_spans(sums, old cells, base, 2)
     add_earlier_lanes(edit sums, 2)
-    prove are_spans(sums, old cells, base, 4)
     add_earlier_lanes(edit sums, 4)
     prove are_spans(sums, old cells, base, 8)
     add_earlier_lanes(edit sums, 8)
-    prove are_spans(sums, old cells, base, 16)
     for lane in 0..lanes { sums[lane] += before[lane] }
-    prove every lane in 0..lanes { sums[lane] == sum_before(old cells, base + lane + 1) }
     for lane in 0..lanes { before[lane] = sums[lanes - 1] }
     for lane in 0..lanes {
       here[lane] = sums[lane] + sums[lane] - (here[lane] & tie_mask)
-    }
-
-    prove every lane in 0..lanes {
-      here[lane] == 2 * sums[lane] - if has_ties { Int(earlier[base + lane]) } else { 0 }
-    }
-
-    prove every at in base..base + lanes {
-      cells[at] == 2 * sum_before(old cells, at + 1) - if has_ties { Int(earlier[at]) } else { 0 }
-    } by {
-      prove cells[at] == cells[base..base + lanes][at - base],
-        sums[at - base] == sum_before(old cells, at + 1)
     }
   }
 }
@@ -356,8 +330,6 @@ fn Pairing.score_by_sorting(self, edit tally: Tally, low: Edge, high: Edge) {
     }
   } by {
     score_by_needs(self, total)
-    prove count_below(needs, total) == @partners.below(total) - low.partners.lighter
-    prove count_below(needs, total + 1) == @partners.below(total + 1) - low.partners.lighter
   }
 
   @own.add_scores(

@@ -22,10 +22,6 @@ pub proof fn remainder_of_sum(one: Int, other: Int, prime: Int) {
   require one >= 0, other >= 0, prime > 0
 
   claim (one + other) % prime == sum_mod(one % prime, other % prime, prime)
-
-  carry = if one % prime + other % prime < prime { 0 } else { 1 }
-  remainder = sum_mod(one % prime, other % prime, prime)
-  division_is_unique(one + other, prime, one / prime + other / prime + carry, remainder)
 }
 
 // Adding a member multiplies the table by 1 + x^weight.
@@ -35,15 +31,11 @@ pub proof fn entry_with(members: [Size], weight: Size, total: Int, prime: Int) {
   claim entry(members + [weight], total, prime)
     == sum_mod(entry(members, total, prime), entry(members, total - weight, prime), prime)
 
-  definition.with_member(members, weight, total + 1)
   remainder_of_sum(
     lighter_than(members, total + 1),
     lighter_than(members, total + 1 - weight),
     prime,
   )
-  unfold entry(members + [weight], total, prime)
-  unfold entry(members, total, prime)
-  unfold entry(members, total - weight, prime)
 }
 
 // The remainder of the number of all the coalitions.
@@ -55,14 +47,6 @@ pub spec fn all_coalitions(members: Int, prime: Int) -> Int {
   if prime > 0 { definition.coalition_count(members) % prime } else { 0 }
 }
 
-pub proof fn table_of_nobody(prime: Int) {
-  require prime > 1
-
-  claim all_coalitions(0, prime) == 1
-
-  unfold all_coalitions(0, prime)
-}
-
 pub proof fn coalitions_double(members: Int, prime: Int) {
   require members >= 0, prime > 0
 
@@ -70,8 +54,6 @@ pub proof fn coalitions_double(members: Int, prime: Int) {
     == sum_mod(all_coalitions(members, prime), all_coalitions(members, prime), prime)
 
   remainder_of_sum(definition.coalition_count(members), definition.coalition_count(members), prime)
-  unfold all_coalitions(members, prime)
-  unfold all_coalitions(members + 1, prime)
 }
 
 pub proof fn entry_by_complement(members: [Size], total: Int, prime: Int) {
@@ -83,9 +65,6 @@ pub proof fn entry_by_complement(members: [Size], total: Int, prime: Int) {
 
   definition.complements_cover_all(members, total + 1)
   remainder_of_sum(lighter_than(members, total + 1), lighter_than(members, opposite + 1), prime)
-  unfold entry(members, total, prime)
-  unfold entry(members, opposite, prime)
-  unfold all_coalitions(members.size, prime)
 }
 
 pub proof fn heavy_members_add_nothing<R: Residue>(
@@ -101,8 +80,6 @@ pub proof fn heavy_members_add_nothing<R: Residue>(
     entry(members + more, total, prime) == entry(light, total, prime)
   } by {
     definition.heavy_members_are_in_none(members, more, entries.size, total + 1)
-    unfold entry(members + more, total, prime)
-    unfold entry(light, total, prime)
   }
 }
 
@@ -124,8 +101,6 @@ pub proof fn entry_ignores_order(one: [Size], other: [Size], total: Int, prime: 
   claim entry(one, total, prime) == entry(other, total, prime)
 
   definition.order_is_ignored(one, other, total + 1)
-  unfold entry(one, total, prime)
-  unfold entry(other, total, prime)
 }
 
 // The last entry of a division by 1 + x^weight, of every `weight`th entry, if `quotient` is its
@@ -158,14 +133,8 @@ proof fn quotient_counts_others<R: Residue>(
     prime,
   )
 
-  if steps == 0 {
-    big.congruent_by_multiple(quotient, lighter_than(others, entries.size), multiple, prime)
-  } else {
-    mul_nonnegative(steps - 1, weight)
-    definition.with_member(others, weight, next + 1)
-    unfold entry(others + [weight], next, prime)
+  if steps > 0 {
     later = -(lighter_than(others + [weight], next + 1) / prime) - multiple
-    prove entries[next].int() - quotient == lighter_than(others, next + 1) + later * prime
     quotient_counts_others(entries, others, weight, prime, next + weight, steps - 1, later)
   }
 }

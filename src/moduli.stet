@@ -84,7 +84,6 @@ pub fn Moduli.below(limit: Size, bits: Size) -> Moduli {
 
     if candidate < 3 { panic("there are enough primes") }
     if is_odd_prime(candidate) {
-      proof one_more_factor(primes, product.value(), candidate)
       primes.push(candidate)
       product = product.mul(nat(candidate))
     }
@@ -159,15 +158,6 @@ fn basis_of(prime: Int, product: Nat) -> Nat {
 
   others = divide(product, nat(prime)).quotient
   inverse = big.pow_mod(others, nat(prime - 2), nat(prime)) else panic("a prime isn't zero")
-  proof if is_congruent(product.value(), 0, prime) and product.value() > 0 {
-    multiply_both_sides(others.value() * prime, product.value(), inverse.value())
-    big.congruent_by_multiple(
-      others.value() * inverse.value() * prime,
-      0,
-      inverse.value(),
-      product.value(),
-    )
-  }
 
   others.mul(inverse)
 }

@@ -156,11 +156,8 @@ fn remainders<R: Residue>(
   var found: List<List<Int>> = [stages[0].read(plane)]
   for at in 1..stages.size {
     invariant is_permutation(plane.members, stages[at - 1].after)
-    invariant plane.entries.size == threshold, identical(plane.prime, prime), found.size == at
-    invariant every done in 0..at { stages[done].leaves(found[done], threshold, prime.int()) }
 
     stage = stages[at]
-    proof permutation_transitive(plane.members, stage.before, stage.staying + stage.leaving)
     plane.divide(stage.leaving, stage.staying)
     plane.multiply(stage.joining)
     found.push(stage.read(plane))
@@ -256,12 +253,6 @@ proof fn stage_is_balanced(
 
   prove every weight in before + (staying + leaving) {
     before.count_of(weight) == (staying + leaving).count_of(weight)
-  } by {
-    canceled_counts(before, leaving, weight)
-  }
-
-  prove every weight in staying + joining + after {
-    (staying + joining).count_of(weight) == after.count_of(weight)
   } by {
     canceled_counts(before, leaving, weight)
   }

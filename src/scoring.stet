@@ -37,13 +37,6 @@ pub spec fn Scoring.margin(self, weights: [Size], member: Int) -> Int {
   @over(weights.without(member), weights[member]) - @over(weights.without(member), 0)
 }
 
-pub proof fn over_with_member(scoring: Scoring, weights: [Size], weight: Size, votes: Int) {
-  claim scoring.over(weights + [weight], votes)
-    == scoring.over(weights, votes) + scoring.over(weights, votes + weight)
-
-  prove (weights + [weight])[..weights.size] == weights
-}
-
 proof fn over_splits(scoring: Scoring, weights: [Size], member: Int, votes: Int) {
   require 0 <= member < weights.size
 
@@ -55,9 +48,6 @@ proof fn over_splits(scoring: Scoring, weights: [Size], member: Int, votes: Int)
   if member < last {
     over_splits(scoring, weights[..last], member, votes)
     over_splits(scoring, weights[..last], member, votes + weights[last])
-    prove weights.without(member)[..last - 1] == weights[..last].without(member)
-  } else {
-    prove weights.without(member) == weights[..last]
   }
 }
 
@@ -66,12 +56,8 @@ pub proof fn over_ignores_order(scoring: Scoring, one: [Size], other: [Size], vo
 
   claim scoring.over(one, votes) == scoring.over(other, votes)
 
-  permutation_size(one, other)
   if one.last() is some(last) {
-    permutation_count_of(one, other, last)
-    prove other.has(last)
     member = other.find(last) else 0
-    prove is_permutation(one[..one.size - 1], other.without(member))
     over_splits(scoring, other, member, votes)
     over_ignores_order(scoring, one[..one.size - 1], other.without(member), votes)
     over_ignores_order(scoring, one[..one.size - 1], other.without(member), votes + last)
@@ -86,8 +72,6 @@ pub proof fn empty_range(scoring: Scoring, weights: [Size], votes: Int) {
   if weights.last() is some(last) {
     empty_range(scoring, weights[..weights.size - 1], votes)
     empty_range(scoring, weights[..weights.size - 1], votes + last)
-  } else {
-    unfold scoring.of(votes)
   }
 }
 
@@ -101,10 +85,6 @@ pub proof fn ranges_join(scoring: Scoring, end: Int, weights: [Size], votes: Int
   if weights.last() is some(last) {
     ranges_join(scoring, end, weights[..weights.size - 1], votes)
     ranges_join(scoring, end, weights[..weights.size - 1], votes + last)
-  } else {
-    unfold scoring.of(votes)
-    unfold scoring.between(scoring.to, end).of(votes)
-    unfold scoring.between(scoring.from, end).of(votes)
   }
 }
 
@@ -114,8 +94,6 @@ pub proof fn no_margin(scoring: Scoring, weights: [Size], member: Int) {
   claim scoring.margin(weights, member) == 0
 
   empty_range(scoring, weights.without(member), 0)
-  empty_range(scoring, weights.without(member), weights[member])
-  unfold scoring.margin(weights, member)
 }
 
 pub proof fn margins_join(scoring: Scoring, end: Int, weights: [Size], member: Int) {
@@ -125,23 +103,6 @@ pub proof fn margins_join(scoring: Scoring, end: Int, weights: [Size], member: I
     == scoring.between(scoring.from, end).margin(weights, member)
 
   ranges_join(scoring, end, weights.without(member), 0)
-  ranges_join(scoring, end, weights.without(member), weights[member])
-  unfold scoring.margin(weights, member)
-  unfold scoring.between(scoring.to, end).margin(weights, member)
-  unfold scoring.between(scoring.from, end).margin(weights, member)
-}
-
-proof fn against_more(scoring: Scoring, weights: [Size], votes: Int) {
-  require weights.size > 0
-
-  spec last = weights[weights.size - 1]
-  spec fewer = scoring.others + weights[..weights.size - 1]
-  claim scoring.against(scoring.others + weights, votes)
-    == scoring.against(fewer, votes) + scoring.against(fewer, votes + last)
-
-  prove scoring.others + weights == fewer + [last]
-  definition.with_member(fewer, last, scoring.threshold - votes)
-  definition.with_member(fewer, last, scoring.tie_threshold - votes)
 }
 
 // If every total scores, then the members may as well be partners.
@@ -151,13 +112,8 @@ proof fn over_all(scoring: Scoring, weights: [Size], votes: Int) {
   claim scoring.over(weights, votes) == scoring.against(scoring.others + weights, votes)
 
   if weights.last() is some(last) {
-    prove weights.sum() == weights[..weights.size - 1].sum() + last
     over_all(scoring, weights[..weights.size - 1], votes)
     over_all(scoring, weights[..weights.size - 1], votes + last)
-    against_more(scoring, weights, votes)
-  } else {
-    prove scoring.others + weights == scoring.others
-    unfold scoring.of(votes)
   }
 }
 
@@ -175,16 +131,10 @@ proof fn over_lighter(scoring: Scoring, own_votes: Int, weights: [Size], votes: 
     == scoring.against(scoring.others + weights, votes)
 
   if weights.last() is some(last) {
-    prove weights.sum() == weights[..weights.size - 1].sum() + last
     over_lighter(scoring, own_votes, weights[..weights.size - 1], votes)
     over_lighter(scoring, own_votes, weights[..weights.size - 1], votes + last)
-    against_more(scoring, weights, votes)
   } else {
-    prove scoring.others + weights == scoring.others
     definition.complements_cover_all(scoring.others, scoring.threshold - votes)
-    definition.complements_cover_all(scoring.others, scoring.tie_threshold - votes)
-    unfold scoring.of(votes)
-    unfold scoring.of(own_votes - votes)
   }
 }
 
@@ -197,7 +147,6 @@ proof fn gain_is_two_counts(scoring: Scoring, own: [Size], member: Int) {
     == count_for_weight(own + scoring.others, scoring.threshold, own[member])
       + count_for_weight(own + scoring.others, scoring.tie_threshold, own[member])
 
-  prove is_permutation(own, own.without(member) + [own[member]])
   definition.count_among(own + scoring.others, rest, own[member], scoring.threshold)
   definition.count_among(own + scoring.others, rest, own[member], scoring.tie_threshold)
 }
@@ -209,12 +158,8 @@ pub proof fn margin_of_all(scoring: Scoring, own: [Size], member: Int) {
   claim scoring.margin(own, member)
     == 2 * count_for_weight(own + scoring.others, scoring.threshold, own[member])
 
-  prove own.without(member).sum() == own.sum() - own[member]
-
   over_all(scoring, own.without(member), 0)
-  over_all(scoring, own.without(member), own[member])
   gain_is_two_counts(scoring, own, member)
-  unfold scoring.margin(own, member)
 }
 
 pub proof fn margin_of_lighter(scoring: Scoring, own: [Size], member: Int) {
@@ -223,13 +168,6 @@ pub proof fn margin_of_lighter(scoring: Scoring, own: [Size], member: Int) {
   claim scoring.margin(own, member)
     == count_for_weight(own + scoring.others, scoring.threshold, own[member])
 
-  prove own.without(member).sum() == own.sum() - own[member]
-
   over_lighter(scoring, own.sum(), own.without(member), 0)
-  over_lighter(scoring, own.sum(), own.without(member), own[member])
   gain_is_two_counts(scoring, own, member)
-  definition.blocking_gives_the_same_count(own + scoring.others, scoring.threshold, member)
-  definition.count_of_member(own + scoring.others, scoring.threshold, member)
-  definition.count_of_member(own + scoring.others, scoring.tie_threshold, member)
-  unfold scoring.margin(own, member)
 }

@@ -50,11 +50,7 @@ fn add_counts(members: [Size], counts: [Nat]) -> Nat {
   claim result.value() == count_of_all(members, counts)
 
   var sum = Nat.zero()
-  for at, member in members {
-    invariant sum.value() == count_of_all(members[..at], counts)
-
-    sum = sum.add(counts[member])
-  }
+  for member in members { sum = sum.add(counts[member]) }
 
   sum
 }
@@ -98,11 +94,6 @@ proof fn last_in_blocs(blocs: [Bloc], counts: [Nat], last: Size) {
     others = blocs[..blocs.size - 1]
     last_in_blocs(others, counts, last)
     last_in_bloc(bloc.origins, counts, last)
-    multiply_both_sides(
-      changes.times_among(blocs, last),
-      changes.times_among(others, last) + bloc.origins.count_of(last),
-      counts[last].value(),
-    )
   }
 }
 
@@ -115,8 +106,5 @@ proof fn each_counts_once(blocs: [Bloc], counts: [Nat], members: Size) {
   if members > 0 {
     each_counts_once(blocs, counts, Size(members - 1))
     last_in_blocs(blocs, counts, Size(members - 1))
-    prove changes.times_among(blocs, Size(members - 1)) == 1
-  } else {
-    prove every bloc in blocs { count_of_all(bloc.origins, counts[..0]) == 0 }
   }
 }

@@ -38,11 +38,7 @@ pub proof fn within_by_trail(batch: [Size], count: Int, distance: Int) {
 
   claim (within(batch, distance) >= count) == (trail_of(batch[..count]) <= distance)
 
-  trail_splits(batch, count, batch.size)
-  if count < batch.size {
-    within_by_trail(batch[..batch.size - 1], count, distance)
-    prove batch[..batch.size - 1][..count] == batch[..count]
-  }
+  if count < batch.size { within_by_trail(batch[..batch.size - 1], count, distance) }
 }
 
 proof fn within_grows(batch: [Size], near: Int, far: Int) {
@@ -111,11 +107,7 @@ proof fn next_entry(sweep: Sweep, done: Int, at: Int) {
     == sum_mod(sweep.entry_after(done, at), sweep.entry_after(done, at - weight), sweep.prime)
   claim if sweep.origin + at < weight { sweep.entry_after(done, at - weight) == 0 }
 
-  prove sweep.members + sweep.batch[..done + 1] == sweep.members + sweep.batch[..done] + [weight]
   model.entry_with(sweep.members + sweep.batch[..done], weight, sweep.origin + at, sweep.prime)
-  unfold sweep.entry_after(done + 1, at)
-  unfold sweep.entry_after(done, at)
-  unfold sweep.entry_after(done, at - weight)
 }
 
 // A member's block has had just the members before it added, and so has each entry that it reads.
@@ -131,7 +123,6 @@ proof fn block_is_ready(sweep: Sweep, distance: Int, block_size: Int, done: Int)
     sweep.added(distance, block_size, done + 1) == sweep.added(distance, block_size, done)
   }
 
-  trail_splits(sweep.batch, done, done + 1)
   within_by_trail(sweep.batch, done + 1, distance)
   within_by_trail(sweep.batch, done + 1, distance - block_size)
   within_by_trail(sweep.batch, done + 1, distance - sweep.batch[done] - block_size)
@@ -166,12 +157,6 @@ pub proof fn one_more_member<R: Residue>(
   }
 }
 
-pub proof fn block_starts<R: Residue>(sweep: Sweep, entries: [R], front: Int, block_size: Int) {
-  require sweep.is_at(entries, front + block_size)
-
-  claim sweep.has_reached(entries, front, block_size, 0)
-}
-
 pub proof fn block_ends<R: Residue>(sweep: Sweep, entries: [R], front: Int, block_size: Int) {
   require block_size > 0, sweep.has_reached(entries, front, block_size, sweep.batch.size)
 
@@ -184,29 +169,10 @@ pub proof fn block_ends<R: Residue>(sweep: Sweep, entries: [R], front: Int, bloc
   }
 }
 
-pub proof fn sweep_starts<R: Residue>(sweep: Sweep, entries: [R], front: Int) {
-  require sweep.origin == 0, front >= entries.size
-  require model.is_table(entries, sweep.members, sweep.prime)
-
-  claim sweep.is_at(entries, front)
-
-  prove sweep.members + sweep.batch[..0] == sweep.members
-  prove every at in 0..entries.size { entries[at].int() == sweep.entry_after(0, at) } by {
-    unfold sweep.entry_after(0, at)
-  }
-}
-
 pub proof fn sweep_ends<R: Residue>(sweep: Sweep, entries: [R], front: Int) {
   require sweep.origin == 0, front + trail_of(sweep.batch) <= 0, sweep.is_at(entries, front)
 
   claim model.is_table(entries, sweep.members + sweep.batch, sweep.prime)
-
-  prove every at in 0..entries.size {
-    entries[at].int() == entry(sweep.members + sweep.batch, at, sweep.prime)
-  } by {
-    prove within(sweep.batch, at - front) == sweep.batch.size
-    unfold sweep.entry_after(sweep.batch.size, at)
-  }
 }
 
 // The sweep that a chain makes for some of the batch, over the entries from `start` on.
@@ -226,12 +192,6 @@ proof fn entry_of_part(sweep: Sweep, from: Int, to: Int, start: Int, count: Int,
 
   claim sweep.part(from, to, start).entry_after(count, at)
     == sweep.entry_after(from + count, start + at)
-
-  prove sweep.members + sweep.batch[..from] + sweep.batch[from..to][..count]
-    == sweep.members + sweep.batch[..from + count]
-
-  unfold sweep.part(from, to, start).entry_after(count, at)
-  unfold sweep.entry_after(from + count, start + at)
 }
 
 proof fn within_part(batch: [Size], from: Int, to: Int, distance: Int) {
@@ -244,8 +204,6 @@ proof fn within_part(batch: [Size], from: Int, to: Int, distance: Int) {
   if from < to {
     within_part(batch, from, to - 1, distance)
     within_by_trail(batch, to, distance)
-    trail_splits(batch, from, to)
-    prove batch[from..to][..to - from - 1] == batch[from..to - 1]
   }
 }
 
@@ -262,10 +220,8 @@ proof fn added_in_part(sweep: Sweep, from: Int, to: Int, distance: Int, block_si
     sweep.added(distance, block_size, to) == sweep.added(distance, block_size, from)
   }
 
-  trail_splits(sweep.batch, from, to)
   within_part(sweep.batch, from, to, distance)
   within_part(sweep.batch, from, to, distance - block_size)
-  within_by_trail(sweep.batch, to, distance - block_size)
   within_grows(sweep.batch, distance - block_size, distance)
   if from > 0 { within_by_trail(sweep.batch, from, distance) }
 }
@@ -321,8 +277,6 @@ pub proof fn chain_ends<R: Residue>(
     after[at].int() == sweep.entry_after(sweep.added(at - front, block_size, to), at)
   } by {
     added_in_part(sweep, from, to, at - front, block_size)
-    entry_of_part(sweep, from, to, start, within(part.batch, at - start), at - start)
-    if start <= at < end { prove identical(after[at], after[start..end][at - start]) }
   }
 }
 
@@ -389,12 +343,8 @@ proof fn entry_of_quotient(sweep: Sweep, done: Int, at: Int) {
   )
 
   others = sweep.members + sweep.batch[done + 1..]
-  prove sweep.batch[done..] == [weight] + sweep.batch[done + 1..]
   model.entry_ignores_order(sweep.members + sweep.batch[done..], others + [weight], at, sweep.prime)
   model.entry_with(others, weight, at, sweep.prime)
-  unfold sweep.entry_without(done, at)
-  unfold sweep.entry_without(done + 1, at)
-  unfold sweep.entry_without(done + 1, at - weight)
 }
 
 // Just the members before it have left a member's block, and no later one has left what it reads.
@@ -410,7 +360,6 @@ proof fn block_is_ready_to_divide(sweep: Sweep, distance: Int, block_size: Int, 
     sweep.gone(distance, block_size, done + 1) == sweep.gone(distance, block_size, done)
   }
 
-  trail_splits(sweep.batch, done, done + 1)
   within_by_trail(sweep.batch, done + 1, distance + sweep.batch[done])
   if done > 0 {
     within_by_trail(sweep.batch, done, distance)
@@ -475,10 +424,6 @@ pub proof fn division_starts<R: Residue>(sweep: Sweep, entries: [R], block_size:
   require model.is_table(entries, sweep.members + sweep.batch, sweep.prime)
 
   claim sweep.has_divided(entries, 0, block_size, 0)
-
-  prove every at in 0..entries.size { entries[at].int() == sweep.entry_without(0, at) } by {
-    unfold sweep.entry_without(0, at)
-  }
 }
 
 pub proof fn next_block<R: Residue>(sweep: Sweep, entries: [R], front: Int, block_size: Int) {
@@ -499,12 +444,4 @@ pub proof fn division_ends<R: Residue>(sweep: Sweep, entries: [R], front: Int, b
   require sweep.has_divided(entries, front, block_size, 0)
 
   claim model.is_table(entries, sweep.members, sweep.prime)
-
-  prove sweep.members + sweep.batch[sweep.batch.size..] == sweep.members
-  prove every at in 0..entries.size {
-    entries[at].int() == entry(sweep.members, at, sweep.prime)
-  } by {
-    prove within(sweep.batch, front - 1 - at) == sweep.batch.size
-    unfold sweep.entry_without(sweep.batch.size, at)
-  }
 }

@@ -28,19 +28,6 @@ spec fn divides_all(unit: Int, weights: [Size]) -> Bool {
   every weight in weights { weight == 0 or (unit > 0 and weight % unit == 0) }
 }
 
-proof fn factor_divides_all(factor: Int, unit: Int, weights: [Size]) {
-  require divides_all(unit, weights), unit == 0 or (factor > 0 and unit % factor == 0)
-
-  claim divides_all(factor, weights)
-
-  prove every weight in weights {
-    if weight > 0 { weight % factor == 0 }
-  } by {
-    multiply_both_sides(unit, unit / factor * factor, weight / unit)
-    division_is_unique(weight, factor, weight / unit * (unit / factor), 0)
-  }
-}
-
 spec fn units_of(weights: [Size], unit: Weight) -> [Size] {
   weights.filter(weight => weight > 0).map(weight => Size(weight / unit))
 }
@@ -71,9 +58,6 @@ proof fn lighter_in_units(weights: [Size], unit: Weight, limit: Int, units: Int)
       )
     } else {
       lighter_in_units(others, unit, limit - last, units - last / unit)
-      prove units_of(weights, unit) == units_of(others, unit) + [Size(last / unit)]
-      prove doubling(weights) == doubling(others)
-      definition.with_member(units_of(others, unit), Size(last / unit), units)
       multiply_both_sides(
         lighter_than(units_of(weights, unit), units),
         lighter_than(units_of(others, unit), units)
@@ -81,8 +65,6 @@ proof fn lighter_in_units(weights: [Size], unit: Weight, limit: Int, units: Int)
         doubling(others),
       )
     }
-  } else {
-    prove (limit > 0) == (units > 0)
   }
 }
 

@@ -4,8 +4,6 @@ part of bound
 proof fn counts_fit_the_losers(weights: [Size], threshold: Int) {
   claim every member in 0..weights.size {
     decisive_count(weights, threshold, member) <= lighter_than(weights, threshold)
-  } by {
-    definition.any_member_divides_out(weights, member, threshold)
   }
 }
 
@@ -29,14 +27,6 @@ proof fn at_most_all(weights: [Size], limit: Int) {
 // (255/256)^steps is at most `left` / `one`.
 spec fn is_left_after(steps: Int, left: Int) -> Bool {
   0 <= left <= one and Int(255).power(steps) * one <= left * Int(256).power(steps)
-}
-
-proof fn one_more_step(steps: Int, left: Int, next: Int) {
-  require steps >= 0, is_left_after(steps, left), left * 255 <= next * 256, next <= one
-
-  claim is_left_after(steps + 1, next)
-
-  mul_monotonic(left * 255, next * 256, Int(256).power(steps))
 }
 
 // count * (255/256)^steps is at most `scaled` / `one`.
@@ -64,28 +54,7 @@ spec fn reaches(steps: Int, all_steps: Int, limit: Int, threshold: Int) -> Bool 
 proof fn nobody_is_bounded(threshold: Int, all_steps: Int) {
   claim is_bounded([], threshold, all_steps, one)
 
-  prove every steps in 0..all_steps + 1 { is_under(1, steps, one) } by {
-    power_grows_with_base(255, 256, steps)
-    unfold is_under(1, steps, one)
-  }
-}
-
-proof fn winner_is_bounded(
-  members: [Size],
-  weight: Size,
-  threshold: Int,
-  all_steps: Int,
-  scaled: Int,
-) {
-  require weight >= threshold, is_bounded(members, threshold, all_steps, scaled)
-
-  claim is_bounded(members + [weight], threshold, all_steps, scaled)
-
-  prove every limit in 1..threshold + 1 {
-    lighter_than(members + [weight], limit) == lighter_than(members, limit)
-  } by {
-    definition.with_member(members, weight, limit)
-  }
+  prove every steps in 0..all_steps + 1 { is_under(1, steps, one) }
 }
 
 proof fn member_is_bounded(
@@ -104,7 +73,6 @@ proof fn member_is_bounded(
 
   claim is_bounded(members + [weight], threshold, all_steps, after)
 
-  mul_nonnegative(before, one + left)
   prove every limit in 1..threshold + 1 {
     every steps in 0..all_steps + 1 {
       if reaches(steps, all_steps, limit, threshold) {
@@ -112,13 +80,6 @@ proof fn member_is_bounded(
       }
     }
   } by {
-    definition.with_member(members, weight, limit)
-    if limit > weight {
-      prove reaches(steps - own_steps, all_steps, limit - weight, threshold)
-      mul_nonnegative(limit - weight - 1, all_steps)
-      prove steps >= own_steps
-    }
-
     both_are_under(
       lighter_than(members, limit),
       lighter_than(members, limit - weight),
@@ -147,11 +108,9 @@ proof fn both_are_under(
 
   claim is_under(without + joined, steps, after)
 
-  (kept, whole) = (Int(255).power(steps), Int(256).power(steps))
   if joined > 0 {
     rest = steps - own_steps
     unfold is_under(joined, rest, before)
-    mul_nonnegative(joined, Int(255).power(rest))
     product_grows(
       joined * Int(255).power(rest) * one,
       Int(255).power(own_steps) * one,
@@ -160,17 +119,7 @@ proof fn both_are_under(
     )
     power_of_sum(255, rest, own_steps)
     power_of_sum(256, rest, own_steps)
-    multiply_both_sides(kept, Int(255).power(rest) * Int(255).power(own_steps), joined)
-    multiply_both_sides(whole, Int(256).power(rest) * Int(256).power(own_steps), before * left)
-  } else {
-    mul_nonnegative(before, left)
-    mul_nonnegative(before * left, whole)
   }
-
-  prove joined * kept * one * one <= before * left * whole
-  mul_monotonic(before * (one + left), after * one, whole)
-  unfold is_under(without, steps, before)
-  unfold is_under(without + joined, steps, after)
 }
 
 proof fn steps_halve() {

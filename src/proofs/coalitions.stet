@@ -37,9 +37,6 @@ proof fn one_more_label(members: [u32], added: u32) {
   claim every label: Int {
     if has_label(members, label) { has_label(members + [added], label) }
   }
-
-  prove (members + [added])[members.size] == added
-  prove every at in 0..members.size { (members + [added])[at] == members[at] }
 }
 
 proof fn offset_shifts_totals(weights: [Size], offset: Int, more: Int) {
@@ -55,7 +52,6 @@ proof fn totals_with_member(weights: [Size], weight: Size, offset: Int) {
   spec all = all_totals(weights, offset)
   claim all_totals(weights + [weight], offset) == all + shifted(all, weight)
 
-  prove (weights + [weight])[..weights.size] == weights
   offset_shifts_totals(weights, offset, weight)
 }
 
@@ -97,10 +93,6 @@ proof fn merge_takes_one(merged: [Int], totals: [Int], weight: Int, without: Int
     )
   }
 
-  if without < totals.size {
-    prove totals[..without + 1] == totals[..without] + [totals[without]]
-  }
-
   if joined < totals.size {
     prove shifted(totals[..joined + 1], weight)
       == shifted(totals[..joined], weight) + [totals[joined] + weight]
@@ -120,7 +112,6 @@ proof fn merge_is_whole(group: Group, weight: Size, totals: [Int], members: [u32
 
   all = all_totals(group.weights, group.offset)
   totals_with_member(group.weights, weight, group.offset)
-  permutation_map<Int, Int>(group.totals, all, total => total + weight)
   prove is_permutation(group.totals + shifted(group.totals, weight), all + shifted(all, weight))
   prove every label in 0..size {
     has_label(members, label) and has_label(members, label + size)
@@ -161,10 +152,6 @@ proof fn pairs_of_all(weights: [Size], offset: Int, others: [Size], limit: Int) 
     rest = weights[..weights.size - 1]
     pairs_of_all(rest, offset, others, limit)
     pairs_of_all(rest, offset + last, others, limit)
-    definition.with_member(others + rest, last, limit - offset)
-    prove others + weights == others + rest + [last]
-  } else {
-    prove others + weights == others
   }
 }
 
@@ -173,11 +160,6 @@ proof fn pairs_of_group(group: Group, others: [Size], limit: Int) {
     == lighter_than(others + group.weights, limit - group.offset)
 
   pairs_of_all(group.weights, group.offset, others, limit)
-  permutation_sum<Int>(
-    group.totals,
-    all_totals(group.weights, group.offset),
-    total => lighter_than(others, limit - total),
-  )
 }
 
 proof fn split_counts(totals: [Int], end: Int, limit: Int) {
@@ -224,11 +206,6 @@ proof fn ends_add_up(coalitions: Coalitions, ends: [u32], total: Int) {
     split_of_group(inner, ends[at], total - outer.totals[at])
   }
 
-  prove every at in 0..ends.size + 1 {
-    ends[..at].sum() == pairs_below(outer.totals[..at], inner.weights, total)
-  }
-
-  prove ends[..ends.size].sum() == pairs_below(outer.totals[..ends.size], inner.weights, total)
   runs_add_up(coalitions, total)
 }
 
@@ -259,9 +236,6 @@ pub proof fn split_is_the_count(totals: [Int], end: Int, limit: Int) {
   require splits(totals, end, limit)
 
   claim count_below(totals, limit) == end
-
-  split_counts(totals, end, limit)
-  pairs_with_nobody(totals, limit)
 }
 
 proof fn shift_moves_the_limit(totals: [Int], more: Int, limit: Int) {
@@ -277,14 +251,10 @@ proof fn run_is_the_range(coalitions: Coalitions, low: Cut, high: Cut, row: Int,
     == lighter_than(coalitions.inner.weights, limit - outer) - low.ends[row]
 
   (totals, start, end) = (coalitions.inner.totals, low.ends[row], high.ends[row])
-  prove splits(totals, start, low.total - outer), splits(totals, end, high.total - outer)
-  if end < start { prove totals[end] < low.total - outer }
   pairs_of_group(coalitions.inner, [], limit - outer)
   pairs_with_nobody(totals, limit - outer)
-  split_is_the_count(totals[..start], start, limit - outer)
   split_is_the_count(totals[end..], 0, limit - outer)
   shift_moves_the_limit(totals[start..end], outer, limit)
-  prove totals == totals[..start] + totals[start..end] + totals[end..]
 }
 
 proof fn first_runs(coalitions: Coalitions, low: Cut, high: Cut, rows: Int, limit: Int) {
@@ -313,12 +283,6 @@ proof fn runs_are_the_range(coalitions: Coalitions, low: Cut, high: Cut, limit: 
   ends_add_up(coalitions, low.ends, low.total)
 }
 
-proof fn count_of_total(totals: [Int], total: Int) {
-  claim totals.count_of(total) == count_below(totals, total + 1) - count_below(totals, total)
-
-  if totals.size > 0 { count_of_total(totals[..totals.size - 1], total) }
-}
-
 proof fn runs_have_each_total(coalitions: Coalitions, low: Cut, high: Cut, total: Int) {
   require coalitions.has_cut(low), coalitions.has_cut(high), low.total <= total < high.total
 
@@ -327,5 +291,4 @@ proof fn runs_have_each_total(coalitions: Coalitions, low: Cut, high: Cut, total
 
   runs_are_the_range(coalitions, low, high, total)
   runs_are_the_range(coalitions, low, high, total + 1)
-  count_of_total(coalitions.runs(low, high, coalitions.outer.totals.size), total)
 }

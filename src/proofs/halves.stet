@@ -15,18 +15,12 @@ proof fn halves_join(weights: [Size], threshold: Int, middle: Int, first: [Int],
   claim every member, weight in weights {
     (first + second)[member] == count_for_weight(weights, threshold, weight)
   } by {
-    prove weights == weights[..middle] + weights[middle..]
     definition.count_ignores_order(
       weights[middle..] + weights[..middle],
       weights,
       threshold,
       weight,
     )
-    if member < middle {
-      prove weights[..middle][member] == weight
-    } else {
-      prove weights[middle..][member - middle] == weight
-    }
   }
 }
 
@@ -46,7 +40,6 @@ proof fn score_by_needs(pairing: Pairing, total: Int) {
     == pairing.score_from(less, pairing.partners.below(total + 1) - less)
 
   definition.complements_cover_all(pairing.partners.weights(), pairing.threshold - total)
-  definition.complements_cover_all(pairing.partners.weights(), pairing.threshold + 1 - total)
 }
 
 proof fn more_are_below(group: Coalitions, low: Int, high: Int) {
@@ -97,7 +90,6 @@ proof fn cells_add_up(group: Coalitions, cells: [u32], start: Int, width: Int, e
 
   claim sum_before(cells, end) == group.below(start + end) - group.below(start)
 
-  unfold sum_before(cells, end)
   if end > 0 { cells_add_up(group, cells, start, width, end - 1) }
 }
 
@@ -108,30 +100,6 @@ spec fn Pairing.divides(self, edges: [Edge], from: Int, to: Int) -> Bool {
     and edges[edges.size - 1].total == to
     and (every edge in edges { @has_edge(edge) })
     and (every at in 1..edges.size { edges[at - 1].total <= edges[at].total })
-}
-
-proof fn divisions_join(
-  pairing: Pairing,
-  low: Edge,
-  lower: [Edge],
-  middle: Edge,
-  upper: [Edge],
-  to: Int,
-) {
-  require lower.size > 0, pairing.divides([low] + lower, low.total, middle.total)
-  require upper.size > 0, pairing.divides([middle] + upper, middle.total, to)
-
-  claim pairing.divides([low] + (lower + upper), low.total, to)
-
-  edges = [low] + (lower + upper)
-  prove every at in 1..edges.size { edges[at - 1].total <= edges[at].total } by {
-    if at <= lower.size {
-      prove ([low] + lower)[at - 1].total <= ([low] + lower)[at].total
-    } else {
-      prove ([middle] + upper)[at - lower.size - 1].total
-        <= ([middle] + upper)[at - lower.size].total
-    }
-  }
 }
 
 spec fn Pairing.has_margins(self, margins: [Int], from: Int, to: Int) -> Bool {

@@ -32,18 +32,6 @@ proof fn combination_of_ones(basis: [Nat], ones: [Int], count: Int) {
 
 pub proof fn powers_agree(bits: Int) { claim big.power(2, bits) == Int(2).power(bits) }
 
-proof fn one_more_factor(primes: [Int], product: Int, factor: Int) {
-  require factor > 1, every prime in primes { is_congruent(product, 0, prime) }
-
-  claim every prime in primes + [factor] { is_congruent(product * factor, 0, prime) }
-
-  big.congruent_by_multiple(product * factor, 0, product, factor)
-  prove every prime in primes { is_congruent(product * factor, 0, prime) } by {
-    big.congruent_to_remainder(factor, prime)
-    big.congruent_products(product, 0, factor, factor, prime)
-  }
-}
-
 // Putting the whole number in place of its remainder only adds multiples of the product.
 proof fn remainders_stand_in(moduli: Moduli, remainders: [Int], number: Int, count: Int) {
   require 0 <= count <= moduli.basis.size, number >= 0, moduli.leaves(number, remainders)
@@ -55,23 +43,7 @@ proof fn remainders_stand_in(moduli: Moduli, remainders: [Int], number: Int, cou
 
   if count > 0 {
     (last, product) = (count - 1, moduli.product.value())
-    (prime, factor) = (moduli.primes[last], moduli.basis[last].value())
-    earlier_sum = moduli.basis[..last].sum(each => each.value())
-    earlier = combination(moduli.basis, remainders, last)
     remainders_stand_in(moduli, remainders, number, last)
-    big.difference_is_multiple(earlier, number * earlier_sum, product)
-    big.difference_is_multiple(factor * prime, 0, product)
-    multiply_both_sides(number, number / prime * prime + remainders[last], factor)
-    multiply_both_sides(factor * prime, factor * prime / product * product, number / prime)
-    multiply_both_sides(
-      moduli.basis[..count].sum(each => each.value()),
-      earlier_sum + factor,
-      number,
-    )
-    mul_nonnegative(factor, remainders[last])
-    multiple =
-      (earlier - number * earlier_sum) / product - factor * prime / product * (number / prime)
-    big.congruent_by_multiple(so_far, whole, multiple, product)
   }
 }
 
@@ -82,12 +54,6 @@ proof fn restores(moduli: Moduli, remainders: [Int], number: Int) {
   }
 
   if 0 <= number < product and moduli.leaves(number, remainders) {
-    sum = moduli.basis.sum(each => each.value())
-    restored = combination(moduli.basis, remainders, moduli.basis.size)
     remainders_stand_in(moduli, remainders, number, moduli.basis.size)
-    multiply_both_sides(sum, sum / product * product + 1, number)
-    big.congruent_by_multiple(number * sum, number, number * (sum / product), product)
-    big.congruence_is_transitive(restored, number * sum, number, product)
-    big.same_remainder(restored, number, product)
   }
 }

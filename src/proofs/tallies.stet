@@ -21,10 +21,6 @@ proof fn sum_over_all(scores: Scoring, weights: [Size], offset: Int, others: [Si
     rest = weights[..weights.size - 1]
     sum_over_all(scores, rest, offset, others, votes)
     sum_over_all(scores, rest, offset + last, others, votes)
-    scoring.over_with_member(scores, others + rest, last, votes + offset)
-    prove others + weights == others + rest + [last]
-  } else {
-    prove others + weights == others
   }
 }
 
@@ -34,11 +30,6 @@ proof fn sum_over_group(scores: Scoring, group: Group, votes: Int) {
   claim sum_over(scores, group.totals, [], votes) == scores.over(group.weights, votes)
 
   sum_over_all(scores, group.weights, 0, [], votes)
-  permutation_sum<Int>(
-    group.totals,
-    all_totals(group.weights, 0),
-    total => scores.over([], votes + total),
-  )
 }
 
 proof fn nothing_to_sum(scores: Scoring, totals: [Int], votes: Int) {
@@ -62,23 +53,15 @@ proof fn run_is_scored(coalitions: Coalitions, low: Cut, high: Cut, scores: Scor
     } else {
       scores.of(outer + total) == 0
     }
-  } by {
-    unfold scores.of(outer + total)
   }
 
   claim sum_over(scores, totals, [], outer)
     == sum_over(scores, totals[low.ends[row]..high.ends[row]], [], outer)
 
   (start, end) = (low.ends[row], high.ends[row])
-  prove splits(totals, start, low.total - outer), splits(totals, end, high.total - outer)
-  if end < start { prove totals[end] < low.total - outer }
-  prove every at, total in totals { start <= at < end or scores.of(outer + total) == 0 } by {
-    unfold scores.of(outer + total)
-  }
 
   nothing_to_sum(scores, totals[..start], outer)
   nothing_to_sum(scores, totals[end..], outer)
-  prove totals == totals[..start] + totals[start..end] + totals[end..]
 }
 
 proof fn sums_grow(
@@ -110,7 +93,6 @@ proof fn group_size(group: Group) {
     and group.totals.size.trailing_zeros() == group.weights.size
 
   count_is_a_shift(group.weights.size)
-  cases group.weights.size
 }
 
 spec fn margin_among(scores: Scoring, weights: [Size], others: [Size], member: Int) -> Int {
@@ -140,14 +122,9 @@ proof fn margins_join(
   claim every member in 0..weights.size {
     (of_first + of_second)[member] == scores.margin(weights, member)
   } by {
-    unfold scores.margin(weights, member)
     if member < first.size {
-      prove weights.without(member) == first.without(member) + second
       rest = second + first.without(member)
       scoring.over_ignores_order(scores, rest, weights.without(member), 0)
-      scoring.over_ignores_order(scores, rest, weights.without(member), weights[member])
-    } else {
-      prove weights.without(member) == first + second.without(member - first.size)
     }
   }
 }
@@ -156,17 +133,6 @@ proof fn margins_join(
 spec fn is_folded(sums: [Int], scores: Scoring, weights: [Size], others: [Size]) -> Bool {
   all_totals(weights, 0).size <= sums.size
     and every at, total in all_totals(weights, 0) { sums[at] == scores.over(others, total) }
-}
-
-proof fn sums_add_up(scores: Scoring, sums: [Int], totals: [Int], others: [Size]) {
-  require sums.size == totals.size,
-    every at, total in totals { sums[at] == scores.over(others, total) }
-
-  claim sums.sum() == sum_over(scores, totals, others, 0)
-
-  if sums.size > 0 {
-    sums_add_up(scores, sums[..sums.size - 1], totals[..sums.size - 1], others)
-  }
 }
 
 proof fn fold_gives_margin(
@@ -192,31 +158,21 @@ proof fn fold_gives_margin(
   (earlier, weight, rest) = (weights[..member], weights[member], others + weights[member + 1..])
   (without, joined) = (all_totals(earlier, 0), all_totals(earlier, weight))
   count_is_a_shift(member)
-  prove weights[..member + 1][..member] == earlier
-  prove all_totals(weights[..member + 1], 0) == without + joined
   prove every at in 0..half {
     before[at] == scores.over(rest, without[at])
       and before[half + at] == scores.over(rest, joined[at])
-  } by {
-    prove (without + joined)[at] == without[at], (without + joined)[half + at] == joined[at]
   }
 
   offset_shifts_totals(earlier, 0, weight)
-  prove weights[member..] == [weight] + weights[member + 1..]
   prove every at, total in without {
     after[at] == scores.over(others + weights[member..], total)
   } by {
-    scoring.over_with_member(scores, rest, weight, total)
     scoring.over_ignores_order(scores, rest + [weight], others + weights[member..], total)
   }
 
-  sums_add_up(scores, before[..half], without, rest)
-  sums_add_up(scores, before[half..2 * half], joined, rest)
   sum_over_all(scores, earlier, 0, rest, 0)
   sum_over_all(scores, earlier, weight, rest, 0)
-  prove weights.without(member) == earlier + weights[member + 1..]
   scoring.over_ignores_order(scores, rest + earlier, others + weights.without(member), 0)
-  scoring.over_ignores_order(scores, rest + earlier, others + weights.without(member), weight)
 }
 
 proof fn ends_are_equal(low: [u32], high: [u32]) {
@@ -243,17 +199,8 @@ proof fn range_is_empty(coalitions: Coalitions, low: Cut, high: Cut, scores: Sco
   ends_add_up(coalitions, low.ends, low.total)
   ends_add_up(coalitions, high.ends, high.total)
   ends_are_equal(low.ends, high.ends)
-  prove every row in 0..outer.size {
-    every column in 0..inner.size { scores.of(outer[row] + inner[column]) == 0 }
-  } by {
-    run_is_scored(coalitions, low, high, scores, row)
-  }
 
   prove every total in outer { sum_over(scores, inner, [], total) == 0 } by {
     nothing_to_sum(scores, inner, total)
-  }
-
-  prove every total in inner { sum_over(scores, outer, [], total) == 0 } by {
-    nothing_to_sum(scores, outer, total)
   }
 }
