@@ -2,9 +2,11 @@
 // one member has just finished are the ones that the next adds to its own. With AVX-512 they
 // needn't be loaded again: a shuffle moves them into line, and every load and store is a whole
 // vector.
+part proofs/chains
+
 import ./counts { Weight, lanes }
 import ./moduli { Residue, sum_mod }
-import ./sweeps { Sweep, trail_of }
+import ./proofs/sweeps { Sweep, trail_of }
 
 const rows = 16
 pub const entries_per_link = rows * lanes
@@ -144,39 +146,5 @@ inline fn add_link<R: Residue>(edit target: [R], edit held: Held<R>, prime: R) {
     }
 
     for lane in 0..lanes { target[row * lanes + lane] = held[row][lane] }
-  }
-}
-
-spec fn is_sum<R: Residue>(sums: [R], held: Held<R>, target: [R], prime: R) -> Bool {
-  sums.size == entries_per_link and target.size == entries_per_link and every row in 0..rows {
-    every lane in 0..lanes {
-      identical(sums[row * lanes + lane], held[row][lane].plus(target[row * lanes + lane], prime))
-    }
-  }
-}
-
-proof fn link_is_added<R: Residue>(
-  held: Held<R>,
-  before: [R],
-  after: [R],
-  start: Int,
-  weight: Size,
-  prime: R,
-) {
-  spec end = start + entries_per_link
-
-  require weight <= start, end <= before.size, after.size == before.size
-  require every at in 0..before.size { before[at].int() < prime.int() }
-  require holds(held, rows, before, start - weight)
-  require is_sum(after[start..end], held, before[start..end], prime)
-  require every at in 0..after.size { start <= at < end or identical(after[at], before[at]) }
-
-  claim sweeps.adds_shifted(before, after, weight, start, end, prime.int())
-
-  prove every at in start..end {
-    after[at].int() == sum_mod(before[at].int(), before[at - weight].int(), prime.int())
-  } by {
-    (row, lane) = ((at - start) / lanes, (at - start) % lanes)
-    prove identical(held[row][lane], before[at - weight])
   }
 }

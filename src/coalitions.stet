@@ -5,7 +5,7 @@ part proofs/coalitions, proofs/tallies
 
 import ./counts { Members, Weight }
 import ./definition { coalition_count, lighter_than }
-import ./scoring { Scoring }
+import ./proofs/scoring { Scoring }
 
 pub const max_members = 31
 

@@ -7,9 +7,9 @@
 // be dropped once it's been read.
 import ./chains
 import ./definition { count_for_weight }
-import ./model { is_table }
+import ./proofs/model { is_table }
 import ./moduli { Residue, sum_mod }
-import ./sweeps { Sweep, trail_of }
+import ./proofs/sweeps { Sweep, trail_of }
 
 pub const lanes = 32
 const rows = 4

@@ -11,7 +11,7 @@ import parallel
 import ./coalitions { Coalitions, Cut, Tally, Total, count_below }
 import ./counts { Weight }
 import ./definition { coalition_count, count_for_weight, lighter_than }
-import ./scoring { Scoring }
+import ./proofs/scoring { Scoring }
 
 const max_members = 2 * coalitions.max_members  // Their coalitions' count has to fit in an Int.
 

@@ -1,4 +1,6 @@
 // Works through the table a plane at a time on each core, and restores the long counts.
+part proofs/planes
+
 import big { Nat }
 import ./bound
 import ./counts { Members, Plane, Weight }
@@ -14,9 +16,9 @@ const levels_for_cores = 100
 // The number of coalitions that a member of each weight tips.
 pub type CountsByWeight = Map<Size, Nat>
 
-// Every count that `found` has is the true one for its weight.
+// Every weight has a count, and it's the true one.
 pub spec fn are_counts(found: CountsByWeight, weights: [Size], threshold: Size) -> Bool {
-  every weight, count in found {
+  (every weight in weights { found.has(weight) }) and every weight, count in found {
     count.value() == count_for_weight(weights, threshold, weight)
   }
 }
@@ -221,39 +223,4 @@ fn unmatched(weights: [Weight], others: [Weight]) -> List<Weight> {
   }
 
   left
-}
-
-spec fn is_difference(left: [Weight], weights: [Weight], others: [Weight]) -> Bool {
-  every weight: Weight {
-    left.count_of(weight) == max(weights.count_of(weight) - others.count_of(weight), 0)
-  }
-}
-
-spec fn canceled(weights: [Weight], others: [Weight]) -> [Weight] {
-  last = others.last() else return weights
-  left = canceled(weights, others[..others.size - 1])
-  if left.find(last) is some(at) { left.without(at) } else { left }
-}
-
-proof fn canceled_counts(weights: [Weight], others: [Weight], weight: Weight) {
-  claim canceled(weights, others).count_of(weight)
-    == max(weights.count_of(weight) - others.count_of(weight), 0)
-}
-
-proof fn stage_is_balanced(
-  before: [Weight],
-  after: [Weight],
-  leaving: [Weight],
-  joining: [Weight],
-) {
-  require is_difference(leaving, before, after), is_difference(joining, after, before)
-
-  spec staying = canceled(before, leaving)
-  claim is_permutation(before, staying + leaving), is_permutation(staying + joining, after)
-
-  prove every weight in before + (staying + leaving) {
-    before.count_of(weight) == (staying + leaving).count_of(weight)
-  } by {
-    canceled_counts(before, leaving, weight)
-  }
 }

@@ -1,9 +1,9 @@
 // How far a sweep has got, for the proofs in counts.stet and chains.stet. Each member of a batch
 // trails the one before it, so partway through, entries have had different numbers of them added.
 // Nothing here is built into the program.
-import ./counts { lanes }
+import ../counts { lanes }
 import ./model { entry }
-import ./moduli { Residue, difference_mod, sum_mod }
+import ../moduli { Residue, difference_mod, sum_mod }
 
 // Adds `batch` to a table of `members`, or to the part of one that starts at the total `origin`.
 pub spec data Sweep { members: List<Size>, batch: List<Size>, origin: Int, prime: Int }

@@ -1,6 +1,6 @@
 // What the pairing of halves adds up, and why that gives the counts. Nothing here is built into the
 // program.
-import ./definition { coalition_count, count_for_weight, lighter_than }
+import ../definition { coalition_count, count_for_weight, lighter_than }
 
 // How a half's coalitions are scored against those of `others`. Only the totals in `from..to` score
 // anything. A tie scores nothing if `tie_threshold` is one above the threshold, and wins if it's

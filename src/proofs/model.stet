@@ -1,8 +1,8 @@
 // What a plane's entries should be, in terms of the definition, and how they change as members come
 // and go. Nothing here is built into the program.
 import big { is_congruent }
-import ./definition { count_for_weight, lighter_than }
-import ./moduli { Residue, difference_mod, sum_mod }
+import ../definition { count_for_weight, lighter_than }
+import ../moduli { Residue, difference_mod, sum_mod }
 
 // The remainder of the number of coalitions that weigh `total` or less.
 pub spec fn entry(members: [Size], total: Int, prime: Int) -> Int {
