@@ -182,7 +182,11 @@ fn apply(edit blocs: List<Bloc>, change: Change) {
   }
 }
 
-fn new_bloc(name: Str) -> Bloc { Bloc { names: [unicode.trim(name)], weight: 0, origins: [] } }
+fn new_bloc(name: Str) -> Bloc {
+  claim result.names == [unicode.trim(name)], result.weight == 0, result.origins.is_empty()
+
+  Bloc { names: [unicode.trim(name)], weight: 0, origins: [] }
+}
 
 fn move_votes(edit blocs: [Bloc], source: Int, votes: Size, target: Int) {
   require 0 <= source < blocs.size, 0 <= target < blocs.size, source != target

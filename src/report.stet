@@ -15,16 +15,21 @@ const rows_for_cores = 100
 
 // Returns the whole output, or fails if one of the changes can't be made.
 pub fn text(assembly: Roster, threshold: Size, wanted: [Change]) -> Text {
+  spec weights = assembly.members.map(member => member.weight)
+
   // Each table is laid out from the true counts of its own members, at this threshold.
   claim before power_now(shown, needed, counts) {
     shown.members == assembly.members
       and needed == threshold
-      and banzhaf.are_true(counts, assembly.weights(), threshold)
+      and banzhaf.are_true(counts, weights, threshold)
   }
 
   claim before Shift.of(blocs, counts) {
-    banzhaf.are_true(counts.before, assembly.weights(), threshold)
+    banzhaf.are_true(counts.before, weights, threshold)
       and banzhaf.are_true(counts.after, blocs.map(bloc => bloc.weight), threshold)
+      and any changes.apply_all(members, made) returned changed {
+        members == assembly.members and made == wanted and changed == blocs
+      }
   }
 
   if wanted.is_empty() {
