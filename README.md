@@ -64,26 +64,44 @@ AVX-512, for weights that are drawn log-normally, apart from the 10,000 equal on
 | 51 | 330 million | 0.04 s | 12 MB |
 
 ## What's proved, checked and tested
-**Proved of the program,** whatever counts are found:
-- Members with equal weights get equal counts.
+**Proved,** for every run that gets as far as printing:
+- Each member's count is exactly the number of coalitions that lose without it and win with it, as
+  src/definition.stet defines that. So is each count after a change, for the members as they then
+  are. This covers the table with either size of prime, with AVX-512 or without, that enough primes
+  are used, and the pairing of halves.
+- So members with equal weights get equal counts, and a heavier member never gets less.
 - Each share is the member's count over the sum of all the counts, so the shares total exactly one.
   There are shares whenever any count is above zero.
 - A member's power reads `powerless` exactly when its count is zero.
 - A percentage is rounded to the nearest 0.0001, except that only zero is rounded to zero, and one
-  just short of 100 may be shown as `>99.9999`.
-- Changes that are accepted neither make nor lose a vote.
-- The step that's done differently with AVX-512 gives the same entries as it does without.
+  just short of 100 may be shown as `>99.9999`. Only zero reads `0.0000`.
+- The changes are made in order. Each moves just the votes that it names, between the members that
+  it names, and none makes or loses a vote. A change is refused exactly when it names a member that
+  doesn't exist, the same member twice, more votes than the member has, or a new name that's blank
+  or taken.
+- A member's share "before" is the sum of its parts' shares in the first table, and its change is
+  exactly its share after less that.
 
-**Proved of the definition** of a count, in src/definition.stet: equal weights get equal power, a
-heavier member never gets less, any member can be divided out, and counting against the votes that
-block gives the same answer.
+**Where the proofs stop.** They start from the members and the threshold once those have been read,
+and end at the counts and fractions that the rows are laid out from. They don't say that a run
+finishes, or that it has enough memory: if a number overflowed, the program would stop with exit
+code 101 and print no table. They rely on the claims of Stet's libraries, such as those for long
+integers, and leave it to `unicode.name_key` which names are the same.
 
-**Checked on every run:** a heavier member's count is never less than a lighter one's. The program
-would stop before printing one that was.
+**Checked on every run,** which would stop before printing if it failed:
+- The table's primes restore remainders of 1 as 1, which shows that they share no factor. The proof
+  of the counts uses this in place of their being prime.
+- Reducing a fraction leaves no remainder.
 
-**Only tested:** that the counts are the true ones, before and after a change, which includes that
-enough primes are used. They're compared with the definition and with trying every coalition for
-small assemblies, with a plain pairing of halves for 17 members, with a plain table for up to 150,
-with Python's integers for up to 3,000, and with what this program's first version found for 800
-members and for 51. Reading the input, which votes a change moves, which changes are refused, the
-figures that compare before with after, and turning numbers into rows of text are only tested too.
+**Only tested:**
+- Reading the input and the options, the default threshold, and the messages and exit codes.
+- Turning numbers into rows of text: the digits, the signs, which column each goes in, the
+  percentage of the votes, and that a fraction is in lowest terms. Every cell is compared with a
+  model for small assemblies.
+- That runs finish. The largest that are tried have 62 members with 2^56 votes, 800 members with 12
+  million, and 45,023 members, which need the 32-bit primes.
+
+The tests also check the definition and the built program, by other ways of counting: trying every
+coalition for small assemblies, a plain table for up to 150 members, and Python's integers for the
+large ones. The 800 members and the 51 states are compared with saved digests, and slow/loads.py,
+which is run by hand, recounts the low 31 bits of each of their counts.
