@@ -46,3 +46,9 @@ test "the table is used unless it's huge and the members are few" {
   expect not is_better(60, 200_000_000)
   expect not is_better(500, 1 << 55)
 }
+
+// Their tables would take 2 GB and 8 GB on each core.
+test "a few dozen members with billions of votes get no table" {
+  expect is_better(56, 1_070_000_000)
+  expect is_better(60, 4_000_000_000)
+}

@@ -94,6 +94,14 @@ for members, threshold in [(62, (1 << 55) + 1), (62, 1 << 55), (55, (2 << 56) //
     [counts] = run(weights, threshold)
     assert counts == [count_by_total(weights, threshold, member) for member in range(members)]
 
+# 63 members share a unit, and after the changes they're few enough to be paired. So neither count
+# needs the table that would hold both, which no machine has room for.
+unit, threshold = 10**12, 32 * 10**12
+before, after = run([unit] * 63, threshold, "--merge", "m0", "m1", "--defect", "m2", "1", "m3")
+changed = [2 * unit, unit - 1, unit + 1] + [unit] * 59
+assert before == [comb(62, 31)] * 63
+assert after == [count_by_total(changed, threshold, member) for member in range(62)]
+
 # A shareholders' meeting and a federation take Python too long for every run, so these are digests
 # of their counts. They came from this program's first version, and slow/loads.py recounts them.
 assert digest(run(MEETING, 6_000_001, *MEETING_CHANGES)) == MEETING_DIGEST
