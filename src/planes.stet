@@ -28,6 +28,9 @@ pub spec fn are_counts(found: CountsByWeight, weights: [Size], threshold: Size) 
 pub fn decisive_counts(assemblies: [List<Weight>], threshold: Size) -> List<CountsByWeight> {
   require assemblies.size > 0, threshold > 0
 
+  // A table that could take a gigabyte is never built for members who are few enough to pair up.
+  proved require threshold <= 1 << 26 or every weights in assemblies { weights.size > 62 }
+
   claim result.size == assemblies.size
   claim every at, weights in assemblies { are_counts(result[at], weights, threshold) }
 
