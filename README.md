@@ -49,9 +49,10 @@ remainders by enough primes to restore them exactly, about one for every 16 memb
 on one prime's plane at a time, so memory is 2 bytes an entry for each core, or 4 if the counts may
 have over 45,000 bits. Set `STET_CORES` to use fewer cores, and so less memory.
 
-If the table would have over 4 million entries and there are only a few dozen members, it pairs up
-the coalitions of each half of them instead (src/halves.stet). Any more members than that, with
-hundreds of millions of votes, still need hundreds of megabytes for each core. On 4 cores with
+If at most 62 members have votes, and the table would have over 2^26 entries, it pairs up the
+coalitions of each half of them instead (src/halves.stet). Fewer than 48 are paired for some smaller
+tables too, where that's quicker. More than 62 always need the table, so billions of votes take
+gigabytes on each core, and the system may kill a run that it has no room for. On 4 cores with
 AVX-512, for weights that are drawn log-normally, apart from the 10,000 equal ones:
 
 | Members | Votes | Time | Memory |
@@ -62,6 +63,8 @@ AVX-512, for weights that are drawn log-normally, apart from the 10,000 equal on
 | 10,000 | 10,000 | 0.25 s | 105 MB |
 | 27 | 450 million | 0.001 s | 3 MB |
 | 51 | 330 million | 0.04 s | 12 MB |
+| 60 | 8 billion | 1 s | 30 MB |
+| 62 | 2^56 | 40 s | 33 MB |
 
 ## What's proved, checked and tested
 **Proved,** for every run that gets as far as printing:
@@ -81,6 +84,7 @@ AVX-512, for weights that are drawn log-normally, apart from the 10,000 equal on
   or taken.
 - A member's share "before" is the sum of its parts' shares in the first table, and its change is
   exactly its share after less that.
+- No table of over 2^26 entries is built for 62 or fewer members that have votes.
 
 **Where the proofs stop.** They start from the members and the threshold once those have been read,
 and end at the counts and fractions that the rows are laid out from. They don't say that a run

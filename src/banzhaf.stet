@@ -18,13 +18,13 @@ pub fn decisive_counts(weights: [Size], threshold: Size) -> List<Nat> {
   if size == 0 { return no_power(weights, threshold) }
 
   found = if needs_halves(weights, size) {
-    [count_by_halves(weights, unit, size)].list()
+    count_by_halves(weights, unit, size)
   } else {
-    planes.decisive_counts([in_units(weights, unit)], size)
+    planes.decisive_counts([in_units(weights, unit)], size)[0]
   }
 
-  counts = read_counts(found[0], weights, unit)
-  proof read_counts_are_true(counts, found[0], weights, threshold, unit, size)
+  counts = read_counts(found, weights, unit)
+  proof read_counts_are_true(counts, found, weights, threshold, unit, size)
   counts
 }
 
@@ -46,12 +46,15 @@ pub fn compare(before: [Size], after: [Size], threshold: Size) -> Comparison {
     return Comparison { before: no_power(before, threshold), after: no_power(after, threshold) }
   }
 
-  found = if needs_halves(before, size) and needs_halves(after, size) {
-    [count_by_halves(before, unit, size), count_by_halves(after, unit, size)].list()
-  } else {
-    planes.decisive_counts([in_units(before, unit), in_units(after, unit)], size)
+  // With no table to share, each is counted in its own unit, and in the way that suits it.
+  if needs_halves(before, size) or needs_halves(after, size) {
+    return Comparison {
+      before: decisive_counts(before, threshold),
+      after: decisive_counts(after, threshold),
+    }
   }
 
+  found = planes.decisive_counts([in_units(before, unit), in_units(after, unit)], size)
   counts = Comparison {
     before: read_counts(found[0], before, unit),
     after: read_counts(found[1], after, unit),

@@ -18,9 +18,13 @@ const max_members = 2 * coalitions.max_members  // Their coalitions' count has t
 // A table of up to this many entries is quick to build, however few the members are.
 const modest_table_size = 1 << 22
 
-// Whether the halves have far fewer coalitions than a table that's too large to be quick.
+// A larger one takes over 128 MB on each core, and pairing needs next to none.
+const affordable_table_size = 1 << 26
+
+// Whether the table would take too much memory, or is slow and far larger than the halves.
 pub fn is_better(members: Size, table_size: Size) -> Bool {
-  table_size > modest_table_size and members <= max_members and (4 << (members / 2)) < table_size
+  if members > max_members or table_size <= modest_table_size { return false }
+  table_size > affordable_table_size or table_size > 4 << (members / 2)
 }
 
 // How the work is divided, which never changes a count.

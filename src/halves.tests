@@ -43,7 +43,7 @@ test "counts for more members match the plain pairing, whether totals are crowde
 test "the table is used unless it's huge and the members are few" {
   expect is_better(27, 200_000_000)
   expect not is_better(3, 1_000_000)
-  expect not is_better(60, 200_000_000)
+  expect not is_better(60, 60_000_000)
   expect not is_better(500, 1 << 55)
 }
 
