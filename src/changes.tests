@@ -32,3 +32,10 @@ test "a change that makes no sense is refused" {
   expect after([:defect("Red", 1, "Red")]) fails :same_member("Red")
   expect after([:merge("Red", "Blue"), :merge("Blue", "Red")]) fails :same_member("Red + Blue")
 }
+
+test "the name that's printed for a merged member refers to it, and to nobody else" {
+  merger: Change = :merge("Red", "Gold")
+  expect after([merger, :split("Blue", 1, "red + gold")]) fails :name_taken("red + gold")
+  expect after([:split("Blue", 1, "Red + Gold"), merger]) fails :name_taken("Red + Gold")
+  expect after([merger, :defect("Red + Gold", 1, "Blue")]) == "Red + Gold 5 [0, 2], Blue 4 [1]"
+}
