@@ -42,8 +42,22 @@ spec fn Bloc.is_called(self, name: Str) -> Bool {
   any each in @names { unicode.name_key(each) == unicode.name_key(name) }
 }
 
+// No two rows of a table have the same name.
+spec fn are_named_apart(blocs: [Bloc]) -> Bool {
+  every later in 0..blocs.size {
+    every earlier in 0..later {
+      if printed_key(blocs[later]) is some(key) { printed_key(blocs[earlier]) != key }
+    }
+  }
+}
+
+fn printed_key(bloc: Bloc) -> Text? { unicode.name_key(bloc.name()) }
+
 // Makes the changes in order.
 pub fn apply_all(members: [Member], changes: [Change]) -> List<Bloc> {
+  proved require roster.are_named_apart(members)
+
+  claim if succeeds { are_named_apart(result) }
   claim if succeeds { votes_of(result) == members.sum(member => member.weight) }
   claim if succeeds { has_each_origin(result, members.size) }
   claim if succeeds {
@@ -62,6 +76,7 @@ pub fn apply_all(members: [Member], changes: [Change]) -> List<Bloc> {
   spec var history = History { states: [blocs] }
   for done, change in changes {
     invariant has_each_origin(blocs, members.size), history.leads(members, changes[..done], blocs)
+    invariant are_named_apart(blocs)
 
     apply(edit blocs, change)
     spec history = History { states: history.states + [blocs] }
@@ -155,6 +170,7 @@ fn apply(edit blocs: List<Bloc>, change: Change) {
   claim votes_of(blocs) == votes_of(old blocs)
   claim succeeds == is_possible(change, old blocs)
   claim if succeeds { is_made(change, old blocs, blocs) }
+  claim if succeeds and are_named_apart(old blocs) { are_named_apart(blocs) }
   claim if succeeds {
     every origin: Size { times_among(blocs, origin) == times_among(old blocs, origin) }
   }

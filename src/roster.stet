@@ -16,6 +16,16 @@ pub type Roster {
   name_keys: Set<Text> = Set(),
 }
   claim @total == @members.sum(member => member.weight)
+  claim are_named_apart(@members)
+  claim every member in @members { @name_keys.has(unicode.name_key(member.name)) }
+
+pub spec fn are_named_apart(members: [Member]) -> Bool {
+  every later in 0..members.size {
+    every earlier in 0..later {
+      unicode.name_key(members[earlier].name) != unicode.name_key(members[later].name)
+    }
+  }
+}
 
 pub fn Roster.new() -> Roster { Roster {} }
 
