@@ -33,7 +33,8 @@
   out of any coalition, so it doubles the others' counts, and leaves their shares as they are.
 - A change never moves the threshold.
 - A merged member takes the first one's place in the list, and later changes can call it by the
-  name of any of its parts. Its share "before" is the sum of theirs.
+  name of any of its parts, or as it's printed: `A + B`. A merger is refused if that name is taken.
+  Its share "before" is the sum of its parts'.
 - `--defect` needs a member that exists, and `--split` a name that's free, so a misspelled name
   never makes a new member by accident.
 - A percentage's half is rounded away from zero. One that would round to zero but isn't zero is

@@ -81,7 +81,8 @@ AVX-512, for weights that are drawn log-normally, apart from the 10,000 equal on
 - The changes are made in order. Each moves just the votes that it names, between the members that
   it names, and none makes or loses a vote. A change is refused exactly when it names a member that
   doesn't exist, the same member twice, more votes than the member has, or a new name that's blank
-  or taken.
+  or taken. A merger's new name is the one that's printed, such as `A + B`.
+- No two members have the same name, before the changes or after them.
 - A member's share "before" is the sum of its parts' shares in the first table, and its change is
   exactly its share after less that.
 - No table of over 2^26 entries is built for 62 or fewer members that have votes.

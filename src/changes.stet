@@ -32,14 +32,20 @@ pub fn Refusal.message(self) -> Text {
   }
 }
 
-// A member after some changes. Any of its `names` refers to it. `origins` has the positions in the
-// roster of the members that it's made of, so it's empty for one that a split made.
+// A member after some changes. Any of its `names` refers to it, and so does the one that's printed.
+// `origins` has the positions in the roster of the members that it's made of, so it's empty for one
+// that a split made.
 pub data Bloc { names: List<Text>, weight: Size, origins: List<Size> }
 
 pub fn Bloc.name(self) -> Text { @names.join(" + ") }
 
+fn merged_name(kept: Bloc, joining: Bloc) -> Text {
+  Bloc { ..kept, names: kept.names + joining.names }.name()
+}
+
 spec fn Bloc.is_called(self, name: Str) -> Bool {
-  any each in @names { unicode.name_key(each) == unicode.name_key(name) }
+  unicode.name_key(@name()) == unicode.name_key(name)
+    or any each in @names { unicode.name_key(each) == unicode.name_key(name) }
 }
 
 // No two rows of a table have the same name.
@@ -153,15 +159,17 @@ spec fn are_moved(before: [Bloc], after: [Bloc], source: Int, votes: Int, target
 // A change that isn't refused.
 spec fn is_possible(change: Change, blocs: [Bloc]) -> Bool {
   match change {
-    :merge(first, second) =>
-      find(blocs, first) is some(kept) and find(blocs, second) is some(joining) and kept != joining
+    :merge(first, second) => find(blocs, first) is some(kept)
+      and find(blocs, second) is some(joining)
+      and kept != joining
+      and find(blocs, merged_name(blocs[kept], blocs[joining])) is none
     :defect(from, votes, to) => find(blocs, from) is some(source)
       and find(blocs, to) is some(target)
       and source != target
       and votes <= blocs[source].weight
     :split(from, votes, name) => find(blocs, from) is some(source)
       and not unicode.trim(name).is_empty()
-      and find(blocs, name) is none
+      and find(blocs, unicode.trim(name)) is none
       and votes <= blocs[source].weight
   }
 }
@@ -178,6 +186,7 @@ fn apply(edit blocs: List<Bloc>, change: Change) {
   match change {
     :merge(first, second) => {
       (kept, joining) = find_two(blocs, first, second)
+      fail_if_taken(blocs, merged_name(blocs[kept], blocs[joining]))
       move_votes(edit blocs, joining, blocs[joining].weight, kept)
       blocs[kept].names.extend(blocs[joining].names)
       blocs[kept].origins.extend(blocs[joining].origins)
@@ -190,7 +199,7 @@ fn apply(edit blocs: List<Bloc>, change: Change) {
     :split(from, votes, name) => {
       source = find(blocs, from) else fail Refusal.unknown_name(from)
       if unicode.trim(name).is_empty() { fail Refusal.blank_name }
-      if find(blocs, name) is not none { fail Refusal.name_taken(name) }
+      fail_if_taken(blocs, unicode.trim(name))
 
       blocs.push(new_bloc(name))
       move_votes(edit blocs, source, votes, blocs.size - 1)
@@ -218,7 +227,9 @@ fn find(blocs: [Bloc], name: Str) -> Int? {
   claim result is not none or every bloc in blocs { not bloc.is_called(name) }
 
   key = unicode.name_key(name)
-  blocs.find_where(bloc => bloc.names.any(each => unicode.name_key(each) == key))
+  blocs.find_where(bloc => {
+    unicode.name_key(bloc.name()) == key or bloc.names.any(each => unicode.name_key(each) == key)
+  })
 }
 
 fn find_two(blocs: [Bloc], first: Str, second: Str) -> (Int, Int) {
@@ -226,4 +237,8 @@ fn find_two(blocs: [Bloc], first: Str, second: Str) -> (Int, Int) {
   other = find(blocs, second) else fail Refusal.unknown_name(second)
   if one == other { fail Refusal.same_member(blocs[one].name()) }
   (one, other)
+}
+
+fn fail_if_taken(blocs: [Bloc], name: Str) {
+  if find(blocs, name) is not none { fail Refusal.name_taken(name) }
 }
