@@ -137,6 +137,14 @@ test "each mistake has its message and exit code" with scenarios {
   })
 }
 
+test "a line that ends with CR alone isn't joined to the next" with scenarios {
+  message = "line 1: lines have to end with LF or CR LF"
+  with_tool(() => {
+    expect run_command("", input: "Red 5\rBlue 4\rGold 3\r") == refused(1, message)
+    expect run_command("", input: "# Seats\rRed 5\nBlue 4\n") == refused(1, message)
+  })
+}
+
 test "a reader that goes away ends the tool with 141" with scenarios {
   with_tool(() => {
     process = start_command("eec")
