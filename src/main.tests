@@ -282,3 +282,45 @@ test "every cell matches a model" (assembly: Assembly, chosen: Threshold?, moves
     }
   })
 }
+
+// How a file was saved mustn't change who's in it.
+type Content = member(Votes) | comment | blank
+
+table Ending          | characters: Str {
+  lf                  | "\n"
+  cr_lf               | "\r\n"
+  cr                  | "\r"
+  vertical_tab        | "\u{b}"
+  form_feed           | "\u{c}"
+  next_line           | "\u{85}"
+  line_separator      | "\u{2028}"
+  paragraph_separator | "\u{2029}"
+}
+
+data Line { content: Content, ending: Ending }
+type Lines = List<Line> where it.size <= 5
+
+test "however lines are saved, all of the members are read or the input is refused" (lines: Lines)
+    with scenarios {
+  var tidy = "First 1\n", saved = "First 1\n"
+  for at, line in lines {
+    text = match line.content {
+      :member(votes) => "District {at} {votes}"
+      :comment => "# Seats in 1958"
+      :blank => ""
+    }
+
+    if line.content is :member(_) { tidy.add("{text}\n") }
+    saved.add("{text}{line.ending.characters}")
+  }
+
+  with_tool(() => {
+    ran = run_command("", input: saved)
+    if ran.exit_code == 0 {
+      expect ran == run_command("", input: tidy)
+    } else {
+      expect ran.exit_code == 1 and ran.stdout == ""
+      expect lines.any(line => line.ending is not :lf | :cr_lf)
+    }
+  })
+}
