@@ -5,6 +5,7 @@ pub data Member { name: Text, weight: Size }
 
 pub table Problem | message: Str {
   not_utf8        | "the line isn't UTF-8"
+  odd_line_end    | "lines have to end with LF or CR LF"
   bad_line        | "expected a name, and then its votes as a whole number from 0 to 2^56"
   repeated_name   | "an earlier line has the same name"
   too_many_votes  | "the votes add up to more than 2^56"
@@ -32,6 +33,7 @@ pub fn Roster.new() -> Roster { Roster {} }
 // Skips a line that's blank or starts with #.
 pub fn Roster.add_line(edit self, line: [u8]) {
   text = unicode.trim(line.utf8() else fail Problem.not_utf8)
+  if has_line_end(text) { fail Problem.odd_line_end }
   if text.is_empty() or text.starts_with("#") { return }
 
   member = parse_member(text) else fail Problem.bad_line
@@ -43,6 +45,16 @@ pub fn Roster.add_line(edit self, line: [u8]) {
 }
 
 pub fn Roster.weights(self) -> List<Size> { @members.map(member => member.weight) }
+
+// An editor may start a new line at any of these, and what follows would be lost in a name or a
+// comment.
+fn has_line_end(text: Str) -> Bool {
+  for char in text.chars {
+    if char is '\r' | '\u{b}' | '\u{c}' | '\u{85}' | '\u{2028}' | '\u{2029}' { return true }
+  }
+
+  false
+}
 
 // The last word is the weight, so a name may have spaces and digits in it.
 fn parse_member(text: Str) -> Member? {
