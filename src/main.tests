@@ -145,6 +145,15 @@ test "a line that ends with CR alone isn't joined to the next" with scenarios {
   })
 }
 
+test "files that each start with a byte-order mark can be joined" with scenarios {
+  with_tool(() => {
+    expect run_command("", input: "\u{feff}Red 5\n\u{feff}# Seats in 2024\nBlue 4\n")
+      == run_command("", input: "Red 5\nBlue 4\n")
+    expect run_command("", input: "\u{feff}Red 5\n\u{feff}Red 4\n")
+      == refused(1, "line 2: an earlier line has the same name")
+  })
+}
+
 test "a reader that goes away ends the tool with 141" with scenarios {
   with_tool(() => {
     process = start_command("eec")
