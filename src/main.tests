@@ -306,7 +306,9 @@ table Ending          | characters: Str {
   paragraph_separator | "\u{2029}"
 }
 
-data Line { content: Content, ending: Ending }
+// Joining files leaves a byte-order mark where each began, and an empty one has nothing else.
+type Marks = Int where 0 <= it <= 2
+data Line { marks: Marks, content: Content, ending: Ending }
 type Lines = List<Line> where it.size <= 5
 
 test "however lines are saved, all of the members are read or the input is refused" (lines: Lines)
@@ -320,7 +322,7 @@ test "however lines are saved, all of the members are read or the input is refus
     }
 
     if line.content is :member(_) { tidy.add("{text}\n") }
-    saved.add("{text}{line.ending.characters}")
+    saved.add("\u{feff}".repeat(line.marks) + "{text}{line.ending.characters}")
   }
 
   with_tool(() => {
