@@ -27,6 +27,7 @@
 ## Other rules that a user would notice
 - A line's last word is its votes, in plain digits. All that comes before it is the name.
 - Lines end with LF or CR LF. Any other line break inside a line, such as CR alone, is refused.
+- A byte-order mark is ignored at either end of any line, so files can be joined.
 - The votes may total at most 2^56, and the threshold may be at most that.
 - Names are compared without regard to case, and two members can't share one. Input with no members
   is refused.

@@ -30,9 +30,13 @@ pub spec fn are_named_apart(members: [Member]) -> Bool {
 
 pub fn Roster.new() -> Roster { Roster {} }
 
+// Where files have been joined, any line may start with one.
+const byte_order_mark = '\u{feff}'
+
 // Skips a line that's blank or starts with #.
 pub fn Roster.add_line(edit self, line: [u8]) {
-  text = unicode.trim(line.utf8() else fail Problem.not_utf8)
+  untrimmed = line.utf8() else fail Problem.not_utf8
+  text = unicode.trim_where(untrimmed, char => char.is_space() or char == byte_order_mark)
   if has_line_end(text) { fail Problem.odd_line_end }
   if text.is_empty() or text.starts_with("#") { return }
 
