@@ -76,8 +76,8 @@ AVX-512, for weights that are drawn log-normally, apart from the 10,000 equal on
 - Each share is the member's count over the sum of all the counts, so the shares total exactly one.
   There are shares whenever any count is above zero.
 - A member's power reads `powerless` exactly when its count is zero.
-- A percentage is rounded to the nearest 0.0001, except that only zero is rounded to zero, and one
-  just short of 100 may be shown as `>99.9999`. Only zero reads `0.0000`.
+- A percentage is rounded to the nearest 0.0001, except that only zero is rounded to 0 and only the
+  whole to 100. The rest of those are shown as `<0.0001` or `>99.9999`. Only zero reads `0.0000`.
 - The changes are made in order. Each moves just the votes that it names, between the members that
   it names, and none makes or loses a vote. A change is refused exactly when it names a member that
   doesn't exist, the same member twice, more votes than the member has, or a new name that's blank
@@ -85,7 +85,8 @@ AVX-512, for weights that are drawn log-normally, apart from the 10,000 equal on
 - No two members have the same name, before the changes or after them.
 - A member's share "before" is the sum of its parts' shares in the first table, and its change is
   exactly its share after less that.
-- No table of over 2^26 entries is built for 62 or fewer members that have votes.
+- The first table is laid out from those counts, and so is a second whenever there are changes.
+- No table of counts with over 2^26 entries is built for 62 or fewer members that have votes.
 
 **Where the proofs stop.** They start from the members and the threshold once those have been read,
 and end at the counts and fractions that the rows are laid out from. They don't say that a run

@@ -56,8 +56,8 @@ fn Fraction.rounded(self) -> Rounded {
   spec whole = @denominator.value()
   claim if result is :millionths(n) { -whole < 2 * (n * whole - part * per_whole) <= whole }
   claim (result is :millionths(0)) == (part == 0)
-  claim if result is :almost_nothing { 0 < part * per_whole < whole }
-  claim if result is :almost_all { 0 < (whole - part) * per_whole < whole }
+  claim (result is :almost_nothing) == (0 < 2 * part * per_whole < whole)
+  claim (result is :almost_all) == (0 < 2 * (whole - part) * per_whole <= whole)
 
   size = @numerator.magnitude
   scaled = size.to_integer().mul_int(per_whole)

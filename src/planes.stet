@@ -35,7 +35,7 @@ pub fn decisive_counts(assemblies: [List<Weight>], threshold: Size) -> List<Coun
   claim every at, weights in assemblies { are_counts(result[at], weights, threshold) }
 
   each_bits = assemblies.map(weights => bound.count_bits(weights, threshold))
-  bits = each_bits.max() else 0
+  bits = each_bits.max() else panic("there's an assembly")
   moduli = Moduli.for_bits(bits)
   prove every at, weights in assemblies {
     are_below(weights, threshold, moduli.product.value())

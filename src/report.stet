@@ -32,6 +32,23 @@ pub fn text(assembly: Roster, threshold: Size, wanted: [Change]) -> Text {
       }
   }
 
+  // What was counted is what's laid out, and no table is left out.
+  claim before power_table(members, total, power) {
+    members == assembly.members
+      and total == assembly.total
+      and banzhaf.are_true(power.counts, weights, threshold)
+  }
+
+  claim before change_table(shown, shift) {
+    any Shift.of(blocs, _) returned compared { blocs == shown and identical(compared, shift) }
+  }
+
+  claim if succeeds {
+    power_table called and (wanted.is_empty() or change_table called)
+  }
+
+  claim if fails { changes.apply_all failed _ }
+
   if wanted.is_empty() {
     counts = banzhaf.decisive_counts(assembly.weights(), threshold)
     return power_now(assembly, threshold, counts)
