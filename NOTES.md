@@ -14,6 +14,14 @@
   core holds the table's remainders by one prime at a time. A change divides its members out in
   place. To read a member's count, the same division runs over the same table, but keeps only the
   latest entry of the quotient, so there's nothing to multiply back.
+- **Should a doubtful line be refused?** It isn't: `Red 2 500` is "Red 2" with 500 votes,
+  `Red 5 # in 2024` has 2,024 votes, and `#1 Party 5` is a comment. Refusing those would also refuse
+  `District 2 500`, unless a tab or a comma had to come before the votes.
+- **Should a table that may not fit in memory be refused at the start?** It isn't. Over 62 members
+  with 8 billion votes need 8 GB on each core, and the system may kill the run with no message. The
+  alternative is a limit on memory, within which it would use fewer cores or refuse.
+- **Are names the same if they differ only in inner spaces or invisible characters?** No, so
+  `Green Party` and `Green  Party` are two members. The alternative is to ignore those, like case.
 
 ## Rules that must always hold
 1. A member's count is exactly the number of coalitions that lose without it and win with it.

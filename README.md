@@ -35,8 +35,8 @@ member: its name, and then its votes. Blank lines and lines that start with `#` 
 | `--split FROM VOTES NEW` | Some of a member's votes form a new member. |
 
 Changes can be repeated and mixed, and are made in order. The exit code is 1 for a mistake in the
-members or in a change, 2 for a wrong option or unreadable input, 3 if output was lost, and 102 if
-memory was refused.
+members or in a change, 2 for a wrong option or unreadable input, 3 if output was lost, 102 if
+memory was refused, and 141 if the output's reader went away, as with `| head`.
 
 ## How it counts
 It builds one table of how many coalitions weigh each total or less, and divides each member back
