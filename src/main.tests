@@ -154,6 +154,41 @@ test "files that each start with a byte-order mark can be joined" with scenarios
   })
 }
 
+test "a note isn't read as the votes" with scenarios {
+  with_tool(() => {
+    input = "Red 45 # seats since 2024\nBlue 40\t#was 52\nGreen 15 #\n"
+    expect run_command("", input: input) == printed("""
+      3 members with 100 votes. A coalition wins with 51 votes.
+
+      Member  Votes  % of votes  % of power  Decisive in  Exact share
+      Red        45     45.0000     33.3333  2            1/3
+      Blue       40     40.0000     33.3333  2            1/3
+      Green      15     15.0000     33.3333  2            1/3
+      """)
+  })
+}
+
+test "a # in a word or before a digit is part of a name, unless it starts the line" with scenarios {
+  with_tool(() => {
+    input = "#1 Party 5\nLocal #12 300\nC# Guild 200\nDistrict 2 500 # of 1000\n"
+    expect run_command("", input: input) == printed("""
+      3 members with 1,000 votes. A coalition wins with 501 votes.
+
+      Member      Votes  % of votes  % of power  Decisive in  Exact share
+      Local #12     300     30.0000     20.0000  1            1/5
+      C# Guild      200     20.0000     20.0000  1            1/5
+      District 2    500     50.0000     60.0000  3            3/5
+      """)
+  })
+}
+
+test "a line whose only number is in its note has no votes" with scenarios {
+  with_tool(() => {
+    expect run_command("", input: "Red 45\nWard # 3 7\n")
+      == refused(1, "line 2: expected a name, and then its votes as a whole number from 0 to 2^56")
+  })
+}
+
 test "a reader that goes away ends the tool with 141" with scenarios {
   with_tool(() => {
     process = start_command("eec")
