@@ -328,7 +328,7 @@ test "every cell matches a model" (assembly: Assembly, chosen: Threshold?, moves
 }
 
 // How a file was saved mustn't change who's in it.
-type Content = member(Votes) | comment | blank
+type Content = member(Votes, has_note: Bool) | comment | blank
 
 table Ending          | characters: Str {
   lf                  | "\n"
@@ -351,12 +351,13 @@ test "however lines are saved, all of the members are read or the input is refus
   var tidy = "First 1\n", saved = "First 1\n"
   for at, line in lines {
     text = match line.content {
-      :member(votes) => "District {at} {votes}"
+      :member(votes, false) => "District {at} {votes}"
+      :member(votes, true) => "District {at} {votes} # since 1958"
       :comment => "# Seats in 1958"
       :blank => ""
     }
 
-    if line.content is :member(_) { tidy.add("{text}\n") }
+    if line.content is :member(votes, _) { tidy.add("District {at} {votes}\n") }
     saved.add("\u{feff}".repeat(line.marks) + "{text}{line.ending.characters}")
   }
 

@@ -1,3 +1,5 @@
+import ./spaces { Gap }
+
 fn roster_of(text: [u8]) -> Roster {
   var roster = Roster.new()
   for line in text.split('\n') { roster.add_line(line) }
@@ -29,4 +31,37 @@ test "any line is skipped, added or refused" (line: List<u8>) {
   var roster = Roster.new()
   roster.add_line(line) catch _ { expect roster.members.is_empty() }
   expect roster.members.all(member => not member.name.is_empty())
+}
+
+// What a line, or a note, is put together from.
+table Piece       | characters: Str {
+  word            | "Red"
+  number          | "45"
+  arabic_digit    | "\u{663}"
+  hash            | "#"
+  space           | " "
+  no_break_space  | "\u{a0}"
+  byte_order_mark | "\u{feff}"
+}
+
+type Pieces = List<Piece> where it.size <= 6
+
+fn text_of(pieces: Pieces) -> Text { pieces.map(piece => "{piece.characters}").join("") }
+
+// Returns the members, or why the line is refused.
+fn outcome(line: Str) -> Text {
+  roster = roster_of(line) catch problem { return problem.message }
+  "{roster.members}"
+}
+
+test "adding a note to a line changes nothing" (start: Pieces, gap: Gap, words: Pieces) {
+  line = text_of(start) + each("", " 7", " 7\u{feff}", " 7\u{c}")
+  note = if words is [:number, ..] { "# {text_of(words)}" } else { "#{text_of(words)}" }
+  expect outcome(line + spaces.text_of(gap) + note) == outcome(line)
+}
+
+test "a # that begins no note stays in the name" (gap: Gap, digit: u8) {
+  space = spaces.text_of(gap)
+  name = each("Local{space}#{digit % 10}", "C#{space}Guild", "C##", "Red\u{200b}#")
+  expect roster_of("{name} 300").members == [Member { name, weight: 300 }]
 }
