@@ -14,9 +14,6 @@
   core holds the table's remainders by one prime at a time. A change divides its members out in
   place. To read a member's count, the same division runs over the same table, but keeps only the
   latest entry of the quotient, so there's nothing to multiply back.
-- **Should a doubtful line be refused?** It isn't: `Red 2 500` is "Red 2" with 500 votes,
-  `Red 5 # in 2024` has 2,024 votes, and `#1 Party 5` is a comment. Refusing those would also refuse
-  `District 2 500`, unless a tab or a comma had to come before the votes.
 - **Should a table that may not fit in memory be refused at the start?** It isn't. Over 62 members
   with 8 billion votes need 8 GB on each core, and the system may kill the run with no message. The
   alternative is a limit on memory, within which it would use fewer cores or refuse.
@@ -31,11 +28,15 @@
 4. The unrounded shares total exactly one whenever any member can be decisive.
 5. A defection or a merger neither makes nor loses a vote.
 6. The power shown after a defection or a merger is what a fresh count of the new members gives.
+7. Adding a note to a line never changes who the members are or what votes they have.
 
 ## Other rules that a user would notice
-- A line's last word is its votes, in plain digits. All that comes before it is the name.
-- Lines end with LF or CR LF. Any other line break inside a line, such as CR alone, is refused.
-- A byte-order mark is ignored at either end of any line, so files can be joined.
+- A line's last word before any note is its votes, in plain digits, after an ordinary space or a
+  tab. All that comes before it is the name.
+- Lines end with LF or CR LF. Any other line break inside a line, such as CR alone, is refused, even
+  in a note, where it could hide a member. One that's followed only by a space and a note is
+  ignored. A note has to be UTF-8, like the rest of its line.
+- A byte-order mark is ignored at either end of any line, so files can be joined, and before a note.
 - The votes may total at most 2^56, and the threshold may be at most that.
 - Names are compared without regard to case, and two members can't share one. Input with no members
   is refused.

@@ -5,7 +5,16 @@ that loses without it and wins with it, and its share of power is its count of t
 over everyone's (the normalized Banzhaf index).
 
 Build it with `stet build -o power`. The input is a file, or standard input, with a line for each
-member: its name, and then its votes. Blank lines and lines that start with `#` are skipped.
+member: its name, and then its votes. Blank lines are skipped.
+
+A `#` that follows white space begins a note, which is ignored to the end of the line, as in
+`Red 45 # seats since 2024`. It doesn't if a digit from 0 to 9 comes straight after it, so
+`Local #12 300` keeps its name, as `C# Guild 200` does. White space is Unicode's, which includes tabs
+and no-break spaces. There are two limits:
+- A line that starts with `#` is always skipped, even `#1 Party 5`, so no name can start with one.
+- Votes can't be written with spaces in them: `District 2 500` is "District 2" with 500 votes.
+
+For example:
 
     $ ./power examples/eec-1958.txt --threshold 12 --merge Belgium Netherlands
     6 members with 17 votes. A coalition wins with 12 votes.

@@ -142,6 +142,8 @@ test "a line that ends with CR alone isn't joined to the next" with scenarios {
   with_tool(() => {
     expect run_command("", input: "Red 5\rBlue 4\rGold 3\r") == refused(1, message)
     expect run_command("", input: "# Seats\rRed 5\nBlue 4\n") == refused(1, message)
+    expect run_command("", input: "Red 5 # was 6\rBlue 4\n") == refused(1, message)
+    expect run_command("", input: "Red 5\r# Seats\nBlue 4\n") == refused(1, message)
   })
 }
 

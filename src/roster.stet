@@ -30,14 +30,13 @@ pub spec fn are_named_apart(members: [Member]) -> Bool {
 
 pub fn Roster.new() -> Roster { Roster {} }
 
-// Where files have been joined, any line may start with one.
-const byte_order_mark = '\u{feff}'
-
-// Skips a line that's blank or starts with #.
+// Skips a line that's blank or starts with #, and ignores a note at the end of any other.
 pub fn Roster.add_line(edit self, line: [u8]) {
   untrimmed = line.utf8() else fail Problem.not_utf8
-  text = unicode.trim_where(untrimmed, char => char.is_space() or char == byte_order_mark)
-  if has_line_end(text) { fail Problem.odd_line_end }
+  parts = split_at_notes(unicode.trim_where(untrimmed, is_padding))
+  if parts.any(has_line_end) { fail Problem.odd_line_end }
+
+  text = parts[0]
   if text.is_empty() or text.starts_with("#") { return }
 
   member = parse_member(text) else fail Problem.bad_line
@@ -50,8 +49,34 @@ pub fn Roster.add_line(edit self, line: [u8]) {
 
 pub fn Roster.weights(self) -> List<Size> { @members.map(member => member.weight) }
 
-// An editor may start a new line at any of these, and what follows would be lost in a name or a
-// comment.
+// Where files have been joined, any line may start with one.
+const byte_order_mark = '\u{feff}'
+
+fn is_padding(char: Char) -> Bool { char.is_space() or char == byte_order_mark }
+
+// Returns what comes before any note, and then each note. Padding is dropped before a note, as it
+// is at the end of a line, so adding one leaves the earlier parts as they were.
+fn split_at_notes(line: Str) -> List<Str> {
+  var parts = List<Str>(), start = 0
+  for (at, char) in unicode.char_indices(line) {
+    if char.is_space() and is_note(line[at + char.utf8_size()..]) {
+      (part, _) = unicode.split_suffix_where(line[start..at], is_padding)
+      parts.push(part)
+      start = at
+    }
+  }
+
+  parts.push(line[start..])
+  parts
+}
+
+// A # before a digit is part of a name, as in "Local #12".
+fn is_note(after_space: Str) -> Bool {
+  after_space.starts_with("#") and after_space.get(1) is not some('0'..='9')
+}
+
+// An editor may start a new line at any of these, and what follows would be lost in a name, a
+// comment or a note.
 fn has_line_end(text: Str) -> Bool {
   for char in text.chars {
     if char is '\r' | '\u{b}' | '\u{c}' | '\u{85}' | '\u{2028}' | '\u{2029}' { return true }

@@ -60,6 +60,9 @@ test "adding a note to a line changes nothing" (start: Pieces, gap: Gap, words: 
   expect outcome(line + spaces.text_of(gap) + note) == outcome(line)
 }
 
+// A script that adds a note to each line of a CR LF file puts it after the CR.
+expect outcome("Red 5 # was 6\r # checked") == outcome("Red 5")
+
 test "a # that begins no note stays in the name" (gap: Gap, digit: u8) {
   space = spaces.text_of(gap)
   name = each("Local{space}#{digit % 10}", "C#{space}Guild", "C##", "Red\u{200b}#")
