@@ -191,6 +191,36 @@ test "a line whose only number is in its note has no votes" with scenarios {
   })
 }
 
+test "a pasted name with a no-break space isn't a second member" with scenarios {
+  with_tool(() => {
+    expect run_command("", input: "Green Party 30\nRed 45\ngreen\u{a0} party 30\n")
+      == refused(1, "line 3: an earlier line has the same name")
+  })
+}
+
+test "a change finds a name however it's spaced, and it's printed as the file has it"
+    with scenarios {
+  with_tool(() => {
+    input = "Green\u{a0}Party 30\nNew  Left 20\nRed 45\nBlue 10\n"
+    expect run_command("--merge 'Green Party' 'new left'", input: input) == printed("""
+      4 members with 105 votes. A coalition wins with 53 votes.
+
+      Member       Votes  % of votes  % of power  Decisive in  Exact share
+      Green\u{a0}Party     30     28.5714     16.6667  2            1/6
+      New  Left       20     19.0476     16.6667  2            1/6
+      Red             45     42.8571     50.0000  6            1/2
+      Blue            10      9.5238     16.6667  2            1/6
+
+      After the change:
+
+      Member                   Votes  % before  % after    Change  Decisive in  Exact share  Exact change
+      Green\u{a0}Party + New  Left     50   33.3333  33.3333    0.0000  2            1/3          0
+      Red                         45   50.0000  33.3333  -16.6667  2            1/3          -1/6
+      Blue                        10   16.6667  33.3333  +16.6667  2            1/3          1/6
+      """)
+  })
+}
+
 test "a reader that goes away ends the tool with 141" with scenarios {
   with_tool(() => {
     process = start_command("eec")
