@@ -1,7 +1,7 @@
 // Defections and mergers, which move votes between members.
 import cli
 import unicode
-import ./roster { Member }
+import ./roster { Member, name_key }
 
 // The comments beside these cases are their --help.
 pub type Change =
@@ -44,8 +44,7 @@ fn merged_name(kept: Bloc, joining: Bloc) -> Text {
 }
 
 spec fn Bloc.is_called(self, name: Str) -> Bool {
-  unicode.name_key(@name()) == unicode.name_key(name)
-    or any each in @names { unicode.name_key(each) == unicode.name_key(name) }
+  name_key(@name()) == name_key(name) or any each in @names { name_key(each) == name_key(name) }
 }
 
 // No two rows of a table have the same name.
@@ -57,7 +56,7 @@ spec fn are_named_apart(blocs: [Bloc]) -> Bool {
   }
 }
 
-fn printed_key(bloc: Bloc) -> Text? { unicode.name_key(bloc.name()) }
+fn printed_key(bloc: Bloc) -> Text? { name_key(bloc.name()) }
 
 // Makes the changes in order.
 pub fn apply_all(members: [Member], changes: [Change]) -> List<Bloc> {

@@ -18,12 +18,15 @@ pub type Roster {
 }
   claim @total == @members.sum(member => member.weight)
   claim are_named_apart(@members)
-  claim every member in @members { @name_keys.has(unicode.name_key(member.name)) }
+  claim every member in @members { @name_keys.has(name_key(member.name)) }
+
+// Two names are the same if their keys are. Any run of white space counts as one ordinary space.
+pub fn name_key(name: Str) -> Text { unicode.name_key(unicode.words(name).join(" ")) }
 
 pub spec fn are_named_apart(members: [Member]) -> Bool {
   every later in 0..members.size {
     every earlier in 0..later {
-      unicode.name_key(members[earlier].name) != unicode.name_key(members[later].name)
+      name_key(members[earlier].name) != name_key(members[later].name)
     }
   }
 }

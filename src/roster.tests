@@ -68,3 +68,13 @@ test "a # that begins no note stays in the name" (gap: Gap, digit: u8) {
   name = each("Local{space}#{digit % 10}", "C#{space}Guild", "C##", "Red\u{200b}#")
   expect roster_of("{name} 300").members == [Member { name, weight: 300 }]
 }
+
+test "names that differ only in case or white space are the same" (one: Gap, other: Gap) {
+  (first, second) = (spaces.text_of(one), spaces.text_of(other))
+  expect roster_of("Sámi{first}Left{second}2 1\nSÁMI{second}left{first}2 1") fails :repeated_name
+}
+
+test "a missing space, or an invisible character that isn't white space, tells names apart" {
+  other = each("GreenParty", "Green\u{200b}Party", "Green \u{2060}Party", "Green\u{feff} Party")
+  expect roster_of("Green Party 1\n{other} 1").members.size == 2
+}
