@@ -17,8 +17,6 @@
 - **Should a table that may not fit in memory be refused at the start?** It isn't. Over 62 members
   with 8 billion votes need 8 GB on each core, and the system may kill the run with no message. The
   alternative is a limit on memory, within which it would use fewer cores or refuse.
-- **Are names the same if they differ only in inner spaces or invisible characters?** No, so
-  `Green Party` and `Green  Party` are two members. The alternative is to ignore those, like case.
 
 ## Rules that must always hold
 1. A member's count is exactly the number of coalitions that lose without it and win with it.
@@ -29,6 +27,7 @@
 5. A defection or a merger neither makes nor loses a vote.
 6. The power shown after a defection or a merger is what a fresh count of the new members gives.
 7. Adding a note to a line never changes who the members are or what votes they have.
+8. No two members have names that differ only in case or in the white space between their words.
 
 ## Other rules that a user would notice
 - A line's last word before any note is its votes, in plain digits, after an ordinary space or a
@@ -38,8 +37,7 @@
   ignored. A note has to be UTF-8, like the rest of its line.
 - A byte-order mark is ignored at either end of any line, so files can be joined, and before a note.
 - The votes may total at most 2^56, and the threshold may be at most that.
-- Names are compared without regard to case, and two members can't share one. Input with no members
-  is refused.
+- Input with no members is refused.
 - A member may have no votes, and one that loses all its votes stays in the list. It can be in or
   out of any coalition, so it doubles the others' counts, and leaves their shares as they are.
 - A change never moves the threshold.

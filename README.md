@@ -14,7 +14,9 @@ and no-break spaces. There are two limits:
 - A line that starts with `#` is always skipped, even `#1 Party 5`, so no name can start with one.
 - Votes can't be written with spaces in them: `District 2 500` is "District 2" with 500 votes.
 
-For example:
+Two members can't share a name. Names are compared without regard to case, in the file and in
+changes, and any run of white space counts as one ordinary space. Invisible characters that aren't
+white space, such as a zero-width space, still tell names apart.
 
     $ ./power examples/eec-1958.txt --threshold 12 --merge Belgium Netherlands
     6 members with 17 votes. A coalition wins with 12 votes.
@@ -101,7 +103,7 @@ AVX-512, for weights that are drawn log-normally, apart from the 10,000 equal on
 and end at the counts and fractions that the rows are laid out from. They don't say that a run
 finishes, or that it has enough memory: if a number overflowed, the program would stop with exit
 code 101 and print no table. They rely on the claims of Stet's libraries, such as those for long
-integers, and leave it to `unicode.name_key` which names are the same.
+integers. Which names are the same is only tested.
 
 **Checked on every run,** which would stop before printing if it failed:
 - The table's primes restore remainders of 1 as 1, which shows that they share no factor. The proof
@@ -109,7 +111,9 @@ integers, and leave it to `unicode.name_key` which names are the same.
 - Reducing a fraction leaves no remainder.
 
 **Only tested:**
-- Reading the input and the options, the default threshold, and the messages and exit codes.
+- Reading the input, with its notes, and the options, the default threshold, and the messages and
+  exit codes.
+- That names which differ only in case or white space count as the same.
 - Turning numbers into rows of text: the digits, the signs, which column each goes in, the
   percentage of the votes, and that a fraction is in lowest terms. Every cell is compared with a
   model for small assemblies.

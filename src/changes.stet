@@ -225,9 +225,9 @@ fn find(blocs: [Bloc], name: Str) -> Int? {
   claim if result is some(at) { 0 <= at < blocs.size and blocs[at].is_called(name) }
   claim result is not none or every bloc in blocs { not bloc.is_called(name) }
 
-  key = unicode.name_key(name)
+  key = name_key(name)
   blocs.find_where(bloc => {
-    unicode.name_key(bloc.name()) == key or bloc.names.any(each => unicode.name_key(each) == key)
+    name_key(bloc.name()) == key or bloc.names.any(each => name_key(each) == key)
   })
 }
 

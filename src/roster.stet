@@ -44,7 +44,7 @@ pub fn Roster.add_line(edit self, line: [u8]) {
 
   member = parse_member(text) else fail Problem.bad_line
   total = Size.of(@total + member.weight) else fail Problem.too_many_votes
-  if not @name_keys.add(unicode.name_key(member.name)) { fail Problem.repeated_name }
+  if not @name_keys.add(name_key(member.name)) { fail Problem.repeated_name }
 
   @members.push(member)
   @total = total
