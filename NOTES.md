@@ -14,9 +14,6 @@
   core holds the table's remainders by one prime at a time. A change divides its members out in
   place. To read a member's count, the same division runs over the same table, but keeps only the
   latest entry of the quotient, so there's nothing to multiply back.
-- **Should a table that may not fit in memory be refused at the start?** It isn't. Over 62 members
-  with 8 billion votes need 8 GB on each core, and the system may kill the run with no message. The
-  alternative is a limit on memory, within which it would use fewer cores or refuse.
 
 ## Rules that must always hold
 1. A member's count is exactly the number of coalitions that lose without it and win with it.
@@ -28,6 +25,8 @@
 6. The power shown after a defection or a merger is what a fresh count of the new members gives.
 7. Adding a note to a line never changes who the members are or what votes they have.
 8. No two members have names that differ only in case or in the white space between their words.
+9. Under any limit on memory, a run either prints exactly what it would with no limit, with its
+   table inside the limit, or is refused.
 
 ## Other rules that a user would notice
 - A line's last word before any note is its votes, in plain digits, after an ordinary space or a
@@ -48,3 +47,7 @@
   never makes a new member by accident.
 - A percentage's half is rounded away from zero. One that would round to zero but isn't zero is
   shown as `<0.0001`.
+- `--memory` decides how many cores work on the table, and never how the members are counted. So a
+  few members whose table doesn't fit are refused, and not paired.
+- A run is refused, with exit code 4, before it builds any table, and only if it has no mistake in
+  its members or changes. The least `--memory` that it gives is enough both before and after them.
