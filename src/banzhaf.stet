@@ -68,6 +68,26 @@ pub fn compare(before: [Size], after: [Size], threshold: Size) -> Comparison {
   counts
 }
 
+// Returns the bytes of table that `decisive_counts` holds on each core, or 0 if it builds none.
+pub fn bytes_to_count(weights: [Size], threshold: Size) -> Int {
+  unit = common_unit(weights)
+  size = table_size(Size(weights.sum()), threshold, unit)
+  if size == 0 or needs_halves(weights, size) { return 0 }
+  planes.plane_bytes([in_units(weights, unit)], size)
+}
+
+// The same for `compare`. If it builds two tables, it drops the first before it starts the second.
+pub fn bytes_to_compare(before: [Size], after: [Size], threshold: Size) -> Int {
+  unit = common_unit(before + after)
+  size = table_size(Size(before.sum()), threshold, unit)
+  if size == 0 { return 0 }
+  if needs_halves(before, size) or needs_halves(after, size) {
+    return max(bytes_to_count(before, threshold), bytes_to_count(after, threshold))
+  }
+
+  planes.plane_bytes([in_units(before, unit), in_units(after, unit)], size)
+}
+
 // Each count is the number of coalitions that lose without that member and win with it.
 pub spec fn are_true(counts: [Nat], weights: [Size], threshold: Int) -> Bool {
   counts.size == weights.size and every member in 0..weights.size {

@@ -1,11 +1,13 @@
-// power [FILE] [--threshold VOTES] [--merge ...] [--defect ...] [--split ...]
+// power [FILE] [--threshold VOTES] [--memory MB] [--merge ...] [--defect ...] [--split ...]
 //
 // Exits with 1 for a mistake in the members or in a change, with 2 for a wrong option or input that
-// can't be read, and with 3 if output was lost.
+// can't be read, with 3 if output was lost, and with 4 if the table of counts needs more memory
+// than it may take.
 import cli
 import io
 import system
-import ./changes { Change }
+import ./changes { Change, Refusal }
+import ./memory { Budget, Megabytes, Shortfall }
 import ./report
 import ./roster { Problem, Roster }
 
@@ -13,11 +15,14 @@ import ./roster { Problem, Roster }
 // member, with its name and then its votes.
 data Options {
   file: cli.File?,
-  threshold: Size?,  // the votes that a coalition needs to win (default: more than half)
+  threshold: Size?,          // the votes that a coalition needs to win (default: more than half)
+  memory: Megabytes = 4096,  // the most that the table of counts may take, on all cores together
   changes: List<Change>,
 }
 
-Options is cli.Cli { file as "FILE", threshold as "-t --threshold VOTES" }
+Options is cli.Cli {
+  file as "FILE", threshold as "-t --threshold VOTES", memory as "--memory MB"
+}
 
 type Failure { exit_code: u8, message: Text }
 
@@ -46,8 +51,12 @@ fn read_roster(file: cli.File?) -> Roster {
 fn run(options: Options) {
   assembly = read_roster(options.file)
   threshold = options.threshold else (assembly.total / 2 + 1)
-  output = report.text(assembly, threshold, options.changes) catch refusal {
-    fail Failure { exit_code: 1, message: refusal.message() }
+  budget = Budget { megabytes: options.memory }
+  output = report.text(assembly, threshold, options.changes, budget) catch e {
+    match e {
+      Refusal(refusal) => fail Failure { exit_code: 1, message: refusal.message() }
+      Shortfall(shortfall) => fail Failure { exit_code: 4, message: shortfall.message() }
+    }
   }
 
   io.with_stdout(add => add(output)) catch e {

@@ -61,6 +61,11 @@ pub u32 is Residue {
 // The primes from 2^15 to 2^16 multiply to about 2^47,000, so longer numbers need larger ones.
 const most_narrow_bits = 45_000
 
+// Returns the bytes that a remainder takes, for the numbers up to 2^bits.
+pub fn remainder_bytes(bits: Size) -> Int {
+  if bits <= most_narrow_bits { 2 } else { 4 }
+}
+
 // Each number in `basis` leaves 1 by its own prime, and 0 by the rest.
 pub type Moduli { pub readonly primes: List<Int>, pub readonly product: Nat, basis: List<Nat> }
   claim is_basis(@basis, @primes, @product.value())
@@ -69,7 +74,7 @@ pub type Moduli { pub readonly primes: List<Int>, pub readonly product: Nat, bas
 pub fn Moduli.for_bits(bits: Size) -> Moduli {
   claim result.product.value() > Int(2).power(bits)
 
-  Moduli.below(if bits <= most_narrow_bits { 1 << 16 } else { 1 << 32 }, bits)
+  Moduli.below(1 << (8 * remainder_bytes(bits)), bits)
 }
 
 // Returns enough of the largest primes below a limit, which is even.

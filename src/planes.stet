@@ -34,16 +34,27 @@ pub fn decisive_counts(assemblies: [List<Weight>], threshold: Size) -> List<Coun
   claim result.size == assemblies.size
   claim every at, weights in assemblies { are_counts(result[at], weights, threshold) }
 
+  count_with(assemblies, threshold, Moduli.for_bits(most_bits(assemblies, threshold)))
+}
+
+// Returns the bytes that each core holds while it counts these assemblies.
+pub fn plane_bytes(assemblies: [List<Weight>], threshold: Size) -> Int {
+  threshold * moduli.remainder_bytes(most_bits(assemblies, threshold))
+}
+
+// Returns a power of two that no count in any assembly is above, as its exponent.
+fn most_bits(assemblies: [List<Weight>], threshold: Size) -> Size {
+  claim every weights in assemblies { are_below(weights, threshold, Int(2).power(result) + 1) }
+
   each_bits = assemblies.map(weights => bound.count_bits(weights, threshold))
   bits = each_bits.max() else panic("there's an assembly")
-  moduli = Moduli.for_bits(bits)
   prove every at, weights in assemblies {
-    are_below(weights, threshold, moduli.product.value())
+    are_below(weights, threshold, Int(2).power(bits) + 1)
   } by {
     power_grows_with_exponent(2, each_bits[at], bits)
   }
 
-  count_with(assemblies, threshold, moduli)
+  bits
 }
 
 // What it takes to reach an assembly from the one before, and the different weights that it has.

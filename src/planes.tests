@@ -11,3 +11,10 @@ test "narrow and wide remainders both give the recounts, through several changes
     }
   }
 }
+
+test "an entry takes 4 bytes if any assembly's counts may have over 45,000 bits, and else 2" {
+  (narrow, wide) = (List.filled(45_001, Weight(1)), List.filled(45_002, Weight(1)))
+  expect plane_bytes([narrow], 22_501) == 2 * 22_501
+  expect plane_bytes([narrow, wide], 22_501) == 4 * 22_501
+  expect plane_bytes([wide], 100) == 2 * 100
+}

@@ -5,6 +5,7 @@ import unicode
 import ./banzhaf
 import ./changes { Bloc, Change }
 import ./fraction { Fraction }
+import ./memory { Budget }
 import ./power { Power }
 import ./roster { Member, Roster }
 import ./shift { Shift }
@@ -13,8 +14,9 @@ import ./spread
 // Most of a row's time goes on reducing its fractions, which are short if the members are few.
 const rows_for_cores = 100
 
-// Returns the whole output, or fails if one of the changes can't be made.
-pub fn text(assembly: Roster, threshold: Size, wanted: [Change]) -> Text {
+// Returns the whole output, or fails if one of the changes can't be made, or else if the table of
+// counts doesn't fit the budget.
+pub fn text(assembly: Roster, threshold: Size, wanted: [Change], budget: Budget) -> Text {
   spec weights = assembly.members.map(member => member.weight)
 
   // Each table is laid out from the true counts of its own members, at this threshold.
@@ -47,15 +49,19 @@ pub fn text(assembly: Roster, threshold: Size, wanted: [Change]) -> Text {
     power_table called and (wanted.is_empty() or change_table called)
   }
 
-  claim if fails { changes.apply_all failed _ }
+  claim if fails { changes.apply_all failed _ or Budget.fail_if_short failed _ }
 
+  before = assembly.weights()
   if wanted.is_empty() {
-    counts = banzhaf.decisive_counts(assembly.weights(), threshold)
+    budget.fail_if_short(banzhaf.bytes_to_count(before, threshold))
+    counts = banzhaf.decisive_counts(before, threshold)
     return power_now(assembly, threshold, counts)
   }
 
   blocs = changes.apply_all(assembly.members, wanted)
-  counts = banzhaf.compare(assembly.weights(), blocs.map(bloc => bloc.weight), threshold)
+  after = blocs.map(bloc => bloc.weight)
+  budget.fail_if_short(banzhaf.bytes_to_compare(before, after, threshold))
+  counts = banzhaf.compare(before, after, threshold)
   power_now(assembly, threshold, counts.before)
     + "\nAfter the change:\n\n"
     + change_table(blocs, Shift.of(blocs, counts))

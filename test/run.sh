@@ -30,7 +30,12 @@ printf 'Red 30000000000000001\nBlue 30000000000000000\n' > few
 expect_exit 0 "$PROGRAM" few
 expect_text out '^Blue .* powerless'
 
-# Many such members need a table that no machine has room for.
+# Many such members need a table that no limit allows.
 for member in $(seq 100 199); do echo "Member $member 100000000000$member"; done > huge
-expect_exit 102 "$PROGRAM" huge
+expect_exit 4 "$PROGRAM" huge
+expect_text err 'needs at least --memory 9536743165\.'
+
+# The highest limit allows a table that no machine has room for.
+for member in $(seq 100 199); do echo "Member $member 10000000000$member"; done > huge
+expect_exit 102 "$PROGRAM" huge --memory 1073741824
 expect_text err 'ran out of memory'
