@@ -5,11 +5,12 @@ import big { Nat }
 import ./counts { Weight }
 import ./definition { count_for_weight, decisive_count, lighter_than }
 import ./halves
+import ./memory { Budget }
 import ./moduli
 import ./planes { CountsByWeight }
 
 // Returns each member's count, in the order of `weights`.
-pub fn decisive_counts(weights: [Size], threshold: Size) -> List<Nat> {
+pub fn decisive_counts(weights: [Size], threshold: Size, budget: Budget) -> List<Nat> {
   claim are_true(result, weights, threshold)
   claim follows_weight(weights, result) by { true_counts_follow_weight(result, weights, threshold) }
 
@@ -20,7 +21,7 @@ pub fn decisive_counts(weights: [Size], threshold: Size) -> List<Nat> {
   found = if needs_halves(weights, size) {
     count_by_halves(weights, unit, size)
   } else {
-    planes.decisive_counts([in_units(weights, unit)], size)[0]
+    planes.decisive_counts([in_units(weights, unit)], size, budget)[0]
   }
 
   counts = read_counts(found, weights, unit)
@@ -32,7 +33,7 @@ pub data Comparison { before: List<Nat>, after: List<Nat> }
 
 // Returns the counts for two ways of holding the same votes. The table is built once, and then
 // only the members that differ are divided out of it or multiplied in.
-pub fn compare(before: [Size], after: [Size], threshold: Size) -> Comparison {
+pub fn compare(before: [Size], after: [Size], threshold: Size, budget: Budget) -> Comparison {
   require before.sum() == after.sum()
 
   claim are_true(result.before, before, threshold), are_true(result.after, after, threshold)
@@ -49,12 +50,12 @@ pub fn compare(before: [Size], after: [Size], threshold: Size) -> Comparison {
   // With no table to share, each is counted in its own unit, and in the way that suits it.
   if needs_halves(before, size) or needs_halves(after, size) {
     return Comparison {
-      before: decisive_counts(before, threshold),
-      after: decisive_counts(after, threshold),
+      before: decisive_counts(before, threshold, budget),
+      after: decisive_counts(after, threshold, budget),
     }
   }
 
-  found = planes.decisive_counts([in_units(before, unit), in_units(after, unit)], size)
+  found = planes.decisive_counts([in_units(before, unit), in_units(after, unit)], size, budget)
   counts = Comparison {
     before: read_counts(found[0], before, unit),
     after: read_counts(found[1], after, unit),

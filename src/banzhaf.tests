@@ -6,8 +6,10 @@ type Few = List<SmallWeight> where it.size <= 7
 type SmallThreshold = Int where 0 <= it <= 50
 type Scale = Int where 1 <= it <= 4
 
+const ample = Budget { megabytes: 4096, cores: 4 }
+
 fn counted(weights: [Int], threshold: Size) -> Text {
-  "{decisive_counts(weights.map(weight => Size(weight)), threshold)}"
+  "{decisive_counts(weights.map(weight => Size(weight)), threshold, ample)}"
 }
 
 // The Council of the EEC in 1958, where Luxembourg's vote never mattered.
@@ -41,7 +43,7 @@ fn counts_of_few(few: Few, threshold: SmallThreshold) -> List<Nat> {
       == definition.decisive_count(few.map(weight => Size(weight)), threshold, member)
   }
 
-  decisive_counts(few.map(weight => Size(weight)), threshold)
+  decisive_counts(few.map(weight => Size(weight)), threshold, ample)
 }
 
 test "counts match the definition" (few: Few, threshold: SmallThreshold) {
@@ -51,7 +53,7 @@ test "counts match the definition" (few: Few, threshold: SmallThreshold) {
 test "long counts match a recount, below a majority and above it" {
   weights = List.filled_by(120, at => at * at % 7)
   threshold = each(60, 121, 200)
-  found = decisive_counts(weights.map(weight => Size(weight)), threshold)
+  found = decisive_counts(weights.map(weight => Size(weight)), threshold, ample)
   for member in 0..4 {
     expect found[member] == plain.recount(weights, threshold, member)
   }
@@ -78,7 +80,8 @@ test "counts after votes move match trying every coalition" (
     after[Int(to) % after.size] += votes
   }
 
-  found = compare(before.map(weight => Size(weight)), after.map(weight => Size(weight)), threshold)
+  found =
+    compare(before.map(weight => Size(weight)), after.map(weight => Size(weight)), threshold, ample)
   expect "{found.before}" == "{plain.enumerate(before, threshold)}"
   expect "{found.after}" == "{plain.enumerate(after, threshold)}"
 }
@@ -87,8 +90,8 @@ test "long counts after votes move match a fresh count, whether they shrink or g
   many = List.filled_by(150, at => Size(2 + at % 3 * 2))
   fewer = many[60..] + [Size(many[..60].sum() - 1), 1]
   threshold = each(150, 301, 420)
-  expect compare(many, fewer, threshold).after == decisive_counts(fewer, threshold)
-  expect compare(fewer, many, threshold).after == decisive_counts(many, threshold)
+  expect compare(many, fewer, threshold, ample).after == decisive_counts(fewer, threshold, ample)
+  expect compare(fewer, many, threshold, ample).after == decisive_counts(many, threshold, ample)
 }
 
 // A table for these took gigabytes.
@@ -98,8 +101,17 @@ test "a few huge weights match trying every coalition" (few: Few, tenths: SmallW
   before = few.map(weight => weight * weight * 1_000_000_007 + weight % 3) + [5]
   after = before[1..] + [before[0] - before[0] / 3, before[0] / 3]
   threshold = before.sum() * tenths / 10
-  found = compare(before.map(weight => Size(weight)), after.map(weight => Size(weight)), threshold)
+  found =
+    compare(before.map(weight => Size(weight)), after.map(weight => Size(weight)), threshold, ample)
   expect counted(before, threshold) == "{plain.enumerate(before, threshold)}"
   expect "{found.before}" == "{plain.enumerate(before, threshold)}"
   expect "{found.after}" == "{plain.enumerate(after, threshold)}"
+}
+
+// Each of these 5 planes takes 600,000 bytes, and the limits have room for 1, 3 and all of them.
+test "counts are the same however many planes fit at once" {
+  before = List.filled_by(70, at => Size(9000 + at))
+  after = before[2..] + [before[0] + before[1]]
+  budget = Budget { megabytes: each(1, 2, 3), cores: each(2, 4) }
+  expect compare(before, after, 300_000, budget) == compare(before, after, 300_000, ample)
 }

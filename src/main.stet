@@ -4,6 +4,7 @@
 // can't be read, with 3 if output was lost, and with 4 if the table of counts needs more memory
 // than it may take.
 import cli
+import cores
 import io
 import system
 import ./changes { Change, Refusal }
@@ -51,7 +52,7 @@ fn read_roster(file: cli.File?) -> Roster {
 fn run(options: Options) {
   assembly = read_roster(options.file)
   threshold = options.threshold else (assembly.total / 2 + 1)
-  budget = Budget { megabytes: options.memory }
+  budget = Budget { megabytes: options.memory, cores: cores.count() }
   output = report.text(assembly, threshold, options.changes, budget) catch e {
     match e {
       Refusal(refusal) => fail Failure { exit_code: 1, message: refusal.message() }

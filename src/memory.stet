@@ -4,7 +4,8 @@ const bytes_per_megabyte = 1 << 20
 
 pub type Megabytes = Int where 1 <= it <= 1 << 30
 
-pub data Budget { megabytes: Megabytes }
+// What a run may use.
+pub data Budget { megabytes: Megabytes, cores: Size where it > 0 }
 
 // `megabytes` is the least limit that would do, which may be more than can be asked for.
 pub data Shortfall { megabytes: Int }
@@ -18,4 +19,14 @@ pub fn Shortfall.message(self) -> Text {
 pub fn Budget.fail_if_short(self, plane_bytes: Int) {
   needed = plane_bytes.ceil_div(bytes_per_megabyte)
   if needed > @megabytes { fail Shortfall { megabytes: needed } }
+}
+
+// Returns how many of a table's planes may be held at once. If that isn't all of them, it's no more
+// than there are cores, since each share of the planes then needs a core to itself to finish in
+// time.
+pub fn Budget.planes_at_once(self, planes: Size, plane_bytes: Int) -> Size {
+  require plane_bytes > 0
+
+  fitting = @megabytes * bytes_per_megabyte / plane_bytes
+  if fitting >= planes { planes } else { min(fitting, @cores) }
 }

@@ -5,6 +5,7 @@ import big { Nat }
 import ./bound
 import ./counts { Members, Plane, Weight }
 import ./definition { count_for_weight, decisive_count }
+import ./memory { Budget }
 import ./moduli { Moduli, Number, Residue }
 import ./spread
 
@@ -25,7 +26,11 @@ pub spec fn are_counts(found: CountsByWeight, weights: [Size], threshold: Size) 
 
 // Returns the counts for each assembly, at one threshold. The table is built for the first, and
 // then only the members that differ are divided out of it or multiplied in.
-pub fn decisive_counts(assemblies: [List<Weight>], threshold: Size) -> List<CountsByWeight> {
+pub fn decisive_counts(
+  assemblies: [List<Weight>],
+  threshold: Size,
+  budget: Budget,
+) -> List<CountsByWeight> {
   require assemblies.size > 0, threshold > 0
 
   // A table that could take a gigabyte is never built for members who are few enough to pair up.
@@ -34,7 +39,7 @@ pub fn decisive_counts(assemblies: [List<Weight>], threshold: Size) -> List<Coun
   claim result.size == assemblies.size
   claim every at, weights in assemblies { are_counts(result[at], weights, threshold) }
 
-  count_with(assemblies, threshold, Moduli.for_bits(most_bits(assemblies, threshold)))
+  count_with(assemblies, threshold, Moduli.for_bits(most_bits(assemblies, threshold)), budget)
 }
 
 // Returns the bytes that each core holds while it counts these assemblies.
@@ -84,7 +89,12 @@ spec fn are_linked(stages: [Stage]) -> Bool {
   }
 }
 
-fn count_with(assemblies: [List<Weight>], threshold: Size, moduli: Moduli) -> List<CountsByWeight> {
+fn count_with(
+  assemblies: [List<Weight>],
+  threshold: Size,
+  moduli: Moduli,
+  budget: Budget,
+) -> List<CountsByWeight> {
   proved require every weights in assemblies {
     are_below(weights, threshold, moduli.product.value())
   }
@@ -98,7 +108,8 @@ fn count_with(assemblies: [List<Weight>], threshold: Size, moduli: Moduli) -> Li
 
   is_large = threshold >= entries_for_cores / max(assemblies[0].size, 1) / moduli.primes.size
   are_narrow = moduli.are_narrow()
-  by_prime = spread.filled_by(moduli.primes.size, is_large, at => {
+  at_once = budget.planes_at_once(moduli.primes.size, threshold * if are_narrow { 2 } else { 4 })
+  by_prime = spread.filled_in_shares(moduli.primes.size, if is_large { at_once } else { 1 }, at => {
     prime = moduli.primes[at]
 
     // A chain's shuffle is quick only for 16-bit entries.

@@ -4,7 +4,8 @@ test "narrow and wide remainders both give the recounts, through several changes
   first = List.filled_by(70, at => 1 + at * at % 7)
   assemblies = [first, first[3..] + [40, 9], first[..50] + [200]]
   as_weights = assemblies.map(weights => weights.map(weight => Weight(weight)))
-  found = count_with(as_weights, 100, Moduli.below(each(1 << 16, 1 << 32), 70))
+  budget = Budget { megabytes: 1, cores: 4 }
+  found = count_with(as_weights, 100, Moduli.below(each(1 << 16, 1 << 32), 70), budget)
   for at, weights in assemblies {
     for member in [0, 1, weights.size - 1] {
       expect found[at].get(weights[member]) == plain.recount(weights, 100, member)

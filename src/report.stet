@@ -54,14 +54,14 @@ pub fn text(assembly: Roster, threshold: Size, wanted: [Change], budget: Budget)
   before = assembly.weights()
   if wanted.is_empty() {
     budget.fail_if_short(banzhaf.bytes_to_count(before, threshold))
-    counts = banzhaf.decisive_counts(before, threshold)
+    counts = banzhaf.decisive_counts(before, threshold, budget)
     return power_now(assembly, threshold, counts)
   }
 
   blocs = changes.apply_all(assembly.members, wanted)
   after = blocs.map(bloc => bloc.weight)
   budget.fail_if_short(banzhaf.bytes_to_compare(before, after, threshold))
-  counts = banzhaf.compare(before, after, threshold)
+  counts = banzhaf.compare(before, after, threshold, budget)
   power_now(assembly, threshold, counts.before)
     + "\nAfter the change:\n\n"
     + change_table(blocs, Shift.of(blocs, counts))
