@@ -11,8 +11,12 @@ import ./planes { CountsByWeight }
 
 // Returns each member's count, in the order of `weights`.
 pub fn decisive_counts(weights: [Size], threshold: Size, budget: Budget) -> List<Nat> {
+  proved require bytes_to_count(weights, threshold) returns _
+  proved require budget.has_room_for(bytes_to_count(weights, threshold))
+
   claim are_true(result, weights, threshold)
   claim follows_weight(weights, result) by { true_counts_follow_weight(result, weights, threshold) }
+  claim is_needed(bytes_to_count(weights, threshold))
 
   unit = common_unit(weights)
   size = table_size(Size(weights.sum()), threshold, unit)
@@ -35,11 +39,15 @@ pub data Comparison { before: List<Nat>, after: List<Nat> }
 // only the members that differ are divided out of it or multiplied in.
 pub fn compare(before: [Size], after: [Size], threshold: Size, budget: Budget) -> Comparison {
   require before.sum() == after.sum()
+  proved require bytes_to_compare(before, after, threshold) returns _
+  proved require budget.has_room_for(bytes_to_compare(before, after, threshold))
 
   claim are_true(result.before, before, threshold), are_true(result.after, after, threshold)
   claim follows_weight(before, result.before), follows_weight(after, result.after) by {
     true_counts_follow_weight(result.before, before, threshold)
   }
+
+  claim is_needed(bytes_to_compare(before, after, threshold))
 
   unit = common_unit(before + after)
   size = table_size(Size(before.sum()), threshold, unit)
@@ -87,6 +95,13 @@ pub fn bytes_to_compare(before: [Size], after: [Size], threshold: Size) -> Int {
   }
 
   planes.plane_bytes([in_units(before, unit), in_units(after, unit)], size)
+}
+
+// No more memory was asked for than a table that was built takes.
+spec fn is_needed(bytes: Int) -> Bool {
+  bytes == 0 or any planes.decisive_counts(assemblies, size, _) returned _ {
+    planes.plane_bytes(assemblies, size) == bytes
+  }
 }
 
 // Each count is the number of coalitions that lose without that member and win with it.

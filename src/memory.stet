@@ -7,6 +7,8 @@ pub type Megabytes = Int where 1 <= it <= 1 << 30
 // What a run may use.
 pub data Budget { megabytes: Megabytes, cores: Size where it > 0 }
 
+pub spec fn Budget.has_room_for(self, bytes: Int) -> Bool { bytes <= @megabytes * (1 << 20) }
+
 // `megabytes` is the least limit that would do, which may be more than can be asked for.
 pub data Shortfall { megabytes: Int }
 
@@ -17,15 +19,24 @@ pub fn Shortfall.message(self) -> Text {
 
 // Fails if there's no room for even one core to hold a plane of the table.
 pub fn Budget.fail_if_short(self, plane_bytes: Int) {
+  claim succeeds == @has_room_for(plane_bytes)
+  claim if fails Shortfall(least) {
+    (least.megabytes - 1) * (1 << 20) < plane_bytes <= least.megabytes * (1 << 20)
+  }
+
   needed = plane_bytes.ceil_div(bytes_per_megabyte)
   if needed > @megabytes { fail Shortfall { megabytes: needed } }
 }
 
 // Returns how many of a table's planes may be held at once. If that isn't all of them, it's no more
-// than there are cores, since each share of the planes then needs a core to itself to finish in
-// time.
+// than the cores, since 5 long shares of the work would take 4 cores two rounds.
 pub fn Budget.planes_at_once(self, planes: Size, plane_bytes: Int) -> Size {
   require plane_bytes > 0
+
+  claim @has_room_for(result * plane_bytes)
+
+  // No core is left idle if there's a plane for it, and room for that.
+  claim result >= min(planes, @cores) or not @has_room_for((result + 1) * plane_bytes)
 
   fitting = @megabytes * bytes_per_megabyte / plane_bytes
   if fitting >= planes { planes } else { min(fitting, @cores) }

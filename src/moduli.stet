@@ -73,6 +73,7 @@ pub type Moduli { pub readonly primes: List<Int>, pub readonly product: Nat, bas
 // Returns enough primes for the numbers up to 2^bits, and including it.
 pub fn Moduli.for_bits(bits: Size) -> Moduli {
   claim result.product.value() > Int(2).power(bits)
+  claim result.are_narrow() or remainder_bytes(bits) == 4
 
   Moduli.below(1 << (8 * remainder_bytes(bits)), bits)
 }
@@ -80,12 +81,14 @@ pub fn Moduli.for_bits(bits: Size) -> Moduli {
 // Returns enough of the largest primes below a limit, which is even.
 pub fn Moduli.below(limit: Size, bits: Size) -> Moduli {
   claim result.product.value() > Int(2).power(bits)
+  claim every prime in result.primes { prime < limit }
 
   largest = nat(1).shl(bits)
   proof powers_agree(bits)
   var primes = List<Int>(), product = Nat.from_u64(1), candidate = limit - 1
   while product.compare(largest) <= 0 {
     invariant every prime in primes { prime > 1 and is_congruent(product.value(), 0, prime) }
+    invariant candidate < limit, every prime in primes { prime < limit }
 
     if candidate < 3 { panic("there are enough primes") }
     if is_odd_prime(candidate) {

@@ -35,6 +35,8 @@ pub fn decisive_counts(
 
   // A table that could take a gigabyte is never built for members who are few enough to pair up.
   proved require threshold <= 1 << 26 or every weights in assemblies { weights.size > 62 }
+  proved require plane_bytes(assemblies, threshold) returns _
+  proved require budget.has_room_for(plane_bytes(assemblies, threshold))
 
   claim result.size == assemblies.size
   claim every at, weights in assemblies { are_counts(result[at], weights, threshold) }
@@ -99,17 +101,44 @@ fn count_with(
     are_below(weights, threshold, moduli.product.value())
   }
 
+  proved require budget.has_room_for(threshold * entry_bytes(moduli))
+
   claim result.size == assemblies.size
   claim every at, weights in assemblies { are_counts(result[at], weights, threshold) }
+
+  // The planes that are held at once are inside the limit.
+  claim before remainders_by_prime(_, size, used, at_once) {
+    budget.has_room_for(at_once * size * entry_bytes(used))
+  }
 
   stages = List.filled_by(assemblies.size, at => {
     Stage.between(if at == 0 { [] } else { assemblies[at - 1] }, assemblies[at])
   })
 
   is_large = threshold >= entries_for_cores / max(assemblies[0].size, 1) / moduli.primes.size
+  at_once = budget.planes_at_once(moduli.primes.size, threshold * entry_bytes(moduli))
+  by_prime = remainders_by_prime(stages, threshold, moduli, if is_large { at_once } else { 1 })
+  List.filled_by(stages.size, at => restore_stage(stages, at, threshold, moduli, by_prime))
+}
+
+fn entry_bytes(moduli: Moduli) -> Int {
+  if moduli.are_narrow() { 2 } else { 4 }
+}
+
+// Returns what each prime's plane gives, and holds at most `at_once` of them at a time.
+fn remainders_by_prime(
+  stages: [Stage],
+  threshold: Size,
+  moduli: Moduli,
+  at_once: Size,
+) -> List<List<List<Int>>> {
+  proved require are_linked(stages)
+
+  claim result.size == moduli.primes.size
+  claim every at, prime in moduli.primes { are_left(result[at], stages, threshold, prime) }
+
   are_narrow = moduli.are_narrow()
-  at_once = budget.planes_at_once(moduli.primes.size, threshold * if are_narrow { 2 } else { 4 })
-  by_prime = spread.filled_in_shares(moduli.primes.size, if is_large { at_once } else { 1 }, at => {
+  spread.filled_in_shares(moduli.primes.size, at_once, at => {
     prime = moduli.primes[at]
 
     // A chain's shuffle is quick only for 16-bit entries.
@@ -119,9 +148,6 @@ fn count_with(
       remainders(stages, threshold, u32(prime), is_chained: false)
     }
   })
-
-  prove every at, prime in moduli.primes { are_left(by_prime[at], stages, threshold, prime) }
-  List.filled_by(stages.size, at => restore_stage(stages, at, threshold, moduli, by_prime))
 }
 
 fn restore_stage(

@@ -6,6 +6,7 @@ import ./banzhaf
 import ./changes { Bloc, Change }
 import ./fraction { Fraction }
 import ./memory { Budget }
+import ./planes
 import ./power { Power }
 import ./roster { Member, Roster }
 import ./shift { Shift }
@@ -50,6 +51,26 @@ pub fn text(assembly: Roster, threshold: Size, wanted: [Change], budget: Budget)
   }
 
   claim if fails { changes.apply_all failed _ or Budget.fail_if_short failed _ }
+
+  // A run is refused before it builds any table, and a table is held to the budget that was given.
+  claim if fails { planes.decisive_counts never called }
+  claim before planes.decisive_counts(_, _, given) { given == budget }
+
+  // Room is asked for just the table that would be built.
+  claim before Budget.fail_if_short(given, bytes) {
+    given == budget
+      and if wanted.is_empty() {
+        banzhaf.bytes_to_count(weights, threshold) returned bytes
+      } else {
+        any changes.apply_all(_, _) returned blocs {
+          banzhaf.bytes_to_compare(
+            weights,
+            blocs.map(bloc => bloc.weight),
+            threshold,
+          ) returned bytes
+        }
+      }
+  }
 
   before = assembly.weights()
   if wanted.is_empty() {
