@@ -49,5 +49,5 @@
   shown as `<0.0001`.
 - `--memory` decides how many cores work on the table, and never how the members are counted. So a
   few members whose table doesn't fit are refused, and not paired.
-- A run is refused, with exit code 4, before it builds any table, and only if it has no mistake in
-  its members or changes. The least `--memory` that it gives is enough both before and after them.
+- A mistake in the members or in a change is reported before a lack of memory. The least `--memory`
+  that a refusal gives is enough both before and after the changes.

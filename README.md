@@ -41,13 +41,29 @@ white space, such as a zero-width space, still tell names apart.
 | Option | Meaning |
 |-|-|
 | `-t`, `--threshold VOTES` | The votes that a coalition needs. The default is more than half. |
+| `--memory MB` | The most that the table of counts may take at once, from 1 to 2^30. The default is 4096. |
 | `--merge FIRST SECOND` | Two members vote as one. |
 | `--defect FROM VOTES TO` | Some of a member's votes go to another member. |
 | `--split FROM VOTES NEW` | Some of a member's votes form a new member. |
 
 Changes can be repeated and mixed, and are made in order. The exit code is 1 for a mistake in the
-members or in a change, 2 for a wrong option or unreadable input, 3 if output was lost, 102 if
-memory was refused, and 141 if the output's reader went away, as with `| head`.
+members or in a change, 2 for a wrong option or unreadable input, 3 if output was lost, 4 if the
+table doesn't fit in `--memory`, 102 if the system refused memory, and 141 if the output's reader
+went away, as with `| head`.
+
+## The limit on memory
+`--memory` covers all cores together, before and after any changes, and an MB is 2^20 bytes. A run
+that would pass it uses as many cores as fit, and prints the same. `STET_CORES` can lower that
+number further. If the table doesn't fit even on one core, the run is refused before it's built:
+
+    power: the table of counts needs at least --memory 7630. Rounding the votes, to thousands say, needs less but gives only approximate shares
+
+That figure may be above the most that the option takes. The program itself never rounds votes.
+
+The limit is on the table alone, so a run that builds none is never refused. The members, their long
+counts and the output take memory besides, which is hundreds of MB or more for tens of thousands of
+members. So does a table that's been dropped, of which the allocator may keep about 30 MB for reuse.
+If the limit is more than the machine has free, the system may still kill the run.
 
 ## How it counts
 It builds one table of how many coalitions weigh each total or less, and divides each member back
@@ -58,19 +74,21 @@ The table has an entry for each vote up to the threshold, or up to the votes tha
 are fewer, after dividing by any factor that all the weights share. Its long counts are held as
 remainders by enough primes to restore them exactly, about one for every 16 members. Each core works
 on one prime's plane at a time, so memory is 2 bytes an entry for each core, or 4 if the counts may
-have over 45,000 bits. Set `STET_CORES` to use fewer cores, and so less memory.
+have over 45,000 bits.
 
 If at most 62 members have votes, and the table would have over 2^26 entries, it pairs up the
 coalitions of each half of them instead (src/halves.stet). Fewer than 48 are paired for some smaller
 tables too, where that's quicker. More than 62 always need the table, so billions of votes take
-gigabytes on each core, and the system may kill a run that it has no room for. On 4 cores with
-AVX-512, for weights that are drawn log-normally, apart from the 10,000 equal ones:
+gigabytes on each core. On 4 cores with AVX-512, for weights that are drawn log-normally, apart from
+the 10,000 equal ones:
 
 | Members | Votes | Time | Memory |
 |-:|-:|-:|-:|
 | 500 | 250,000 | 0.01 s | 5 MB |
 | 500 | 2.5 million | 0.04 s | 13 MB |
 | 800, with three changes | 12 million | 0.4 s | 53 MB |
+| 100 | 1 billion | 3.6 s | 3.7 GB |
+| 100, with `--memory 2000` | 1 billion | 5.9 s | 1.9 GB |
 | 10,000 | 10,000 | 0.25 s | 105 MB |
 | 27 | 450 million | 0.001 s | 3 MB |
 | 51 | 330 million | 0.04 s | 12 MB |
@@ -98,6 +116,11 @@ AVX-512, for weights that are drawn log-normally, apart from the 10,000 equal on
   exactly its share after less that.
 - The first table is laid out from those counts, and so is a second whenever there are changes.
 - No table of counts with over 2^26 entries is built for 62 or fewer members that have votes.
+- All of that holds under any `--memory`. The number of planes that may be worked on at once, times
+  the bytes of a plane's entries, is inside the limit. What a run really holds is only tested.
+
+It's also proved that a run is refused for memory only if a plane that it would build is over the
+limit, and before it builds any.
 
 **Where the proofs stop.** They start from the members and the threshold once those have been read,
 and end at the counts and fractions that the rows are laid out from. They don't say that a run
@@ -117,6 +140,8 @@ integers. Which names are the same is only tested.
 - Turning numbers into rows of text: the digits, the signs, which column each goes in, the
   percentage of the votes, and that a fraction is in lowest terms. Every cell is compared with a
   model for small assemblies.
+- That a run holds no more of the table than its limit. test/memory.py measures the built program,
+  with 25 MB allowed for all else. That it uses as many cores as fit was only measured by hand.
 - That runs finish. The largest that are tried have 62 members with 2^56 votes, 800 members with 12
   million, and 45,023 members, which need the 32-bit primes.
 
