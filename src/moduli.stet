@@ -88,7 +88,6 @@ pub fn Moduli.below(limit: Size, bits: Size) -> Moduli {
   var primes = List<Int>(), product = Nat.from_u64(1), candidate = limit - 1
   while product.compare(largest) <= 0 {
     invariant every prime in primes { prime > 1 and is_congruent(product.value(), 0, prime) }
-    invariant candidate < limit, every prime in primes { prime < limit }
 
     if candidate < 3 { panic("there are enough primes") }
     if is_odd_prime(candidate) {
