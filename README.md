@@ -120,7 +120,7 @@ the 10,000 equal ones:
   the bytes of a plane's entries, is inside the limit. What a run really holds is only tested.
 
 It's also proved that a run is refused for memory only if a plane that it would build is over the
-limit, and before it builds any.
+limit, and before it builds any. That a plane's size is never overstated is only tested.
 
 **Where the proofs stop.** They start from the members and the threshold once those have been read,
 and end at the counts and fractions that the rows are laid out from. They don't say that a run
