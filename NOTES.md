@@ -1,6 +1,7 @@
 # Notes
 
 ## Open questions about the spec
+There are none. The owner has accepted these answers:
 - **Which index is "power"?** The spec counts the coalitions that a member can tip, and its shares
   total one, so this is the normalized Banzhaf index.
 - **Does a coalition win at the threshold, or only above it?** At it.

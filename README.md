@@ -18,6 +18,8 @@ Two members can't share a name. Names are compared without regard to case, in th
 changes, and any run of white space counts as one ordinary space. Invisible characters that aren't
 white space, such as a zero-width space, still tell names apart.
 
+For example:
+
     $ ./power examples/eec-1958.txt --threshold 12 --merge Belgium Netherlands
     6 members with 17 votes. A coalition wins with 12 votes.
 
