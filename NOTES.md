@@ -1,7 +1,11 @@
 # Notes
 
 ## Open questions about the spec
-There are none. The owner has accepted these answers:
+- **If nobody is decisive either before or after the changes, does `Nobody can be decisive` follow
+  the second table too?** No. The ticket asks for it "where somebody was", and a run without the
+  options for members has to print what it did, which is that line after the first table alone.
+
+The owner has accepted these answers:
 - **Which index is "power"?** The spec counts the coalitions that a member can tip, and its shares
   total one, so this is the normalized Banzhaf index.
 - **Does a coalition win at the threshold, or only above it?** At it.
@@ -17,17 +21,20 @@ There are none. The owner has accepted these answers:
   latest entry of the quotient, so there's nothing to multiply back.
 
 ## Rules that must always hold
-1. A member's count is exactly the number of coalitions that lose without it and win with it.
-2. Members with equal weights get equal power, and a heavier member never gets less.
+1. A member's count is exactly the number of coalitions that lose without it and win with it, under
+   any rule for winning: by votes alone, or with `--min-members`, `--min-blockers` or both.
+2. Under any rule, members with equal weights get equal power, and a heavier one never gets less.
 3. A member is called powerless only when its count is exactly zero, and a share that isn't zero
    is never printed as zero.
 4. The unrounded shares total exactly one whenever any member can be decisive.
 5. A defection or a merger neither makes nor loses a vote.
-6. The power shown after a defection or a merger is what a fresh count of the new members gives.
+6. The power shown after a defection or a merger is what a fresh run on the new members gives, with
+   the same options for winning.
 7. Adding a note to a line never changes who the members are or what votes they have.
 8. No two members have names that differ only in case or in the white space between their words.
 9. Under any limit on memory, a run either prints exactly what it would with no limit, with its
    table inside the limit, or is refused.
+10. A share of the votes or of the members becomes exactly the least whole number that meets it.
 
 ## Other rules that a user would notice
 - A line's last word before any note is its votes, in plain digits, after an ordinary space or a
@@ -39,8 +46,12 @@ There are none. The owner has accepted these answers:
 - The votes may total at most 2^56, and the threshold may be at most that.
 - Input with no members is refused.
 - A member may have no votes, and one that loses all its votes stays in the list. It can be in or
-  out of any coalition, so it doubles the others' counts, and leaves their shares as they are.
-- A change never moves the threshold.
+  out of any coalition, so by votes alone it doubles the others' counts, and leaves their shares as
+  they are. For `--min-members` and `--min-blockers` it's a member like any other.
+- A change never moves the threshold, or a number of members that was given as a whole number. A
+  share of the members is worked out again after the last change.
+- A share is written in plain digits, with no sign or spaces, and with digits on both sides of any
+  decimal point. `0%` is 0, which every coalition meets, and `0%+` is 1. Only a share can end in `+`.
 - A merged member takes the first one's place in the list, and later changes can call it by the
   name of any of its parts, or as it's printed: `A + B`. A merger is refused if that name is taken.
   Its share "before" is the sum of its parts'.
