@@ -9,6 +9,7 @@ import io
 import system
 import ./changes { Change, Refusal }
 import ./memory { Budget, Megabytes, Shortfall }
+import ./quota { Quota }
 import ./report
 import ./roster { Problem, Roster }
 
@@ -16,7 +17,7 @@ import ./roster { Problem, Roster }
 // member, with its name and then its votes.
 data Options {
   file: cli.File?,
-  threshold: Size?,          // the votes that a coalition needs to win (default: more than half)
+  threshold: Quota?,  // the votes needed to win, as in 51, 65% or 2/3+ (default: more than half)
   memory: Megabytes = 4096,  // the most that the table of counts may take, on all cores together
   changes: List<Change>,
 }
@@ -51,7 +52,7 @@ fn read_roster(file: cli.File?) -> Roster {
 
 fn run(options: Options) {
   assembly = read_roster(options.file)
-  threshold = options.threshold else (assembly.total / 2 + 1)
+  threshold = (options.threshold else quota.majority).least_of(assembly.total)
   budget = Budget { megabytes: options.memory, cores: cores.count() }
   output = report.text(assembly, threshold, options.changes, budget) catch e {
     match e {

@@ -320,6 +320,39 @@ test "a limit has to be a whole number from 1 to 2^30" with scenarios {
   })
 }
 
+test "the threshold may be a share of the votes" with scenarios {
+  with_tool(() => {
+    input = "Red 45\nBlue 44\nGreen 10\nGrey 1\n"
+    expect run_command("-t 55% --defect Red 1 Grey", input: input) == printed("""
+      4 members with 100 votes. A coalition wins with 55 votes.
+
+      Member  Votes  % of votes  % of power  Decisive in  Exact share
+      Red        45     45.0000     41.6667  5            5/12
+      Blue       44     44.0000     25.0000  3            1/4
+      Green      10     10.0000     25.0000  3            1/4
+      Grey        1      1.0000      8.3333  1            1/12
+
+      After the change:
+
+      Member  Votes  % before  % after   Change  Decisive in  Exact share  Exact change
+      Red        44   41.6667  33.3333  -8.3333  4            1/3          -1/12
+      Blue       44   25.0000  33.3333  +8.3333  4            1/3          1/12
+      Green      10   25.0000  16.6667  -8.3333  2            1/6          -1/12
+      Grey        2    8.3333  16.6667  +8.3333  2            1/6          1/12
+      """)
+  })
+}
+
+test "more than the whole is a wrong option" with scenarios {
+  with_tool(() => {
+    expect run_command("-t 100%+", input: "Red 2\nBlue 1\n") == refused(
+      2,
+      "--threshold must be a whole number from 0 to 2^56, or a share of at most the whole, such as "
+        + "66.7%, 2/3 or 1/2+ (see --help)",
+    )
+  })
+}
+
 // The rest is a model of every cell that's printed, which is written from README.md and NOTES.md.
 type Name = a | b | c | d | e
 type Votes = Int where 0 <= it <= 9
