@@ -35,20 +35,48 @@ pub fn recount(weights: [Int], threshold: Size, member: Int) -> Nat {
 
 // Tries every coalition, and asks whether it loses without the member and wins with it.
 pub fn enumerate(weights: [Int], threshold: Int) -> List<Int> {
+  enumerate_by(weights, (votes, _) => votes >= threshold)
+}
+
+// The same for any rule. `wins` is given a coalition's votes, and then its number of members.
+pub fn enumerate_by(weights: [Int], wins: fn(Int, Int) -> Bool) -> List<Int> {
   var counts = List.filled(weights.size, 0)
   for coalition in 0..(1 << weights.size) {
-    var votes = 0
+    var votes = 0, size = 0
     for member, weight in weights {
-      if (coalition >> member) % 2 == 1 { votes += weight }
+      if (coalition >> member) % 2 == 1 { (votes, size) = (votes + weight, size + 1) }
     }
 
     for member, weight in weights {
       is_outside = (coalition >> member) % 2 == 0
-      if is_outside and votes < threshold and votes + weight >= threshold { counts[member] += 1 }
+      if is_outside and not wins(votes, size) and wins(votes + weight, size + 1) {
+        counts[member] += 1
+      }
     }
   }
 
   counts
+}
+
+// Counts the coalitions that a member tips under any rule, from how many of the others' have each
+// number of votes and of members.
+pub fn recount_by(weights: [Int], member: Int, wins: fn(Int, Int) -> Bool) -> Nat {
+  var coalitions = Map.of_pairs([((0, 0), Nat.from_u64(1))])
+  for weight in without(weights, member) {
+    for (votes, size), count in copy coalitions {
+      edit joined = coalitions.get_or_insert((votes + weight, size + 1), Nat.zero())
+      joined = joined.add(count)
+    }
+  }
+
+  var tipped = Nat.zero()
+  for (votes, size), count in coalitions {
+    if not wins(votes, size) and wins(votes + weights[member], size + 1) {
+      tipped = tipped.add(count)
+    }
+  }
+
+  tipped
 }
 
 // Counts the coalitions that a member tips, from the sorted totals of each half of the others.
