@@ -130,7 +130,7 @@ fn no_power(weights: [Size], threshold: Size) -> List<Nat> {
 }
 
 // Votes that only come in hundreds, say, can be counted as hundreds.
-fn common_unit(weights: [Size]) -> Weight {
+pub fn common_unit(weights: [Size]) -> Weight {
   claim divides_all(result, weights)
 
   var unit = 0

@@ -1,0 +1,32 @@
+import ./plain
+
+type SmallWeight = Int where 0 <= it <= 12
+type Few = List<SmallWeight> where it.size <= 7
+type Votes = Int where 0 <= it <= 50
+type Members = Int where 0 <= it <= 9
+type Scale = Int where 1 <= it <= 4
+
+const ample = Budget { megabytes: 4096, cores: 4 }
+
+test "counts match trying every coalition" (
+  few: Few,
+  scale: Scale,
+  votes: Votes,
+  members: Members,
+) {
+  weights = few.map(weight => Size(weight * scale))
+  expected = plain.enumerate_by(weights, (held, size) => held >= votes or size >= members)
+  expect "{Either { votes, members }.decisive_counts(weights, ample)}" == "{expected}"
+}
+
+test "there's no grid if the votes or the members never matter" {
+  weights: List<Size> = [20, 50, 0, 30]
+  expect Either { votes: 80, members: 3 }.way(weights) == :by_grid
+  expect Either { votes: 81, members: 3 }.way(weights) == :by_members
+  expect Either { votes: 80, members: 5 }.way(weights) == :by_votes
+}
+
+test "a grid has a column for each unit of the votes" {
+  weights = List.filled_by(70, at => Size(at * 1000))
+  expect Either { votes: 100_001, members: 30 }.bytes_to_count(weights) == 2 * 101 * 30
+}
