@@ -58,6 +58,19 @@ pub fn enumerate_by(weights: [Int], wins: fn(Int, Int) -> Bool) -> List<Int> {
   counts
 }
 
+// The options for winning, as whole numbers.
+pub data Rule { threshold: Int, min_members: Int?, min_blockers: Int? }
+
+// `outside` is the number of members that aren't in the coalition.
+pub fn Rule.wins(self, votes: Int, members: Int, outside: Int) -> Bool {
+  if @min_blockers is some(blockers) and outside < blockers { return true }
+  votes >= @threshold and members >= (@min_members else 0)
+}
+
+pub fn Rule.enumerate(self, weights: [Int]) -> List<Int> {
+  enumerate_by(weights, (votes, size) => @wins(votes, size, weights.size - size))
+}
+
 // Counts the coalitions that a member tips under any rule, from how many of the others' have each
 // number of votes and of members.
 pub fn recount_by(weights: [Int], member: Int, wins: fn(Int, Int) -> Bool) -> Nat {

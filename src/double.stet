@@ -1,0 +1,78 @@
+// Counts under any rule, including a double majority of votes and members.
+//
+// If some rules' winning coalitions add up to another's, so do their counts. A coalition wins a
+// double majority if it has the members, unless it has too few votes and isn't large enough to do
+// without them. So that's a sum of rules in which either votes or members are enough (either.stet).
+import big { Nat }
+import ./banzhaf
+import ./either { Either }
+import ./memory { Budget }
+import ./rule { Rule }
+
+// Returns each member's count, in the order of `weights`.
+pub fn decisive_counts(weights: [Size], rule: Rule, budget: Budget) -> List<Nat> {
+  if rule.is_by_votes_alone() { return banzhaf.decisive_counts(weights, rule.votes, budget) }
+
+  Plan.best(weights, rule).decisive_counts(weights, budget)
+}
+
+// Returns the most bytes of table that `decisive_counts` holds on each core, or 0 if it builds
+// none. It drops each table before it starts the next.
+pub fn bytes_to_count(weights: [Size], rule: Rule) -> i128 {
+  if rule.is_by_votes_alone() { return banzhaf.bytes_to_count(weights, rule.votes) }
+
+  Plan.best(weights, rule).terms().map(term => term.bytes_to_count(weights)).max() else 0
+}
+
+// The counts of the rules that are added, less those of the ones that are taken.
+type Plan { added: List<Either>, taken: List<Either> }
+
+fn Plan.terms(self) -> List<Either> { @added + @taken }
+
+// A table can count the members inside a coalition, or those outside it who could block. All three
+// plans give the same counts, so this returns the one whose largest table is smallest.
+fn Plan.best(weights: [Size], rule: Rule) -> Plan {
+  plans = Plan.all(weights, rule)
+  plans.min_by(plan => plan.terms().map(term => term.entries(weights)).max() else 0)
+    else panic("there's a plan")
+}
+
+fn Plan.all(weights: [Size], rule: Rule) -> List<Plan> {
+  // No coalition has this many votes, or this many members.
+  (over_votes, over_members) = (weights.sum() + 1, weights.size + 1)
+
+  (votes, least) = (rule.votes, rule.members else 0)
+  enough = min(rule.any_members else over_members, over_members)
+  by_enough = Either { votes: over_votes, members: enough }
+  if least >= enough { return [Plan { added: [by_enough], taken: [] }] }
+
+  by_least = Either { votes: over_votes, members: least }
+  by_votes = Either { votes, members: over_members }
+  (inside_least, inside_enough) =
+    (Either { votes, members: least }, Either { votes, members: enough })
+  outside_least = Either { votes: over_votes - votes, members: over_members - least }
+  outside_enough = Either { votes: over_votes - votes, members: over_members - enough }
+  [
+    Plan { added: [by_least, inside_enough], taken: [inside_least] },
+    Plan { added: [by_enough, outside_least], taken: [outside_enough] },
+    Plan { added: [by_votes, by_least, by_enough], taken: [inside_least, outside_enough] },
+  ]
+}
+
+fn Plan.decisive_counts(self, weights: [Size], budget: Budget) -> List<Nat> {
+  added = add_counts(weights, @added, budget)
+  taken = add_counts(weights, @taken, budget)
+  List.filled_by(weights.size, member => {
+    added[member].checked_sub(taken[member]) else panic("no count is negative")
+  })
+}
+
+fn add_counts(weights: [Size], terms: [Either], budget: Budget) -> List<Nat> {
+  var sums = List.filled(weights.size, Nat.zero())
+  for term in terms {
+    counts = term.decisive_counts(weights, budget)
+    sums = List.filled_by(weights.size, member => sums[member].add(counts[member]))
+  }
+
+  sums
+}
