@@ -4,10 +4,10 @@
 // double majority if it has the members, unless it has too few votes and isn't large enough to do
 // without them. So that's a sum of rules in which either votes or members are enough (either.stet).
 import big { Nat }
-import ./banzhaf
+import ./banzhaf { Comparison }
 import ./either { Either }
 import ./memory { Budget }
-import ./rule { Rule }
+import ./rule { Conditions, Rule }
 
 // Returns each member's count, in the order of `weights`.
 pub fn decisive_counts(weights: [Size], rule: Rule, budget: Budget) -> List<Nat> {
@@ -16,12 +16,48 @@ pub fn decisive_counts(weights: [Size], rule: Rule, budget: Budget) -> List<Nat>
   Plan.best(weights, rule).decisive_counts(weights, budget)
 }
 
+// Returns the counts for two ways of holding the same votes. They only share a table if the rule is
+// by votes alone.
+pub fn compare(
+  before: [Size],
+  after: [Size],
+  conditions: Conditions,
+  budget: Budget,
+) -> Comparison {
+  (rule_before, rule_after) = (conditions.among(before.size), conditions.among(after.size))
+  if rule_before.is_by_votes_alone() {
+    return banzhaf.compare(before, after, conditions.threshold, budget)
+  }
+
+  Comparison {
+    before: decisive_counts(before, rule_before, budget),
+    after: decisive_counts(after, rule_after, budget),
+  }
+}
+
 // Returns the most bytes of table that `decisive_counts` holds on each core, or 0 if it builds
 // none. It drops each table before it starts the next.
 pub fn bytes_to_count(weights: [Size], rule: Rule) -> i128 {
   if rule.is_by_votes_alone() { return banzhaf.bytes_to_count(weights, rule.votes) }
 
   Plan.best(weights, rule).terms().map(term => term.bytes_to_count(weights)).max() else 0
+}
+
+// The same for `compare`.
+pub fn bytes_to_compare(before: [Size], after: [Size], conditions: Conditions) -> i128 {
+  (rule_before, rule_after) = (conditions.among(before.size), conditions.among(after.size))
+  if rule_before.is_by_votes_alone() {
+    return banzhaf.bytes_to_compare(before, after, conditions.threshold)
+  }
+
+  max(bytes_to_count(before, rule_before), bytes_to_count(after, rule_after))
+}
+
+// Each count is the number of coalitions that lose without that member and win with it.
+pub spec fn are_true(counts: [Nat], weights: [Size], rule: Rule) -> Bool {
+  counts.size == weights.size and every member in 0..weights.size {
+    counts[member].value() == rule.decisive_count(weights, member)
+  }
 }
 
 // The counts of the rules that are added, less those of the ones that are taken.

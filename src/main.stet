@@ -1,4 +1,5 @@
-// power [FILE] [--threshold VOTES] [--memory MB] [--merge ...] [--defect ...] [--split ...]
+// power [FILE] [--threshold VOTES] [--min-members N] [--min-blockers N] [--memory MB]
+//   [--merge ...] [--defect ...] [--split ...]
 //
 // Exits with 1 for a mistake in the members or in a change, with 2 for a wrong option or input that
 // can't be read, with 3 if output was lost, and with 4 if the table of counts needs more memory
@@ -12,18 +13,25 @@ import ./memory { Budget, Megabytes, Shortfall }
 import ./quota { Quota }
 import ./report
 import ./roster { Problem, Roster }
+import ./rule { Blockers, Conditions }
 
 // Prints each member's exact voting power. FILE, or else standard input, has a line for each
 // member, with its name and then its votes.
 data Options {
   file: cli.File?,
-  threshold: Quota?,  // the votes needed to win, as in 51, 65% or 2/3+ (default: more than half)
+  threshold: Quota?,         // the votes needed, as in 51, 65% or 2/3+ (default: over half)
+  min_members: Quota?,       // the members needed as well, as a number or a share
+  min_blockers: Blockers?,   // a coalition also wins if fewer than N members are outside it
   memory: Megabytes = 4096,  // the most that the table of counts may take, on all cores together
   changes: List<Change>,
 }
 
 Options is cli.Cli {
-  file as "FILE", threshold as "-t --threshold VOTES", memory as "--memory MB"
+  file as "FILE"
+  threshold as "-t --threshold VOTES"
+  min_members as "--min-members N"
+  min_blockers as "--min-blockers N"
+  memory as "--memory MB"
 }
 
 type Failure { exit_code: u8, message: Text }
@@ -52,9 +60,14 @@ fn read_roster(file: cli.File?) -> Roster {
 
 fn run(options: Options) {
   assembly = read_roster(options.file)
-  threshold = (options.threshold else quota.majority).least_of(assembly.total)
+  conditions = Conditions {
+    threshold: (options.threshold else quota.majority).least_of(assembly.total),
+    min_members: options.min_members,
+    min_blockers: options.min_blockers,
+  }
+
   budget = Budget { megabytes: options.memory, cores: cores.count() }
-  output = report.text(assembly, threshold, options.changes, budget) catch e {
+  output = report.text(assembly, conditions, options.changes, budget) catch e {
     match e {
       Refusal(refusal) => fail Failure { exit_code: 1, message: refusal.message() }
       Shortfall(shortfall) => fail Failure { exit_code: 4, message: shortfall.message() }

@@ -353,6 +353,111 @@ test "more than the whole is a wrong option" with scenarios {
   })
 }
 
+test "a member with no votes has power by number, and a share of the members follows a split"
+    with scenarios {
+  with_tool(() => {
+    input = "Bank 600\nFund 200\nSupplier 60\nLandlord 40\nClerk 0\n"
+    ran = run_command("-t 2/3+ --min-members 50%+ --split Bank 1 Nominee", input: input)
+    expect ran == printed("""
+      5 members with 900 votes. A coalition wins with 601 votes and 3 members.
+
+      Member    Votes  % of votes  % of power  Decisive in  Exact share
+      Bank        600     66.6667     47.8261  11           11/23
+      Fund        200     22.2222     13.0435  3            3/23
+      Supplier     60      6.6667     13.0435  3            3/23
+      Landlord     40      4.4444     13.0435  3            3/23
+      Clerk         0      0.0000     13.0435  3            3/23
+
+      After the change, a coalition wins with 601 votes and 4 members:
+
+      Member    Votes  % before  % after    Change  Decisive in  Exact share  Exact change
+      Bank        599   47.8261  34.7826  -13.0435  16           8/23         -3/23
+      Fund        200   13.0435  13.0435    0.0000  6            3/23         0
+      Supplier     60   13.0435  13.0435    0.0000  6            3/23         0
+      Landlord     40   13.0435  13.0435    0.0000  6            3/23         0
+      Clerk         0   13.0435  13.0435    0.0000  6            3/23         0
+      Nominee       1       new  13.0435  +13.0435  6            3/23         3/23
+      """)
+  })
+}
+
+test "too few members can't block, and one that loses all its votes still counts" with scenarios {
+  with_tool(() => {
+    input = "Red 50\nBlue 25\nGreen 15\nGrey 10\n"
+    ran = run_command("-t 66.7% --min-blockers 2 --defect Grey 10 Green", input: input)
+    expect ran == printed("""
+      4 members with 100 votes. A coalition wins with 67 votes, or with any 3 members.
+
+      Member  Votes  % of votes  % of power  Decisive in  Exact share
+      Red        50     50.0000     33.3333  4            1/3
+      Blue       25     25.0000     33.3333  4            1/3
+      Green      15     15.0000     16.6667  2            1/6
+      Grey       10     10.0000     16.6667  2            1/6
+
+      After the change, a coalition wins with 67 votes, or with any 3 members:
+
+      Member  Votes  % before  % after   Change  Decisive in  Exact share  Exact change
+      Red        50   33.3333  41.6667  +8.3333  5            5/12         1/12
+      Blue       25   33.3333  25.0000  -8.3333  3            1/4          -1/12
+      Green      25   16.6667  25.0000  +8.3333  3            1/4          1/12
+      Grey        0   16.6667   8.3333  -8.3333  1            1/12         -1/12
+      """)
+  })
+}
+
+fn first_line(arguments: Str) -> Text { run_command(arguments).stdout.lines()[0] }
+
+test "the rule is given in whole numbers, with just the parts that were asked for" with scenarios {
+  start = "6 members with 17 votes. A coalition wins with"
+  with_tool(() => {
+    expect first_line("eec --min-members 0") == "{start} 9 votes and 0 members."
+    expect first_line("eec --min-members 1000") == "{start} 9 votes and 1,000 members."
+    expect first_line("eec --min-blockers 1") == "{start} 9 votes, or with any 6 members."
+    expect first_line("eec --min-blockers {each(7, 8, 1 << 56)}")
+      == "{start} 9 votes, or with any 0 members."
+    expect first_line("eec -t 1% --min-members 1% --min-blockers 6")
+      == "{start} 1 vote and 1 member, or with any 1 member."
+  })
+}
+
+test "a wrong number of members or of blockers is a wrong option" with scenarios {
+  over = (1 << 56) + 1
+  with_tool(() => {
+    for wrong in ["-1", "{over}", "1.5", "3+", "101%", "1/1+", "1/0", "''", ""] {
+      ran = run_command("eec --min-members {wrong}")
+      expect ran.exit_code == 2 and ran.stdout == "" and ran.stderr.contains("--min-members")
+    }
+
+    for wrong in ["0", "-1", "{over}", "1.5", "10%", "1/2", "''", ""] {
+      ran = run_command("eec --min-blockers {wrong}")
+      expect ran.exit_code == 2 and ran.stdout == "" and ran.stderr.contains("--min-blockers")
+    }
+  })
+}
+
+// Each figure is 2 bytes for each vote that's needed, for each member that's needed.
+test "a table by members that doesn't fit is refused, however large it is" with scenarios {
+  with_tool(() => {
+    expect run_command("-t 20000000 --min-members 20 --memory 762", input: stepped(100, 20_000))
+      == needs(763)
+    expect run_command("-t {1 << 54} --min-members 400", input: stepped(1000, 1 << 37))
+      == needs(400 << 35)
+  })
+}
+
+test "the limit covers a table by members both before and after the changes" with scenarios {
+  with_tool(() => {
+    options = "-t 20000000 --min-members 20% --memory 1"
+    expect run_command("{options} --merge M1 M2", input: stepped(101, 20_000)) == needs(802)
+    expect run_command("{options} --split M1 1 New", input: stepped(100, 20_000)) == needs(802)
+  })
+}
+
+// Members M1, M2 and so on, whose votes rise by a step and have no common unit.
+fn stepped(members: Size, step: Int) -> Text {
+  List.filled_by(members, at => "M{at + 1} {step * at + 1}\n").join("")
+}
+
 // The rest is a model of every cell that's printed, which is written from README.md and NOTES.md.
 type Name = a | b | c | d | e
 type Votes = Int where 0 <= it <= 9

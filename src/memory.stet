@@ -10,7 +10,7 @@ pub data Budget { megabytes: Megabytes, cores: Size where it > 0 }
 pub spec fn Budget.has_room_for(self, bytes: Int) -> Bool { bytes <= @megabytes * (1 << 20) }
 
 // `megabytes` is the least limit that would do, which may be more than can be asked for.
-pub data Shortfall { megabytes: Int }
+pub data Shortfall { megabytes: i128 }
 
 pub fn Shortfall.message(self) -> Text {
   "the table of counts needs at least --memory {@megabytes}. Rounding the votes, to thousands say, "
@@ -18,13 +18,13 @@ pub fn Shortfall.message(self) -> Text {
 }
 
 // Fails if there's no room for even one core to hold a plane of the table.
-pub fn Budget.fail_if_short(self, plane_bytes: Int) {
+pub fn Budget.fail_if_short(self, plane_bytes: i128) {
   claim succeeds == @has_room_for(plane_bytes)
   claim if fails Shortfall(least) {
     (least.megabytes - 1) * (1 << 20) < plane_bytes <= least.megabytes * (1 << 20)
   }
 
-  needed = plane_bytes.ceil_div(bytes_per_megabyte)
+  needed = (plane_bytes + bytes_per_megabyte - 1).floor_div(bytes_per_megabyte)
   if needed > @megabytes { fail Shortfall { megabytes: needed } }
 }
 

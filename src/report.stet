@@ -2,13 +2,15 @@
 // of digits.
 import big { Nat }
 import unicode
-import ./banzhaf
 import ./changes { Bloc, Change }
+import ./double
 import ./fraction { Fraction }
+import ./grid
 import ./memory { Budget }
 import ./planes
 import ./power { Power }
 import ./roster { Member, Roster }
+import ./rule { Conditions, Rule }
 import ./shift { Shift }
 import ./spread
 
@@ -17,19 +19,22 @@ const rows_for_cores = 100
 
 // Returns the whole output, or fails if one of the changes can't be made, or else if the table of
 // counts doesn't fit the budget.
-pub fn text(assembly: Roster, threshold: Size, wanted: [Change], budget: Budget) -> Text {
+pub fn text(assembly: Roster, conditions: Conditions, wanted: [Change], budget: Budget) -> Text {
   spec weights = assembly.members.map(member => member.weight)
+  spec rule = conditions.among(assembly.members.size)
 
-  // Each table is laid out from the true counts of its own members, at this threshold.
+  // Each table is laid out from the true counts of its own members, under their own rule.
   claim before power_now(shown, needed, counts) {
-    shown.members == assembly.members
-      and needed == threshold
-      and banzhaf.are_true(counts, weights, threshold)
+    shown.members == assembly.members and needed == rule and double.are_true(counts, weights, rule)
   }
 
   claim before Shift.of(blocs, counts) {
-    banzhaf.are_true(counts.before, weights, threshold)
-      and banzhaf.are_true(counts.after, blocs.map(bloc => bloc.weight), threshold)
+    double.are_true(counts.before, weights, rule)
+      and double.are_true(
+        counts.after,
+        blocs.map(bloc => bloc.weight),
+        conditions.among(blocs.size),
+      )
       and any changes.apply_all(members, made) returned changed {
         members == assembly.members and made == wanted and changed == blocs
       }
@@ -39,7 +44,7 @@ pub fn text(assembly: Roster, threshold: Size, wanted: [Change], budget: Budget)
   claim before power_table(members, total, power) {
     members == assembly.members
       and total == assembly.total
-      and banzhaf.are_true(power.counts, weights, threshold)
+      and double.are_true(power.counts, weights, rule)
   }
 
   claim before change_table(shown, shift) {
@@ -53,48 +58,67 @@ pub fn text(assembly: Roster, threshold: Size, wanted: [Change], budget: Budget)
   claim if fails { changes.apply_all failed _ or Budget.fail_if_short failed _ }
 
   // A run is refused before it builds any table, and a table is held to the budget that was given.
-  claim if fails { planes.decisive_counts never called }
+  claim if fails {
+    planes.decisive_counts never called and grid.decisive_counts never called
+  }
+
   claim before planes.decisive_counts(_, _, given) { given == budget }
+  claim before grid.decisive_counts(_, _, _, given) { given == budget }
 
   // Room is asked for just the table that would be built.
   claim before Budget.fail_if_short(given, bytes) {
     given == budget
       and if wanted.is_empty() {
-        banzhaf.bytes_to_count(weights, threshold) returned bytes
+        double.bytes_to_count(weights, rule) returned bytes
       } else {
         any changes.apply_all(_, _) returned blocs {
-          banzhaf.bytes_to_compare(
+          double.bytes_to_compare(
             weights,
             blocs.map(bloc => bloc.weight),
-            threshold,
+            conditions,
           ) returned bytes
         }
       }
   }
 
   before = assembly.weights()
+  rule_before = conditions.among(before.size)
   if wanted.is_empty() {
-    budget.fail_if_short(banzhaf.bytes_to_count(before, threshold))
-    counts = banzhaf.decisive_counts(before, threshold, budget)
-    return power_now(assembly, threshold, counts)
+    budget.fail_if_short(double.bytes_to_count(before, rule_before))
+    counts = double.decisive_counts(before, rule_before, budget)
+    return power_now(assembly, rule_before, counts)
   }
 
   blocs = changes.apply_all(assembly.members, wanted)
   after = blocs.map(bloc => bloc.weight)
-  budget.fail_if_short(banzhaf.bytes_to_compare(before, after, threshold))
-  counts = banzhaf.compare(before, after, threshold, budget)
-  power_now(assembly, threshold, counts.before)
-    + "\nAfter the change:\n\n"
+  budget.fail_if_short(double.bytes_to_compare(before, after, conditions))
+  counts = double.compare(before, after, conditions, budget)
+  power_now(assembly, rule_before, counts.before)
+    + change_heading(conditions.among(after.size))
     + change_table(blocs, Shift.of(blocs, counts))
 }
 
-fn power_now(assembly: Roster, threshold: Size, counts: [Nat]) -> Text {
-  members = assembly.members.size.with_noun("member", "members")
-  "{members} with {votes_text(assembly.total)}. A coalition wins with {votes_text(threshold)}.\n\n"
+fn power_now(assembly: Roster, rule: Rule, counts: [Nat]) -> Text {
+  members = members_text(assembly.members.size)
+  "{members} with {votes_text(assembly.total)}. A coalition wins with {rule_text(rule)}.\n\n"
     + power_table(assembly.members, assembly.total, Power.of(counts))
 }
 
+fn change_heading(rule: Rule) -> Text {
+  if rule.is_by_votes_alone() { return "\nAfter the change:\n\n" }
+  "\nAfter the change, a coalition wins with {rule_text(rule)}:\n\n"
+}
+
+fn rule_text(rule: Rule) -> Text {
+  var words = votes_text(rule.votes)
+  if rule.members is some(members) { words.add(" and {members_text(members)}") }
+  if rule.any_members is some(members) { words.add(", or with any {members_text(members)}") }
+  words
+}
+
 fn votes_text(votes: Size) -> Text { votes.with_noun("vote", "votes") }
+
+fn members_text(members: Size) -> Text { members.with_noun("member", "members") }
 
 fn power_table(members: [Member], total: Size, power: Power) -> Text {
   var rows: List<List<Text>> = [
