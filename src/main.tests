@@ -405,6 +405,58 @@ test "too few members can't block, and one that loses all its votes still counts
   })
 }
 
+test "a merger can leave nobody decisive" with scenarios {
+  with_tool(() => {
+    input = "Red 50\nBlue 30\nGreen 20\n"
+    ran = run_command("--min-members 3 --merge Blue Green", input: input)
+    expect ran == printed("""
+      3 members with 100 votes. A coalition wins with 51 votes and 3 members.
+
+      Member  Votes  % of votes  % of power  Decisive in  Exact share
+      Red        50     50.0000     33.3333  1            1/3
+      Blue       30     30.0000     33.3333  1            1/3
+      Green      20     20.0000     33.3333  1            1/3
+
+      After the change, a coalition wins with 51 votes and 3 members:
+
+      Member        Votes  % before    % after  Change  Decisive in  Exact share  Exact change
+      Red              50   33.3333  powerless       -  0            -            -
+      Blue + Green     50   66.6667  powerless       -  0            -            -
+
+      Nobody can be decisive, so there are no shares.
+      """)
+  })
+}
+
+test "a split can make somebody decisive where nobody was" with scenarios {
+  with_tool(() => {
+    ran = run_command("--min-members 3 --split Red 0 Pink", input: "Red 2\nBlue 1\n")
+    expect ran == printed("""
+      2 members with 3 votes. A coalition wins with 2 votes and 3 members.
+
+      Member  Votes  % of votes  % of power  Decisive in  Exact share
+      Red         2     66.6667   powerless  0            -
+      Blue        1     33.3333   powerless  0            -
+
+      Nobody can be decisive, so there are no shares.
+
+      After the change, a coalition wins with 2 votes and 3 members:
+
+      Member  Votes   % before  % after  Change  Decisive in  Exact share  Exact change
+      Red         2  powerless  33.3333       -  1            1/3          -
+      Blue        1  powerless  33.3333       -  1            1/3          -
+      Pink        0        new  33.3333       -  1            1/3          -
+      """)
+  })
+}
+
+test "if nobody is decisive before or after, that's said once" with scenarios {
+  with_tool(() => {
+    output = run_command("eec {each("-t 18", "--min-members 7")} --merge France Italy").stdout
+    expect output.count("Nobody can be decisive") == 1 and output.ends_with("-\n")
+  })
+}
+
 fn first_line(arguments: Str) -> Text { run_command(arguments).stdout.lines()[0] }
 
 test "the rule is given in whole numbers, with just the parts that were asked for" with scenarios {

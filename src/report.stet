@@ -17,6 +17,8 @@ import ./spread
 // Most of a row's time goes on reducing its fractions, which are short if the members are few.
 const rows_for_cores = 100
 
+const no_shares = "\nNobody can be decisive, so there are no shares.\n"
+
 // Returns the whole output, or fails if one of the changes can't be made, or else if the table of
 // counts doesn't fit the budget.
 pub fn text(assembly: Roster, conditions: Conditions, wanted: [Change], budget: Budget) -> Text {
@@ -138,9 +140,7 @@ fn power_table(members: [Member], total: Size, power: Power) -> Text {
   }))
 
   var lines = unicode.format_table(rows, [:left, :right, :right, :right])
-  if power.total.is_zero() {
-    lines.add("\nNobody can be decisive, so there are no shares.\n")
-  }
+  if power.total.is_zero() { lines.add(no_shares) }
 
   lines
 }
@@ -167,7 +167,10 @@ fn change_table(blocs: [Bloc], shift: Shift) -> Text {
     ].list()
   }))
 
-  unicode.format_table(rows, [:left, :right, :right, :right, :right])
+  var lines = unicode.format_table(rows, [:left, :right, :right, :right, :right])
+  if shift.after.total.is_zero() and not shift.before.total.is_zero() { lines.add(no_shares) }
+
+  lines
 }
 
 fn power_cell(power: Power, member: Int) -> Text {
