@@ -515,11 +515,45 @@ type Name = a | b | c | d | e
 type Votes = Int where 0 <= it <= 9
 type Assembly = List<Votes> where 1 <= it.size <= 4
 type Threshold = Int where 0 <= it <= 24
+type Members = Int where 0 <= it <= 6
+type FewBlockers = Int where 1 <= it <= 6
 type Move = merge(Name, Name) | defect(Name, Votes, Name) | split(Name, Votes, Name)
 type Moves = List<Move> where it.size <= 3
 
 // `count_before` is the sum of its parts' counts, or none if it's new.
 data Party { names: List<Name>, votes: Int, count_before: Int? }
+
+type Fifths = Int where 0 <= it <= 4
+type Headcount = number(Members) | fifths(Fifths) | over_fifths(Fifths)
+data Winning { threshold: Threshold?, min_members: Headcount?, min_blockers: FewBlockers? }
+
+fn Winning.arguments(self) -> Text {
+  members = match @min_members {
+    none => ""
+    some(:number(number)) => " --min-members {number}"
+    some(:fifths(fifths)) => " --min-members {fifths}/5"
+    some(:over_fifths(fifths)) => " --min-members {20 * fifths}%+"
+  }
+
+  (@threshold.map(votes => "-t {votes}") else "")
+    + members
+    + (@min_blockers.map(blockers => " --min-blockers {blockers}") else "")
+}
+
+// Returns the counts of a fresh run on these members.
+fn Winning.counts(self, weights: [Int]) -> List<Int> {
+  threshold = @threshold.map(votes => Int(votes)) else (weights.sum() / 2 + 1)
+  plain.enumerate_by(weights, (votes, size) => {
+    has_members = match @min_members {
+      none => true
+      some(:number(number)) => size >= number
+      some(:fifths(fifths)) => 5 * size >= fifths * weights.size
+      some(:over_fifths(fifths)) => 5 * size > fifths * weights.size
+    }
+
+    (votes >= threshold and has_members) or weights.size - size < (@min_blockers else 0)
+  })
+}
 
 fn Move.arguments(self) -> Text {
   match self {
@@ -588,8 +622,8 @@ fn first_rows(weights: [Int], counts: [Int]) -> List<Text> {
   })
 }
 
-fn changed_rows(parties: [Party], threshold: Int, total_before: Int) -> List<Text> {
-  counts = plain.enumerate(parties.map(party => party.votes), threshold)
+fn changed_rows(parties: [Party], winning: Winning, total_before: Int) -> List<Text> {
+  counts = winning.counts(parties.map(party => party.votes))
   total = counts.sum()
   List.filled_by(parties.size, at => {
     (party, count) = (parties[at], counts[at])
@@ -611,15 +645,23 @@ fn rows_in(output: Str) -> List<Text> {
     .map(words => words.join(" "))
 }
 
-// Moves that are refused are tried one at a time, and then left out of the later runs.
-test "every cell matches a model" (assembly: Assembly, chosen: Threshold?, moves: Moves)
+test "every cell matches a model" (assembly: Assembly, threshold: Threshold?, moves: Moves)
     with scenarios {
+  check_cells(assembly, Winning { threshold, min_members: none, min_blockers: none }, moves)
+}
+
+test "so does every cell under any rule" (assembly: Assembly, winning: Winning, moves: Moves)
+    with scenarios {
+  check_cells(assembly, winning, moves)
+}
+
+// Moves that are refused are tried one at a time, and then left out of the later runs.
+fn check_cells(assembly: Assembly, winning: Winning, moves: Moves) {
   weights = assembly.map(votes => Int(votes))
-  threshold = chosen.map(votes => Int(votes)) else (weights.sum() / 2 + 1)
-  counts = plain.enumerate(weights, threshold)
+  counts = winning.counts(weights)
   input = List.filled_by(weights.size, at => "{Name.all[at].name} {weights[at]}\n").join("")
   with_tool(() => {
-    var arguments = chosen.map(votes => "-t {votes}") else ""
+    var arguments = winning.arguments()
     expect rows_in(run_command(arguments, input: input).stdout) == first_rows(weights, counts)
 
     var parties = List.filled_by(weights.size, at => {
@@ -630,7 +672,7 @@ test "every cell matches a model" (assembly: Assembly, chosen: Threshold?, moves
       ran = run_command(arguments + move.arguments(), input: input)
       if moved(parties, move) is some(after) {
         expect rows_in(ran.stdout)
-          == first_rows(weights, counts) + changed_rows(after, threshold, counts.sum())
+          == first_rows(weights, counts) + changed_rows(after, winning, counts.sum())
         arguments += move.arguments()
         parties = after
       } else {
