@@ -6,6 +6,7 @@ import ./counts { Weight }
 import ./grid
 import ./memory { Budget }
 import ./quarters
+import ./voteless
 
 // A grid of this many takes a gigabyte on each core, and pairing needs next to none.
 const affordable_entries = 1 << 29
@@ -22,9 +23,7 @@ pub fn Either.decisive_counts(self, weights: [Size], budget: Budget) -> List<Nat
     :all_win => List.filled(weights.size, Nat.zero())
     :by_members => banzhaf.decisive_counts(one_each(weights), @members, budget)
     :by_votes => banzhaf.decisive_counts(weights, @votes, budget)
-    :by_quarters => {
-      quarters.decisive_counts(weights, @votes, @members).map(count => Nat.from_u64(u64(count)))
-    }
+    :by_quarters => voteless.decisive_counts(weights, @votes, @members)
     :by_grid => {
       unit = banzhaf.common_unit(weights)
       grid.decisive_counts(in_units(weights, unit), @votes.ceil_div(unit), @members, budget)
@@ -59,7 +58,7 @@ fn Either.way(self, weights: [Size]) -> Way {
   if @members > weights.size { return :by_votes }
 
   entries = i128(@votes.ceil_div(banzhaf.common_unit(weights))) * @members
-  if needs_quarters(weights.size, entries) { :by_quarters } else { :by_grid }
+  if needs_quarters(voteless.paired(weights).size, entries) { :by_quarters } else { :by_grid }
 }
 
 // Whether a grid would take too much memory, or be slower than pairing.

@@ -30,3 +30,9 @@ test "a grid has a column for each unit of the votes" {
   weights = List.filled_by(70, at => Size(at * 1000))
   expect Either { votes: 100_001, members: 30 }.bytes_to_count(weights) == 2 * 101 * 30
 }
+
+test "members with no votes don't stop a few others from being paired" {
+  weights = List.filled_by(62, at => Size((1 << 40) + at)) + List.filled(500, Size(0))
+  expect Either { votes: 1 << 45, members: 300 }.way(weights) == :by_quarters
+  expect Either { votes: 1 << 45, members: 300 }.way(weights + [1]) == :by_grid
+}
