@@ -3,7 +3,9 @@ import hashlib
 import os
 import random
 import subprocess
+from collections import Counter
 from fractions import Fraction
+from math import comb
 
 
 def run(weights, threshold, *changes):
@@ -21,6 +23,26 @@ def run(weights, threshold, *changes):
         assert sum(shares) == 1
         tables.append(counts)
     return tables
+
+
+def count_under_rule(weights, member, threshold, min_members=0, min_blockers=0):
+    """Counts the others' coalitions by their votes and members. It suits weights that repeat."""
+    coalitions = Counter({(0, 0): 1})
+    for weight, many in Counter(weights[:member] + weights[member + 1:]).items():
+        earlier, coalitions = coalitions, Counter()
+        for joining in range(many + 1):
+            ways = comb(many, joining)
+            for (votes, size), count in earlier.items():
+                coalitions[votes + joining * weight, size + joining] += count * ways
+
+    def wins(votes, size):
+        return (votes >= threshold and size >= min_members) or len(weights) - size < min_blockers
+
+    return sum(
+        count
+        for (votes, size), count in coalitions.items()
+        if not wins(votes, size) and wins(votes + weights[member], size + 1)
+    )
 
 
 def log_normal(members, votes):

@@ -55,3 +55,7 @@ check_limits(rising, "--merge", "M1", "M2", "--split", "M3", "7", "New")
 
 # These votes come in threes before the changes and in twos after them, so each has its own table.
 check_limits([3, 3] + [3_000_000] * 61, "--merge", "M1", "M2", "--defect", "M3", "2", "M4")
+
+# A table by members has a row for each. This has 8, and the one after the change has 9.
+stepped = [1 + 24_000 * at for at in range(66)]
+check_limits(stepped, "-t", "3000000", "--min-members", "8/66", "--split", "M3", "7", "New")
