@@ -3,11 +3,11 @@ import ./plain
 type SmallWeight = Int where 0 <= it <= 12
 type Few = List<SmallWeight> where it.size <= 7
 type Votes = Int where 1 <= it <= 50
-type Members = Int where 1 <= it <= 8
+type Rows = Int where 1 <= it <= 8
 
 const ample = Budget { megabytes: 4096, cores: 4 }
 
-test "counts match trying every coalition" (few: Few, votes: Votes, members: Members) {
+test "counts match trying every coalition" (few: Few, votes: Votes, members: Rows) {
   weights = few.map(weight => Size(weight))
   expected = plain.enumerate_by(weights, (held, size) => held >= votes or size >= members)
   expect "{decisive_counts(weights, votes, members, ample)}" == "{expected}"
