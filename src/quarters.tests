@@ -4,7 +4,7 @@ import ./plain
 type SmallWeight = Int where 0 <= it <= 12
 type Few = List<SmallWeight> where it.size <= 7
 type Votes = Int where 1 <= it <= 50
-type Members = Int where 0 <= it <= 9
+type Needed = Int where 0 <= it <= 9
 
 fn check(weights: [Size], votes: Size, members: Size) {
   expected = plain.enumerate_by(weights, (held, size) => held >= votes or size >= members)
@@ -12,7 +12,7 @@ fn check(weights: [Size], votes: Size, members: Size) {
   expect decisive_counts(weights, votes, members, most_sorted: 2) == expected
 }
 
-test "counts match trying every coalition" (few: Few, votes: Votes, members: Members) {
+test "counts match trying every coalition" (few: Few, votes: Votes, members: Needed) {
   check(few.map(weight => Size(weight)), votes, members)
 }
 

@@ -1,6 +1,7 @@
 // Coalitions counted by their members as well as by their votes, and the counts under a rule where
 // either is enough to win. Nothing here is built into the program.
 import big { Nat }
+import ../definition { lighter_than }
 
 // How many coalitions have fewer than this many votes, and also fewer than this many members.
 pub spec fn below(weights: [Size], votes: Int, members: Int) -> Int {
@@ -47,4 +48,40 @@ pub proof fn joining_never_loses(weights: [Size], weight: Size, votes: Int, memb
     joining_never_loses(weights[..weights.size - 1], weight, votes, members)
     joining_never_loses(weights[..weights.size - 1], weight, votes - last, members - 1)
   }
+}
+
+pub proof fn order_is_ignored(one: [Size], other: [Size], votes: Int, members: Int) {
+  require is_permutation(one, other)
+
+  claim below(one, votes, members) == below(other, votes, members)
+
+  if one.last() is some(last) {
+    member = other.find(last) else 0
+    any_member_divides_out(other, member, votes, members)
+    order_is_ignored(one[..one.size - 1], other.without(member), votes, members)
+    order_is_ignored(one[..one.size - 1], other.without(member), votes - last, members - 1)
+  }
+}
+
+// Needing more members than there are leaves just the votes.
+pub proof fn only_votes_matter(weights: [Size], votes: Int, members: Int) {
+  require members > weights.size
+
+  claim below(weights, votes, members) == lighter_than(weights, votes)
+
+  if weights.last() is some(last) {
+    only_votes_matter(weights[..weights.size - 1], votes, members)
+    only_votes_matter(weights[..weights.size - 1], votes - last, members - 1)
+  }
+}
+
+// A member has the same count in any list of the same members.
+pub proof fn count_among(weights: [Size], member: Int, others: [Size], votes: Int, members: Int) {
+  require 0 <= member < weights.size, is_permutation(weights.without(member), others)
+
+  claim either_count(weights, votes, members, member)
+    == below(others, votes, members) - below(others, votes - weights[member], members - 1)
+
+  order_is_ignored(weights.without(member), others, votes, members)
+  order_is_ignored(weights.without(member), others, votes - weights[member], members - 1)
 }
