@@ -98,7 +98,7 @@ pub fn bytes_to_compare(before: [Size], after: [Size], threshold: Size) -> Int {
 }
 
 // No more memory was asked for than a table that was built takes.
-spec fn is_needed(bytes: Int) -> Bool {
+pub spec fn is_needed(bytes: Int) -> Bool {
   bytes == 0 or any planes.decisive_counts(assemblies, size, _) returned _ {
     planes.plane_bytes(assemblies, size) == bytes
   }
@@ -141,6 +141,10 @@ pub fn common_unit(weights: [Size]) -> Weight {
   }
 
   max(unit, 1)
+}
+
+pub spec fn divides_all(unit: Int, weights: [Size]) -> Bool {
+  every weight in weights { weight == 0 or (unit > 0 and weight % unit == 0) }
 }
 
 // Returns the threshold in units, or the votes that block it if those are fewer, since both give

@@ -3,15 +3,34 @@
 // If some rules' winning coalitions add up to another's, so do their counts. A coalition wins a
 // double majority if it has the members, unless it has too few votes and isn't large enough to do
 // without them. So that's a sum of rules in which either votes or members are enough (either.stet).
+part proofs/double
+
 import big { Nat }
 import ./banzhaf { Comparison }
+import ./definition
 import ./either { Either }
 import ./memory { Budget }
+import ./proofs/rules
+import ./proofs/sized { below, either_count }
 import ./rule { Conditions, Rule }
 
 // Returns each member's count, in the order of `weights`.
 pub fn decisive_counts(weights: [Size], rule: Rule, budget: Budget) -> List<Nat> {
-  if rule.is_by_votes_alone() { return banzhaf.decisive_counts(weights, rule.votes, budget) }
+  proved require bytes_to_count(weights, rule) returns _
+  proved require budget.has_room_for(bytes_to_count(weights, rule))
+
+  claim are_true(result, weights, rule)
+  claim banzhaf.follows_weight(weights, result) by {
+    true_counts_follow_weight(result, weights, rule)
+  }
+
+  claim if rule.is_by_votes_alone() { banzhaf.is_needed(bytes_to_count(weights, rule)) }
+
+  if rule.is_by_votes_alone() {
+    counts = banzhaf.decisive_counts(weights, rule.votes, budget)
+    proof votes_alone_are_true(counts, weights, rule)
+    return counts
+  }
 
   Plan.best(weights, rule).decisive_counts(weights, budget)
 }
@@ -24,9 +43,25 @@ pub fn compare(
   conditions: Conditions,
   budget: Budget,
 ) -> Comparison {
+  proved require bytes_to_compare(before, after, conditions) returns _
+  proved require budget.has_room_for(bytes_to_compare(before, after, conditions))
+
+  claim are_true(result.before, before, conditions.among(before.size))
+  claim are_true(result.after, after, conditions.among(after.size))
+  claim banzhaf.follows_weight(before, result.before), banzhaf.follows_weight(after, result.after)
+  claim if conditions.among(before.size).is_by_votes_alone() {
+    banzhaf.is_needed(bytes_to_compare(before, after, conditions))
+  }
+
   (rule_before, rule_after) = (conditions.among(before.size), conditions.among(after.size))
   if rule_before.is_by_votes_alone() {
-    return banzhaf.compare(before, after, conditions.threshold, budget)
+    counts = banzhaf.compare(before, after, conditions.threshold, budget)
+    proof {
+      votes_alone_are_true(counts.before, before, rule_before)
+      votes_alone_are_true(counts.after, after, rule_after)
+    }
+
+    return counts
   }
 
   Comparison {
@@ -40,7 +75,8 @@ pub fn compare(
 pub fn bytes_to_count(weights: [Size], rule: Rule) -> i128 {
   if rule.is_by_votes_alone() { return banzhaf.bytes_to_count(weights, rule.votes) }
 
-  Plan.best(weights, rule).terms().map(term => term.bytes_to_count(weights)).max() else 0
+  plan = Plan.best(weights, rule)
+  max(bytes_to_add(weights, plan.added), bytes_to_add(weights, plan.taken))
 }
 
 // The same for `compare`.
@@ -63,22 +99,34 @@ pub spec fn are_true(counts: [Nat], weights: [Size], rule: Rule) -> Bool {
 // The counts of the rules that are added, less those of the ones that are taken.
 type Plan { added: List<Either>, taken: List<Either> }
 
-fn Plan.terms(self) -> List<Either> { @added + @taken }
-
 // A table can count the members inside a coalition, or those outside it who could block. All three
 // plans give the same counts, so this returns the one whose largest table is smallest.
 fn Plan.best(weights: [Size], rule: Rule) -> Plan {
+  claim result.is_for(weights, rule)
+
   plans = Plan.all(weights, rule)
-  plans.min_by(plan => plan.terms().map(term => term.entries(weights)).max() else 0)
+  plans.min_by(plan => (plan.added + plan.taken).map(term => term.entries(weights)).max() else 0)
     else panic("there's a plan")
 }
 
 fn Plan.all(weights: [Size], rule: Rule) -> List<Plan> {
+  claim every plan in result { plan.is_for(weights, rule) }
+
   // No coalition has this many votes, or this many members.
   (over_votes, over_members) = (weights.sum() + 1, weights.size + 1)
 
   (votes, least) = (rule.votes, rule.members else 0)
   enough = min(rule.any_members else over_members, over_members)
+  spec limits = Limits { over_votes, over_members, least: min(least, enough), enough }
+  prove every member in 0..weights.size {
+    rule.decisive_count(weights, member)
+      == either_count(weights, over_votes, limits.least, member)
+        + either_count(weights, votes, enough, member)
+        - either_count(weights, votes, limits.least, member)
+  } by {
+    counts_add_up(weights, rule, limits, member)
+  }
+
   by_enough = Either { votes: over_votes, members: enough }
   if least >= enough { return [Plan { added: [by_enough], taken: [] }] }
 
@@ -88,6 +136,11 @@ fn Plan.all(weights: [Size], rule: Rule) -> List<Plan> {
     (Either { votes, members: least }, Either { votes, members: enough })
   outside_least = Either { votes: over_votes - votes, members: over_members - least }
   outside_enough = Either { votes: over_votes - votes, members: over_members - enough }
+  proof {
+    outside_counts(weights, votes, least)
+    outside_counts(weights, votes, enough)
+  }
+
   [
     Plan { added: [by_least, inside_enough], taken: [inside_least] },
     Plan { added: [by_enough, outside_least], taken: [outside_enough] },
@@ -96,6 +149,16 @@ fn Plan.all(weights: [Size], rule: Rule) -> List<Plan> {
 }
 
 fn Plan.decisive_counts(self, weights: [Size], budget: Budget) -> List<Nat> {
+  proved require bytes_to_add(weights, @added) returns _, bytes_to_add(weights, @taken) returns _
+  proved require budget.has_room_for(bytes_to_add(weights, @added))
+  proved require budget.has_room_for(bytes_to_add(weights, @taken))
+
+  claim result.size == weights.size
+  claim every member in 0..weights.size {
+    result[member].value()
+      == sum_counts(@added, weights, member) - sum_counts(@taken, weights, member)
+  }
+
   added = add_counts(weights, @added, budget)
   taken = add_counts(weights, @taken, budget)
   List.filled_by(weights.size, member => {
@@ -104,11 +167,32 @@ fn Plan.decisive_counts(self, weights: [Size], budget: Budget) -> List<Nat> {
 }
 
 fn add_counts(weights: [Size], terms: [Either], budget: Budget) -> List<Nat> {
+  proved require bytes_to_add(weights, terms) returns _
+  proved require budget.has_room_for(bytes_to_add(weights, terms))
+
+  claim result.size == weights.size
+  claim every member in 0..weights.size {
+    result[member].value() == sum_counts(terms, weights, member)
+  }
+
   var sums = List.filled(weights.size, Nat.zero())
-  for term in terms {
+  for at, term in terms {
+    invariant sums.size == weights.size
+    invariant every member in 0..weights.size {
+      sums[member].value() == sum_counts(terms[..at], weights, member)
+    }
+
     counts = term.decisive_counts(weights, budget)
     sums = List.filled_by(weights.size, member => sums[member].add(counts[member]))
   }
 
   sums
+}
+
+fn bytes_to_add(weights: [Size], terms: [Either]) -> i128 {
+  claim every term in terms {
+    term.bytes_to_count(weights) returns _ and term.bytes_to_count(weights) <= result
+  }
+
+  terms.map(term => term.bytes_to_count(weights)).max() else 0
 }

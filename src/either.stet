@@ -1,10 +1,15 @@
 // Counts for the simplest rule that has both votes and members, which is that either is enough.
 // The counts for a double majority are sums and differences of these (double.stet).
+part proofs/either
+
 import big { Nat }
 import ./banzhaf
 import ./counts { Weight }
+import ./definition { decisive_count, lighter_than }
 import ./grid
 import ./memory { Budget }
+import ./planes
+import ./proofs/sized { below, either_count }
 import ./quarters
 import ./voteless
 
@@ -19,14 +24,35 @@ type Way = all_win | by_members | by_votes | by_quarters | by_grid
 
 // Returns each member's count, in the order of `weights`.
 pub fn Either.decisive_counts(self, weights: [Size], budget: Budget) -> List<Nat> {
+  proved require @bytes_to_count(weights) returns _
+  proved require budget.has_room_for(@bytes_to_count(weights))
+
+  claim sized.are_counts(result, weights, @votes, @members)
+  claim before planes.decisive_counts(_, _, given) { given == budget }
+  claim before grid.decisive_counts(_, _, _, given) { given == budget }
+
   match @way(weights) {
     :all_win => List.filled(weights.size, Nat.zero())
-    :by_members => banzhaf.decisive_counts(one_each(weights), @members, budget)
-    :by_votes => banzhaf.decisive_counts(weights, @votes, budget)
+    :by_members => {
+      proof count_by_members(
+        weights,
+        one_each(weights),
+        @votes,
+        @members,
+        next_heaviest(weights, @members - 1),
+      )
+      banzhaf.decisive_counts(one_each(weights), @members, budget)
+    }
+    :by_votes => {
+      proof count_by_votes(weights, @votes, @members)
+      banzhaf.decisive_counts(weights, @votes, budget)
+    }
     :by_quarters => voteless.decisive_counts(weights, @votes, @members)
     :by_grid => {
       unit = banzhaf.common_unit(weights)
-      grid.decisive_counts(in_units(weights, unit), @votes.ceil_div(unit), @members, budget)
+      (scaled, units) = (in_units(weights, unit), @votes.ceil_div(unit))
+      proof count_in_units(scaled, weights, unit, @votes, units, @members)
+      grid.decisive_counts(scaled, units, @members, budget)
     }
   }
 }
@@ -69,13 +95,23 @@ fn needs_quarters(paired: Size, entries: i128) -> Bool {
 // Returns the votes of the heaviest `members` members. Each of them has as many as the heaviest of
 // the rest, and perhaps more.
 fn most_votes(weights: [Size], members: Size) -> Int {
-  next: Size = weights.sorted().get(weights.size - 1 - members) else 0
+  next = next_heaviest(weights, members)
   members * next + weights.sum(weight => max(weight - next, 0))
 }
 
-fn one_each(weights: [Size]) -> List<Size> { List.filled(weights.size, Size(1)) }
+fn next_heaviest(weights: [Size], heavier: Size) -> Size {
+  weights.sorted().get(weights.size - 1 - heavier) else 0
+}
+
+fn one_each(weights: [Size]) -> List<Size> {
+  claim result == ones(weights.size)
+
+  List.filled(weights.size, Size(1))
+}
 
 // A member with no votes stays, since it still counts as a member.
 fn in_units(weights: [Size], unit: Weight) -> List<Size> {
+  claim if banzhaf.divides_all(unit, weights) { are_in_units(result, weights, unit) }
+
   weights.map(weight => Size(weight / unit))
 }

@@ -12,7 +12,7 @@ const most_decimals = 6
 
 // Returns the least whole number that meets the quota.
 pub fn Quota.least_of(self, total: Size) -> Size {
-  claim @is_met(result, total), not @is_met(result - 1, total)
+  claim every number: Int { @is_met(number, total) == (number >= result) }
 
   match self {
     :number(number) => number

@@ -49,6 +49,10 @@ pub fn text(assembly: Roster, conditions: Conditions, wanted: [Change], budget: 
       and double.are_true(power.counts, weights, rule)
   }
 
+  claim before change_heading(needed) {
+    any changes.apply_all(_, _) returned blocs { needed == conditions.among(blocs.size) }
+  }
+
   claim before change_table(shown, shift) {
     any Shift.of(blocs, _) returned compared { blocs == shown and identical(compared, shift) }
   }

@@ -11,11 +11,32 @@ pub data Rule { votes: Size, members: Size? = none, any_members: Size? = none }
 
 // Returns the rule for an assembly of this many members.
 pub fn Conditions.among(self, assembly_size: Size) -> Rule {
+  // The rule says what the options do, of every coalition that there is.
+  claim result.votes == @threshold
+  claim (result.members is none) == (@min_members is none)
+  claim (result.any_members is none) == (@min_blockers is none)
+  claim every votes: Size {
+    every members in 0..assembly_size + 1 {
+      result.is_won(votes, members) == @are_met(votes, members, assembly_size)
+    }
+  }
+
   Rule {
     votes: @threshold,
     members: @min_members?.least_of(assembly_size),
     any_members: @min_blockers.map(blockers => Size(max(assembly_size - blockers + 1, 0))),
   }
+}
+
+spec fn Conditions.are_met(self, votes: Int, members: Int, assembly_size: Int) -> Bool {
+  has_members = if @min_members is some(quota) {
+    quota.is_met(members, assembly_size)
+  } else {
+    true
+  }
+
+  is_unblocked = @min_blockers is some(blockers) and assembly_size - members < blockers
+  (votes >= @threshold and has_members) or is_unblocked
 }
 
 pub fn Rule.is_by_votes_alone(self) -> Bool { @members is none and @any_members is none }

@@ -1,6 +1,9 @@
 // Lets a few members be paired, however many others have no votes. One of those is paired as well,
 // to stand for them all, and the rest are added afterward.
+part proofs/voteless
+
 import big { Nat }
+import ./proofs/sized { either_count }
 import ./quarters
 import ./spread
 
@@ -9,8 +12,17 @@ const spare_for_cores = 100
 
 // Returns the weights of the members that are paired.
 pub fn paired(weights: [Size]) -> List<Size> {
+  claim stands_for(result, weights)
+
   var chosen = weights.filter(weight => weight > 0)
   if chosen.size < weights.size { chosen.push(0) }
+
+  prove every weight: Size {
+    weights.count_of(weight)
+      == chosen.count_of(weight) + if weight == 0 { weights.size - chosen.size } else { 0 }
+  } by {
+    voters_are_the_rest(weights, weight)
+  }
 
   chosen
 }
@@ -19,30 +31,80 @@ pub fn paired(weights: [Size]) -> List<Size> {
 pub fn decisive_counts(weights: [Size], votes: Size, members: Size) -> List<Nat> {
   require paired(weights).size <= quarters.max_members, votes > 0
 
+  claim sized.are_counts(result, weights, votes, members)
+
   few = paired(weights)
   spare = weights.size - few.size
-
-  // A coalition that has some of the spare members needs that many fewer of the paired ones.
-  // Needing more than there are is all the same, and so is needing none or fewer.
-  most = min(members, few.size + 1)
-  least = (members - spare).clamp(0, most)
-  by_need = List.filled_by(most - least + 1, at => quarters.decisive_counts(few, votes, least + at))
-  counts = spread.filled_by(few.size, spare >= spare_for_cores, member => {
-    add_spare(List.filled_by(spare + 1, joined => {
-      Nat.from_u64(u64(by_need[(members - joined).clamp(least, most) - least][member]))
-    }))
+  needs = Needs.of(few, votes, members - spare, members)
+  by_member = spread.filled_by(few.size, spare >= spare_for_cores, member => {
+    needs.count(member, members, spare)
   })
 
-  weights.map(weight => copy counts[few.find(weight) else panic("every weight was paired")])
+  stand_ins = weights.map(weight => few.find(weight) else panic("every weight was paired"))
+  prove every member, stand_in in stand_ins {
+    by_member[stand_in].value() == either_count(weights, votes, members, member)
+  } by {
+    stand_in_has_the_count(weights, member, few, stand_in, votes, members)
+  }
+
+  stand_ins.map(stand_in => copy by_member[stand_in])
+}
+
+// The paired members' counts for each number of them that may be needed, from `least` on. Needing
+// more than there are is all the same, and so is needing none or fewer.
+type Needs { least: Int, counts: List<List<Int>>, few: List<Size>, votes: Size }
+  claim every at, found in @counts {
+    found.size == @few.size
+      and every member, count in found { count == either_count(@few, @votes, @least + at, member) }
+  }
+
+fn Needs.of(few: [Size], votes: Size, from: Int, to: Int) -> Needs {
+  claim result.few == few, result.votes == votes
+
+  (least, most) = (from.clamp(0, few.size + 1), to.clamp(0, few.size + 1))
+  counts = List.filled_by(most - least + 1, at => quarters.decisive_counts(few, votes, least + at))
+  Needs { least, counts, few, votes }
+}
+
+// A coalition that has some of the spare members needs that many fewer of the paired ones.
+fn Needs.count(self, member: Size, members: Size, spare: Size) -> Nat {
+  require member < @few.size
+
+  claim result.value() == either_count(with_spare(@few, spare), @votes, members, member)
+
+  subject: ProofOnly<Subject> = proof_only(Subject { few: @few, member, votes: @votes, members })
+  by_joined = List.filled_by(spare + 1, joined => {
+    Nat.from_u64(u64(@counts[(members - joined).clamp(0, @few.size + 1) - @least][member]))
+  })
+
+  prove every joined, count in by_joined { count.value() == subject.count(0, joined) } by {
+    need_is_clamped(@few, @votes, members - joined, member)
+  }
+
+  add_spare(by_joined, subject)
 }
 
 // Takes a member's count for each number of spare members that might join, and returns its count
 // among them all. Each is either in a coalition or out of it, as in Pascal's triangle.
-fn add_spare(take counts: List<Nat>) -> Nat {
+fn add_spare(take counts: List<Nat>, subject: ProofOnly<Subject>) -> Nat {
   require counts.size > 0
+  proved require every joined, count in counts { count.value() == subject.count(0, joined) }
 
-  for left in reverse 1..counts.size {
-    for joined in 0..left { counts[joined] = counts[joined].add(counts[joined + 1]) }
+  claim result.value() == subject.count((old counts).size - 1, 0)
+
+  size = counts.size
+  for added in 0..size - 1 {
+    invariant counts.size == size
+    invariant every at in 0..size - added { counts[at].value() == subject.count(added, at) }
+
+    for joined in 0..size - added - 1 {
+      invariant counts.size == size
+      invariant every at in 0..joined { counts[at].value() == subject.count(added + 1, at) }
+      invariant every at in joined..size - added { counts[at].value() == subject.count(added, at) }
+
+      proof one_more_spare(subject, added, joined)
+      counts[joined] = counts[joined].add(counts[joined + 1])
+    }
   }
 
   counts[0]

@@ -24,10 +24,6 @@ proof fn nobody_is_decisive(weights: [Size], threshold: Int) {
   }
 }
 
-spec fn divides_all(unit: Int, weights: [Size]) -> Bool {
-  every weight in weights { weight == 0 or (unit > 0 and weight % unit == 0) }
-}
-
 spec fn units_of(weights: [Size], unit: Weight) -> [Size] {
   weights.filter(weight => weight > 0).map(weight => Size(weight / unit))
 }
