@@ -24,7 +24,7 @@ pub fn decisive_counts(weights: [Size], rule: Rule, budget: Budget) -> List<Nat>
     true_counts_follow_weight(result, weights, rule)
   }
 
-  claim if rule.is_by_votes_alone() { banzhaf.is_needed(bytes_to_count(weights, rule)) }
+  claim either.is_needed(bytes_to_count(weights, rule))
 
   if rule.is_by_votes_alone() {
     counts = banzhaf.decisive_counts(weights, rule.votes, budget)
@@ -49,9 +49,7 @@ pub fn compare(
   claim are_true(result.before, before, conditions.among(before.size))
   claim are_true(result.after, after, conditions.among(after.size))
   claim banzhaf.follows_weight(before, result.before), banzhaf.follows_weight(after, result.after)
-  claim if conditions.among(before.size).is_by_votes_alone() {
-    banzhaf.is_needed(bytes_to_compare(before, after, conditions))
-  }
+  claim either.is_needed(bytes_to_compare(before, after, conditions))
 
   (rule_before, rule_after) = (conditions.among(before.size), conditions.among(after.size))
   if rule_before.is_by_votes_alone() {
@@ -159,6 +157,9 @@ fn Plan.decisive_counts(self, weights: [Size], budget: Budget) -> List<Nat> {
       == sum_counts(@added, weights, member) - sum_counts(@taken, weights, member)
   }
 
+  claim either.is_needed(bytes_to_add(weights, @added)),
+    either.is_needed(bytes_to_add(weights, @taken))
+
   added = add_counts(weights, @added, budget)
   taken = add_counts(weights, @taken, budget)
   List.filled_by(weights.size, member => {
@@ -175,9 +176,12 @@ fn add_counts(weights: [Size], terms: [Either], budget: Budget) -> List<Nat> {
     result[member].value() == sum_counts(terms, weights, member)
   }
 
+  claim either.is_needed(bytes_to_add(weights, terms))
+
   var sums = List.filled(weights.size, Nat.zero())
   for at, term in terms {
     invariant sums.size == weights.size
+    invariant every done in terms[..at] { either.is_needed(done.bytes_to_count(weights)) }
     invariant every member in 0..weights.size {
       sums[member].value() == sum_counts(terms[..at], weights, member)
     }
@@ -193,6 +197,8 @@ fn bytes_to_add(weights: [Size], terms: [Either]) -> i128 {
   claim every term in terms {
     term.bytes_to_count(weights) returns _ and term.bytes_to_count(weights) <= result
   }
+
+  claim result == 0 or any term in terms { term.bytes_to_count(weights) == result }
 
   terms.map(term => term.bytes_to_count(weights)).max() else 0
 }

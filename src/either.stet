@@ -28,6 +28,7 @@ pub fn Either.decisive_counts(self, weights: [Size], budget: Budget) -> List<Nat
   proved require budget.has_room_for(@bytes_to_count(weights))
 
   claim sized.are_counts(result, weights, @votes, @members)
+  claim is_needed(@bytes_to_count(weights))
   claim before planes.decisive_counts(_, _, given) { given == budget }
   claim before grid.decisive_counts(_, _, _, given) { given == budget }
 
@@ -66,6 +67,13 @@ pub fn Either.bytes_to_count(self, weights: [Size]) -> i128 {
     :by_grid => {
       grid.plane_bytes(weights.size, @votes.ceil_div(banzhaf.common_unit(weights)), @members)
     }
+  }
+}
+
+// No more memory was asked for than a table that was built takes.
+pub spec fn is_needed(bytes: Int) -> Bool {
+  banzhaf.is_needed(bytes) or any grid.decisive_counts(weights, votes, members, _) returned _ {
+    grid.plane_bytes(weights.size, votes, members) == bytes
   }
 }
 
