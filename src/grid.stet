@@ -108,12 +108,8 @@ fn remainders<R: Residue>(weights: [Size], votes: Size, members: Size, prime: R)
   claim are_left(result, weights, votes, members, prime.int())
 
   var entries = List.filled(members * votes, R.of_int(1))
-  proof grid_starts(entries, votes, members, prime.int())
   for at, weight in weights {
-    invariant is_grid(entries, votes, members, weights[..at], prime.int())
-
     add_member(edit entries, votes, members, weight, prime, proof_only(weights[..at]))
-    prove weights[..at + 1] == weights[..at] + [weight]
   }
 
   List.filled_by(
@@ -137,30 +133,15 @@ fn add_member<R: Residue>(
   spec all = others + [weight]
   claim is_grid(entries, width, rows, all, prime.int())
 
-  if weight >= width {
-    prove every row in 0..rows { is_row(entries, width, row, all, prime.int()) } by {
-      row_stays(entries, width, row, others, weight, prime.int())
-    }
-
-    return
-  }
+  if weight >= width { return }
 
   for row in reverse 1..rows {
+    // The earlier rows are still those of the others, and the later ones have the new member.
     invariant every left in 0..row { is_row(entries, width, left, others, prime.int()) }
     invariant every done in row..rows { is_row(entries, width, done, all, prime.int()) }
 
-    spec before = entries
     add_to_row(edit entries, width, row, weight, prime, others)
-    prove every left in 0..row { is_row(entries, width, left, others, prime.int()) } by {
-      other_row_stays(before, entries, width, row, left, others, prime.int())
-    }
-
-    prove every done in row + 1..rows { is_row(entries, width, done, all, prime.int()) } by {
-      other_row_stays(before, entries, width, row, done, all, prime.int())
-    }
   }
-
-  proof row_stays(entries, width, 0, others, weight, prime.int())
 }
 
 // Adds to each entry the one that's a row above it, and `weight` before.
@@ -189,11 +170,6 @@ fn add_to_row<R: Residue>(
     entries[at].int() == entry(others + [weight], at - start, row, prime.int())
   } by {
     entry_with(others, weight, at - start, row, prime.int())
-    prove (old entries)[at].int() == entry(others, at - start, row, prime.int())
-    if at >= start + weight {
-      prove (old entries)[at - width - weight].int()
-        == entry(others, at - start - weight, row - 1, prime.int())
-    }
   }
 }
 
@@ -234,8 +210,6 @@ fn read_count<R: Residue>(
       == entry(others, width - 1 - back * weight - weight, rows - 2 - back, prime.int())
 
     (row, total) = (rows - 1 - back, width - 1 - back * weight)
-    proof mul_monotonic(back, steps, weight)
-    prove 0 <= total < width, is_row(entries, width, row, weights, prime.int())
     proof entry_without(weights, member, total, row, prime.int())
     earlier = quotient
     quotient = entries[row * width + total].minus(earlier, prime)

@@ -33,7 +33,6 @@ pub fn decisive_counts(
     half_counts(own, others, votes, members, most_sorted)
   })
 
-  prove weights == first + second
   prove every member in 0..second.size {
     by_half[1][member] == either_count(weights, votes, members, first.size + member)
   } by {
@@ -74,11 +73,6 @@ fn half_counts(
 
   spec all = partners.first(walked)
   prove is_permutation(all, others) by { prove others == others[..walked] + others[walked..] }
-  prove every at, found in by_window {
-    Span { partners: all, low: edges[at], high: edges[at + 1] }.has_shares(
-      found, own, votes, members,
-    )
-  }
 
   prove every member in 0..own.size {
     by_window.sum(found => found.get(member) else 0)
@@ -138,18 +132,14 @@ fn Half.window(self, low: Int, high: Int) -> Window {
   for limit in 0..row_size { lighter[limit] = @below(@outer.size, low + 1, limit) }
 
   @list(@outer.size, Coalition { votes: 0, members: 0 }, low + 1, high, edit listed)
-  spec (all, unsorted) = (@first(@outer.size), listed)
+  spec all = @first(@outer.size)
   partners = Ranks.of(listed, lighter)
   prove every votes in low + 1..high + 1 {
     every members: Int {
       partners.true_count(votes, members) == below(all, votes, members)
     }
   } by {
-    prove count_below(partners.coalitions, votes, members) == count_below(unsorted, votes, members)
-    if members >= row_size {
-      sized.only_votes_matter(all, low + 1, members)
-      sized.only_votes_matter(all, low + 1, row_size - 1)
-    }
+    if members >= row_size { sized.only_votes_matter(all, low + 1, members) }
   }
 
   Window { low, high, partners, weights: proof_only(all) }
@@ -164,7 +154,6 @@ fn Half.below(self, left: Size, votes: Int, members: Int) -> Int {
   if votes <= 0 or members <= 0 { return 0 }
   proof ranks.all_are_counted(@inner.coalitions, @inner_weights, votes, members)
   if left == 0 { return @inner.below(votes, members) }
-  proof one_more_outer(self, left)
   @below(left - 1, votes, members) + @below(left - 1, votes - @outer[left - 1], members - 1)
 }
 
@@ -212,7 +201,6 @@ fn Half.list(self, left: Size, chosen: Coalition, from: Int, to: Int, edit found
       )
     }
   } else {
-    proof one_more_outer(self, left)
     @list(left - 1, chosen, from, to, edit found)
     @list(left - 1, chosen.joined(@outer[left - 1], 1), from, to, edit found)
   }
@@ -270,18 +258,6 @@ fn Half.score(
   without = @score(last, votes, members, window, edit counts)
   joined = @score(last, votes - @outer[last], members - 1, window, edit counts)
   counts[last] += without - joined
-  proof {
-    one_more_outer(self, left)
-    over_with(span, @first(last), @outer[last], votes, members)
-    prove @outer[..left].without(last) == @outer[..last], @outer[..left][..last] == @outer[..last]
-  }
-
-  prove every member in 0..last {
-    counts[member]
-      == (old counts)[member] + span.margin(@inner_weights, @outer[..left], member, votes, members)
-  } by {
-    margin_with(span, @inner_weights, @outer[..left], member, votes, members)
-  }
 
   without + joined
 }
@@ -293,9 +269,7 @@ fn Window.score(self, run: [Coalition], votes: Int, members: Int) -> Int {
   claim result == sum_listed(@span(), run, votes, members)
 
   var sum = 0
-  for at, inner in run {
-    invariant sum == sum_listed(@span(), run[..at], votes, members)
-
+  for inner in run {
     sum += @partners.below(votes - inner.votes, members - inner.members)
   }
 

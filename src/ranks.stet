@@ -53,9 +53,6 @@ pub fn Ranks.of(take coalitions: List<Coalition>, lighter: Row = [0; row_size]) 
   var marks: List<Row> = [lighter], row = lighter
   for at, coalition in coalitions {
     invariant is_mark(row, coalitions[..at], lighter), marks.size == at / coalitions_per_mark + 1
-    invariant every done, mark in marks {
-      is_mark(mark, coalitions[..done * coalitions_per_mark], lighter)
-    }
 
     for limit in 0..row_size { row[limit] += Int(coalition.members < limit) }
     prove is_mark(row, coalitions[..at + 1], lighter)
@@ -99,9 +96,7 @@ pub fn coalitions_of(weights: [Size]) -> List<Coalition> {
   for at, weight in weights {
     invariant exactly(coalitions) == all_of(weights[..at])
 
-    joined = coalitions.map(coalition => coalition.joined(weight, 1))
-    prove exactly(joined) == all_joined(exactly(coalitions), weight)
-    coalitions += joined
+    coalitions += coalitions.map(coalition => coalition.joined(weight, 1))
   }
 
   coalitions

@@ -94,13 +94,10 @@ fn add_spare(take counts: List<Nat>, subject: ProofOnly<Subject>) -> Nat {
 
   size = counts.size
   for added in 0..size - 1 {
-    invariant counts.size == size
     invariant every at in 0..size - added { counts[at].value() == subject.count(added, at) }
 
     for joined in 0..size - added - 1 {
-      invariant counts.size == size
       invariant every at in 0..joined { counts[at].value() == subject.count(added + 1, at) }
-      invariant every at in joined..size - added { counts[at].value() == subject.count(added, at) }
 
       proof one_more_spare(subject, added, joined)
       counts[joined] = counts[joined].add(counts[joined + 1])

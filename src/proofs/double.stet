@@ -93,7 +93,6 @@ proof fn counts_add_up(weights: [Size], rule: Rule, limits: Limits, member: Int)
       - either_count(weights, rule.votes, limits.least, member)
 
   losers_add_up(weights.without(member), rule, limits, 0, 0)
-  losers_add_up(weights.without(member), rule, limits, weights[member], 1)
 }
 
 proof fn true_counts_follow_weight(counts: [Nat], weights: [Size], rule: Rule) {
@@ -119,6 +118,5 @@ proof fn votes_alone_are_true(counts: [Nat], weights: [Size], rule: Rule) {
     rule.decisive_count(weights, member) == definition.decisive_count(weights, rule.votes, member)
   } by {
     rules.votes_alone_are_a_threshold(rule, weights.without(member), 0, 0)
-    rules.votes_alone_are_a_threshold(rule, weights.without(member), weights[member], 1)
   }
 }

@@ -22,7 +22,6 @@ proof fn only_members_matter(weights: [Size], votes: Int, members: Int, level: S
 
   if weights.last() is some(last) {
     others = weights[..weights.size - 1]
-    prove excess(weights, level) == excess(others, level) + max(last - level, 0)
     only_members_matter(others, votes, members, level)
     only_members_matter(others, votes - last, members - 1, level)
   }
@@ -35,10 +34,8 @@ proof fn count_by_members(weights: [Size], each: [Size], votes: Int, members: In
     either_count(weights, votes, members, member) == decisive_count(each, members, member)
   } by {
     others = weights.without(member)
-    prove excess(weights, level) == excess(others, level) + max(weights[member] - level, 0)
     only_members_matter(others, votes, members, level)
     only_members_matter(others, votes - weights[member], members - 1, level)
-    prove each.without(member) == ones(others.size)
   }
 }
 
@@ -49,7 +46,6 @@ proof fn count_by_votes(weights: [Size], votes: Int, members: Int) {
     either_count(weights, votes, members, member) == decisive_count(weights, votes, member)
   } by {
     sized.only_votes_matter(weights.without(member), votes, members)
-    sized.only_votes_matter(weights.without(member), votes - weights[member], members - 1)
   }
 }
 

@@ -65,62 +65,6 @@ proof fn entry_with(weights: [Size], weight: Size, total: Int, row: Int, prime: 
   )
 
   entry_without(weights + [weight], weights.size, total, row, prime)
-  prove (weights + [weight]).without(weights.size) == weights
-}
-
-proof fn grid_starts<R: Residue>(entries: [R], width: Size, rows: Size, prime: Int) {
-  require prime > 1, entries.size == rows * width, every each in entries { each.int() == 1 }
-
-  claim is_grid(entries, width, rows, [], prime)
-
-  prove every row in 0..rows { is_row(entries, width, row, [], prime) } by {
-    mul_monotonic(row + 1, rows, width)
-    prove every total in 0..width { entry([], total, row, prime) == 1 } by {
-      unfold entry([], total, row, prime)
-    }
-  }
-}
-
-// A member adds nothing to the first row, or to any if it wins alone.
-proof fn row_stays<R: Residue>(
-  entries: [R],
-  width: Size,
-  row: Int,
-  weights: [Size],
-  weight: Size,
-  prime: Int,
-) {
-  require prime > 0, is_row(entries, width, row, weights, prime), row == 0 or weight >= width
-
-  claim is_row(entries, width, row, weights + [weight], prime)
-
-  prove every at in row * width..row * width + width {
-    entries[at].int() == entry(weights + [weight], at - row * width, row, prime)
-  } by {
-    entry_with(weights, weight, at - row * width, row, prime)
-  }
-}
-
-// Rows don't overlap.
-proof fn other_row_stays<R: Residue>(
-  before: [R],
-  after: [R],
-  width: Size,
-  changed: Int,
-  row: Int,
-  weights: [Size],
-  prime: Int,
-) {
-  require row != changed, is_row(before, width, row, weights, prime)
-  require differ_only_in(before, after, width, changed)
-
-  claim is_row(after, width, row, weights, prime)
-
-  if row < changed {
-    mul_monotonic(row + 1, changed, width)
-  } else {
-    mul_monotonic(changed + 1, row, width)
-  }
 }
 
 spec fn differ_only_in<R: Residue>(before: [R], after: [R], width: Int, row: Int) -> Bool {
@@ -140,13 +84,6 @@ proof fn reads_the_count(weights: [Size], votes: Int, members: Int, member: Int,
   )
 
   sized.joining_never_loses(others, weights[member], votes, members)
-  model.remainder_of_sum(
-    either_count(weights, votes, members, member),
-    below(others, votes - weights[member], members - 1),
-    prime,
-  )
-  unfold entry(others, votes - 1, members - 1, prime)
-  unfold entry(others, votes - 1 - weights[member], members - 2, prime)
 }
 
 proof fn all_are_bounded(weights: [Size], votes: Int, members: Int) {
@@ -169,9 +106,6 @@ proof fn small_ones_are_bounded(weights: [Size], votes: Int, members: Int) {
     small_ones_are_bounded(weights[..size - 1], votes, members)
     small_ones_are_bounded(weights[..size - 1], votes - last, members - 1)
     power_grows_with_base(size, size + 1, members - 1)
-    mul_monotonic(size.power(members - 1), (size + 1).power(members - 1), size + 1)
-  } else {
-    power_grows_with_base(1, size + 1, members)
   }
 }
 

@@ -44,38 +44,6 @@ spec fn are_increasing(edges: [Int]) -> Bool {
   every at in 1..edges.size { edges[at - 1] < edges[at] }
 }
 
-proof fn one_more_outer(half: Half, left: Int) {
-  require 0 < left <= half.outer.size
-
-  claim half.first(left) == half.first(left - 1) + [half.outer[left - 1]]
-}
-
-proof fn over_with(span: Span, weights: [Size], weight: Size, votes: Int, members: Int) {
-  claim span.over(weights + [weight], votes, members)
-    == span.over(weights, votes, members) + span.over(weights, votes - weight, members - 1)
-}
-
-proof fn margin_with(
-  span: Span,
-  inner: [Size],
-  outer: [Size],
-  member: Int,
-  votes: Int,
-  members: Int,
-) {
-  require 0 <= member < outer.size - 1
-
-  spec last = outer.size - 1
-  claim span.margin(inner, outer, member, votes, members)
-    == span.margin(inner, outer[..last], member, votes, members)
-      + span.margin(inner, outer[..last], member, votes - outer[last], members - 1)
-
-  others = inner + outer[..last].without(member)
-  prove inner + outer.without(member) == others + [outer[last]]
-  over_with(span, others, outer[last], votes, members)
-  over_with(span, others, outer[last], votes - outer[member], members - 1)
-}
-
 spec fn sum_scores(span: Span, listed: [Exactly], votes: Int, members: Int) -> Int {
   listed.sum(each => span.score(votes - each.votes, members - each.members))
 }
@@ -88,13 +56,7 @@ proof fn all_are_scored(span: Span, weights: [Size], votes: Int, members: Int) {
     others = weights[..weights.size - 1]
     all_are_scored(span, others, votes, members)
     all_are_scored(span, others, votes - last, members - 1)
-    joined_are_scored(span, ranks.all_of(others), last, votes, members)
   }
-}
-
-proof fn joined_are_scored(span: Span, listed: [Exactly], weight: Size, votes: Int, members: Int) {
-  claim sum_scores(span, ranks.all_joined(listed, weight), votes, members)
-    == sum_scores(span, listed, votes - weight, members - 1)
 }
 
 spec fn sum_listed(span: Span, listed: [Coalition], votes: Int, members: Int) -> Int {
@@ -118,7 +80,6 @@ proof fn run_is_scored(half: Half, span: Span, start: Int, end: Int, votes: Int,
   )
   prove sum_listed(span, listed, votes, members)
     == sum_scores(span, ranks.exactly(listed), votes, members)
-  prove sum_listed(span, listed[..start], votes, members) == 0
   prove sum_listed(span, listed[end..], votes, members) == 0
 }
 
@@ -147,10 +108,8 @@ proof fn run_is_counted(
     == below(half.inner_weights, votes, members) - below(half.inner_weights, from, members)
 
   ranks.all_are_counted(listed, half.inner_weights, votes, members)
-  ranks.all_are_counted(listed, half.inner_weights, from, members)
   prove count_below(listed[..start], votes, members) == count_below(listed[..start], from, members)
   prove count_below(listed[start..], from, members) == 0
-  prove count_below(listed[end..], votes, members) == 0
 }
 
 proof fn spans_join(
@@ -183,7 +142,6 @@ proof fn span_covers_all(partners: [Size], weights: [Size], high: Int, votes: In
     others = weights[..weights.size - 1]
     span_covers_all(partners, others, high, votes, members)
     span_covers_all(partners, others, high, votes - last, members - 1)
-    prove (partners + weights)[..partners.size + others.size] == partners + others
   }
 }
 
@@ -257,15 +215,7 @@ proof fn share_is_the_count(
 
   (rest, middle) = (rest_of(own, member), own.size / 2)
   span_covers_all(partners, rest, votes, votes, members)
-  span_covers_all(partners, rest, votes, votes - own[member], members - 1)
-  if member < middle {
-    prove own.without(member) == own[..middle].without(member) + own[middle..]
-  } else {
-    prove own.without(member) == own[..middle] + own[middle..].without(member - middle)
-  }
 
-  prove is_permutation(own.without(member), rest)
-  prove (own + others).without(member) == own.without(member) + others
   sized.count_among(own + others, member, partners + rest, votes, members)
 }
 
@@ -274,9 +224,6 @@ proof fn halves_swap(first: [Size], second: [Size], member: Int, votes: Int, mem
 
   claim either_count(first + second, votes, members, first.size + member)
     == either_count(second + first, votes, members, member)
-
-  prove (first + second).without(first.size + member) == first + second.without(member)
-  prove (second + first).without(member) == second.without(member) + first
 
   sized.count_among(
     first + second,

@@ -22,11 +22,6 @@ spec fn count_exactly(listed: [Exactly], votes: Int, members: Int) -> Int {
   listed.count(each => each.votes < votes and each.members < members)
 }
 
-proof fn joined_are_counted(listed: [Exactly], weight: Size, votes: Int, members: Int) {
-  claim count_exactly(all_joined(listed, weight), votes, members)
-    == count_exactly(listed, votes - weight, members - 1)
-}
-
 proof fn list_is_the_definition(weights: [Size], votes: Int, members: Int) {
   claim count_exactly(all_of(weights), votes, members) == sized.below(weights, votes, members)
 
@@ -34,7 +29,6 @@ proof fn list_is_the_definition(weights: [Size], votes: Int, members: Int) {
     others = weights[..weights.size - 1]
     list_is_the_definition(others, votes, members)
     list_is_the_definition(others, votes - last, members - 1)
-    joined_are_counted(all_of(others), last, votes, members)
   }
 }
 
@@ -55,10 +49,4 @@ proof fn count_splits(coalitions: [Coalition], mark: Int, rank: Int, votes: Int,
   claim count_below(coalitions, votes, members)
     == count_smaller(coalitions[..mark], members.clamp(0, row_size - 1))
       + count_smaller(coalitions[mark..rank], members)
-
-  prove count_below(coalitions[rank..], votes, members) == 0
-  prove count_below(coalitions[..rank], votes, members)
-    == count_smaller(coalitions[..rank], members)
-  prove count_smaller(coalitions[..mark], members.clamp(0, row_size - 1))
-    == count_smaller(coalitions[..mark], members)
 }

@@ -83,5 +83,4 @@ pub proof fn count_among(weights: [Size], member: Int, others: [Size], votes: In
     == below(others, votes, members) - below(others, votes - weights[member], members - 1)
 
   order_is_ignored(weights.without(member), others, votes, members)
-  order_is_ignored(weights.without(member), others, votes - weights[member], members - 1)
 }

@@ -21,9 +21,6 @@ proof fn one_more_spare(subject: Subject, spare: Int, joined: Int) {
 
   claim subject.count(spare + 1, joined)
     == subject.count(spare, joined) + subject.count(spare, joined + 1)
-
-  all = with_spare(subject.few, spare)
-  prove (all + [0]).without(subject.member) == all.without(subject.member) + [0]
 }
 
 proof fn need_is_clamped(few: [Size], votes: Int, members: Int, member: Int) {
@@ -35,9 +32,6 @@ proof fn need_is_clamped(few: [Size], votes: Int, members: Int, member: Int) {
   if members > few.size {
     others = few.without(member)
     sized.only_votes_matter(others, votes, members)
-    sized.only_votes_matter(others, votes, few.size + 1)
-    sized.only_votes_matter(others, votes - few[member], members - 1)
-    sized.only_votes_matter(others, votes - few[member], few.size)
   }
 }
 
@@ -79,6 +73,5 @@ proof fn stand_in_has_the_count(
     spare_are_zeros(few, weights.size - few.size, weight)
   }
 
-  prove is_permutation(weights, all)
   sized.count_among(weights, member, all.without(stand_in), votes, members)
 }
