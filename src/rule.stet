@@ -1,7 +1,7 @@
 // What it takes for a coalition to win.
 import ./quota { Quota }
 
-pub type Blockers = Size where it > 0
+pub type Blockers = Int where 1 <= it <= 1 << 56
 
 // The options for winning, which are the same before and after any changes.
 pub data Conditions { threshold: Size, min_members: Quota?, min_blockers: Blockers? }

@@ -10,9 +10,9 @@ from helpers import count_under_rule, log_normal, run
 def check(weights, threshold, min_members, min_blockers):
     options = ["--min-members", str(min_members), "--min-blockers", str(min_blockers)]
     [counts] = run(weights, threshold, *options)
+    rule = (threshold, min_members, min_blockers)
     expected = {
-        weight: count_under_rule(weights, weights.index(weight), threshold, min_members, min_blockers)
-        for weight in set(weights)
+        weight: count_under_rule(weights, weights.index(weight), *rule) for weight in set(weights)
     }
     assert counts == [expected[weight] for weight in weights]
 
