@@ -61,5 +61,7 @@ The owner has accepted these answers:
   shown as `<0.0001`.
 - `--memory` decides how many cores work on the table, and never how the members are counted. So a
   few members whose table doesn't fit are refused, and not paired.
+- With `--min-members` or `--min-blockers`, a run may build several tables in turn, and the least
+  `--memory` that it's told is that of the largest.
 - A mistake in the members or in a change is reported before a lack of memory. The least `--memory`
   that a refusal gives is enough both before and after the changes.

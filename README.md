@@ -42,7 +42,9 @@ For example:
 
 | Option | Meaning |
 |-|-|
-| `-t`, `--threshold VOTES` | The votes that a coalition needs. The default is more than half. |
+| `-t`, `--threshold VOTES` | The votes that a coalition needs, as a number or a share. The default is more than half. |
+| `--min-members N` | The members that it needs as well, as a number from 0 to 2^56 or a share. |
+| `--min-blockers N` | It also wins if fewer than N members are outside it. N is from 1 to 2^56. |
 | `--memory MB` | The most that the table of counts may take at once, from 1 to 2^30. The default is 4096. |
 | `--merge FIRST SECOND` | Two members vote as one. |
 | `--defect FROM VOTES TO` | Some of a member's votes go to another member. |
@@ -52,6 +54,32 @@ Changes can be repeated and mixed, and are made in order. The exit code is 1 for
 members or in a change, 2 for a wrong option or unreadable input, 3 if output was lost, 4 if the
 table doesn't fit in `--memory`, 102 if the system refused memory, and 141 if the output's reader
 went away, as with `| head`.
+
+## Shares and double majorities
+A share is a percentage with up to six decimals, such as `66.7%`, or a fraction of whole numbers up
+to 2^56, such as `2/3`. It means at least that share of all the votes, or of all the members. With a
+`+` at the end, as in `1/2+`, it means more than that. It can't ask for more than the whole.
+
+The Council of the EU decides by 55% of its states with 65% of its people, and fewer than four
+states can't block. The first line gives the rule in whole numbers:
+
+    $ ./power examples/eu-council.txt -t 65% --min-members 55% --min-blockers 4
+    27 members with 449,206,580 votes. A coalition wins with 291,984,277 votes and 15 members, or with any 24 members.
+
+    Member          Votes  % of votes  % of power  Decisive in  Exact share
+    Germany      83445001     18.5761     12.1004  14156192     1769524/14623691
+    France       68401997     15.2273     10.1328  11854278     5927139/58494764
+    ...
+    Luxembourg     672050      0.1496      1.7485  2045538      1022769/58494764
+    Malta          563443      0.1254      1.7355  2030326      1015163/58494764
+
+Either option may be given alone. Every row is one member, so one with no votes counts, and may have
+power. A split adds a member, and one that loses all its votes still counts. **A merged member is
+one member, so a merger is not an alliance that keeps two seats.**
+
+After the changes, the threshold in votes is the same, and so is an N that was given as a whole
+number. A share of the members is worked out again, and the second heading gives the rule as it then
+is. If the changes leave nobody decisive where somebody was, a line after the second table says so.
 
 ## The limit on memory
 `--memory` covers all cores together, before and after any changes, and an MB is 2^20 bytes. A run
@@ -97,13 +125,38 @@ the 10,000 equal ones:
 | 60 | 8 billion | 1 s | 30 MB |
 | 62 | 2^56 | 40 s | 33 MB |
 
+### With `--min-members` or `--min-blockers`
+The counts are sums and differences of those under simpler rules (src/double.stet), and they're
+found afresh after any changes. Up to two of those rules need a table with a row for each member
+that's needed, and an entry in each row for each vote (src/grid.stet). It's of the members inside a
+coalition or of those outside it, whichever is smaller, and only one is held at a time. An option
+that never matters needs none. So a table can be larger than for the votes alone by as many times as
+it has rows, and the time grows to match.
+
+If at most 62 members have votes, they're paired instead wherever that table would be slower, or
+would have over 2^29 entries (src/quarters.stet). That takes up to about 50 MB outside `--memory`,
+and twice as long for every two more members, so 62 would take about ten minutes. On 4 cores:
+
+| Members | Votes | Rule | Time | Memory |
+|-:|-:|-|-:|-:|
+| 27 | 449 million | the Council's | under 0.01 s | 3 MB |
+| 190 | 5 million | `-t 85% --min-members 3/5` | 12 s | 450 MB |
+| 190 | 5 million | `--min-members 1/2+` | 45 s | 1.9 GB |
+| 3,000 | 6,000 | `--min-members 1/2+` | 72 s | 47 MB |
+| 40 | 2^56 | `--min-members 1/2+` | 0.2 s | 27 MB |
+| 56 | 2^56 | `--min-members 1/2+` | 49 s | 44 MB |
+
 ## What's proved, checked and tested
 **Proved,** for every run that gets as far as printing:
-- Each member's count is exactly the number of coalitions that lose without it and win with it, as
-  src/definition.stet defines that. So is each count after a change, for the members as they then
-  are. This covers the table with either size of prime, with AVX-512 or without, that enough primes
-  are used, and the pairing of halves.
+- Under any rule, each member's count is exactly the number of coalitions that lose without it and
+  win with it, as src/rule.stet defines that. For votes alone, that's the definition in
+  src/definition.stet. This covers both kinds of table with either size of prime, with AVX-512 or
+  without, that enough primes are used, and both ways of pairing.
+- So is each count after a change, for the members as they then are, under the rule that the same
+  options give for that many members. So it's what a fresh run on them gives.
 - So members with equal weights get equal counts, and a heavier member never gets less.
+- A share of the votes or of the members becomes exactly the least whole number that meets it. The
+  rule in whole numbers is won by just the coalitions that the threshold and the two options allow.
 - Each share is the member's count over the sum of all the counts, so the shares total exactly one.
   There are shares whenever any count is above zero.
 - A member's power reads `powerless` exactly when its count is zero.
@@ -117,18 +170,19 @@ the 10,000 equal ones:
 - A member's share "before" is the sum of its parts' shares in the first table, and its change is
   exactly its share after less that.
 - The first table is laid out from those counts, and so is a second whenever there are changes.
-- No table of counts with over 2^26 entries is built for 62 or fewer members that have votes.
+- Without `--min-members` and `--min-blockers`, no table of counts with over 2^26 entries is built
+  for 62 or fewer members that have votes.
 - All of that holds under any `--memory`. The number of planes that may be worked on at once, times
   the bytes of a plane's entries, is inside the limit. What a run really holds is only tested.
 
 It's also proved that a run is refused for memory only if a plane that it would build is over the
 limit, and before it builds any. That a plane's size is never overstated is only tested.
 
-**Where the proofs stop.** They start from the members and the threshold once those have been read,
-and end at the counts and fractions that the rows are laid out from. They don't say that a run
-finishes, or that it has enough memory: if a number overflowed, the program would stop with exit
-code 101 and print no table. They rely on the claims of Stet's libraries, such as those for long
-integers. Which names are the same is only tested.
+**Where the proofs stop.** They start from the members, the threshold in votes and the options for
+members, once those have been read. They end at the counts and fractions that the rows are laid out
+from. They don't say that a run finishes, or that it has enough memory: if a number overflowed, the
+program would stop with exit code 101 and print no table. They rely on the claims of Stet's
+libraries, such as those for long integers. Which names are the same is only tested.
 
 **Checked on every run,** which would stop before printing if it failed:
 - The table's primes restore remainders of 1 as 1, which shows that they share no factor. The proof
@@ -136,8 +190,11 @@ integers. Which names are the same is only tested.
 - Reducing a fraction leaves no remainder.
 
 **Only tested:**
-- Reading the input, with its notes, and the options, the default threshold, and the messages and
-  exit codes.
+- Reading the input, with its notes, and the options, including the text of a share, that the
+  threshold's share is taken of all the votes, the default threshold, and the messages and exit
+  codes.
+- The words that give the rule, and the line that says that nobody can be decisive.
+- That a double majority uses its smallest tables, and when it pairs the members instead.
 - That names which differ only in case or white space count as the same.
 - Turning numbers into rows of text: the digits, the signs, which column each goes in, the
   percentage of the votes, and that a fraction is in lowest terms. Every cell is compared with a
@@ -145,7 +202,9 @@ integers. Which names are the same is only tested.
 - That a run holds no more of the table than its limit. test/memory.py measures the built program,
   with 25 MB allowed for all else. That it uses as many cores as fit was only measured by hand.
 - That runs finish. The largest that are tried have 62 members with 2^56 votes, 800 members with 12
-  million, and 45,023 members, which need the 32-bit primes.
+  million, and 45,023 members, which need the 32-bit primes. Under a double majority they have 190
+  members with 5 million votes, 600 members, and 63 that are paired, in slow/pairs.py. Its 32-bit
+  primes are only tried on small assemblies.
 
 The tests also check the definition and the built program, by other ways of counting: trying every
 coalition for small assemblies, a plain table for up to 150 members, and Python's integers for the
