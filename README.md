@@ -129,9 +129,8 @@ the 10,000 equal ones:
 The counts are sums and differences of those under simpler rules (src/double.stet), and they're
 found afresh after any changes. Up to two of those rules need a table with a row for each member
 that's needed, and an entry in each row for each vote (src/grid.stet). It's of the members inside a
-coalition or of those outside it, whichever is smaller, and only one is held at a time. An option
-that never matters needs none. So a table can be larger than for the votes alone by as many times as
-it has rows, and the time grows to match.
+coalition or of those outside it, whichever is smaller, and only one is held at a time. So it can
+be many times larger than the table for the votes alone, and the time grows to match.
 
 If at most 62 members have votes, they're paired instead wherever that table would be slower, or
 would have over 2^29 entries (src/quarters.stet). That takes up to about 50 MB outside `--memory`,

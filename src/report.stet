@@ -71,6 +71,11 @@ pub fn text(assembly: Roster, conditions: Conditions, wanted: [Change], budget: 
   claim before planes.decisive_counts(_, _, given) { given == budget }
   claim before grid.decisive_counts(_, _, _, given) { given == budget }
 
+  // By votes alone, the only tables are those of planes.stet, which has a limit on their size.
+  claim if conditions.min_members is none and conditions.min_blockers is none {
+    grid.decisive_counts never called
+  }
+
   // Room is asked for just the table that would be built.
   claim before Budget.fail_if_short(given, bytes) {
     given == budget
