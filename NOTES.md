@@ -51,7 +51,7 @@ The owner has accepted these answers:
 - A change never moves the threshold, or a number of members that was given as a whole number. A
   share of the members is worked out again after the last change.
 - A share is written in plain digits, with no sign or spaces, and with digits on both sides of any
-  decimal point. `0%` is 0, which every coalition meets, and `0%+` is 1. Only a share can end in `+`.
+  decimal point. `0%` is 0, which every coalition meets, and `0%+` is 1. A number can't end in `+`.
 - A merged member takes the first one's place in the list, and later changes can call it by the
   name of any of its parts, or as it's printed: `A + B`. A merger is refused if that name is taken.
   Its share "before" is the sum of its parts'.
