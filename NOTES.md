@@ -1,11 +1,19 @@
 # Notes
 
 ## Open questions about the spec
-- **If nobody is decisive either before or after the changes, does `Nobody can be decisive` follow
-  the second table too?** No. The ticket asks for it "where somebody was", and a run without the
-  options for members has to print what it did, which is that line after the first table alone.
+- **What if `--brief`'s missing tenths run out among members with equal votes?** Three equal members
+  would read 33.4, 33.3 and 33.3, against rule 2. So there, and only there, equal members get a
+  tenth each or none does, and the tenths go to the members that together lost most, among the ways
+  that add up to 100.0 and keep rules 2 and 11. If there's no such way, the total is the nearest that
+  there can be, or the lower of two, and `Total` shows it: 99.9 for those three, and 100.2 for six.
+- **What if `--brief` rounds a share that isn't zero to 0.0?** That's against rule 3, so it reads
+  `<0.1`, and adds nothing to `Total`. If every share does, as for 2,000 equal members, that's 0.0.
+- **Who gets a tenth first, of two members with the same share but different votes?** The one with
+  more votes, as rule 2 allows. So 45, 40 and 15 votes read 33.4, 33.3 and 33.3, and add up to 100.0.
 
 The owner has accepted these answers:
+- **If nobody is decisive either before or after the changes, does `Nobody can be decisive` follow
+  the second table too?** No, only the first.
 - **Which index is "power"?** The spec counts the coalitions that a member can tip, and its shares
   total one, so this is the normalized Banzhaf index.
 - **Does a coalition win at the threshold, or only above it?** At it.
@@ -35,6 +43,8 @@ The owner has accepted these answers:
 9. Under any limit on memory, a run either prints exactly what it would with no limit, with its
    table inside the limit, or is refused.
 10. A share of the votes or of the members becomes exactly the least whole number that meets it.
+11. Each percentage in a brief table is less than a tenth away from the exact one.
+12. A brief table's `Total` row agrees with the figures printed above it.
 
 ## Other rules that a user would notice
 - A line's last word before any note is its votes, in plain digits, after an ordinary space or a
@@ -57,8 +67,10 @@ The owner has accepted these answers:
   Its share "before" is the sum of its parts'.
 - `--defect` needs a member that exists, and `--split` a name that's free, so a misspelled name
   never makes a new member by accident.
-- A percentage's half is rounded away from zero. One that would round to zero but isn't zero is
-  shown as `<0.0001`.
+- In a full table, a percentage's half is rounded away from zero. One that would round to zero but
+  isn't zero is shown as `<0.0001`.
+- In a brief table, a member may read 100.0 while others read `<0.1`. A member may be called Total,
+  and the sums are always the last row.
 - `--memory` decides how many cores work on the table, and never how the members are counted. So a
   few members whose table doesn't fit are refused, and not paired.
 - With `--min-members` or `--min-blockers`, a run may build several tables in turn, and the least
