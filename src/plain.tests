@@ -116,3 +116,49 @@ fn pairs_below(left: [Int], right: [Int], limit: Int) -> Int {
 
   pairs
 }
+
+// The ticket's rounding, word for word, with the heavier first of two equal shares. It may part
+// members with equal votes. Somebody has to have a count.
+pub fn tenths_by_loss(weights: [Int], counts: [Int]) -> List<Int> {
+  total = counts.sum()
+  var tenths = counts.map(count => 1000 * count / total)
+  queue = List
+    .filled_by(counts.size, at => at)
+    .sorted_by(at => (-(1000 * counts[at] % total), -counts[at], -weights[at]))
+  missing = 1000 - tenths.sum()
+  for at in queue[..missing] { tenths[at] += 1 }
+
+  tenths
+}
+
+pub fn is_fair(weights: [Int], tenths: [Int]) -> Bool {
+  for light, weight in weights {
+    for heavy, other in weights {
+      if weight <= other and tenths[light] > tenths[heavy] { return false }
+    }
+  }
+
+  true
+}
+
+// A brief table's percentages, in tenths. Where the ticket's rounding isn't fair, this tries every
+// way to round each share up or down, and chooses as NOTES.md says.
+pub fn tenths(weights: [Int], counts: [Int]) -> List<Int> {
+  total = counts.sum()
+  if total == 0 { return counts.map(_ => 0) }
+  by_loss = tenths_by_loss(weights, counts)
+  if is_fair(weights, by_loss) { return by_loss }
+
+  var ways: List<List<Int>> = [[]]
+  for count in counts {
+    (down, up) = (1000 * count / total, (1000 * count).ceil_div(total))
+    ways = ways.flat_map(way => [way + [down], way + [up]].list())
+  }
+
+  heaviest_first = List.filled_by(counts.size, at => at).sorted_by(at => -weights[at])
+  fair = ways.filter(way => is_fair(weights, way))
+  fair.min_by(way => {
+    errors = List.filled_by(way.size, at => (way[at] * total - 1000 * counts[at]).abs())
+    ((way.sum() - 1000).abs(), way.sum(), errors.sum(), heaviest_first.map(at => -way[at]))
+  }) else panic("rounding them all down is fair")
+}
