@@ -1,4 +1,4 @@
-// power [FILE] [--threshold VOTES] [--min-members N] [--min-blockers N] [--memory MB]
+// power [FILE] [--threshold VOTES] [--min-members N] [--min-blockers N] [--memory MB] [--brief]
 //   [--merge ...] [--defect ...] [--split ...]
 //
 // Exits with 1 for a mistake in the members or in a change, with 2 for a wrong option or input that
@@ -11,7 +11,7 @@ import system
 import ./changes { Change, Refusal }
 import ./memory { Budget, Megabytes, Shortfall }
 import ./quota { Quota }
-import ./report
+import ./report { Layout }
 import ./roster { Problem, Roster }
 import ./rule { Blockers, Conditions }
 
@@ -23,6 +23,7 @@ data Options {
   min_members: Quota?,       // the members needed as well, as a number or a share
   min_blockers: Blockers?,   // a coalition also wins if fewer than N members are outside it
   memory: Megabytes = 4096,  // the most that the table of counts may take, on all cores together
+  brief: Bool,               // print just the votes and the power, to one decimal, with totals
   changes: List<Change>,
 }
 
@@ -32,6 +33,7 @@ Options is cli.Cli {
   min_members as "--min-members N"
   min_blockers as "--min-blockers N"
   memory as "--memory MB"
+  brief as "--brief"
 }
 
 type Failure { exit_code: u8, message: Text }
@@ -67,7 +69,8 @@ fn run(options: Options) {
   }
 
   budget = Budget { megabytes: options.memory, cores: cores.count() }
-  output = report.text(assembly, conditions, options.changes, budget) catch e {
+  layout: Layout = if options.brief { :brief } else { :full }
+  output = report.text(assembly, conditions, options.changes, budget, layout) catch e {
     match e {
       Refusal(refusal) => fail Failure { exit_code: 1, message: refusal.message() }
       Shortfall(shortfall) => fail Failure { exit_code: 4, message: shortfall.message() }

@@ -2,6 +2,7 @@
 // of digits.
 import big { Nat }
 import unicode
+import ./brief
 import ./changes { Bloc, Change }
 import ./double
 import ./fraction { Fraction }
@@ -19,14 +20,22 @@ const rows_for_cores = 100
 
 const no_shares = "\nNobody can be decisive, so there are no shares.\n"
 
+pub type Layout = full | brief
+
 // Returns the whole output, or fails if one of the changes can't be made, or else if the table of
 // counts doesn't fit the budget.
-pub fn text(assembly: Roster, conditions: Conditions, wanted: [Change], budget: Budget) -> Text {
+pub fn text(
+  assembly: Roster,
+  conditions: Conditions,
+  wanted: [Change],
+  budget: Budget,
+  layout: Layout,
+) -> Text {
   spec weights = assembly.members.map(member => member.weight)
   spec rule = conditions.among(assembly.members.size)
 
   // Each table is laid out from the true counts of its own members, under their own rule.
-  claim before power_now(shown, needed, counts) {
+  claim before power_now(shown, needed, counts, _) {
     shown.members == assembly.members and needed == rule and double.are_true(counts, weights, rule)
   }
 
@@ -43,7 +52,7 @@ pub fn text(assembly: Roster, conditions: Conditions, wanted: [Change], budget: 
   }
 
   // What was counted is what's laid out, and no table is left out.
-  claim before power_table(members, total, power) {
+  claim before power_table(members, total, power, _) {
     members == assembly.members
       and total == assembly.total
       and double.are_true(power.counts, weights, rule)
@@ -53,7 +62,7 @@ pub fn text(assembly: Roster, conditions: Conditions, wanted: [Change], budget: 
     any changes.apply_all(_, _) returned blocs { needed == conditions.among(blocs.size) }
   }
 
-  claim before change_table(shown, shift) {
+  claim before change_table(shown, shift, _) {
     any Shift.of(blocs, _) returned compared { blocs == shown and identical(compared, shift) }
   }
 
@@ -97,22 +106,22 @@ pub fn text(assembly: Roster, conditions: Conditions, wanted: [Change], budget: 
   if wanted.is_empty() {
     budget.fail_if_short(double.bytes_to_count(before, rule_before))
     counts = double.decisive_counts(before, rule_before, budget)
-    return power_now(assembly, rule_before, counts)
+    return power_now(assembly, rule_before, counts, layout)
   }
 
   blocs = changes.apply_all(assembly.members, wanted)
   after = blocs.map(bloc => bloc.weight)
   budget.fail_if_short(double.bytes_to_compare(before, after, conditions))
   counts = double.compare(before, after, conditions, budget)
-  power_now(assembly, rule_before, counts.before)
+  power_now(assembly, rule_before, counts.before, layout)
     + change_heading(conditions.among(after.size))
-    + change_table(blocs, Shift.of(blocs, counts))
+    + change_table(blocs, Shift.of(blocs, counts), layout)
 }
 
-fn power_now(assembly: Roster, rule: Rule, counts: [Nat]) -> Text {
+fn power_now(assembly: Roster, rule: Rule, counts: [Nat], layout: Layout) -> Text {
   members = members_text(assembly.members.size)
   "{members} with {votes_text(assembly.total)}. A coalition wins with {rule_text(rule)}.\n\n"
-    + power_table(assembly.members, assembly.total, Power.of(counts))
+    + power_table(assembly.members, assembly.total, Power.of(counts), layout)
 }
 
 fn change_heading(rule: Rule) -> Text {
@@ -131,7 +140,18 @@ fn votes_text(votes: Size) -> Text { votes.with_noun("vote", "votes") }
 
 fn members_text(members: Size) -> Text { members.with_noun("member", "members") }
 
-fn power_table(members: [Member], total: Size, power: Power) -> Text {
+fn power_table(members: [Member], total: Size, power: Power, layout: Layout) -> Text {
+  var lines = match layout {
+    :full => full_power_table(members, total, power)
+    :brief => brief.lay_out(members, power)
+  }
+
+  if power.total.is_zero() { lines.add(no_shares) }
+
+  lines
+}
+
+fn full_power_table(members: [Member], total: Size, power: Power) -> Text {
   var rows: List<List<Text>> = [
     ["Member", "Votes", "% of votes", "% of power", "Decisive in", "Exact share"],
   ]
@@ -148,13 +168,24 @@ fn power_table(members: [Member], total: Size, power: Power) -> Text {
     ].list()
   }))
 
-  var lines = unicode.format_table(rows, [:left, :right, :right, :right])
-  if power.total.is_zero() { lines.add(no_shares) }
+  unicode.format_table(rows, [:left, :right, :right, :right])
+}
+
+fn change_table(blocs: [Bloc], shift: Shift, layout: Layout) -> Text {
+  var lines = match layout {
+    :full => full_change_table(blocs, shift)
+    :brief => {
+      members = blocs.map(bloc => Member { name: bloc.name(), weight: bloc.weight })
+      brief.lay_out(members, shift.after)
+    }
+  }
+
+  if shift.after.total.is_zero() and not shift.before.total.is_zero() { lines.add(no_shares) }
 
   lines
 }
 
-fn change_table(blocs: [Bloc], shift: Shift) -> Text {
+fn full_change_table(blocs: [Bloc], shift: Shift) -> Text {
   var rows: List<List<Text>> = [
     [
       "Member", "Votes", "% before", "% after", "Change", "Decisive in", "Exact share",
@@ -176,10 +207,7 @@ fn change_table(blocs: [Bloc], shift: Shift) -> Text {
     ].list()
   }))
 
-  var lines = unicode.format_table(rows, [:left, :right, :right, :right, :right])
-  if shift.after.total.is_zero() and not shift.before.total.is_zero() { lines.add(no_shares) }
-
-  lines
+  unicode.format_table(rows, [:left, :right, :right, :right, :right])
 }
 
 fn power_cell(power: Power, member: Int) -> Text {
