@@ -997,6 +997,61 @@ fn check_cells(assembly: Assembly, winning: Winning, moves: Moves) {
   })
 }
 
+// Returns a brief table, with one space between cells.
+fn brief_rows(parties: [Party], winning: Winning) -> List<Text> {
+  weights = parties.map(party => party.votes)
+  counts = winning.counts(weights)
+  tenths = plain.tenths(weights, counts)
+  var rows: List<Text> = ["Member Votes % of power"]
+  for at, party in parties {
+    name = party.names.map(each => "{each.name}").join(" + ")
+    power = if counts[at] == 0 { "powerless" } else { one_decimal(tenths[at]) }
+    rows.push("{name} {party.votes} {power}")
+  }
+
+  rows.push(
+    "Total {weights.sum()} {if counts.sum() == 0 { "-" } else { one_decimal(tenths.sum()) }}"
+  )
+  rows
+}
+
+fn one_decimal(tenths: Int) -> Text { (F64(tenths) / 10.0).to_fixed(1) }
+
+test "--brief changes just the tables, and they match a model" (
+  assembly: Assembly,
+  winning: Winning,
+  moves: Moves,
+) with scenarios {
+  first = List.filled_by(assembly.size, at => {
+    Party { names: [Name.all[at]], votes: assembly[at], count_before: none }
+  })
+
+  // Moves that would be refused are left out.
+  var arguments = winning.arguments(), parties = first
+  for move in moves {
+    if moved(parties, move) is some(after) {
+      arguments += move.arguments()
+      parties = after
+    }
+  }
+
+  input = first.map(party => "{party.names[0].name} {party.votes}\n").join("")
+  with_tool(() => {
+    full = run_command(arguments, input: input).stdout
+    brief = run_command("{arguments} --brief", input: input).stdout
+    (full_blocks, blocks) = (full.split_text("\n\n").list(), brief.split_text("\n\n").list())
+    expect blocks.size == full_blocks.size and blocks.size >= 2
+    for at, block in blocks {
+      if full_blocks[at].starts_with("Member") {
+        expect block.lines().map(line => line.words().list().join(" "))
+          == brief_rows(if at == 1 { first } else { parties }, winning)
+      } else {
+        expect block == full_blocks[at]
+      }
+    }
+  })
+}
+
 // How a file was saved mustn't change who's in it.
 type Content = member(Votes, has_note: Bool) | comment | blank
 
