@@ -2,6 +2,7 @@
 // of digits.
 import big { Nat }
 import unicode
+import ./banzhaf
 import ./brief
 import ./changes { Bloc, Change }
 import ./double
@@ -64,6 +65,16 @@ pub fn text(
 
   claim before change_table(shown, shift, _) {
     any Shift.of(blocs, _) returned compared { blocs == shown and identical(compared, shift) }
+  }
+
+  // A brief table is rounded from counts that follow the votes, so its figures do too.
+  claim before brief.lay_out(members, power) {
+    banzhaf.follows_weight(members.map(member => member.weight), power.counts)
+      and double.are_true(
+        power.counts,
+        members.map(member => member.weight),
+        conditions.among(members.size),
+      )
   }
 
   claim if succeeds {

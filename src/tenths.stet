@@ -4,6 +4,7 @@
 // But equal votes have to show equal power, so members with equal votes all get one or none does.
 // That can leave no way to reach 100.0, and then the total is as near to it as it can be.
 import big { Nat }
+import ./banzhaf
 import ./power { Power }
 
 const per_whole = 1000
@@ -11,6 +12,28 @@ const per_whole = 1000
 // Returns each member's share in tenths of a percent. They're all 0 if nobody can be decisive.
 pub fn round(weights: [Size], power: Power) -> List<Int> {
   require weights.size == power.counts.size
+
+  spec total = power.total.value()
+  claim result.size == weights.size, total > 0 or result.sum() == 0
+  claim every at, figure in result {
+    figure >= 0 and (power.counts[at].value() > 0 or figure == 0)
+  }
+
+  // Each figure is less than a tenth of a percent away from the exact share.
+  claim if total > 0 {
+    every at, figure in result {
+      -total < figure * total - 1000 * power.counts[at].value() < total
+    }
+  }
+
+  // A heavier member never reads less, and so equal ones read the same.
+  claim if banzhaf.follows_weight(weights, power.counts) {
+    every light in 0..weights.size {
+      every heavy in 0..weights.size {
+        if weights[light] <= weights[heavy] { result[light] <= result[heavy] }
+      }
+    }
+  }
 
   if power.total.is_zero() { return List.filled(weights.size, 0) }
 
@@ -23,6 +46,9 @@ pub fn round(weights: [Size], power: Power) -> List<Int> {
 data Cut { weight: Size, tenths: Int, lost: Nat }
 
 fn Cut.of(weight: Size, count: Nat, total: Nat) -> Cut {
+  claim result.weight == weight, result.tenths >= 0, result.lost.value() < total.value()
+  claim result.tenths * total.value() + result.lost.value() == per_whole * count.value()
+
   division = count.mul(Nat.from_u64(per_whole)).div_rem(total) else panic("somebody is decisive")
   tenths = division.quotient.to_u64() else panic("a share is at most one")
   Cut { weight, tenths: Int(tenths), lost: division.remainder }
