@@ -4,12 +4,12 @@
 - **What if `--brief`'s missing tenths run out among members with equal votes?** Three equal members
   would read 33.4, 33.3 and 33.3, against rule 2. So there, and only there, equal members get a
   tenth each or none does, and the tenths go to the members that together lost most, among the ways
-  that add up to 100.0 and keep rules 2 and 11. If there's no such way, the total is the nearest that
-  there can be, or the lower of two, and `Total` shows it: 99.9 for those three, and 100.2 for six.
+  that add up to 100.0 and keep rules 2 and 11. If there's no such way, `Total` is the nearest that
+  there can be, or the lower of two: 99.9 for those three, and 100.2 for six.
 - **What if `--brief` rounds a share that isn't zero to 0.0?** That's against rule 3, so it reads
   `<0.1`, and adds nothing to `Total`. If every share does, as for 2,000 equal members, that's 0.0.
 - **Who gets a tenth first, of two members with the same share but different votes?** The one with
-  more votes, as rule 2 allows. So 45, 40 and 15 votes read 33.4, 33.3 and 33.3, and add up to 100.0.
+  more votes, as rule 2 allows. So 45, 40 and 15 votes read 33.4, 33.3 and 33.3, which make 100.0.
 
 The owner has accepted these answers:
 - **If nobody is decisive either before or after the changes, does `Nobody can be decisive` follow

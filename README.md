@@ -46,6 +46,7 @@ For example:
 | `--min-members N` | The members that it needs as well, as a number from 0 to 2^56 or a share. |
 | `--min-blockers N` | It also wins if fewer than N members are outside it. N is from 1 to 2^56. |
 | `--memory MB` | The most that the table of counts may take at once, from 1 to 2^30. The default is 4096. |
+| `--brief` | Print just the votes and the power, to one decimal, with a row of totals. |
 | `--merge FIRST SECOND` | Two members vote as one. |
 | `--defect FROM VOTES TO` | Some of a member's votes go to another member. |
 | `--split FROM VOTES NEW` | Some of a member's votes form a new member. |
@@ -54,6 +55,31 @@ Changes can be repeated and mixed, and are made in order. The exit code is 1 for
 members or in a change, 2 for a wrong option or unreadable input, 3 if output was lost, 4 if the
 table doesn't fit in `--memory`, 102 if the system refused memory, and 141 if the output's reader
 went away, as with `| head`.
+
+## A brief table for print
+`--brief` works with every other option, and changes only the tables:
+
+    $ ./power examples/eec-1958.txt --threshold 12 --brief
+    6 members with 17 votes. A coalition wins with 12 votes.
+
+    Member       Votes  % of power
+    France           4        23.8
+    Germany          4        23.8
+    Italy            4        23.8
+    Belgium          2        14.3
+    Netherlands      2        14.3
+    Luxembourg       1   powerless
+    Total           17       100.0
+
+Each share is cut down to a tenth of a percent, and the tenths that are missing from 100.0 go to the
+members that lost most. Of two that lost the same, the larger share goes first, and then the more
+votes. A table after changes is rounded by itself. `Total` has the sums of the figures above it,
+with `-` for the power if nobody can be decisive. There are two exceptions to that rounding:
+- **Members with equal votes always read the same,** so they get a tenth each or none does. The
+  tenths are then given out so as to reach 100.0 if that can be done, with no member above a heavier
+  one. If it can't, `Total` is as near as it can be: three equal members read 33.3, and total 99.9.
+  With many equal members it can be far off, as 190 of them read 0.5, and total 95.0.
+- **A share that isn't zero never reads 0.0.** It reads `<0.1`, and adds nothing to `Total`.
 
 ## Shares and double majorities
 A share is a percentage with up to six decimals, such as `66.7%`, or a fraction of whole numbers up
@@ -159,8 +185,13 @@ and twice as long for every two more members, so 62 would take about ten minutes
 - Each share is the member's count over the sum of all the counts, so the shares total exactly one.
   There are shares whenever any count is above zero.
 - A member's power reads `powerless` exactly when its count is zero.
-- A percentage is rounded to the nearest 0.0001, except that only zero is rounded to 0 and only the
-  whole to 100. The rest of those are shown as `<0.0001` or `>99.9999`. Only zero reads `0.0000`.
+- In a full table, a percentage is rounded to the nearest 0.0001, except that only zero is rounded
+  to 0 and only the whole to 100. The rest of those are shown as `<0.0001` or `>99.9999`. Only zero
+  reads `0.0000`.
+- In a brief table, each member's figure is less than a tenth away from its exact percentage, and
+  never reads `0.0`. Members with equal votes get the same figure, and a heavier one never gets
+  less. `Total` has the sums of the votes and of the figures above it, where a cell that isn't a
+  number, such as `<0.1`, counts as nothing. That they add up to 100.0 is only tested.
 - The changes are made in order. Each moves just the votes that it names, between the members that
   it names, and none makes or loses a vote. A change is refused exactly when it names a member that
   doesn't exist, the same member twice, more votes than the member has, or a new name that's blank
@@ -179,9 +210,10 @@ limit, and before it builds any. That a plane's size is never overstated is only
 
 **Where the proofs stop.** They start from the members, the threshold in votes and the options for
 members, once those have been read. They end at the counts and fractions that the rows are laid out
-from. They don't say that a run finishes, or that it has enough memory: if a number overflowed, the
-program would stop with exit code 101 and print no table. They rely on the claims of Stet's
-libraries, such as those for long integers. Which names are the same is only tested.
+from, or at a brief table's cells. They don't say that a run finishes, or that it has enough memory:
+if a number overflowed, the program would stop with exit code 101 and print no table. They rely on
+the claims of Stet's libraries, such as those for long integers. Which names are the same is only
+tested.
 
 **Checked on every run,** which would stop before printing if it failed:
 - The table's primes restore remainders of 1 as 1, which shows that they share no factor. The proof
@@ -198,6 +230,9 @@ libraries, such as those for long integers. Which names are the same is only tes
 - Turning numbers into rows of text: the digits, the signs, which column each goes in, the
   percentage of the votes, and that a fraction is in lowest terms. Every cell is compared with a
   model for small assemblies.
+- Which members get a brief table's missing tenths, that the total is 100.0 or else as near as it
+  can be, and when it's `-`. Small assemblies are compared with a model that tries every rounding,
+  and test/brief.py checks some of up to 3,000 members.
 - That a run holds no more of the table than its limit. test/memory.py measures the built program,
   with 25 MB allowed for all else. That it uses as many cores as fit was only measured by hand.
 - That runs finish. The largest that are tried have 62 members with 2^56 votes, 800 members with 12
