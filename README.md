@@ -172,52 +172,56 @@ and twice as long for every two more members, so 62 would take about ten minutes
 | 56 | 2^56 | `--min-members 1/2+` | 49 s | 44 MB |
 
 ## What's proved, checked and tested
-**Proved,** for every run that gets as far as printing:
-- Under any rule, each member's count is exactly the number of coalitions that lose without it and
-  win with it, as src/rule.stet defines that. For votes alone, that's the definition in
-  src/definition.stet. This covers both kinds of table with either size of prime, with AVX-512 or
-  without, that enough primes are used, and both ways of pairing.
-- So is each count after a change, for the members as they then are, under the rule that the same
-  options give for that many members. So it's what a fresh run on them gives.
-- So members with equal weights get equal counts, and a heavier member never gets less.
-- A share of the votes or of the members becomes exactly the least whole number that meets it. The
-  rule in whole numbers is won by just the coalitions that the threshold and the two options allow.
-- Each share is the member's count over the sum of all the counts, so the shares total exactly one.
-  There are shares whenever any count is above zero.
+**Proved,** for every run that gets as far as printing, under any rule for winning and any
+`--memory`:
+- Each member's count is exactly the number of coalitions that lose without it and win with it,
+  whichever way the program counts. src/rule.stet defines that, and src/definition.stet does for
+  votes alone.
+- So is each count after the changes. It's what a fresh run on the new members gives, with the same
+  options for winning.
+- Members with equal votes get equal counts, and one with more votes never gets less.
+- A share such as `65%` becomes exactly the least whole number that meets it. The rule in whole
+  numbers is won by just the coalitions that the threshold, `--min-members` and `--min-blockers`
+  allow.
+- Each exact share of power is the member's count over the sum of all the counts, so they total
+  exactly one. There are shares whenever any count is above zero.
 - A member's power reads `powerless` exactly when its count is zero.
 - In a full table, a percentage is rounded to the nearest 0.0001, except that only zero is rounded
-  to 0 and only the whole to 100. The rest of those are shown as `<0.0001` or `>99.9999`. Only zero
-  reads `0.0000`.
+  to 0 and only the whole to 100. Only zero reads `0.0000`. How any other is written, including
+  `<0.0001` and `>99.9999`, is only tested.
 - In a brief table, each member's figure is less than a tenth away from its exact percentage, and
-  never reads `0.0`. Members with equal votes get the same figure, and a heavier one never gets
-  less. `Total` has the sums of the votes and of the figures above it, where a cell that isn't a
-  number, such as `<0.1`, counts as nothing. That they add up to 100.0 is only tested.
+  never reads `0.0`. Members with equal votes get the same figure, and one with more votes never
+  gets less.
+- A brief table's `Total` row has the sums of the votes and of the figures above it, where `<0.1`
+  and `powerless` count as nothing. **The sum isn't always 100.0:** 650 equal members total 130.0.
+  That it's as near to 100.0 as these rules allow is only tested.
 - The changes are made in order. Each moves just the votes that it names, between the members that
-  it names, and none makes or loses a vote. A change is refused exactly when it names a member that
-  doesn't exist, the same member twice, more votes than the member has, or a new name that's blank
-  or taken. A merger's new name is the one that's printed, such as `A + B`.
+  it names, and none makes or loses a vote.
+- A change is refused exactly when it names a member that doesn't exist, the same member twice, more
+  votes than the member has, or a new name that's blank or taken. That includes a merger's new name,
+  such as `A + B`.
 - No two members have the same name, before the changes or after them.
 - A member's share "before" is the sum of its parts' shares in the first table, and its change is
   exactly its share after less that.
 - The first table is laid out from those counts, and so is a second whenever there are changes.
-- Without `--min-members` and `--min-blockers`, no table of counts with over 2^26 entries is built
-  for 62 or fewer members that have votes.
-- All of that holds under any `--memory`. The number of planes that may be worked on at once, times
-  the bytes of a plane's entries, is inside the limit. What a run really holds is only tested.
 
-It's also proved that a run is refused for memory only if a plane that it would build is over the
-limit, and before it builds any. That a plane's size is never overstated is only tested.
+**Proved of memory,** by the program's own figure for the bytes that each core's part of the table
+of counts takes. That the figure is right, and what a run really holds, are only tested.
+- The parts that the cores may work on at once fit in `--memory` together.
+- A run is refused for memory only if one core's part wouldn't fit, and before it builds any.
+- Without `--min-members` and `--min-blockers`, no table with over 2^26 entries is built for 62 or
+  fewer members that have votes.
 
-**Where the proofs stop.** They start from the members, the threshold in votes and the options for
-members, once those have been read. They end at the counts and fractions that the rows are laid out
-from, or at a brief table's cells. They don't say that a run finishes, or that it has enough memory:
-if a number overflowed, the program would stop with exit code 101 and print no table. They rely on
-the claims of Stet's libraries, such as those for long integers. Which names are the same is only
-tested.
+**Where the proofs stop.** They start from the members, the threshold in votes, the changes and the
+other options, once those have been read. They end at the numbers that a full table's rows are made
+from, and at the figures in a brief table's cells. They don't say that a run finishes, how long it
+takes, or that it has enough memory. If a number overflowed, the program would stop with exit code
+101 and print no table. The proofs rely on the claims of Stet's libraries, such as the one for long
+integers.
 
-**Checked on every run,** which would stop before printing if it failed:
-- The table's primes restore remainders of 1 as 1, which shows that they share no factor. The proof
-  of the counts uses this in place of their being prime.
+**Checked on every run that relies on it,** which would stop before printing if the check failed:
+- The primes that a table uses share no factor. The proof of the counts needs that, and doesn't
+  assume that they're prime.
 - Reducing a fraction leaves no remainder.
 
 **Only tested:**
@@ -226,10 +230,12 @@ tested.
   codes.
 - The words that give the rule, and the line that says that nobody can be decisive.
 - That a double majority uses its smallest tables, and when it pairs the members instead.
-- That names which differ only in case or white space count as the same.
-- Turning numbers into rows of text: the digits, the signs, which column each goes in, the
-  percentage of the votes, and that a fraction is in lowest terms. Every cell is compared with a
-  model for small assemblies.
+- That names which differ only in case or in the spaces between their words count as the same.
+  Turkish capitals are an exception, so `Işık` and `IŞIK` are two members.
+- Turning a full table's numbers into text: the digits, the signs, which row and column each goes
+  in, the percentage of the votes, and that a fraction is in lowest terms. Every cell is compared
+  with a model for small assemblies.
+- That each row after the changes has the right name, in a full table or a brief one.
 - Which members get a brief table's missing tenths, that the total is 100.0 or else as near as it
   can be, and when it's `-`. Small assemblies are compared with a model that tries every rounding,
   and test/brief.py checks some of up to 3,000 members.
