@@ -813,6 +813,47 @@ test "equal votes show equal power in a brief table, even if it then misses 100.
   })
 }
 
+test "equal power from unequal votes reads the same, before a change and after it" with scenarios {
+  with_tool(() => {
+    input = "Red 45\nBlue 40\nGold 15\n"
+    expect run_command("--brief --defect Red 3 Blue", input: input) == printed("""
+      3 members with 100 votes. A coalition wins with 51 votes.
+
+      Member  Votes  % of power
+      Red        45        33.3
+      Blue       40        33.3
+      Gold       15        33.3
+      Total     100        99.9
+
+      After the change:
+
+      Member  Votes  % of power
+      Red        42        33.3
+      Blue       43        33.3
+      Gold       15        33.3
+      Total     100        99.9
+      """)
+  })
+}
+
+test "tenths that members with equal power can't share go to others" with scenarios {
+  with_tool(() => {
+    input = "Red 37\nBlue 32\nGreen 26\nGold 17\nTeal 5\nGrey 3\n"
+    expect run_command("--brief", input: input) == printed("""
+      6 members with 120 votes. A coalition wins with 61 votes.
+
+      Member  Votes  % of power
+      Red        37        34.6
+      Blue       32        27.0
+      Green      26        27.0
+      Gold       17         3.8
+      Teal        5         3.8
+      Grey        3         3.8
+      Total     120       100.0
+      """)
+  })
+}
+
 test "a brief table never prints a share that isn't zero as 0.0" with scenarios {
   middling = List.filled_by(40, at => "Middling {at} 2\n").join("")
   with_tool(() => {
