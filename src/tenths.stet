@@ -26,6 +26,15 @@ pub fn round(weights: [Size], power: Power) -> List<Int> {
     }
   }
 
+  // A member with more power never reads less, and so those with equal power read the same.
+  claim every weak in 0..power.counts.size {
+    every strong in 0..power.counts.size {
+      if power.counts[weak].value() <= power.counts[strong].value() {
+        result[weak] <= result[strong]
+      }
+    }
+  }
+
   // A heavier member never reads less, and so equal ones read the same.
   claim if banzhaf.follows_weight(weights, power.counts) {
     every light in 0..weights.size {
