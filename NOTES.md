@@ -1,17 +1,16 @@
 # Notes
 
 ## Open questions about the spec
-- **What if `--brief`'s missing tenths run out among members with equal votes?** Three equal members
-  would read 33.4, 33.3 and 33.3, against rule 2. So there, and only there, equal members get a
-  tenth each or none does, and the tenths go to the members that together lost most, among the ways
-  that add up to 100.0 and keep rules 2 and 11. If there's no such way, `Total` is the nearest that
-  there can be, or the lower of two: 99.9 for those three, and 100.2 for six.
-- **What if `--brief` rounds a share that isn't zero to 0.0?** That's against rule 3, so it reads
-  `<0.1`, and adds nothing to `Total`. If every share does, as for 2,000 equal members, that's 0.0.
-- **Who gets a tenth first, of two members with the same share but different votes?** The one with
-  more votes, as rule 2 allows. So 45, 40 and 15 votes read 33.4, 33.3 and 33.3, which make 100.0.
+None.
 
 The owner has accepted these answers:
+- **What if `--brief`'s missing tenths run out among members with equal power?** Three of them
+  would read 33.4, 33.3 and 33.3, against rule 13. So there, and only there, they get a tenth each
+  or none does, and the tenths go to the members that together lost most, among the ways that add
+  up to 100.0 and keep rules 11 and 13. If there's no such way, `Total` is the nearest that there
+  can be, or the lower of two: 99.9 for those three, and 100.2 for six.
+- **What if `--brief` rounds a share that isn't zero to 0.0?** That's against rule 3, so it reads
+  `<0.1`, and adds nothing to `Total`. If every share does, as for 2,000 equal members, that's 0.0.
 - **If nobody is decisive either before or after the changes, does `Nobody can be decisive` follow
   the second table too?** No, only the first.
 - **Which index is "power"?** The spec counts the coalitions that a member can tip, and its shares
@@ -45,6 +44,8 @@ The owner has accepted these answers:
 10. A share of the votes or of the members becomes exactly the least whole number that meets it.
 11. Each percentage in a brief table is less than a tenth away from the exact one.
 12. A brief table's `Total` row agrees with the figures printed above it.
+13. In a brief table, members with equal power read the same, whatever their votes, and one with
+    more power never reads less.
 
 ## Other rules that a user would notice
 - A line's last word before any note is its votes, in plain digits, after an ordinary space or a

@@ -72,13 +72,14 @@ went away, as with `| head`.
     Total           17       100.0
 
 Each share is cut down to a tenth of a percent, and the tenths that are missing from 100.0 go to the
-members that lost most. Of two that lost the same, the larger share goes first, and then the more
-votes. A table after changes is rounded by itself. `Total` has the sums of the figures above it,
-with `-` for the power if nobody can be decisive. There are two exceptions to that rounding:
-- **Members with equal votes always read the same,** so they get a tenth each or none does. The
-  tenths are then given out so as to reach 100.0 if that can be done, with no member above a heavier
-  one. If it can't, `Total` is as near as it can be: three equal members read 33.3, and total 99.9.
-  With many equal members it can be far off, as 190 of them read 0.5, and total 95.0.
+members that lost most. Of two that lost the same, the larger share goes first. A table after
+changes is rounded by itself. `Total` has the sums of the figures above it, with `-` for the power
+if nobody can be decisive. There are two exceptions to that rounding:
+- **Members with equal power always read the same,** whatever their votes, so they get a tenth each
+  or none does. The tenths are then given out so as to reach 100.0 if that can be done, with no
+  member above one that has more power. If it can't, `Total` is as near as it can be: 45, 40 and 15
+  votes each read 33.3, and total 99.9. With many equal members it can be far off, as 190 of them
+  read 0.5, and total 95.0.
 - **A share that isn't zero never reads 0.0.** It reads `<0.1`, and adds nothing to `Total`.
 
 ## Shares and double majorities
@@ -190,8 +191,8 @@ and twice as long for every two more members, so 62 would take about ten minutes
   to 0 and only the whole to 100. Only zero reads `0.0000`. How any other is written, including
   `<0.0001` and `>99.9999`, is only tested.
 - In a brief table, each member's figure is less than a tenth away from its exact percentage, and
-  never reads `0.0`. Members with equal votes get the same figure, and one with more votes never
-  gets less.
+  never reads `0.0`. Members with equal power or equal votes get the same figure, and one with more
+  of either never gets less.
 - A brief table's `Total` row has the sums of the votes and of the figures above it, where `<0.1`
   and `powerless` count as nothing. **The sum isn't always 100.0:** 650 equal members total 130.0.
   That it's as near to 100.0 as these rules allow is only tested.

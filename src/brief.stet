@@ -1,10 +1,13 @@
 // Lays out the table that --brief prints, with three columns and a row of totals.
 import unicode
+import ./banzhaf
 import ./power { Power }
 import ./roster { Member }
 import ./tenths
 
 pub fn lay_out(members: [Member], power: Power) -> Text {
+  require members.size == power.counts.size
+
   // The Total row has the sums of the figures that a reader finds above it.
   claim before unicode.format_table(rows, _) {
     rows.size == members.size + 2
@@ -15,16 +18,28 @@ pub fn lay_out(members: [Member], power: Power) -> Text {
 
   // Those figures are each member's own.
   claim before unicode.format_table(rows, _) {
-    any tenths.round(weights, shares) returned figures {
-      weights == members.map(member => member.weight)
-        and identical(shares, power)
-        and every at, member in members {
-          shows(rows[at + 1], member, figures[at], power.counts[at].value() == 0)
-        }
+    any tenths.round(shares) returned figures {
+      identical(shares, power) and every at, member in members {
+        shows(rows[at + 1], member, figures[at], power.counts[at].value() == 0)
+      }
     }
   }
 
-  figures = tenths.round(members.map(member => member.weight), power)
+  // A heavier member never reads less, and so equal ones read the same.
+  spec weights = members.map(member => member.weight)
+  claim before unicode.format_table(rows, _) {
+    if banzhaf.follows_weight(weights, power.counts) {
+      every light in 0..weights.size {
+        every heavy in 0..weights.size {
+          if weights[light] <= weights[heavy] {
+            tenths_in(rows[light + 1]) <= tenths_in(rows[heavy + 1])
+          }
+        }
+      }
+    }
+  }
+
+  figures = tenths.round(power)
   var rows: List<List<Text>> = [["Member", "Votes", "% of power"]]
   for at, member in members {
     invariant rows.size == at + 1, every row in rows { row.size == 3 }

@@ -807,8 +807,8 @@ test "equal votes show equal power in a brief table, even if it then misses 100.
       Member  Votes  % of power
       Red         9        33.3
       Blue       10        33.3
-      Gold       11        33.4
-      Total      30       100.0
+      Gold       11        33.3
+      Total      30        99.9
       """)
   })
 }
@@ -1042,7 +1042,7 @@ fn check_cells(assembly: Assembly, winning: Winning, moves: Moves) {
 fn brief_rows(parties: [Party], winning: Winning) -> List<Text> {
   weights = parties.map(party => party.votes)
   counts = winning.counts(weights)
-  tenths = plain.tenths(weights, counts)
+  tenths = plain.tenths(counts)
   var rows: List<Text> = ["Member Votes % of power"]
   for at, party in parties {
     name = party.names.map(each => "{each.name}").join(" + ")

@@ -117,24 +117,24 @@ fn pairs_below(left: [Int], right: [Int], limit: Int) -> Int {
   pairs
 }
 
-// The ticket's rounding, word for word, with the heavier first of two equal shares. It may part
-// members with equal votes. Somebody has to have a count.
-pub fn tenths_by_loss(weights: [Int], counts: [Int]) -> List<Int> {
+// The ticket's rounding, word for word, which may part members with equal power. Somebody has to
+// have a count.
+pub fn tenths_by_loss(counts: [Int]) -> List<Int> {
   total = counts.sum()
   var tenths = counts.map(count => 1000 * count / total)
   queue = List
     .filled_by(counts.size, at => at)
-    .sorted_by(at => (-(1000 * counts[at] % total), -counts[at], -weights[at]))
+    .sorted_by(at => (-(1000 * counts[at] % total), -counts[at]))
   missing = 1000 - tenths.sum()
   for at in queue[..missing] { tenths[at] += 1 }
 
   tenths
 }
 
-pub fn is_fair(weights: [Int], tenths: [Int]) -> Bool {
-  for light, weight in weights {
-    for heavy, other in weights {
-      if weight <= other and tenths[light] > tenths[heavy] { return false }
+pub fn is_fair(counts: [Int], tenths: [Int]) -> Bool {
+  for weak, count in counts {
+    for strong, other in counts {
+      if count <= other and tenths[weak] > tenths[strong] { return false }
     }
   }
 
@@ -142,12 +142,12 @@ pub fn is_fair(weights: [Int], tenths: [Int]) -> Bool {
 }
 
 // A brief table's percentages, in tenths. Where the ticket's rounding isn't fair, this tries every
-// way to round each share up or down, and chooses as NOTES.md says.
-pub fn tenths(weights: [Int], counts: [Int]) -> List<Int> {
+// way to round each share up or down, and chooses as README.md says.
+pub fn tenths(counts: [Int]) -> List<Int> {
   total = counts.sum()
   if total == 0 { return counts.map(_ => 0) }
-  by_loss = tenths_by_loss(weights, counts)
-  if is_fair(weights, by_loss) { return by_loss }
+  by_loss = tenths_by_loss(counts)
+  if is_fair(counts, by_loss) { return by_loss }
 
   var ways: List<List<Int>> = [[]]
   for count in counts {
@@ -155,10 +155,10 @@ pub fn tenths(weights: [Int], counts: [Int]) -> List<Int> {
     ways = ways.flat_map(way => [way + [down], way + [up]].list())
   }
 
-  heaviest_first = List.filled_by(counts.size, at => at).sorted_by(at => -weights[at])
-  fair = ways.filter(way => is_fair(weights, way))
+  largest_first = List.filled_by(counts.size, at => at).sorted_by(at => -counts[at])
+  fair = ways.filter(way => is_fair(counts, way))
   fair.min_by(way => {
     errors = List.filled_by(way.size, at => (way[at] * total - 1000 * counts[at]).abs())
-    ((way.sum() - 1000).abs(), way.sum(), errors.sum(), heaviest_first.map(at => -way[at]))
+    ((way.sum() - 1000).abs(), way.sum(), errors.sum(), largest_first.map(at => -way[at]))
   }) else panic("rounding them all down is fair")
 }

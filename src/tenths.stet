@@ -1,20 +1,17 @@
 // Rounds shares of power to tenths of a percent, so that they add up to 100.0.
 //
 // Each share is cut down to a whole tenth, and the missing tenths go to the members that lost most.
-// But equal votes have to show equal power, so members with equal votes all get one or none does.
-// That can leave no way to reach 100.0, and then the total is as near to it as it can be.
+// But members with equal power have to read the same, so they all get one or none does. That can
+// leave no way to reach 100.0, and then the total is as near to it as it can be.
 import big { Nat }
-import ./banzhaf
 import ./power { Power }
 
 const per_whole = 1000
 
 // Returns each member's share in tenths of a percent. They're all 0 if nobody can be decisive.
-pub fn round(weights: [Size], power: Power) -> List<Int> {
-  require weights.size == power.counts.size
-
+pub fn round(power: Power) -> List<Int> {
   spec total = power.total.value()
-  claim result.size == weights.size, total > 0 or result.sum() == 0
+  claim result.size == power.counts.size, total > 0 or result.sum() == 0
   claim every at, figure in result {
     figure >= 0 and (power.counts[at].value() > 0 or figure == 0)
   }
@@ -35,48 +32,46 @@ pub fn round(weights: [Size], power: Power) -> List<Int> {
     }
   }
 
-  // A heavier member never reads less, and so equal ones read the same.
-  claim if banzhaf.follows_weight(weights, power.counts) {
-    every light in 0..weights.size {
-      every heavy in 0..weights.size {
-        if weights[light] <= weights[heavy] { result[light] <= result[heavy] }
-      }
-    }
-  }
+  if power.total.is_zero() { return List.filled(power.counts.size, 0) }
 
-  if power.total.is_zero() { return List.filled(weights.size, 0) }
-
-  cuts = List.filled_by(weights.size, at => Cut.of(weights[at], power.counts[at], power.total))
+  cuts = power.counts.map(count => Cut.of(count, power.total))
   handout = Handout.best(cuts)
   cuts.map(cut => if handout.raises(cut) { cut.tenths + 1 } else { cut.tenths })
 }
 
 // A member's share, cut down. What it lost is `lost / total` of a tenth.
-data Cut { weight: Size, tenths: Int, lost: Nat }
+data Cut { tenths: Int, lost: Nat }
 
-fn Cut.of(weight: Size, count: Nat, total: Nat) -> Cut {
-  claim result.weight == weight, result.tenths >= 0, result.lost.value() < total.value()
+fn Cut.of(count: Nat, total: Nat) -> Cut {
+  claim result.tenths >= 0, result.lost.value() < total.value()
   claim result.tenths * total.value() + result.lost.value() == per_whole * count.value()
 
   division = count.mul(Nat.from_u64(per_whole)).div_rem(total) else panic("somebody is decisive")
   tenths = division.quotient.to_u64() else panic("a share is at most one")
-  Cut { weight, tenths: Int(tenths), lost: division.remainder }
+  Cut { tenths: Int(tenths), lost: division.remainder }
 }
 
-// A way to give out tenths. For each figure that shares were cut to, `least_weights` has the votes
-// that a member needs to be raised from it. So no handout can part equal members, or lift a member
-// above a heavier one. `lost` is what those that it raises had lost between them.
-data Handout { least_weights: Map<Int, Size>, lost: Nat }
+fn Cut.is_below(self, other: Cut) -> Bool {
+  if @tenths == other.tenths { @lost.compare(other.lost) < 0 } else { @tenths < other.tenths }
+}
+
+// A way to give out tenths. For each figure that shares were cut to, `least_losses` has what a
+// share must have lost to be raised from it. So no handout can part equal shares, or lift a share
+// above a larger one. `lost` is what those that it raises had lost between them.
+data Handout { least_losses: Map<Int, Frozen<Nat>>, lost: Nat }
 
 // A share that lost nothing stays, since it would end up a whole tenth too high.
 fn Handout.raises(self, cut: Cut) -> Bool {
-  not cut.lost.is_zero() and @least_weights.get(cut.tenths) is some(least) and cut.weight >= least
+  not cut.lost.is_zero()
+    and @least_losses.get(cut.tenths) is some(least)
+    and cut.lost.compare(least) >= 0
 }
 
 // Of the handouts that come nearest to the missing tenths, returns the one that makes up for most.
 fn Handout.best(cuts: [Cut]) -> Handout {
-  var best_by_size = Map.of_pairs([(0, Handout { least_weights: Map(), lost: Nat.zero() })])
-  rising = cuts.filter(cut => not cut.lost.is_zero()).sorted_by(cut => cut.weight)
+  var best_by_size = Map.of_pairs([(0, Handout { least_losses: Map(), lost: Nat.zero() })])
+  var rising = cuts.filter(cut => not cut.lost.is_zero())
+  rising.sort_with(Cut.is_below)
   for alike in rising.chunks_by(cut => cut.tenths) { add_handouts(edit best_by_size, alike) }
 
   missing = per_whole - cuts.sum(cut => cut.tenths)
@@ -85,25 +80,26 @@ fn Handout.best(cuts: [Cut]) -> Handout {
   best_by_size.get(nearest) else panic("it's one of the keys")
 }
 
-// Tries each of the handouts with more and more of these members, from the heaviest down. They were
+// Tries each of the handouts with more and more of these shares, from the largest down. They were
 // all cut to the same figure, which is above any that the handouts have. So a new handout wins a
 // tie, because the larger share goes first.
 fn add_handouts(edit best_by_size: Map<Int, Handout>, alike: [Cut]) {
   earlier = copy best_by_size
   var raised = 0, raised_lost = Nat.zero()
-  for _, equals in reverse alike.chunks_by(cut => cut.weight) {
+  for _, equals in reverse alike.chunks_by(cut => cut.lost) {
     raised += equals.size
     for cut in equals { raised_lost = raised_lost.add(cut.lost) }
 
+    least = Frozen.of(equals[0].lost)
     for size, handout in earlier {
       lost = handout.lost.add(raised_lost)
       if best_by_size.get(size + raised) is some(rival) and rival.lost.compare(lost) > 0 {
         continue
       }
 
-      var least_weights = copy handout.least_weights
-      least_weights[equals[0].tenths] = equals[0].weight
-      best_by_size[size + raised] = Handout { least_weights, lost }
+      var least_losses = copy handout.least_losses
+      least_losses[equals[0].tenths] = least
+      best_by_size[size + raised] = Handout { least_losses, lost }
     }
   }
 }

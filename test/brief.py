@@ -13,11 +13,11 @@ def tenths_in(cell):
     return 0 if cell in ["powerless", "<0.1"] else Fraction(cell) * 10
 
 
-def fair_totals(weights, exact):
-    """Returns each total that there can be, if equal votes read the same and more never less."""
+def fair_totals(exact):
+    """Returns each total that there can be, if equal power reads the same and more never less."""
     # Each state is the latest figure and the total so far.
     states = {(0, 0)}
-    for (_, share), equals in groupby(sorted(zip(weights, exact))):
+    for share, equals in groupby(sorted(exact)):
         many = len(list(equals))
         states = {
             (figure, total + many * figure)
@@ -38,16 +38,17 @@ def check_table(block, counts):
     for (_, cell), figure, share in zip(rows, figures, exact, strict=True):
         assert abs(figure - share) < 1
         assert cell != "0.0" and (cell == "powerless") == (share == 0)
-    for (light, low), (heavy, high) in pairwise(sorted(zip(weights, figures))):
-        assert light < heavy and low <= high or low == high
-    assert sum(figures) == min(fair_totals(weights, exact), key=lambda n: (abs(n - 1000), n))
+    for measure in [weights, exact]:
+        for (less, low), (more, high) in pairwise(sorted(zip(measure, figures))):
+            assert less < more and low <= high or low == high
+    assert sum(figures) == min(fair_totals(exact), key=lambda n: (abs(n - 1000), n))
 
-    # The ticket's own rounding is followed unless it parts equal members.
+    # The ticket's own rounding is followed unless it parts members with equal power.
     by_loss = [share // 1 for share in exact]
-    queue = sorted(range(len(rows)), key=lambda at: (exact[at] % 1, exact[at], weights[at]))
+    queue = sorted(range(len(rows)), key=lambda at: (exact[at] % 1, exact[at]))
     for _ in range(1000 - sum(by_loss)):
         by_loss[queue.pop()] += 1
-    if len(set(zip(weights, by_loss))) == len(set(weights)):
+    if len(set(zip(exact, by_loss))) == len(set(exact)):
         assert figures == by_loss
 
 
