@@ -221,6 +221,45 @@ test "a change finds a name however it's spaced, and it's printed as the file ha
   })
 }
 
+const has_tab = "a name can't have a tab inside it"
+
+test "an extra column isn't read as the votes" with scenarios {
+  with_tool(() => {
+    input = "# seats in 2024 and 2020\nRed\t45\t12\nBlue\t40\t50\nGold\t15\t38\n"
+    expect run_command("", input: input) == refused(1, "line 2: {has_tab}")
+  })
+}
+
+test "a split can't make a name with a tab inside it" with scenarios {
+  with_tool(() => {
+    expect run_command("--split Red 5 'New\tLeft'", input: "Red 45\nBlue 40\nGold 15\n")
+      == refused(1, has_tab)
+  })
+}
+
+test "tabs are fine around a name or its votes, in notes, and to name a member" with scenarios {
+  with_tool(() => {
+    input = "# name\tseats\tsince\nRed Party\t\t45\t\n\tBlue\t40\t# was\t52\nGold \t 15\n"
+    expect run_command("--merge 'Red\tParty' Gold", input: input) == printed("""
+      3 members with 100 votes. A coalition wins with 51 votes.
+
+      Member     Votes  % of votes  % of power  Decisive in  Exact share
+      Red Party     45     45.0000     33.3333  2            1/3
+      Blue          40     40.0000     33.3333  2            1/3
+      Gold          15     15.0000     33.3333  2            1/3
+
+      After the change:
+
+      Member            Votes  % before    % after    Change  Decisive in  Exact share  Exact change
+      Red Party + Gold     60   66.6667   100.0000  +33.3333  2            1            1/3
+      Blue                 40   33.3333  powerless  -33.3333  0            0            -1/3
+      """)
+    expect run_command("eec --split Italy 1 '\tSicily\t'")
+      == run_command("eec --split Italy 1 Sicily")
+    expect run_command("", input: "District 9\t\n") == run_command("", input: "District 9")
+  })
+}
+
 test "a reader that goes away ends the tool with 141" with scenarios {
   with_tool(() => {
     process = start_command("eec")
