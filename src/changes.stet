@@ -58,11 +58,18 @@ spec fn are_named_apart(blocs: [Bloc]) -> Bool {
 
 fn printed_key(bloc: Bloc) -> Text? { name_key(bloc.name()) }
 
+spec fn have_no_tabs(blocs: [Bloc]) -> Bool {
+  every bloc in blocs {
+    every name in bloc.names { not name.has('\t') }
+  }
+}
+
 // Makes the changes in order.
 pub fn apply_all(members: [Member], changes: [Change]) -> List<Bloc> {
   proved require roster.are_named_apart(members)
+  proved require every member in members { not member.name.has('\t') }
 
-  claim if succeeds { are_named_apart(result) }
+  claim if succeeds { are_named_apart(result) and have_no_tabs(result) }
   claim if succeeds { votes_of(result) == members.sum(member => member.weight) }
   claim if succeeds { has_each_origin(result, members.size) }
   claim if succeeds {
@@ -81,7 +88,7 @@ pub fn apply_all(members: [Member], changes: [Change]) -> List<Bloc> {
   spec var history = History { states: [blocs] }
   for done, change in changes {
     invariant has_each_origin(blocs, members.size), history.leads(members, changes[..done], blocs)
-    invariant are_named_apart(blocs)
+    invariant are_named_apart(blocs), have_no_tabs(blocs)
 
     apply(edit blocs, change)
     spec history = History { states: history.states + [blocs] }
@@ -178,6 +185,7 @@ fn apply(edit blocs: List<Bloc>, change: Change) {
   claim succeeds == is_possible(change, old blocs)
   claim if succeeds { is_made(change, old blocs, blocs) }
   claim if succeeds and are_named_apart(old blocs) { are_named_apart(blocs) }
+  claim if succeeds and have_no_tabs(old blocs) { have_no_tabs(blocs) }
   claim if succeeds {
     every origin: Size { times_among(blocs, origin) == times_among(old blocs, origin) }
   }

@@ -18,6 +18,7 @@ pub type Roster {
 }
   claim @total == @members.sum(member => member.weight)
   claim are_named_apart(@members)
+  claim every member in @members { not member.name.has('\t') }
   claim every member in @members { @name_keys.has(name_key(member.name)) }
 
 // Two names are the same if their keys are. Any run of white space counts as one ordinary space.

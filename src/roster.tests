@@ -78,3 +78,26 @@ test "a missing space, or an invisible character that isn't white space, tells n
   other = each("GreenParty", "Green\u{200b}Party", "Green \u{2060}Party", "Green\u{feff} Party")
   expect roster_of("Green Party 1\n{other} 1").members.size == 2
 }
+
+// A spreadsheet's row is pasted with a tab between its cells, and any of them may be empty.
+table Cell | characters: Str {
+  empty    | ""
+  spaces   | " \u{a0}"
+  word     | "Red"
+  words    | "Green Party"
+  number   | "45"
+  fraction | "1.5"
+}
+
+type Row = List<Cell> where it.size <= 5
+
+test "a pasted row is a member only if it has just a name and its votes" (row: Row) {
+  line = row.map(cell => "{cell.characters}").join("\t")
+  match row.filter(cell => cell is not :empty | :spaces)[..] {
+    [] => expect roster_of(line).members.is_empty()
+    [name, :number] => {
+      expect roster_of(line).members == [Member { name: name.characters, weight: 45 }]
+    }
+    else => expect roster_of(line) fails _
+  }
+}
