@@ -46,6 +46,7 @@ The owner has accepted these answers:
 12. A brief table's `Total` row agrees with the figures printed above it.
 13. In a brief table, members with equal power read the same, whatever their votes, and one with
     more power never reads less.
+14. No member's name has a tab inside it.
 
 ## Other rules that a user would notice
 - A line's last word before any note is its votes, in plain digits, after an ordinary space or a

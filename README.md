@@ -14,6 +14,11 @@ and no-break spaces. There are two limits:
 - A line that starts with `#` is always skipped, even `#1 Party 5`, so no name can start with one.
 - Votes can't be written with spaces in them: `District 2 500` is "District 2" with 500 votes.
 
+A name can't have a tab inside it, in the file or as the new name in `--split`. So a row that's
+pasted with an extra column, such as `Red`, `45` and `12`, is refused. Tabs are fine before a name,
+on either side of the votes, in notes and skipped lines, and where a change names an existing
+member. That has a limit too: `District 9` with an empty cell after it is "District" with 9 votes.
+
 Two members can't share a name. Names are compared without regard to case, in the file and in
 changes, and any run of white space counts as one ordinary space. Invisible characters that aren't
 white space, such as a zero-width space, still tell names apart.
@@ -199,9 +204,10 @@ and twice as long for every two more members, so 62 would take about ten minutes
 - The changes are made in order. Each moves just the votes that it names, between the members that
   it names, and none makes or loses a vote.
 - A change is refused exactly when it names a member that doesn't exist, the same member twice, more
-  votes than the member has, or a new name that's blank or taken. That includes a merger's new name,
-  such as `A + B`.
-- No two members have the same name, before the changes or after them.
+  votes than the member has, or a new name that's blank, taken or has a tab inside it. That includes
+  a merger's new name, such as `A + B`.
+- No two members have the same name, before the changes or after them. No name from the file or from
+  a split has a tab in it.
 - A member's share "before" is the sum of its parts' shares in the first table, and its change is
   exactly its share after less that.
 - The first table is laid out from those counts, and so is a second whenever there are changes.

@@ -19,6 +19,7 @@ pub type Refusal =
   | unknown_name(Text)
   | name_taken(Text)
   | blank_name
+  | tab_in_name
   | same_member(Text)
   | too_few_votes(name: Text, held: Size)
 
@@ -27,6 +28,7 @@ pub fn Refusal.message(self) -> Text {
     :unknown_name(name) => "no member is called \"{name}\""
     :name_taken(name) => "there's already a member called \"{name}\""
     :blank_name => "a new member needs a name"
+    :tab_in_name => roster.Problem.tab_in_name.message
     :same_member(name) => "a change needs two members, but both are \"{name}\""
     :too_few_votes(name, held) => "\"{name}\" has only {held.with_noun("vote", "votes")}"
   }
@@ -175,6 +177,7 @@ spec fn is_possible(change: Change, blocs: [Bloc]) -> Bool {
       and votes <= blocs[source].weight
     :split(from, votes, name) => find(blocs, from) is some(source)
       and not unicode.trim(name).is_empty()
+      and not unicode.trim(name).has('\t')
       and find(blocs, unicode.trim(name)) is none
       and votes <= blocs[source].weight
   }
@@ -206,6 +209,7 @@ fn apply(edit blocs: List<Bloc>, change: Change) {
     :split(from, votes, name) => {
       source = find(blocs, from) else fail Refusal.unknown_name(from)
       if unicode.trim(name).is_empty() { fail Refusal.blank_name }
+      if unicode.trim(name).has('\t') { fail Refusal.tab_in_name }
       fail_if_taken(blocs, unicode.trim(name))
 
       blocs.push(new_bloc(name))

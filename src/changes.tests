@@ -44,14 +44,19 @@ test "the name that's printed for a merged member refers to it, and to nobody el
 
 test "every change goes by a name's words, however they're spaced" (one: Gap, other: Gap) {
   // Unlike a line of the file, an argument may have a line break in it.
-  (first, second) = (spaces.text_of(one), spaces.text_of(other) + each("", "\n", "\u{2028}"))
-  (name, typed, joined) = ("New{first}Left", "new{second}LEFT", "Red{second}+{first}Gold")
+  (first, second) = (spaces.in_a_name(one), spaces.text_of(other) + each("", "\n", "\u{2028}"))
+  (name, typed) = ("New{first}Left", "new{second}LEFT")
   split: Change = :split("Red", 2, name)
   expect after([split, :merge(typed, "Gold")]) == "Red 3 [0], Blue 3 [1], {name} + Gold 3 [2]"
   expect after([split, :merge("Gold", typed), :defect(typed, 1, "Red")])
     == "Red 4 [0], Blue 3 [1], Gold + {name} 2 [2]"
   expect after([split, :defect(name, 1, typed)]) fails :same_member(_)
-  expect after([split, :split("Blue", 1, typed)]) fails :name_taken(_)
+
+  // A tab may be typed to find a member, but not to make one.
+  untabbed = second.replace("\t", " ")
+  joined = "Red{untabbed}+{first}Gold"
+  expect after([:split("Red", 2, "New{second}\tLeft")]) fails :tab_in_name
+  expect after([split, :split("Blue", 1, "new{untabbed}LEFT")]) fails :name_taken(_)
   expect after([:merge("Red", "Gold"), :split("Blue", 1, joined)]) fails :name_taken(_)
   expect after([:split("Blue", 1, joined), :merge("Red", "Gold")]) fails :name_taken(_)
 }

@@ -7,6 +7,7 @@ pub table Problem | message: Str {
   not_utf8        | "the line isn't UTF-8"
   odd_line_end    | "lines have to end with LF or CR LF"
   bad_line        | "expected a name, and then its votes as a whole number from 0 to 2^56"
+  tab_in_name     | "a name can't have a tab inside it"
   repeated_name   | "an earlier line has the same name"
   too_many_votes  | "the votes add up to more than 2^56"
 }
@@ -43,7 +44,7 @@ pub fn Roster.add_line(edit self, line: [u8]) {
   text = parts[0]
   if text.is_empty() or text.starts_with("#") { return }
 
-  member = parse_member(text) else fail Problem.bad_line
+  member = parse_member(text)
   total = Size.of(@total + member.weight) else fail Problem.too_many_votes
   if not @name_keys.add(name_key(member.name)) { fail Problem.repeated_name }
 
@@ -89,10 +90,14 @@ fn has_line_end(text: Str) -> Bool {
   false
 }
 
-// The last word is the weight, so a name may have spaces and digits in it.
-fn parse_member(text: Str) -> Member? {
-  digits = try text.words().last()
+// The last word is the weight, so a name may have spaces and digits in it. A tab there would be a
+// pasted column, which may hold the real votes.
+fn parse_member(text: Str) -> Member {
+  digits = text.words().last() else fail Problem.bad_line
   name = unicode.trim(text.trim_suffix(digits))
-  if name.is_empty() { return none }
-  Member { name, weight: try Size.of(try digits.parse_digits(10)) }
+  if name.is_empty() { fail Problem.bad_line }
+  if name.has('\t') { fail Problem.tab_in_name }
+
+  number = digits.parse_digits(10) else fail Problem.bad_line
+  Member { name, weight: Size.of(number) else fail Problem.bad_line }
 }

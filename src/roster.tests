@@ -64,13 +64,13 @@ test "adding a note to a line changes nothing" (start: Pieces, gap: Gap, words: 
 expect outcome("Red 5 # was 6\r # checked") == outcome("Red 5")
 
 test "a # that begins no note stays in the name" (gap: Gap, digit: u8) {
-  space = spaces.text_of(gap)
+  space = spaces.in_a_name(gap)
   name = each("Local{space}#{digit % 10}", "C#{space}Guild", "C##", "Red\u{200b}#")
   expect roster_of("{name} 300").members == [Member { name, weight: 300 }]
 }
 
 test "names that differ only in case or white space are the same" (one: Gap, other: Gap) {
-  (first, second) = (spaces.text_of(one), spaces.text_of(other))
+  (first, second) = (spaces.in_a_name(one), spaces.in_a_name(other))
   expect roster_of("Sámi{first}Left{second}2 1\nSÁMI{second}left{first}2 1") fails :repeated_name
 }
 

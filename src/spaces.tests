@@ -10,3 +10,6 @@ type Space = Int where 0 <= it < 18
 pub type Gap = List<Space> where 1 <= it.size <= 3
 
 pub fn text_of(gap: Gap) -> Text { gap.map(at => "{within_a_line.char_list()[at]}").join("") }
+
+// The same with no tab, which can't be inside a member's name.
+pub fn in_a_name(gap: Gap) -> Text { text_of(gap).replace("\t", " ") }
