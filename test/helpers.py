@@ -2,10 +2,11 @@
 import hashlib
 import os
 import random
+import resource
 import subprocess
 from collections import Counter
 from fractions import Fraction
-from math import comb
+from math import ceil, comb
 
 
 def run(weights, threshold, *changes):
@@ -23,6 +24,38 @@ def run(weights, threshold, *changes):
         assert sum(shares) == 1
         tables.append(counts)
     return tables
+
+
+def named(weights, prefix="m"):
+    return "".join(f"{prefix}{at + 1} {weight}\n" for at, weight in enumerate(weights))
+
+
+def timed(members, *options, limit=3600):
+    """Returns what a run prints, and the seconds that it takes on all cores together.
+
+    Unlike the time on the clock, those hardly depend on what else the machine is doing.
+    """
+    start = sum(resource.getrusage(resource.RUSAGE_CHILDREN)[:2])
+    ran = subprocess.run(
+        [os.environ["PROGRAM"], *options],
+        input=members,
+        stdout=subprocess.PIPE,
+        text=True,
+        preexec_fn=lambda: resource.setrlimit(resource.RLIMIT_CPU, (ceil(limit) + 1,) * 2),
+    )
+    seconds = sum(resource.getrusage(resource.RUSAGE_CHILDREN)[:2]) - start
+    assert seconds <= limit, f"{' '.join(options)[:60]} took over {limit:.1f} s"
+    assert ran.returncode == 0
+    return ran.stdout, seconds
+
+
+def within_twice(seconds, members, *options):
+    """Returns what a run prints, if it takes at most about twice as long as `seconds`."""
+    return timed(members, *options, limit=2.5 * seconds + 1)[0]
+
+
+def text_digest(output):
+    return hashlib.sha256(output.encode()).hexdigest()[:16]
 
 
 def count_under_rule(weights, member, threshold, min_members=0, min_blockers=0):
