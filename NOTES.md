@@ -24,8 +24,9 @@ The owner has accepted these answers:
   counts another way, with the same answers (README.md, "How it counts").
 - **Must all of the table be in memory at once, and must each division be stored in it?** No. Each
   core holds the table's remainders by one prime at a time. A change divides its members out in
-  place. To read a member's count, the same division runs over the same table, but keeps only the
-  latest entry of the quotient, so there's nothing to multiply back.
+  place, unless counting afresh is clearly quicker. To read a member's count, the same division runs
+  over the same table, but keeps only the latest entry of the quotient, so there's nothing to
+  multiply back.
 
 ## Rules that must always hold
 1. A member's count is exactly the number of coalitions that lose without it and win with it, under

@@ -129,8 +129,9 @@ If the limit is more than the machine has free, the system may still kill the ru
 
 ## How it counts
 It builds one table of how many coalitions weigh each total or less, and divides each member back
-out in place. A change divides out and multiplies in just the members that it touches.
-src/counts.stet describes the layout.
+out in place. A change divides out and multiplies in just the members that it touches, unless a
+second table would be clearly quicker. So any number of changes take at most about twice as long as
+fresh runs on the members before and after. src/counts.stet describes the layout.
 
 The table has an entry for each vote up to the threshold, or up to the votes that block it if those
 are fewer, after dividing by any factor that all the weights share. Its long counts are held as

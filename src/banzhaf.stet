@@ -4,6 +4,7 @@ part proofs/banzhaf
 import big { Nat }
 import ./counts { Weight }
 import ./definition { count_for_weight, decisive_count, lighter_than }
+import ./estimate { Nanoseconds }
 import ./halves
 import ./memory { Budget }
 import ./moduli
@@ -35,8 +36,8 @@ pub fn decisive_counts(weights: [Size], threshold: Size, budget: Budget) -> List
 
 pub data Comparison { before: List<Nat>, after: List<Nat> }
 
-// Returns the counts for two ways of holding the same votes. The table is built once, and then
-// only the members that differ are divided out of it or multiplied in.
+// Returns the counts for two ways of holding the same votes. If they share a table, it's built
+// once, and then only the members that differ are divided out of it or multiplied in.
 pub fn compare(before: [Size], after: [Size], threshold: Size, budget: Budget) -> Comparison {
   require before.sum() == after.sum()
   proved require bytes_to_compare(before, after, threshold) returns _
@@ -56,7 +57,7 @@ pub fn compare(before: [Size], after: [Size], threshold: Size, budget: Budget) -
   }
 
   // With no table to share, each is counted in its own unit, and in the way that suits it.
-  if needs_halves(before, size) or needs_halves(after, size) {
+  if not shares_table(before, after, threshold, unit, size) {
     return Comparison {
       before: decisive_counts(before, threshold, budget),
       after: decisive_counts(after, threshold, budget),
@@ -90,11 +91,28 @@ pub fn bytes_to_compare(before: [Size], after: [Size], threshold: Size) -> Int {
   unit = common_unit(before + after)
   size = table_size(Size(before.sum()), threshold, unit)
   if size == 0 { return 0 }
-  if needs_halves(before, size) or needs_halves(after, size) {
+  if not shares_table(before, after, threshold, unit, size) {
     return max(bytes_to_count(before, threshold), bytes_to_count(after, threshold))
   }
 
   planes.plane_bytes([in_units(before, unit), in_units(after, unit)], size)
+}
+
+// Returns about how long `decisive_counts` takes over its table, or 0 if it builds none.
+pub fn time_to_count(weights: [Size], threshold: Size) -> Nanoseconds {
+  unit = common_unit(weights)
+  size = table_size(Size(weights.sum()), threshold, unit)
+  if size == 0 or needs_halves(weights, size) { return 0.0 }
+  planes.time_to_count([in_units(weights, unit)], size)
+}
+
+// Starting afresh is quicker than changing many members, or than a table in a much smaller unit.
+fn shares_table(before: [Size], after: [Size], threshold: Size, unit: Weight, size: Size) -> Bool {
+  if needs_halves(before, size) or needs_halves(after, size) { return false }
+
+  shared = planes.time_to_count([in_units(before, unit), in_units(after, unit)], size)
+  afresh = time_to_count(before, threshold) + time_to_count(after, threshold)
+  not estimate.is_clearly_less(afresh, shared)
 }
 
 // No more memory was asked for than a table that was built takes.

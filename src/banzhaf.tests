@@ -115,3 +115,15 @@ test "counts are the same however many planes fit at once" {
   budget = Budget { megabytes: each(1, 2, 3), cores: each(2, 4) }
   expect compare(before, after, 300_000, budget) == compare(before, after, 300_000, ample)
 }
+
+// Each member's count is the same either way, so only this can tell.
+fn is_shared(before: [Size], after: [Size]) -> Bool {
+  (threshold, unit) = (before.sum() / 2 + 1, common_unit(before + after))
+  shares_table(before, after, threshold, unit, table_size(before.sum(), threshold, unit))
+}
+
+test "a few changes are made in place, and many are counted afresh" {
+  members = List.filled_by(300, at => Size(1000 + at * at))
+  expect is_shared(members, members[3..] + [Size(members[..3].sum())])
+  expect not is_shared(members, members[200..] + [Size(members[..200].sum())])
+}

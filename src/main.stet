@@ -9,7 +9,7 @@ import cores
 import io
 import system
 import ./changes { Change, Refusal }
-import ./memory { Budget, Megabytes, Shortfall }
+import ./memory { Budget, Megabytes, Shortfall, default_megabytes }
 import ./quota { Quota }
 import ./report { Layout }
 import ./roster { Problem, Roster }
@@ -19,11 +19,12 @@ import ./rule { Blockers, Conditions }
 // member, with its name and then its votes.
 data Options {
   file: cli.File?,
-  threshold: Quota?,         // the votes needed, as in 51, 65% or 2/3+ (default: over half)
-  min_members: Quota?,       // the members needed as well, as a number or a share
-  min_blockers: Blockers?,   // a coalition also wins if fewer than N members are outside it
-  memory: Megabytes = 4096,  // the most that the table of counts may take, on all cores together
-  brief: Bool,               // print just the votes and the power, to one decimal, with totals
+  threshold: Quota?,        // the votes needed, as in 51, 65% or 2/3+ (default: over half)
+  min_members: Quota?,      // the members needed as well, as a number or a share
+  min_blockers: Blockers?,  // a coalition also wins if fewer than N members are outside it
+  // the most that the table of counts may take, on all cores together
+  memory: Megabytes = default_megabytes,
+  brief: Bool,  // print just the votes and the power, to one decimal, with totals
   changes: List<Change>,
 }
 

@@ -4,8 +4,12 @@ const bytes_per_megabyte = 1 << 20
 
 pub type Megabytes = Int where 1 <= it <= 1 << 30
 
+pub const default_megabytes = 4096
+
 // What a run may use.
 pub data Budget { megabytes: Megabytes, cores: Size where it > 0 }
+
+pub fn Budget.bytes(self) -> Int { @megabytes * bytes_per_megabyte }
 
 pub spec fn Budget.has_room_for(self, bytes: Int) -> Bool { bytes <= @megabytes * (1 << 20) }
 
@@ -38,6 +42,6 @@ pub fn Budget.planes_at_once(self, planes: Size, plane_bytes: Int) -> Size {
   // No core is left idle if there's a plane for it, and room for that.
   claim result >= min(planes, @cores) or not @has_room_for((result + 1) * plane_bytes)
 
-  fitting = @megabytes * bytes_per_megabyte / plane_bytes
+  fitting = @bytes() / plane_bytes
   if fitting >= planes { planes } else { min(fitting, @cores) }
 }

@@ -5,6 +5,7 @@ import big { Nat }
 import ./bound
 import ./counts { Members, Plane, Weight }
 import ./definition { count_for_weight, decisive_count }
+import ./estimate { Nanoseconds }
 import ./memory { Budget }
 import ./moduli { Moduli, Number, Residue }
 import ./spread
@@ -47,6 +48,16 @@ pub fn decisive_counts(
 // Returns the bytes that each core holds while it counts these assemblies.
 pub fn plane_bytes(assemblies: [List<Weight>], threshold: Size) -> Int {
   threshold * moduli.remainder_bytes(most_bits(assemblies, threshold))
+}
+
+// Returns about how long `decisive_counts` takes.
+pub fn time_to_count(assemblies: [List<Weight>], threshold: Size) -> Nanoseconds {
+  stages = stages_of(assemblies)
+  plane_time = counts.time_to_build(stages[0].joining, threshold)
+    + stages[1..].sum(stage => counts.time_to_change(stage.leaving, stage.joining, threshold))
+    + stages.sum(stage => counts.time_to_read(stage.levels, threshold))
+  bits = most_bits(assemblies, threshold)
+  estimate.of_table(plane_time, threshold * moduli.remainder_bytes(bits), bits)
 }
 
 // Returns a power of two that no count in any assembly is above, as its exponent.
@@ -111,14 +122,17 @@ fn count_with(
     budget.has_room_for(at_once * size * entry_bytes(used))
   }
 
-  stages = List.filled_by(assemblies.size, at => {
-    Stage.between(if at == 0 { [] } else { assemblies[at - 1] }, assemblies[at])
-  })
-
+  stages = stages_of(assemblies)
   is_large = threshold >= entries_for_cores / max(assemblies[0].size, 1) / moduli.primes.size
   at_once = budget.planes_at_once(moduli.primes.size, threshold * entry_bytes(moduli))
   by_prime = remainders_by_prime(stages, threshold, moduli, if is_large { at_once } else { 1 })
   List.filled_by(stages.size, at => restore_stage(stages, at, threshold, moduli, by_prime))
+}
+
+fn stages_of(assemblies: [List<Weight>]) -> List<Stage> {
+  List.filled_by(assemblies.size, at => {
+    Stage.between(if at == 0 { [] } else { assemblies[at - 1] }, assemblies[at])
+  })
 }
 
 fn entry_bytes(moduli: Moduli) -> Int {
