@@ -36,13 +36,36 @@ pub fn Refusal.message(self) -> Text {
 
 // A member after some changes. Any of its `names` refers to it, and so does the one that's printed.
 // `origins` has the positions in the roster of the members that it's made of, so it's empty for one
-// that a split made.
-pub data Bloc { names: List<Text>, weight: Size, origins: List<Size> }
+// that a split made. The names' keys are kept, since every change searches them.
+pub type Bloc {
+  pub readonly names: List<Text>,
+  pub readonly weight: Size,
+  pub readonly origins: List<Size>,
+  part_keys: List<Text>,
+  whole_key: Text,
+}
+  claim @part_keys.size == @names.size, @whole_key == name_key(printed(@names))
+  claim every at, name in @names { @part_keys[at] == name_key(name) }
 
-pub fn Bloc.name(self) -> Text { @names.join(" + ") }
+pub fn Bloc.new(name: Str, weight: Size, origins: [Size]) -> Bloc {
+  claim result.names == [name], result.weight == weight, result.origins == origins
 
-fn merged_name(kept: Bloc, joining: Bloc) -> Text {
-  Bloc { ..kept, names: kept.names + joining.names }.name()
+  whole_key = name_key(printed([name]))
+  Bloc { names: [name], weight, origins, part_keys: [name_key(name)], whole_key }
+}
+
+pub fn Bloc.name(self) -> Text { printed(@names) }
+
+fn printed(names: [Text]) -> Text { names.join(" + ") }
+
+fn merged_name(kept: Bloc, joining: Bloc) -> Text { printed(kept.names + joining.names) }
+
+// Takes on another's names and origins, but not its votes.
+fn Bloc.absorb(edit self, other: Bloc) {
+  @names.extend(other.names)
+  @origins.extend(other.origins)
+  @part_keys.extend(other.part_keys)
+  @whole_key = name_key(printed(@names))
 }
 
 spec fn Bloc.is_called(self, name: Str) -> Bool {
@@ -84,7 +107,7 @@ pub fn apply_all(members: [Member], changes: [Change]) -> List<Bloc> {
   for at, member in members {
     invariant are_unchanged(blocs, members[..at]), has_each_origin(blocs, at)
 
-    blocs.push(Bloc { names: [member.name], weight: member.weight, origins: [at] })
+    blocs.push(Bloc(member.name, member.weight, [at]))
   }
 
   spec var history = History { states: [blocs] }
@@ -198,8 +221,7 @@ fn apply(edit blocs: List<Bloc>, change: Change) {
       (kept, joining) = find_two(blocs, first, second)
       fail_if_taken(blocs, merged_name(blocs[kept], blocs[joining]))
       move_votes(edit blocs, joining, blocs[joining].weight, kept)
-      blocs[kept].names.extend(blocs[joining].names)
-      blocs[kept].origins.extend(blocs[joining].origins)
+      blocs[kept].absorb(blocs[joining])
       _ = blocs.remove(joining)
     }
     :defect(from, votes, to) => {
@@ -221,7 +243,7 @@ fn apply(edit blocs: List<Bloc>, change: Change) {
 fn new_bloc(name: Str) -> Bloc {
   claim result.names == [unicode.trim(name)], result.weight == 0, result.origins.is_empty()
 
-  Bloc { names: [unicode.trim(name)], weight: 0, origins: [] }
+  Bloc(unicode.trim(name), 0, [])
 }
 
 fn move_votes(edit blocs: [Bloc], source: Int, votes: Size, target: Int) {
@@ -238,9 +260,7 @@ fn find(blocs: [Bloc], name: Str) -> Int? {
   claim result is not none or every bloc in blocs { not bloc.is_called(name) }
 
   key = name_key(name)
-  blocs.find_where(bloc => {
-    name_key(bloc.name()) == key or bloc.names.any(each => name_key(each) == key)
-  })
+  blocs.find_where(bloc => bloc.whole_key == key or bloc.part_keys.has(key))
 }
 
 fn find_two(blocs: [Bloc], first: Str, second: Str) -> (Int, Int) {

@@ -1,6 +1,6 @@
 fn nats(counts: [u64]) -> List<Nat> { counts.map(count => Nat.from_u64(count)) }
 
-fn bloc_of(origins: [Size]) -> Bloc { Bloc { names: ["Some"], weight: 1, origins } }
+fn bloc_of(origins: [Size]) -> Bloc { Bloc("Some", 1, origins) }
 
 test "a merged bloc had its parts' shares, and a new one had none" {
   blocs = [bloc_of([1]), bloc_of([2, 0]), bloc_of([])]
