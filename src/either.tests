@@ -36,3 +36,18 @@ test "members with no votes don't stop a few others from being paired" {
   expect Either { votes: 1 << 45, members: 300 }.way(weights) == :by_quarters
   expect Either { votes: 1 << 45, members: 300 }.way(weights + [1]) == :by_grid
 }
+
+// Member i has `scale` * i * i + i votes.
+fn squares(members: Size, scale: Int) -> List<Size> {
+  List.filled_by(members, at => Size(scale * (at + 1) * (at + 1) + at + 1))
+}
+
+fn way_of_majority(weights: [Size]) -> Way {
+  Either { votes: weights.sum() / 2 + 1, members: weights.size / 2 + 1 }.way(weights)
+}
+
+// slow/waits.py times these.
+test "members aren't paired for minutes where a grid takes seconds" {
+  expect way_of_majority(squares(62, 450)) == :by_grid
+  expect way_of_majority(squares(52, 650) + List.filled(20, Size(0))) == :by_grid
+}
