@@ -51,3 +51,15 @@ test "members aren't paired for minutes where a grid takes seconds" {
   expect way_of_majority(squares(62, 450)) == :by_grid
   expect way_of_majority(squares(52, 650) + List.filled(20, Size(0))) == :by_grid
 }
+
+type Voters = Int where 60 <= it <= 63
+type Voteless = Int where 0 <= it <= 40
+type Scatter = Int where 100 <= it <= 600
+
+// Pairing these takes minutes, and a grid of up to 2 GB takes under one.
+test "nor are any that are nearly too many" (voters: Voters, voteless: Voteless, scale: Scatter) {
+  weights = squares(voters, scale) + List.filled(voteless, Size(0))
+  if (weights.sum() / 2 + 1) * (weights.size / 2 + 1) <= 1 << 30 {
+    expect way_of_majority(weights) == :by_grid
+  }
+}

@@ -1,0 +1,13 @@
+#!/usr/bin/env python3
+"""Checks that a double majority takes at most about twice as long as runs that do as much work."""
+from itertools import product
+
+from helpers import log_normal, named, timed, within_twice
+
+# No assembly is much slower than a larger one, in which each member has a vote and there are too
+# many to pair.
+rules = [["--min-members", "1/2+"], ["-t", "65%", "--min-members", "55%", "--min-blockers", "25"]]
+for voters, voteless, votes, rule in product([30, 40], [0, 3, 40], [50_000, 1_000_000], rules):
+    weights = log_normal(voters, votes)
+    _, seconds = timed(named(weights + [1] * max(voteless, 64 - voters)), *rule)
+    within_twice(seconds, named(weights + [0] * voteless), *rule)
