@@ -75,7 +75,8 @@ The owner has accepted these answers:
 - In a brief table, a member may read 100.0 while others read `<0.1`. A member may be called Total,
   and the sums are always the last row.
 - `--memory` decides how many cores work on the table, and never how the members are counted. So a
-  few members whose table doesn't fit are refused, and not paired.
+  few members whose table doesn't fit are refused, and not paired. Where there's a choice, it goes
+  by rough times for 4 cores and the default `--memory`, and never takes a table too large for that.
 - With `--min-members` or `--min-blockers`, a run may build several tables in turn, and the least
   `--memory` that it's told is that of the largest.
 - A mistake in the members or in a change is reported before a lack of memory. The least `--memory`

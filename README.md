@@ -165,13 +165,15 @@ that's needed, and an entry in each row for each vote (src/grid.stet). It's of t
 coalition or of those outside it, whichever is smaller, and only one is held at a time. So it can
 be many times larger than the table for the votes alone, and the time grows to match.
 
-If at most 62 members have votes, they're paired instead wherever that table would be slower, or
-would have over 2^29 entries (src/quarters.stet). That takes up to about 50 MB outside `--memory`,
-and twice as long for every two more members, so 62 would take about ten minutes. On 4 cores:
+If at most 62 members have votes, or there are just 63 members, they're paired instead where that
+table would be slower, or wouldn't fit in the default `--memory` (src/quarters.stet). That takes up
+to about 50 MB outside `--memory`, and twice as long for every two more members, so 62 would take
+about ten minutes. Each member with no votes can add as much again. On 4 cores:
 
 | Members | Votes | Rule | Time | Memory |
 |-:|-:|-|-:|-:|
 | 27 | 449 million | the Council's | under 0.01 s | 3 MB |
+| 62 | 37 million | `--min-members 1/2+` | 20 s | 3.3 GB |
 | 190 | 5 million | `-t 85% --min-members 3/5` | 12 s | 450 MB |
 | 190 | 5 million | `--min-members 1/2+` | 45 s | 1.9 GB |
 | 3,000 | 6,000 | `--min-members 1/2+` | 72 s | 47 MB |

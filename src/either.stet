@@ -6,6 +6,7 @@ import big { Nat }
 import ./banzhaf
 import ./counts { Weight }
 import ./definition { decisive_count, lighter_than }
+import ./estimate { Nanoseconds }
 import ./grid
 import ./memory { Budget }
 import ./planes
@@ -64,9 +65,7 @@ pub fn Either.bytes_to_count(self, weights: [Size]) -> i128 {
     :all_win | :by_quarters => 0
     :by_members => banzhaf.bytes_to_count(one_each(weights), @members)
     :by_votes => banzhaf.bytes_to_count(weights, @votes)
-    :by_grid => {
-      grid.plane_bytes(weights.size, @votes.ceil_div(banzhaf.common_unit(weights)), @members)
-    }
+    :by_grid => @grid_bytes(weights)
   }
 }
 
@@ -92,11 +91,27 @@ fn Either.way(self, weights: [Size]) -> Way {
   if @members > weights.size { return :by_votes }
 
   entries = i128(@votes.ceil_div(banzhaf.common_unit(weights))) * @members
-  if needs_quarters(voteless.paired(weights).size, entries) { :by_quarters } else { :by_grid }
+  if not suits_quarters(voteless.paired(weights).size, entries) { return :by_grid }
+
+  is_grid_better = estimate.fits_by_default(@grid_bytes(weights))
+    and estimate.is_clearly_less(
+      @grid_time(weights),
+      voteless.time_to_count(weights, @votes, @members),
+    )
+  if is_grid_better { :by_grid } else { :by_quarters }
 }
 
-// Whether a grid would take too much memory, or be slower than pairing.
-fn needs_quarters(paired: Size, entries: i128) -> Bool {
+fn Either.grid_bytes(self, weights: [Size]) -> i128 {
+  grid.plane_bytes(weights.size, @votes.ceil_div(banzhaf.common_unit(weights)), @members)
+}
+
+fn Either.grid_time(self, weights: [Size]) -> Nanoseconds {
+  unit = banzhaf.common_unit(weights)
+  grid.time_to_count(in_units(weights, unit), @votes.ceil_div(unit), @members)
+}
+
+// Whether a grid is large enough that pairing is the usual way.
+fn suits_quarters(paired: Size, entries: i128) -> Bool {
   paired <= quarters.max_members and entries > min(affordable_entries, 16 << (paired / 2))
 }
 

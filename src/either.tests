@@ -63,3 +63,11 @@ test "nor are any that are nearly too many" (voters: Voters, voteless: Voteless,
     expect way_of_majority(weights) == :by_grid
   }
 }
+
+test "members are still paired if that's quicker, or if a grid wouldn't fit the default memory" {
+  // These have few different totals, then few coalitions that lose, and then 4.8 GB of grid.
+  expect way_of_majority(List.filled_by(62, at => Size(1_300_000 + at % 2))) == :by_quarters
+  expect Either { votes: 40_000_000, members: 30 }.way(squares(62, 20_000)) == :by_quarters
+  expect way_of_majority(squares(62, 1850)) == :by_quarters
+  expect way_of_majority(squares(62, 1600)) == :by_grid
+}

@@ -6,6 +6,9 @@ pub type Nanoseconds = F64
 
 const usual = Budget { megabytes: memory.default_megabytes, cores: 4 }
 
+// Whether a table can be built with no --memory.
+pub fn fits_by_default(plane_bytes: i128) -> Bool { plane_bytes <= usual.bytes() }
+
 // Estimates can be off, so a small difference is no reason to leave the usual way.
 pub fn is_clearly_less(time: Nanoseconds, rival: Nanoseconds) -> Bool { 4.0 * time < 3.0 * rival }
 

@@ -6,6 +6,7 @@ part proofs/grid
 
 import big { Nat }
 import ./counts { Members }
+import ./estimate { Nanoseconds }
 import ./memory { Budget }
 import ./moduli { Moduli, Number, Residue, difference_mod, sum_mod }
 import ./proofs/model
@@ -16,6 +17,9 @@ import ./spread
 // many counts.
 const entries_for_cores = 1 << 16
 const counts_for_cores = 100
+
+// A plane of up to about this size stays in its core's cache.
+const cached_bytes = 1 << 21
 
 // Returns each member's count, if a coalition wins with `votes` votes or with `members` members.
 pub fn decisive_counts(weights: [Size], votes: Size, members: Size, budget: Budget) -> List<Nat> {
@@ -47,6 +51,15 @@ pub fn decisive_counts(weights: [Size], votes: Size, members: Size, budget: Budg
 // Returns the bytes that each core holds while it counts an assembly of this many members.
 pub fn plane_bytes(assembly_size: Size, votes: Size, members: Size) -> i128 {
   i128(votes) * members * moduli.remainder_bytes(count_bits(assembly_size, members))
+}
+
+// Returns about how long `decisive_counts` takes.
+pub fn time_to_count(weights: [Size], votes: Size, members: Size) -> Nanoseconds {
+  bytes = plane_bytes(weights.size, votes, members)
+  additions = weights.sum(weight => F64(max(votes - weight, 0))) * F64(members - 1)
+  entries = F64(votes) * F64(members)
+  plane_time = (additions + entries) * if bytes <= cached_bytes { 0.05 } else { 0.3 }
+  estimate.of_table(plane_time, bytes, count_bits(weights.size, members))
 }
 
 // Returns a power of two that no count is above, as its exponent. A member only tips coalitions of

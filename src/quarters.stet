@@ -9,6 +9,7 @@ part proofs/quarters
 
 import parallel
 import ./counts { Members }
+import ./estimate { Nanoseconds }
 import ./proofs/sized { below, either_count }
 import ./ranks { Coalition, Exactly, Ranks, Row, count_below, row_size }
 
@@ -274,4 +275,41 @@ fn Window.score(self, run: [Coalition], votes: Int, members: Int) -> Int {
   }
 
   sum
+}
+
+// Returns about how long `decisive_counts` takes. That goes by the coalitions of each half that are
+// short of the votes, and each is quicker if both halves have only a few different totals.
+pub fn time_to_count(weights: [Size], votes: Size) -> Nanoseconds {
+  require weights.size <= max_members, votes > 0
+
+  halves = [weights[..weights.size / 2], weights[weights.size / 2..]]
+  short = halves.sum(half => roughly_short(half, votes))
+
+  // Looking for more totals than this would take a noticeable part of the time.
+  most = min(short / 512, 1 << 15)
+  totals = max(count_totals(halves[0], votes, most), count_totals(halves[1], votes, most))
+  F64(short) * if totals > most { 60.0 } else if totals > 1000 { 20.0 } else { 7.0 }
+}
+
+// Returns about how many coalitions have fewer than this many votes, from a table of rounded ones.
+fn roughly_short(weights: [Size], votes: Size) -> Int {
+  var by_total = [0; 256]
+  by_total[0] = 1
+  for weight in weights.filter(each => each < votes) {
+    step = weight.mul_div(by_total.size, votes, :half_even) else panic("it's a part")
+    for total in reverse step..by_total.size { by_total[total] += by_total[total - step] }
+  }
+
+  by_total.sum()
+}
+
+// Counts the coalitions' different totals below `votes`, but stops once there are over `most`.
+fn count_totals(weights: [Size], votes: Size, most: Int) -> Size {
+  var totals = Set.of([0])
+  for weight in weights {
+    totals.extend(totals.map(total => total + weight).filter(total => total < votes))
+    if totals.size > most { break }
+  }
+
+  totals.size
 }

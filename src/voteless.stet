@@ -3,6 +3,7 @@
 part proofs/voteless
 
 import big { Nat }
+import ./estimate { Nanoseconds }
 import ./proofs/sized { either_count }
 import ./quarters
 import ./spread
@@ -48,6 +49,15 @@ pub fn decisive_counts(weights: [Size], votes: Size, members: Size) -> List<Nat>
   }
 
   stand_ins.map(stand_in => copy by_member[stand_in])
+}
+
+// Returns about how long `decisive_counts` takes. It pairs the members again for each number of
+// them that may be needed.
+pub fn time_to_count(weights: [Size], votes: Size, members: Size) -> Nanoseconds {
+  few = paired(weights)
+  spare = weights.size - few.size
+  needs = min(members, few.size + 1) - (members - spare).clamp(0, few.size + 1) + 1
+  F64(needs) * quarters.time_to_count(few, votes)
 }
 
 // The paired members' counts for each number of them that may be needed, from `least` on. Needing
