@@ -22,6 +22,10 @@ def check_majority(weights, larger):
 check_majority(squares(62, 450), squares(62, 450) + [1, 1])
 check_majority(squares(52, 650) + [0] * 20, squares(52, 650) + [1] * 20)
 
+countries = named([at + 1_400_000_000 // at for at in range(1, 61)])
+for threshold, rule in [("65%", ["--min-blockers", "4"]), ("20%", ["--min-members", "2"])]:
+    within_twice(timed(countries, "-t", threshold)[1], countries, "-t", threshold, *rule)
+
 # 200 small members merge.
 big = [at + 100_000_000 // at for at in range(1, 71)]
 small = [at % 20 + 1 for at in range(1, 201)]

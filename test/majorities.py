@@ -2,7 +2,7 @@
 """Checks that a double majority takes at most about twice as long as runs that do as much work."""
 from itertools import product
 
-from helpers import log_normal, named, timed, within_twice
+from helpers import log_normal, named, text_digest, timed, within_twice
 
 # No assembly is much slower than a larger one, in which each member has a vote and there are too
 # many to pair.
@@ -11,3 +11,9 @@ for voters, voteless, votes, rule in product([30, 40], [0, 3, 40], [50_000, 1_00
     weights = log_normal(voters, votes)
     _, seconds = timed(named(weights + [1] * max(voteless, 64 - voters)), *rule)
     within_twice(seconds, named(weights + [0] * voteless), *rule)
+
+# Fewer than four can't block. The owner gave this run's output, of which this is the digest.
+countries = named([at + 200_000_000 // at for at in range(1, 57)])
+_, seconds = timed(countries, "-t", "65%")
+output = within_twice(seconds, countries, "-t", "65%", "--min-blockers", "4")
+assert text_digest(output) == "e550fbf2f9129e56"
