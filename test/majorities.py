@@ -17,3 +17,18 @@ countries = named([at + 200_000_000 // at for at in range(1, 57)])
 _, seconds = timed(countries, "-t", "65%")
 output = within_twice(seconds, countries, "-t", "65%", "--min-blockers", "4")
 assert text_digest(output) == "e550fbf2f9129e56"
+
+# Nor does any other rule about a few members add much, whether they're inside a coalition or
+# outside it. These assemblies are paired, then have many with no votes, and then need a table.
+assemblies = [
+    [at + 1_000_000_000 // at**2 for at in range(1, 51)],
+    log_normal(50, 1 << 40) + [0] * 2000,
+    [at + 30_000_000 // at for at in range(1, 71)],
+]
+for weights, threshold in product(assemblies, ["5%", "20%", "80%"]):
+    _, seconds = timed(named(weights), "-t", threshold)
+    for few in [2, 4, 6]:
+        most = len(weights) + 1 - few
+        for members, blockers in [(few, 1), (most, 1), (0, few), (0, most), (few, few)]:
+            rule = ["--min-members", str(members), "--min-blockers", str(blockers)]
+            within_twice(seconds, named(weights), "-t", threshold, *rule)
