@@ -168,11 +168,17 @@ be many times larger than the table for the votes alone, and the time grows to m
 If at most 62 members have votes, or there are just 63 members, they're paired instead where that
 table would be slower, or wouldn't fit in the default `--memory` (src/quarters.stet). That takes up
 to about 50 MB outside `--memory`, and twice as long for every two more members, so 62 would take
-about ten minutes. Each member with no votes can add as much again. On 4 cores:
+about ten minutes. Each member with no votes can add as much again.
+
+An option that's about just a few members, such as `--min-blockers 4`, needs neither. It only
+affects the coalitions that have or leave out fewer than that, so those are gone through one by one
+where that's clearly quicker (src/small.stet). Among 60 members it takes about a second for an N of
+8, and ten for 9. On 4 cores:
 
 | Members | Votes | Rule | Time | Memory |
 |-:|-:|-|-:|-:|
 | 27 | 449 million | the Council's | under 0.01 s | 3 MB |
+| 60 | 6.6 billion | `-t 65% --min-blockers 4` | 2 s | 34 MB |
 | 62 | 37 million | `--min-members 1/2+` | 20 s | 3.3 GB |
 | 190 | 5 million | `-t 85% --min-members 3/5` | 12 s | 450 MB |
 | 190 | 5 million | `--min-members 1/2+` | 45 s | 1.9 GB |

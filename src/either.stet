@@ -17,11 +17,14 @@ import ./voteless
 // A grid of this many takes a gigabyte on each core, and pairing needs next to none.
 const affordable_entries = 1 << 29
 
+// Beyond this, a run that has no room for its grid is better refused than left to go on for ever.
+const longest_by_small: Nanoseconds = 60.0e9
+
 // A coalition wins with this many votes, or with this many members.
 pub data Either { votes: Int, members: Int }
 
 // If one of the two never matters, the rule is an ordinary threshold.
-type Way = all_win | by_members | by_votes | by_quarters | by_grid
+type Way = all_win | by_members | by_votes | by_small | by_quarters | by_grid
 
 // Returns each member's count, in the order of `weights`.
 pub fn Either.decisive_counts(self, weights: [Size], budget: Budget) -> List<Nat> {
@@ -49,7 +52,8 @@ pub fn Either.decisive_counts(self, weights: [Size], budget: Budget) -> List<Nat
       proof count_by_votes(weights, @votes, @members)
       banzhaf.decisive_counts(weights, @votes, budget)
     }
-    :by_quarters => voteless.decisive_counts(weights, @votes, @members)
+    :by_small => voteless.decisive_counts(weights, @votes, @members, :small)
+    :by_quarters => voteless.decisive_counts(weights, @votes, @members, :quarters)
     :by_grid => {
       unit = banzhaf.common_unit(weights)
       (scaled, units) = (in_units(weights, unit), @votes.ceil_div(unit))
@@ -62,7 +66,7 @@ pub fn Either.decisive_counts(self, weights: [Size], budget: Budget) -> List<Nat
 // Returns the bytes of table that `decisive_counts` holds on each core, or 0 if it builds none.
 pub fn Either.bytes_to_count(self, weights: [Size]) -> i128 {
   match @way(weights) {
-    :all_win | :by_quarters => 0
+    :all_win | :by_small | :by_quarters => 0
     :by_members => banzhaf.bytes_to_count(one_each(weights), @members)
     :by_votes => banzhaf.bytes_to_count(weights, @votes)
     :by_grid => @grid_bytes(weights)
@@ -78,36 +82,58 @@ pub spec fn is_needed(bytes: Int) -> Bool {
 
 // Returns how large a table the rule would need, for comparing it with others.
 pub fn Either.entries(self, weights: [Size]) -> i128 {
-  match @way(weights) {
+  match @usual_way(weights) {
     :all_win | :by_members => 0
     :by_votes => min(@votes, weights.sum() - @votes + 1)
-    :by_quarters | :by_grid => i128(@votes) * @members
+    :by_small | :by_quarters | :by_grid => i128(@votes) * @members
   }
 }
 
+// Returns about how long `decisive_counts` takes.
+pub fn Either.time_to_count(self, weights: [Size]) -> Nanoseconds {
+  @time_by(@way(weights), weights)
+}
+
+// The usual way, unless another is clearly quicker.
 fn Either.way(self, weights: [Size]) -> Way {
+  usual = @usual_way(weights)
+  if usual is not :by_quarters | :by_grid { return usual }
+
+  var way = usual, time = @time_by(usual, weights)
+  grid_time = @time_by(:by_grid, weights)
+  if estimate.fits_by_default(@grid_bytes(weights)) and estimate.is_clearly_less(grid_time, time) {
+    (way, time) = (:by_grid, grid_time)
+  }
+
+  small_time = @time_by(:by_small, weights)
+  is_small = small_time <= longest_by_small and estimate.is_clearly_less(small_time, time)
+  if is_small { :by_small } else { way }
+}
+
+fn Either.usual_way(self, weights: [Size]) -> Way {
   if @votes <= 0 or @members <= 0 { return :all_win }
   if @votes > most_votes(weights, @members - 1) { return :by_members }
   if @members > weights.size { return :by_votes }
 
   entries = i128(@votes.ceil_div(banzhaf.common_unit(weights))) * @members
-  if not suits_quarters(voteless.paired(weights).size, entries) { return :by_grid }
+  if suits_quarters(voteless.counted(weights).size, entries) { :by_quarters } else { :by_grid }
+}
 
-  is_grid_better = estimate.fits_by_default(@grid_bytes(weights))
-    and estimate.is_clearly_less(
-      @grid_time(weights),
-      voteless.time_to_count(weights, @votes, @members),
-    )
-  if is_grid_better { :by_grid } else { :by_quarters }
+fn Either.time_by(self, way: Way, weights: [Size]) -> Nanoseconds {
+  match way {
+    :all_win | :by_members => 0.0
+    :by_votes => banzhaf.time_to_count(weights, @votes)
+    :by_small => voteless.time_to_count(weights, @votes, @members, :small)
+    :by_quarters => voteless.time_to_count(weights, @votes, @members, :quarters)
+    :by_grid => {
+      unit = banzhaf.common_unit(weights)
+      grid.time_to_count(in_units(weights, unit), @votes.ceil_div(unit), @members)
+    }
+  }
 }
 
 fn Either.grid_bytes(self, weights: [Size]) -> i128 {
   grid.plane_bytes(weights.size, @votes.ceil_div(banzhaf.common_unit(weights)), @members)
-}
-
-fn Either.grid_time(self, weights: [Size]) -> Nanoseconds {
-  unit = banzhaf.common_unit(weights)
-  grid.time_to_count(in_units(weights, unit), @votes.ceil_div(unit), @members)
 }
 
 // Whether a grid is large enough that pairing is the usual way.

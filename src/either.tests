@@ -71,3 +71,9 @@ test "members are still paired if that's quicker, or if a grid wouldn't fit the 
   expect way_of_majority(squares(62, 1850)) == :by_quarters
   expect way_of_majority(squares(62, 1600)) == :by_grid
 }
+
+test "a rule about a few members needs no grid, unless going through them would take too long" {
+  weights = squares(each(60, 100), 1 << 30)
+  expect Either { votes: weights.max() else 0, members: each(2, 4, 7) }.way(weights) == :by_small
+  expect Either { votes: 1 << 44, members: 12 }.way(squares(100, 1 << 30)) == :by_grid
+}

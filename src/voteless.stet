@@ -1,18 +1,22 @@
-// Lets a few members be paired, however many others have no votes. One of those is paired as well,
-// to stand for them all, and the rest are added afterward.
+// Lets members be counted with no table, however many others have no votes. One of those is counted
+// as well, to stand for them all, and the rest are added afterward.
 part proofs/voteless
 
 import big { Nat }
 import ./estimate { Nanoseconds }
 import ./proofs/sized { either_count }
 import ./quarters
+import ./small
 import ./spread
 
 // Starting the cores takes about as long as adding this many members afterward.
 const spare_for_cores = 100
 
-// Returns the weights of the members that are paired.
-pub fn paired(weights: [Size]) -> List<Size> {
+// The modules that need no table.
+pub type Method = quarters | small
+
+// Returns the weights of the members that are counted.
+pub fn counted(weights: [Size]) -> List<Size> {
   claim stands_for(result, weights)
 
   var chosen = weights.filter(weight => weight > 0)
@@ -29,19 +33,19 @@ pub fn paired(weights: [Size]) -> List<Size> {
 }
 
 // Returns each member's count, if a coalition wins with `votes` votes or with `members` members.
-pub fn decisive_counts(weights: [Size], votes: Size, members: Size) -> List<Nat> {
-  require paired(weights).size <= quarters.max_members, votes > 0
+pub fn decisive_counts(weights: [Size], votes: Size, members: Size, method: Method) -> List<Nat> {
+  require method is :small or counted(weights).size <= quarters.max_members, votes > 0
 
   claim sized.are_counts(result, weights, votes, members)
 
-  few = paired(weights)
+  few = counted(weights)
   spare = weights.size - few.size
-  needs = Needs.of(few, votes, members - spare, members)
+  needs = Needs.of(few, votes, members - spare, members, method)
   by_member = spread.filled_by(few.size, spare >= spare_for_cores, member => {
     needs.count(member, members, spare)
   })
 
-  stand_ins = weights.map(weight => few.find(weight) else panic("every weight was paired"))
+  stand_ins = weights.map(weight => few.find(weight) else panic("every weight was counted"))
   prove every member, stand_in in stand_ins {
     by_member[stand_in].value() == either_count(weights, votes, members, member)
   } by {
@@ -51,16 +55,21 @@ pub fn decisive_counts(weights: [Size], votes: Size, members: Size) -> List<Nat>
   stand_ins.map(stand_in => copy by_member[stand_in])
 }
 
-// Returns about how long `decisive_counts` takes. It pairs the members again for each number of
-// them that may be needed.
-pub fn time_to_count(weights: [Size], votes: Size, members: Size) -> Nanoseconds {
-  few = paired(weights)
+// Returns about how long `decisive_counts` takes. It counts again for each number of members that
+// may be needed.
+pub fn time_to_count(weights: [Size], votes: Size, members: Size, method: Method) -> Nanoseconds {
+  few = counted(weights)
   spare = weights.size - few.size
   needs = min(members, few.size + 1) - (members - spare).clamp(0, few.size + 1) + 1
-  F64(needs) * quarters.time_to_count(few, votes)
+  each_time = match method {
+    :quarters => quarters.time_to_count(few, votes)
+    :small => small.time_to_count(few.size, members)
+  }
+
+  F64(needs) * each_time + 10.0 * F64(few.size) * F64(spare) * F64(min(spare, members))
 }
 
-// The paired members' counts for each number of them that may be needed, from `least` on. Needing
+// The counted members' counts for each number of them that may be needed, from `least` on. Needing
 // more than there are is all the same, and so is needing none or fewer.
 type Needs { least: Int, counts: List<List<Int>>, few: List<Size>, votes: Size }
   claim every at, found in @counts {
@@ -68,15 +77,19 @@ type Needs { least: Int, counts: List<List<Int>>, few: List<Size>, votes: Size }
       and every member, count in found { count == either_count(@few, @votes, @least + at, member) }
   }
 
-fn Needs.of(few: [Size], votes: Size, from: Int, to: Int) -> Needs {
+fn Needs.of(few: [Size], votes: Size, from: Int, to: Int, method: Method) -> Needs {
   claim result.few == few, result.votes == votes
 
   (least, most) = (from.clamp(0, few.size + 1), to.clamp(0, few.size + 1))
-  counts = List.filled_by(most - least + 1, at => quarters.decisive_counts(few, votes, least + at))
+  counts = List.filled_by(most - least + 1, at => match method {
+    :quarters => quarters.decisive_counts(few, votes, least + at)
+    :small => small.decisive_counts(few, votes, least + at)
+  })
+
   Needs { least, counts, few, votes }
 }
 
-// A coalition that has some of the spare members needs that many fewer of the paired ones.
+// A coalition that has some of the spare members needs that many fewer of the counted ones.
 fn Needs.count(self, member: Size, members: Size, spare: Size) -> Nat {
   require member < @few.size
 
@@ -91,13 +104,15 @@ fn Needs.count(self, member: Size, members: Size, spare: Size) -> Nat {
     need_is_clamped(@few, @votes, members - joined, member)
   }
 
-  add_spare(by_joined, subject)
+  add_spare(by_joined, members, subject)
 }
 
 // Takes a member's count for each number of spare members that might join, and returns its count
-// among them all. Each is either in a coalition or out of it, as in Pascal's triangle.
-fn add_spare(take counts: List<Nat>, subject: ProofOnly<Subject>) -> Nat {
+// among them all. Each is either in a coalition or out of it, as in Pascal's triangle. Once
+// `members` have joined, the coalition has won, so those counts stay at zero.
+fn add_spare(take counts: List<Nat>, members: Size, subject: ProofOnly<Subject>) -> Nat {
   require counts.size > 0
+  proved require members == subject.members
   proved require every joined, count in counts { count.value() == subject.count(0, joined) }
 
   claim result.value() == subject.count((old counts).size - 1, 0)
@@ -106,7 +121,7 @@ fn add_spare(take counts: List<Nat>, subject: ProofOnly<Subject>) -> Nat {
   for added in 0..size - 1 {
     invariant every at in 0..size - added { counts[at].value() == subject.count(added, at) }
 
-    for joined in 0..size - added - 1 {
+    for joined in 0..min(size - added - 1, members) {
       invariant every at in 0..joined { counts[at].value() == subject.count(added + 1, at) }
 
       proof one_more_spare(subject, added, joined)
