@@ -9,6 +9,7 @@ import big { Nat }
 import ./banzhaf { Comparison }
 import ./definition
 import ./either { Either }
+import ./estimate { Nanoseconds }
 import ./memory { Budget }
 import ./proofs/rules
 import ./proofs/sized { below, either_count }
@@ -73,8 +74,7 @@ pub fn compare(
 pub fn bytes_to_count(weights: [Size], rule: Rule) -> i128 {
   if rule.is_by_votes_alone() { return banzhaf.bytes_to_count(weights, rule.votes) }
 
-  plan = Plan.best(weights, rule)
-  max(bytes_to_add(weights, plan.added), bytes_to_add(weights, plan.taken))
+  Plan.best(weights, rule).bytes_to_count(weights)
 }
 
 // The same for `compare`.
@@ -98,13 +98,34 @@ pub spec fn are_true(counts: [Nat], weights: [Size], rule: Rule) -> Bool {
 type Plan { added: List<Either>, taken: List<Either> }
 
 // A table can count the members inside a coalition, or those outside it who could block. All three
-// plans give the same counts, so this returns the one whose largest table is smallest.
+// plans give the same counts, so this returns the one whose largest table is smallest, unless
+// another is clearly quicker and has the room.
 fn Plan.best(weights: [Size], rule: Rule) -> Plan {
   claim result.is_for(weights, rule)
 
   plans = Plan.all(weights, rule)
-  plans.min_by(plan => (plan.added + plan.taken).map(term => term.entries(weights)).max() else 0)
+  smallest = plans.min_by(plan => plan.terms().map(term => term.entries(weights)).max() else 0)
     else panic("there's a plan")
+  quickest = plans.min_by(plan => plan.time_to_count(weights)) else panic("there's a plan")
+  if quickest != smallest and quickest.can_replace(smallest, weights) { quickest } else { smallest }
+}
+
+// A plan may need more memory only for a table by votes alone, which has to fit the default.
+fn Plan.can_replace(self, other: Plan, weights: [Size]) -> Bool {
+  bytes = @bytes_to_count(weights)
+  has_room = bytes <= other.bytes_to_count(weights)
+    or (estimate.fits_by_default(bytes) and not @terms().any(term => term.needs_grid(weights)))
+  has_room and estimate.is_clearly_less(@time_to_count(weights), other.time_to_count(weights))
+}
+
+fn Plan.terms(self) -> List<Either> { @added + @taken }
+
+fn Plan.time_to_count(self, weights: [Size]) -> Nanoseconds {
+  @terms().sum(term => term.time_to_count(weights))
+}
+
+fn Plan.bytes_to_count(self, weights: [Size]) -> i128 {
+  max(bytes_to_add(weights, @added), bytes_to_add(weights, @taken))
 }
 
 fn Plan.all(weights: [Size], rule: Rule) -> List<Plan> {

@@ -79,3 +79,9 @@ test "an option that never matters needs no larger table than the votes alone" {
 test "a rule that no coalition meets needs no table" {
   expect entries_for(Rule { votes: 2500, members: each(101, 1 << 56) }) == 0
 }
+
+test "a rule about a few members needs no grid, even where the other side's would be smaller" {
+  weights = List.filled_by(70, at => Size(at + 1_000_000_000 / (at + 1).pow(3)))
+  rule = Rule { votes: weights.sum() / 25, any_members: 67 }
+  expect bytes_to_count(weights, rule) == bytes_to_count(weights, Rule { votes: rule.votes })
+}

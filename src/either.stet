@@ -94,6 +94,8 @@ pub fn Either.time_to_count(self, weights: [Size]) -> Nanoseconds {
   @time_by(@way(weights), weights)
 }
 
+pub fn Either.needs_grid(self, weights: [Size]) -> Bool { @way(weights) is :by_grid }
+
 // The usual way, unless another is clearly quicker.
 fn Either.way(self, weights: [Size]) -> Way {
   usual = @usual_way(weights)

@@ -19,13 +19,14 @@ output = within_twice(seconds, countries, "-t", "65%", "--min-blockers", "4")
 assert text_digest(output) == "e550fbf2f9129e56"
 
 # Nor does any other rule about a few members add much, whether they're inside a coalition or
-# outside it. These assemblies are paired, then have many with no votes, and then need a table.
+# outside it. By votes alone, the last of these needs a table, and the rest are paired.
 assemblies = [
     [at + 1_000_000_000 // at**2 for at in range(1, 51)],
+    [at + 1_000_000_000_000 // at**3 for at in range(1, 51)],
     log_normal(50, 1 << 40) + [0] * 2000,
     [at + 30_000_000 // at for at in range(1, 71)],
 ]
-for weights, threshold in product(assemblies, ["5%", "20%", "80%"]):
+for weights, threshold in product(assemblies, ["5%", "20%", "80%", "95%"]):
     _, seconds = timed(named(weights), "-t", threshold)
     for few in [2, 4, 6]:
         most = len(weights) + 1 - few
