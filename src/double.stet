@@ -15,6 +15,9 @@ import ./proofs/rules
 import ./proofs/sized { below, either_count }
 import ./rule { Conditions, Rule }
 
+// Estimating the other plans' times can take a tenth of this.
+const time_worth_saving: Nanoseconds = 250.0e6
+
 // Returns each member's count, in the order of `weights`.
 pub fn decisive_counts(weights: [Size], rule: Rule, budget: Budget) -> List<Nat> {
   proved require bytes_to_count(weights, rule) returns _
@@ -106,6 +109,8 @@ fn Plan.best(weights: [Size], rule: Rule) -> Plan {
   plans = Plan.all(weights, rule)
   smallest = plans.min_by(plan => plan.terms().map(term => term.entries(weights)).max() else 0)
     else panic("there's a plan")
+  if smallest.time_to_count(weights) < time_worth_saving { return smallest }
+
   quickest = plans.min_by(plan => plan.time_to_count(weights)) else panic("there's a plan")
   if quickest != smallest and quickest.can_replace(smallest, weights) { quickest } else { smallest }
 }
