@@ -64,7 +64,10 @@ pub fn compare(before: [Size], after: [Size], threshold: Size, budget: Budget) -
     }
   }
 
-  found = planes.decisive_counts([in_units(before, unit), in_units(after, unit)], size, budget)
+  // This keeps the search for the table's room out of the estimates.
+  assemblies = [in_units(before, unit), in_units(after, unit)]
+  prove planes.plane_bytes(assemblies, size) == bytes_to_compare(before, after, threshold)
+  found = planes.decisive_counts(assemblies, size, budget)
   counts = Comparison {
     before: read_counts(found[0], before, unit),
     after: read_counts(found[1], after, unit),
