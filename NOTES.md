@@ -51,7 +51,8 @@ The owner has accepted these answers:
 
 ## Other rules that a user would notice
 - A line's last word before any note is its votes, in plain digits, after an ordinary space or a
-  tab. All that comes before it is the name.
+  tab. All that comes before it is the name. If that has a tab inside it, the message is about the
+  tab, even if the last word isn't a number.
 - Lines end with LF or CR LF. Any other line break inside a line, such as CR alone, is refused, even
   in a note, where it could hide a member. One that's followed only by a space and a note is
   ignored. A note has to be UTF-8, like the rest of its line.

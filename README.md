@@ -131,7 +131,8 @@ If the limit is more than the machine has free, the system may still kill the ru
 It builds one table of how many coalitions weigh each total or less, and divides each member back
 out in place. A change divides out and multiplies in just the members that it touches, unless a
 second table would be clearly quicker. So any number of changes take at most about twice as long as
-fresh runs on the members before and after. src/counts.stet describes the layout.
+fresh runs on the members before and after. Merging thousands into one adds a second or more for its
+long name. src/counts.stet describes the layout, and src/estimate.stet the times behind each choice.
 
 The table has an entry for each vote up to the threshold, or up to the votes that block it if those
 are fewer, after dividing by any factor that all the weights share. Its long counts are held as
@@ -245,7 +246,9 @@ integers.
   threshold's share is taken of all the votes, the default threshold, and the messages and exit
   codes.
 - The words that give the rule, and the line that says that nobody can be decisive.
-- That a double majority uses its smallest tables, and when it pairs the members instead.
+- Which way a run counts, and how long it takes. The choice goes by rough times from one machine.
+  test/changes.py and test/majorities.py compare the times of runs that should be about as quick,
+  and slow/waits.py does for larger ones.
 - That names which differ only in case or in the spaces between their words count as the same.
   Turkish capitals are an exception, so `Işık` and `IŞIK` are two members.
 - Turning a full table's numbers into text: the digits, the signs, which row and column each goes
