@@ -40,9 +40,9 @@ fn count_losing(weights: [Size], votes: Int, members: Int) -> Int {
   if members == 1 { return 1 }
   if members == 2 { return 1 + count_lighter(weights, votes) }
 
-  // A coalition is empty, or else it's its last member and some of those before.
   var count = 1
   for last, weight in weights {
+    // A coalition is empty, or else it has a last member and some of those before that one.
     invariant count == below(weights[..last], votes, members)
 
     count += count_losing(weights[..last], votes - weight, members - 1)
