@@ -98,18 +98,20 @@ pub fn Either.needs_grid(self, weights: [Size]) -> Bool { @way(weights) is :by_g
 
 // The usual way, unless another is clearly quicker.
 fn Either.way(self, weights: [Size]) -> Way {
-  usual = @usual_way(weights)
-  if usual is not :by_quarters | :by_grid { return usual }
+  var way = @usual_way(weights)
+  if way is not :by_quarters | :by_grid { return way }
 
-  var way = usual, time = @time_by(usual, weights)
-  grid_time = @time_by(:by_grid, weights)
-  if estimate.fits_by_default(@grid_bytes(weights)) and estimate.is_clearly_less(grid_time, time) {
-    (way, time) = (:by_grid, grid_time)
-  }
+  has_room = estimate.fits_by_default(@grid_bytes(weights))
+  if has_room and @is_quicker(:by_grid, way, weights) { way = :by_grid }
 
-  small_time = @time_by(:by_small, weights)
-  is_small = small_time <= longest_by_small and estimate.is_clearly_less(small_time, time)
-  if is_small { :by_small } else { way }
+  has_time = @time_by(:by_small, weights) <= longest_by_small
+  if has_time and @is_quicker(:by_small, way, weights) { way = :by_small }
+
+  way
+}
+
+fn Either.is_quicker(self, way: Way, rival: Way, weights: [Size]) -> Bool {
+  estimate.is_clearly_less(@time_by(way, weights), @time_by(rival, weights))
 }
 
 fn Either.usual_way(self, weights: [Size]) -> Way {
