@@ -84,6 +84,26 @@ test "a share that rounds to nothing isn't called powerless" with scenarios {
   })
 }
 
+test "nor is a share that rounds to the whole printed as 100" with scenarios {
+  names = List.filled_by(30, at => "S{at + 1}")
+  input = "Founder 30\n" + names.map(name => "{name} 1\n").join("")
+  rows = names.map(name => {
+    "\n{name.pad_end(3)}          1      1.6667     <0.0001  1            1/1073741853"
+  })
+
+  with_tool(() => {
+    expect run_command("", input: input) == printed(
+      """
+        31 members with 60 votes. A coalition wins with 31 votes.
+
+        Member   Votes  % of votes  % of power  Decisive in  Exact share
+        Founder     30     50.0000    >99.9999  1073741823   357913941/357913951
+        """
+        + rows.join("")
+    )
+  })
+}
+
 test "each mistake has its message and exit code" with scenarios {
   with_tool(() => {
     expect run_command("", input: "# Nobody\n") == refused(1, "there are no members")
@@ -92,6 +112,7 @@ test "each mistake has its message and exit code" with scenarios {
     expect run_command("eec --merge Italy Spain") == refused(1, "no member is called \"Spain\"")
     expect run_command("eec --split Italy 5 Sicily") == refused(1, "\"Italy\" has only 4 votes")
     expect run_command("missing") == refused(2, "\"missing\": no such file or folder")
+    expect run_command("missing.txt") == refused(2, "\"missing.txt\": no such file or folder")
     expect run_command("eec -t -1").exit_code == 2
     expect run_command("--help").stdout.contains("usage")
   })

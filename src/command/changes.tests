@@ -1,6 +1,6 @@
 // The table that's printed after --merge, --defect and --split.
 import server/scenarios { run_command, write_file }
-import ../main { printed, with_tool }
+import ../main { printed, refused, with_tool }
 
 // Returns the table that's printed after the change.
 fn changed(arguments: Str) -> Text {
@@ -48,6 +48,33 @@ test "changes are made in order, and a split makes a new member" with scenarios 
       Member      Votes   % before    % after  Change  Decisive in  Exact share  Exact change
       Red + Blue      8  powerless  powerless       -  0            -            -
       """
+  })
+}
+
+test "a member that merges again keeps its parts' names, but not the one it was printed by"
+    with scenarios {
+  input = "Red 40\nBlue 25\nGold 15\nTeal 12\nGrey 8\n"
+  mergers = "--merge Gold Teal --merge 'gold + teal' Grey"
+  with_tool(() => {
+    expect run_command("{mergers} --defect Teal 11 Red", input: input) == printed("""
+      5 members with 100 votes. A coalition wins with 51 votes.
+
+      Member  Votes  % of votes  % of power  Decisive in  Exact share
+      Red        40     40.0000     50.0000  12           1/2
+      Blue       25     25.0000     16.6667  4            1/6
+      Gold       15     15.0000     16.6667  4            1/6
+      Teal       12     12.0000     16.6667  4            1/6
+      Grey        8      8.0000   powerless  0            0
+
+      After the change:
+
+      Member              Votes  % before    % after    Change  Decisive in  Exact share  Exact change
+      Red                    51   50.0000   100.0000  +50.0000  4            1            1/2
+      Blue                   25   16.6667  powerless  -16.6667  0            0            -1/6
+      Gold + Teal + Grey     24   33.3333  powerless  -33.3333  0            0            -1/3
+      """)
+    expect run_command("{mergers} --defect 'Gold + Teal' 11 Red", input: input)
+      == refused(1, "no member is called \"Gold + Teal\"")
   })
 }
 

@@ -1,6 +1,6 @@
 // The limit on memory, and the least --memory that a refusal asks for.
 import server/scenarios { run_command }
-import ../main { needs, refused, rising, with_tool }
+import ../main { needs, printed, refused, rising, with_tool }
 
 // Members M1, M2 and so on, whose votes rise by a step and have no common unit.
 fn stepped(members: Size, step: Int) -> Text {
@@ -84,10 +84,50 @@ test "the limit covers a table by members both before and after the changes" wit
   })
 }
 
+test "a table that's quicker than pairing is refused if it doesn't fit" with scenarios {
+  input = List.filled_by(62, at => "M{at + 1} {450 * (at + 1) * (at + 1) + at + 1}\n").join("")
+  with_tool(() => {
+    expect run_command("--min-members 1/2+ --memory 1082", input: input) == needs(1083)
+  })
+}
+
 test "a few members are paired under any rule, and so are never refused" with scenarios {
   with_tool(() => {
     options = "--min-members 1/2 --min-blockers 5 --defect M2 1 M1"
     expect run_command("--memory 1 {options}", input: stepped(12, 1 << 48)).exit_code == 0
+  })
+}
+
+test "so are a few among many that have no votes" with scenarios {
+  voters = List.filled_by(12, at => {
+    "M{at + 1} {((at + 1) % 3 + 1) * 1_000_000_000_000 + (at + 1) % 2}\n"
+  })
+
+  names = List.filled_by(55, at => "Z{at + 1}")
+  input = voters.join("") + names.map(name => "{name} 0\n").join("")
+  cells = "0      0.0000      0.6925  992600836796965214    496300418398482607/71667334209794039317"
+  rows = names.map(name => "\n{name.pad_end(20)}{cells}")
+  with_tool(() => {
+    expect run_command("-t 2/3 --min-members 1/2+ --memory 1", input: input) == printed(
+      """
+        67 members with 24,000,000,000,006 votes. A coalition wins with 16,000,000,000,004 votes and 34 members.
+
+        Member          Votes  % of votes  % of power  Decisive in           Exact share
+        M1      2000000000001      8.3333      5.5747  7990451450070229174   3995225725035114587/71667334209794039317
+        M2      3000000000000     12.5000      6.7336  9651616911319749454   4825808455659874727/71667334209794039317
+        M3      1000000000001      4.1667      3.6189  5187078438723980078   2593539219361990039/71667334209794039317
+        M4      2000000000000      8.3333      4.7188  6763738229422820222   3381869114711410111/71667334209794039317
+        M5      3000000000001     12.5000      7.5885  10876957815808191742  5438478907904095871/71667334209794039317
+        M6      1000000000000      4.1667      2.7216  3900968352532525262   1950484176266262631/71667334209794039317
+        M7      2000000000001      8.3333      5.5747  7990451450070229174   3995225725035114587/71667334209794039317
+        M8      3000000000000     12.5000      6.7336  9651616911319749454   4825808455659874727/71667334209794039317
+        M9      1000000000001      4.1667      3.6189  5187078438723980078   2593539219361990039/71667334209794039317
+        M10     2000000000000      8.3333      4.7188  6763738229422820222   3381869114711410111/71667334209794039317
+        M11     3000000000001     12.5000      7.5885  10876957815808191742  5438478907904095871/71667334209794039317
+        M12     1000000000000      4.1667      2.7216  3900968352532525262   1950484176266262631/71667334209794039317
+        """
+        + rows.join("")
+    )
   })
 }
 

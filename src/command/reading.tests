@@ -1,5 +1,5 @@
 // How the members are read: line ends, notes, names and tabs.
-import server/scenarios { run_command }
+import server/scenarios { run_command, write_file }
 import ../main { printed, refused, with_tool }
 
 const has_tab = "a name can't have a tab inside it"
@@ -40,6 +40,24 @@ test "files that each start with a byte-order mark can be joined" with scenarios
       == run_command("", input: "Red 5\nBlue 4\n")
     expect run_command("", input: "\u{feff}Red 5\n\u{feff}Red 4\n")
       == refused(1, "line 2: an earlier line has the same name")
+  })
+}
+
+test "a named file may be joined from others, with CR LF and no last line end" with scenarios {
+  with_tool(() => {
+    write_file(
+      "seats.txt",
+      "\u{feff}Red 50\r\nBlue 30\r\n\u{feff}# second list\r\nGold 15\r\nTeal 5",
+    )
+    expect run_command("seats.txt") == printed("""
+      4 members with 100 votes. A coalition wins with 51 votes.
+
+      Member  Votes  % of votes  % of power  Decisive in  Exact share
+      Red        50     50.0000     70.0000  7            7/10
+      Blue       30     30.0000     10.0000  1            1/10
+      Gold       15     15.0000     10.0000  1            1/10
+      Teal        5      5.0000     10.0000  1            1/10
+      """)
   })
 }
 
@@ -102,6 +120,22 @@ test "a line whose only number is in its note has no votes" with scenarios {
   with_tool(() => {
     expect run_command("", input: "Red 45\nWard # 3 7\n")
       == refused(1, "line 2: expected a name, and then its votes as a whole number from 0 to 2^56")
+  })
+}
+
+test "a pasted heading or total that ends in a number is a member" with scenarios {
+  with_tool(() => {
+    input = "Party Seats 2024\nRed 45\nBlue 40\nGold 15\nTotal 100\n"
+    expect run_command("", input: input) == printed("""
+      5 members with 2,224 votes. A coalition wins with 1,113 votes.
+
+      Member       Votes  % of votes  % of power  Decisive in  Exact share
+      Party Seats   2024     91.0072    100.0000  16           1
+      Red             45      2.0234   powerless  0            0
+      Blue            40      1.7986   powerless  0            0
+      Gold            15      0.6745   powerless  0            0
+      Total          100      4.4964   powerless  0            0
+      """)
   })
 }
 
