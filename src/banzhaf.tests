@@ -1,3 +1,4 @@
+import ./budgets { ample }
 import ./definition
 import ./plain
 
@@ -5,8 +6,6 @@ type SmallWeight = Int where 0 <= it <= 12
 type Few = List<SmallWeight> where it.size <= 7
 type SmallThreshold = Int where 0 <= it <= 50
 type Scale = Int where 1 <= it <= 4
-
-const ample = Budget { megabytes: 4096, cores: 4 }
 
 fn counted(weights: [Int], threshold: Size) -> Text {
   "{decisive_counts(weights.map(weight => Size(weight)), threshold, ample)}"

@@ -1,3 +1,4 @@
+import ./budgets { ample }
 import ./plain
 
 type SmallWeight = Int where 0 <= it <= 12
@@ -5,8 +6,6 @@ type Few = List<SmallWeight> where it.size <= 7
 type Votes = Int where 0 <= it <= 50
 type Members = Int where 0 <= it <= 9
 type Blockers = Int where 1 <= it <= 9
-
-const ample = Budget { megabytes: 4096, cores: 4 }
 
 fn rule_of(model: plain.Rule, assembly_size: Size) -> Rule {
   Rule {

@@ -1,3 +1,4 @@
+import ./budgets { ample }
 import ./plain
 
 type SmallWeight = Int where 0 <= it <= 12
@@ -6,8 +7,6 @@ type Votes = Int where 0 <= it <= 50
 type Members = Int where 0 <= it <= 9
 type Scale = Int where 1 <= it <= 4
 
-const ample = Budget { megabytes: 4096, cores: 4 }
-
 test "counts match trying every coalition" (
   few: Few,
   scale: Scale,
@@ -15,7 +14,7 @@ test "counts match trying every coalition" (
   members: Members,
 ) {
   weights = few.map(weight => Size(weight * scale))
-  expected = plain.enumerate_by(weights, (held, size) => held >= votes or size >= members)
+  expected = plain.enumerate_either(weights, votes, members)
   expect "{Either { votes, members }.decisive_counts(weights, ample)}" == "{expected}"
 }
 

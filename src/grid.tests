@@ -1,3 +1,4 @@
+import ./budgets { ample }
 import ./plain
 
 type SmallWeight = Int where 0 <= it <= 12
@@ -5,11 +6,9 @@ type Few = List<SmallWeight> where it.size <= 7
 type Votes = Int where 1 <= it <= 50
 type Rows = Int where 1 <= it <= 8
 
-const ample = Budget { megabytes: 4096, cores: 4 }
-
 test "counts match trying every coalition" (few: Few, votes: Votes, members: Rows) {
   weights = few.map(weight => Size(weight))
-  expected = plain.enumerate_by(weights, (held, size) => held >= votes or size >= members)
+  expected = plain.enumerate_either(weights, votes, members)
   expect "{decisive_counts(weights, votes, members, ample)}" == "{expected}"
   expect "{count_with(weights, votes, members, Moduli.below(1 << 32, 7), 1)}" == "{expected}"
 }
@@ -19,8 +18,7 @@ test "long counts match a recount, with a few rows or many" {
   (votes, members) = each((60, 1), (60, 5), (70, 35), (3, 70))
   found = decisive_counts(weights, votes, members, ample)
   for member in 0..4 {
-    expect found[member]
-      == plain.recount_by(weights, member, (held, size) => held >= votes or size >= members)
+    expect found[member] == plain.recount_either(weights, votes, members, member)
   }
 }
 

@@ -92,6 +92,19 @@ pub fn recount_by(weights: [Int], member: Int, wins: fn(Int, Int) -> Bool) -> Na
   tipped
 }
 
+// The rule that a coalition wins with enough votes, or else with enough members.
+data Either { votes: Int, members: Int }
+
+fn Either.wins(self, held: Int, size: Int) -> Bool { held >= @votes or size >= @members }
+
+pub fn enumerate_either(weights: [Int], votes: Int, members: Int) -> List<Int> {
+  enumerate_by(weights, (held, size) => Either { votes, members }.wins(held, size))
+}
+
+pub fn recount_either(weights: [Int], votes: Int, members: Int, member: Int) -> Nat {
+  recount_by(weights, member, (held, size) => Either { votes, members }.wins(held, size))
+}
+
 // Counts the coalitions that a member tips, from the sorted totals of each half of the others.
 pub fn pair_halves(weights: [Int], threshold: Int, member: Int) -> Int {
   others = without(weights, member)

@@ -7,7 +7,7 @@ type Votes = Int where 1 <= it <= 50
 type Needed = Int where 0 <= it <= 9
 
 fn check(weights: [Size], votes: Size, members: Size) {
-  expected = plain.enumerate_by(weights, (held, size) => held >= votes or size >= members)
+  expected = plain.enumerate_either(weights, votes, members)
   expect decisive_counts(weights, votes, members) == expected
   expect decisive_counts(weights, votes, members, most_sorted: 2) == expected
 }

@@ -12,7 +12,7 @@ test "counts match trying every coalition" (
   method: Method,
 ) {
   weights = few.map(weight => Size(weight))
-  expected = plain.enumerate_by(weights, (held, size) => held >= votes or size >= members)
+  expected = plain.enumerate_either(weights, votes, members)
   expect "{decisive_counts(weights, votes, members, method)}" == "{expected}"
 }
 
@@ -21,7 +21,6 @@ test "long counts match a recount, however many of the members are needed" {
   (votes, members) = (100 << 40, each(2, 60, 119))
   found = decisive_counts(weights, votes, members, each(Method.all))
   for member in [0, 1, 91, 119] {
-    expect found[member]
-      == plain.recount_by(weights, member, (held, size) => held >= votes or size >= members)
+    expect found[member] == plain.recount_either(weights, votes, members, member)
   }
 }
