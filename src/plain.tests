@@ -130,7 +130,8 @@ fn pairs_below(left: [Int], right: [Int], limit: Int) -> Int {
   pairs
 }
 
-// The ticket's rounding, word for word, which may part members with equal power. Somebody has to
+// Cuts each share down to a tenth, and gives the missing tenths to the members that lost most, as
+// README.md says before its exceptions. That may part members with equal power. Somebody has to
 // have a count.
 pub fn tenths_by_loss(counts: [Int]) -> List<Int> {
   total = counts.sum()
@@ -154,7 +155,7 @@ pub fn is_fair(counts: [Int], tenths: [Int]) -> Bool {
   true
 }
 
-// A brief table's percentages, in tenths. Where the ticket's rounding isn't fair, this tries every
+// A brief table's percentages, in tenths. Where `tenths_by_loss` isn't fair, this tries every
 // way to round each share up or down, and chooses as README.md says.
 pub fn tenths(counts: [Int]) -> List<Int> {
   total = counts.sum()

@@ -62,7 +62,7 @@ test "the rounding matches a model" (drawn: Weights, steps: [Step; 5], is_crowde
   expect rounded(counts) == plain.tenths(counts)
 }
 
-test "members whose counts all differ get just the ticket's rounding" (steps: List<Step>) {
+test "if the counts all differ, the tenths go just by what each member lost" (steps: List<Step>) {
   var counts: List<Int> = [1]
   for at, step in steps { counts.push(counts[at] + step + 1) }
 
