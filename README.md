@@ -132,7 +132,7 @@ It builds one table of how many coalitions weigh each total or less, and divides
 out in place. A change divides out and multiplies in just the members that it touches, unless a
 second table would be clearly quicker. So any number of changes take at most about twice as long as
 fresh runs on the members before and after. Merging thousands into one adds a second or more for its
-long name. src/counts.stet describes the layout, and src/estimate.stet the times behind each choice.
+long name. src/plane.stet describes the layout, and src/estimate.stet the times behind each choice.
 
 The table has an entry for each vote up to the threshold, or up to the votes that block it if those
 are fewer, after dividing by any factor that all the weights share. Its long counts are held as

@@ -2,13 +2,13 @@
 part proofs/banzhaf
 
 import big { Nat }
-import ./counts { Weight }
+import ./plane { Weight }
 import ./definition { count_for_weight, decisive_count, lighter_than }
 import ./estimate { Nanoseconds }
 import ./halves
 import ./memory { Budget }
 import ./moduli
-import ./planes { CountsByWeight }
+import ./vote_table { CountsByWeight }
 
 // Returns each member's count, in the order of `weights`.
 pub fn decisive_counts(weights: [Size], threshold: Size, budget: Budget) -> List<Nat> {
@@ -26,7 +26,7 @@ pub fn decisive_counts(weights: [Size], threshold: Size, budget: Budget) -> List
   found = if needs_halves(weights, size) {
     count_by_halves(weights, unit, size)
   } else {
-    planes.decisive_counts([in_units(weights, unit)], size, budget)[0]
+    vote_table.decisive_counts([in_units(weights, unit)], size, budget)[0]
   }
 
   counts = read_counts(found, weights, unit)
@@ -66,8 +66,8 @@ pub fn compare(before: [Size], after: [Size], threshold: Size, budget: Budget) -
 
   // This keeps the search for the table's room out of the estimates.
   assemblies = [in_units(before, unit), in_units(after, unit)]
-  prove planes.plane_bytes(assemblies, size) == bytes_to_compare(before, after, threshold)
-  found = planes.decisive_counts(assemblies, size, budget)
+  prove vote_table.plane_bytes(assemblies, size) == bytes_to_compare(before, after, threshold)
+  found = vote_table.decisive_counts(assemblies, size, budget)
   counts = Comparison {
     before: read_counts(found[0], before, unit),
     after: read_counts(found[1], after, unit),
@@ -86,7 +86,7 @@ pub fn bytes_to_count(weights: [Size], threshold: Size) -> Int {
   unit = common_unit(weights)
   size = table_size(Size(weights.sum()), threshold, unit)
   if size == 0 or needs_halves(weights, size) { return 0 }
-  planes.plane_bytes([in_units(weights, unit)], size)
+  vote_table.plane_bytes([in_units(weights, unit)], size)
 }
 
 // The same for `compare`. If it builds two tables, it drops the first before it starts the second.
@@ -98,7 +98,7 @@ pub fn bytes_to_compare(before: [Size], after: [Size], threshold: Size) -> Int {
     return max(bytes_to_count(before, threshold), bytes_to_count(after, threshold))
   }
 
-  planes.plane_bytes([in_units(before, unit), in_units(after, unit)], size)
+  vote_table.plane_bytes([in_units(before, unit), in_units(after, unit)], size)
 }
 
 // Returns about how long `decisive_counts` takes over its table, or 0 if it builds none.
@@ -106,22 +106,22 @@ pub fn time_to_count(weights: [Size], threshold: Size) -> Nanoseconds {
   unit = common_unit(weights)
   size = table_size(Size(weights.sum()), threshold, unit)
   if size == 0 or needs_halves(weights, size) { return 0.0 }
-  planes.time_to_count([in_units(weights, unit)], size)
+  vote_table.time_to_count([in_units(weights, unit)], size)
 }
 
 // Starting afresh is quicker than changing many members, or than a table in a much smaller unit.
 fn shares_table(before: [Size], after: [Size], threshold: Size, unit: Weight, size: Size) -> Bool {
   if needs_halves(before, size) or needs_halves(after, size) { return false }
 
-  shared = planes.time_to_count([in_units(before, unit), in_units(after, unit)], size)
+  shared = vote_table.time_to_count([in_units(before, unit), in_units(after, unit)], size)
   afresh = time_to_count(before, threshold) + time_to_count(after, threshold)
   not estimate.is_clearly_less(afresh, shared)
 }
 
 // No more memory was asked for than a table that was built takes.
 pub spec fn is_needed(bytes: Int) -> Bool {
-  bytes == 0 or any planes.decisive_counts(assemblies, size, _) returned _ {
-    planes.plane_bytes(assemblies, size) == bytes
+  bytes == 0 or any vote_table.decisive_counts(assemblies, size, _) returned _ {
+    vote_table.plane_bytes(assemblies, size) == bytes
   }
 }
 
@@ -190,7 +190,7 @@ fn needs_halves(weights: [Size], size: Size) -> Bool {
 }
 
 fn count_by_halves(weights: [Size], unit: Weight, size: Size) -> CountsByWeight {
-  claim planes.are_counts(result, units_of(weights, unit), size)
+  claim vote_table.are_counts(result, units_of(weights, unit), size)
 
   // The light half's totals are then close together, and many of the heavy half's are beyond them.
   voting = in_units(weights, unit).sorted()

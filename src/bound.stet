@@ -4,7 +4,7 @@
 // at every step, so that it's proved never to be too low.
 part proofs/bound
 
-import ./counts { Weight }
+import ./plane { Weight }
 import ./definition { decisive_count, lighter_than }
 
 // Returns a power of two that no count is above, as its exponent.

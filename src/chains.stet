@@ -4,7 +4,7 @@
 // vector.
 part proofs/chains
 
-import ./counts { Weight, lanes }
+import ./plane { Weight, lanes }
 import ./moduli { Residue, sum_mod }
 import ./proofs/sweeps { Sweep, trail_of }
 

@@ -3,7 +3,7 @@
 // each outer coalition, those whose totals are in some range are one run of the sorted inner ones.
 part proofs/coalitions, proofs/tallies
 
-import ./counts { Members, Weight }
+import ./plane { Members, Weight }
 import ./definition { coalition_count, lighter_than }
 import ./proofs/scoring { Scoring }
 

@@ -4,12 +4,12 @@ part proofs/either
 
 import big { Nat }
 import ./banzhaf
-import ./counts { Weight }
+import ./plane { Weight }
 import ./definition { decisive_count, lighter_than }
 import ./estimate { Nanoseconds }
 import ./grid
 import ./memory { Budget }
-import ./planes
+import ./vote_table
 import ./proofs/sized { below, either_count }
 import ./quarters
 import ./voteless
@@ -33,7 +33,7 @@ pub fn Either.decisive_counts(self, weights: [Size], budget: Budget) -> List<Nat
 
   claim sized.are_counts(result, weights, @votes, @members)
   claim is_needed(@bytes_to_count(weights))
-  claim before planes.decisive_counts(_, _, given) { given == budget }
+  claim before vote_table.decisive_counts(_, _, given) { given == budget }
   claim before grid.decisive_counts(_, _, _, given) { given == budget }
 
   match @way(weights) {

@@ -1,11 +1,11 @@
 // A table of counts by number of members as well as by weight. Entry t of row r is the number of
 // coalitions that have r members or fewer and weigh t or less, so adding a member multiplies the
-// table by 1 + y x^w, where y moves down a row. Like the table in counts.stet, it's held as
+// table by 1 + y x^w, where y moves down a row. Like the table in plane.stet, it's held as
 // remainders, and a core works on one prime's plane at a time.
 part proofs/grid
 
 import big { Nat }
-import ./counts { Members }
+import ./plane { Members }
 import ./estimate { Nanoseconds }
 import ./memory { Budget }
 import ./moduli { Moduli, Number, Residue, difference_mod, sum_mod }

@@ -9,7 +9,7 @@ part proofs/halves
 
 import parallel
 import ./coalitions { Coalitions, Cut, Tally, Total, count_below }
-import ./counts { Weight }
+import ./plane { Weight }
 import ./definition { coalition_count, count_for_weight, lighter_than }
 import ./proofs/scoring { Scoring }
 

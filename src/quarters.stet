@@ -8,7 +8,7 @@
 part proofs/quarters
 
 import parallel
-import ./counts { Members }
+import ./plane { Members }
 import ./estimate { Nanoseconds }
 import ./proofs/sized { below, either_count }
 import ./ranks { Coalition, Exactly, Ranks, Row, count_below, row_size }

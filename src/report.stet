@@ -9,7 +9,7 @@ import ./double
 import ./fraction { Fraction }
 import ./grid
 import ./memory { Budget }
-import ./planes
+import ./vote_table
 import ./power { Power }
 import ./roster { Member, Roster }
 import ./rule { Conditions, Rule }
@@ -85,13 +85,13 @@ pub fn text(
 
   // A run is refused before it builds any table, and a table is held to the budget that was given.
   claim if fails {
-    planes.decisive_counts never called and grid.decisive_counts never called
+    vote_table.decisive_counts never called and grid.decisive_counts never called
   }
 
-  claim before planes.decisive_counts(_, _, given) { given == budget }
+  claim before vote_table.decisive_counts(_, _, given) { given == budget }
   claim before grid.decisive_counts(_, _, _, given) { given == budget }
 
-  // By votes alone, the only tables are those of planes.stet, which has a limit on their size.
+  // By votes alone, the only tables are those of vote_table.stet, which limits their size.
   claim if conditions.min_members is none and conditions.min_blockers is none {
     grid.decisive_counts never called
   }

@@ -109,7 +109,7 @@ proof fn read_counts_are_true(
   spec lower = min(threshold, weights.sum() - threshold + 1)
 
   require divides_all(unit, weights), is_in_units(lower, unit, size)
-  require planes.are_counts(found, units_of(weights, unit), size),
+  require vote_table.are_counts(found, units_of(weights, unit), size),
     are_read(counts, found, weights, unit)
 
   claim are_true(counts, weights, threshold)

@@ -1,7 +1,7 @@
-// How far a sweep has got, for the proofs in counts.stet and chains.stet. Each member of a batch
+// How far a sweep has got, for the proofs in plane.stet and chains.stet. Each member of a batch
 // trails the one before it, so partway through, entries have had different numbers of them added.
 // Nothing here is built into the program.
-import ../counts { lanes }
+import ../plane { lanes }
 import ./model { entry }
 import ../moduli { Residue, difference_mod, sum_mod }
 

@@ -1,5 +1,5 @@
 // Why the members that leave and join turn one assembly into the next.
-part of planes
+part of vote_table
 
 spec fn is_difference(left: [Weight], weights: [Weight], others: [Weight]) -> Bool {
   every weight: Weight {

@@ -1,9 +1,10 @@
-// Works through the table a plane at a time on each core, and restores the long counts.
-part proofs/planes
+// Counts by votes alone, from a table. Each core works through it a plane at a time (plane.stet),
+// and then the long counts are restored.
+part proofs/vote_table
 
 import big { Nat }
 import ./bound
-import ./counts { Members, Plane, Weight }
+import ./plane { Members, Plane, Weight }
 import ./definition { count_for_weight, decisive_count }
 import ./estimate { Nanoseconds }
 import ./memory { Budget }
@@ -53,9 +54,9 @@ pub fn plane_bytes(assemblies: [List<Weight>], threshold: Size) -> Int {
 // Returns about how long `decisive_counts` takes.
 pub fn time_to_count(assemblies: [List<Weight>], threshold: Size) -> Nanoseconds {
   stages = stages_of(assemblies)
-  plane_time = counts.time_to_build(stages[0].joining, threshold)
-    + stages[1..].sum(stage => counts.time_to_change(stage.leaving, stage.joining, threshold))
-    + stages.sum(stage => counts.time_to_read(stage.levels, threshold))
+  plane_time = plane.time_to_build(stages[0].joining, threshold)
+    + stages[1..].sum(stage => plane.time_to_change(stage.leaving, stage.joining, threshold))
+    + stages.sum(stage => plane.time_to_read(stage.levels, threshold))
   bits = most_bits(assemblies, threshold)
   estimate.of_table(plane_time, threshold * moduli.remainder_bytes(bits), bits)
 }
