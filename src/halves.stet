@@ -63,18 +63,18 @@ type Pairing {
   own: Coalitions,
   partners: Coalitions,
   own_votes: Int,
-  rule: Rule,
+  kind: ThresholdKind,
   grain: Grain,
   threshold: ProofOnly<Size>,
 }
   claim @own.outer.offset == 0, @own_votes == @own.weights().sum()
   claim @partners.outer.offset == @threshold - @partners.weights().sum()
-  claim if @rule is not :other {
-    @threshold + tie_threshold(@rule, @threshold) == @own_votes + @partners.weights().sum() + 1
+  claim if @kind is not :other {
+    @threshold + tie_threshold(@kind, @threshold) == @own_votes + @partners.weights().sum() + 1
   }
 
-spec fn tie_threshold(rule: Rule, threshold: Int) -> Int {
-  if rule is :majority_with_ties { threshold + 1 } else { threshold }
+spec fn tie_threshold(kind: ThresholdKind, threshold: Int) -> Int {
+  if kind is :majority_with_ties { threshold + 1 } else { threshold }
 }
 
 // How the totals in a range are scored.
@@ -82,7 +82,7 @@ spec fn Pairing.scores(self, from: Int, to: Int) -> Scoring {
   Scoring {
     others: @partners.weights(),
     threshold: @threshold,
-    tie_threshold: tie_threshold(@rule, @threshold),
+    tie_threshold: tie_threshold(@kind, @threshold),
     from,
     to,
   }
@@ -91,9 +91,9 @@ spec fn Pairing.scores(self, from: Int, to: Int) -> Scoring {
 // Under a majority rule, a coalition's score is the opposite of its complement's, so only the
 // lighter of the two is scored. If the votes can be split evenly, a tie has to score nothing. That
 // averages the thresholds on either side of it, which give the same counts.
-type Rule = majority | majority_with_ties | other
+type ThresholdKind = majority | majority_with_ties | other
 
-table rule_of(excess_of_twice_threshold: Int) -> Rule {
+table kind_of(excess_of_twice_threshold: Int) -> ThresholdKind {
   1    => :majority
   0    => :majority_with_ties
   else => :other
@@ -126,12 +126,12 @@ fn Pairing.new(own: [Weight], others: [Weight], threshold: Size, grain: Grain) -
 
   // A partner's votes are all of its half's, less those of the coalition that it leaves out.
   partners = Coalitions.of(others, threshold - others.sum())
-  rule = rule_of(2 * threshold - own.sum() - others.sum())
+  kind = kind_of(2 * threshold - own.sum() - others.sum())
   Pairing {
     own: Coalitions.of(own, 0),
     partners,
     own_votes: own.sum(),
-    rule,
+    kind,
     grain,
     threshold: proof_only(threshold),
   }
@@ -145,7 +145,7 @@ fn Pairing.decisive_counts(self) -> List<Int> {
   bottom = Edge { total: Int.min_value(), own: own_bottom, partners: partners_bottom }
   top = Edge { total: Int.max_value(), own: own_top, partners: partners_top }
   low = @edge(0, bottom, top)
-  (end, copies) = if @rule is :other { (@own_votes + 1, 2) } else { (@own_votes.ceil_div(2), 1) }
+  (end, copies) = if @kind is :other { (@own_votes + 1, 2) } else { (@own_votes.ceil_div(2), 1) }
   high = @edge(end, low, top)
 
   job_size = max(coalitions_between(low, high) / jobs_per_half, @grain.least_job)
@@ -248,7 +248,7 @@ fn Pairing.score(self, edit tally: Tally, edit cells: List<u32>, low: Edge, high
 fn Pairing.score_of(self, needing_less: Int, needing_all: Int) -> Score {
   claim result == @score_from(needing_less, needing_all)
 
-  tying = if @rule is :majority_with_ties { needing_all } else { 0 }
+  tying = if @kind is :majority_with_ties { needing_all } else { 0 }
   winning = needing_less + needing_all - tying
   losing = @partners.count() - needing_less - needing_all
   winning - losing
@@ -264,7 +264,7 @@ fn Pairing.score_by_cells(self, edit tally: Tally, edit cells: [u32], low: Edge,
   start = Total(low.total)
   @partners.count_totals(edit cells, start, low.partners, high.partners)
   spec needing = cells
-  accumulate(edit cells, @rule is :majority_with_ties)
+  accumulate(edit cells, @kind is :majority_with_ties)
   lowest = @score_of(low.partners.lighter, 0)
   prove every total in low.total..high.total {
     lowest + cells[total - start] == @true_score(total)

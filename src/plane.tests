@@ -117,15 +117,15 @@ test "several members divide out in one trip" (weights: List<SmallWeight>, block
 
 test "a decisive count matches a recount" {
   weights = [1, 7, 99, 100, 101, 500] + List.filled(110, 2)
-  levels = weights[..7].map(weight => Weight(weight))
-  expect plane_of(weights, 101).decisive_counts(levels, block_size: each(1, 10, 101, 200))
+  distinct_weights = weights[..7].map(weight => Weight(weight))
+  expect plane_of(weights, 101).decisive_counts(distinct_weights, block_size: each(1, 10, 101, 200))
     == List.filled_by(7, at => remainder_of(plain.recount(weights, 101, at)))
 }
 
 test "so does that of a heavy member, which is divided several blocks at a time" {
   weights = [3, 700, heavy_weight, heavy_weight + 1, 2500, 3001, 4100]
   threshold = 4 * heavy_weight + 1000
-  levels = weights.map(weight => Weight(weight))
-  expect plane_of(weights, threshold).decisive_counts(levels, block_size: each(100, 1100))
+  distinct_weights = weights.map(weight => Weight(weight))
+  expect plane_of(weights, threshold).decisive_counts(distinct_weights, block_size: each(100, 1100))
     == plain.enumerate(weights, threshold)
 }

@@ -14,7 +14,7 @@ import ./spread
 // Starting the cores takes about as long as adding this many entries, or restoring this many
 // counts.
 const entries_for_cores = 1 << 22
-const levels_for_cores = 100
+const counts_for_cores = 100
 
 // The number of coalitions that a member of each weight tips.
 pub type CountsByWeight = Map<Size, Nat>
@@ -56,7 +56,7 @@ pub fn time_to_count(assemblies: [List<Weight>], threshold: Size) -> Nanoseconds
   stages = stages_of(assemblies)
   plane_time = plane.time_to_build(stages[0].joining, threshold)
     + stages[1..].sum(stage => plane.time_to_change(stage.leaving, stage.joining, threshold))
-    + stages.sum(stage => plane.time_to_read(stage.levels, threshold))
+    + stages.sum(stage => plane.time_to_read(stage.distinct_weights, threshold))
   bits = most_bits(assemblies, threshold)
   estimate.of_table(plane_time, threshold * moduli.remainder_bytes(bits), bits)
 }
@@ -80,19 +80,19 @@ fn most_bits(assemblies: [List<Weight>], threshold: Size) -> Size {
 type Stage {
   leaving: List<Weight>,
   joining: List<Weight>,
-  levels: List<Weight>,
+  distinct_weights: List<Weight>,
   before: Members,
   staying: Members,
   after: ProofOnly<List<Weight>>,
 }
   claim is_permutation(@before, @staying + @leaving), is_permutation(@staying + @joining, @after)
-  claim every weight in @levels { @after.has(weight) }
-  claim every weight in @after { @levels.has(weight) }
+  claim every weight in @distinct_weights { @after.has(weight) }
+  claim every weight in @after { @distinct_weights.has(weight) }
 
-// `found` has the remainder of each level's count.
+// `found` has the remainder of each distinct weight's count.
 spec fn Stage.leaves(self, found: [Int], threshold: Size, prime: Int) -> Bool {
-  prime > 0 and found.size == @levels.size and every level, weight in @levels {
-    found[level] == count_for_weight(@after, threshold, weight) % prime
+  prime > 0 and found.size == @distinct_weights.size and every place, weight in @distinct_weights {
+    found[place] == count_for_weight(@after, threshold, weight) % prime
   }
 }
 
@@ -181,20 +181,20 @@ fn restore_stage(
 
   claim are_counts(result, stages[stage].after, threshold)
 
-  levels = stages[stage].levels
-  found = spread.filled_by(levels.size, levels.size >= levels_for_cores, level => {
-    (Size(levels[level]), moduli.restore(by_prime.map(of_prime => of_prime[stage][level])))
+  weights = stages[stage].distinct_weights
+  found = spread.filled_by(weights.size, weights.size >= counts_for_cores, place => {
+    (Size(weights[place]), moduli.restore(by_prime.map(of_prime => of_prime[stage][place])))
   })
 
   spec members = stages[stage].after
-  prove every level, weight in levels {
-    found[level].0 == weight
-      and found[level].1.value() == count_for_weight(members, threshold, weight)
+  prove every place, weight in weights {
+    found[place].0 == weight
+      and found[place].1.value() == count_for_weight(members, threshold, weight)
   } by {
     count = Number { value: count_for_weight(members, threshold, weight) }
     definition.count_of_member(members, threshold, members.find(weight) else 0)
     prove 0 <= count.value < moduli.product.value()
-    prove moduli.leaves(count.value, by_prime.map(of_prime => of_prime[stage][level]))
+    prove moduli.leaves(count.value, by_prime.map(of_prime => of_prime[stage][place]))
   }
 
   Map.of_pairs(found)
@@ -209,7 +209,7 @@ spec fn are_left(found: [List<Int>], stages: [Stage], threshold: Size, prime: In
     and every at, stage in stages { stage.leaves(found[at], threshold, prime) }
 }
 
-// Returns what one plane gives for each level of each stage.
+// Returns what one plane gives for each distinct weight of each stage.
 fn remainders<R: Residue>(
   stages: [Stage],
   threshold: Size,
@@ -239,7 +239,7 @@ fn Stage.read<R: Residue>(self, plane: Plane<R>) -> List<Int> {
 
   claim @leaves(result, plane.entries.size, plane.prime.int())
 
-  prove every weight in @levels {
+  prove every weight in @distinct_weights {
     plane.members.has(weight)
       and count_for_weight(plane.members, plane.entries.size, weight)
         == count_for_weight(@after, plane.entries.size, weight)
@@ -247,7 +247,7 @@ fn Stage.read<R: Residue>(self, plane: Plane<R>) -> List<Int> {
     definition.count_ignores_order(plane.members, @after, plane.entries.size, weight)
   }
 
-  plane.decisive_counts(@levels)
+  plane.decisive_counts(@distinct_weights)
 }
 
 fn Stage.between(before: [Weight], after: [Weight]) -> Stage {
@@ -260,7 +260,7 @@ fn Stage.between(before: [Weight], after: [Weight]) -> Stage {
   Stage {
     leaving,
     joining,
-    levels: Set.of(after).keys().sorted(),
+    distinct_weights: Set.of(after).keys().sorted(),
     before: proof_only(before),
     staying: proof_only(staying),
     after: proof_only(after),

@@ -29,7 +29,7 @@ spec fn Pairing.true_score(self, total: Int) -> Int {
 }
 
 spec fn Pairing.score_from(self, needing_less: Int, needing_all: Int) -> Int {
-  winning = needing_less + if @rule is :majority_with_ties { 0 } else { needing_all }
+  winning = needing_less + if @kind is :majority_with_ties { 0 } else { needing_all }
   winning - (coalition_count(@partners.weights().size) - needing_less - needing_all)
 }
 
@@ -148,13 +148,13 @@ proof fn margin_is_the_count(pairing: Pairing, member: Int) {
   require 0 <= member < own.size
 
   spec count = count_for_weight(own + pairing.partners.weights(), pairing.threshold, own[member])
-  claim if pairing.rule is :other {
+  claim if pairing.kind is :other {
     pairing.scores(0, own.sum() + 1).margin(own, member) == 2 * count
   } else {
     pairing.scores(0, (own.sum() + 1) / 2).margin(own, member) == count
   }
 
-  if pairing.rule is :other {
+  if pairing.kind is :other {
     scoring.margin_of_all(pairing.scores(0, own.sum() + 1), own, member)
   } else {
     scoring.margin_of_lighter(pairing.scores(0, (own.sum() + 1) / 2), own, member)
