@@ -2,13 +2,13 @@
 part proofs/banzhaf
 
 import big { Nat }
-import ./plane { Weight }
 import ./definition { count_for_weight, decisive_count, lighter_than }
 import ./estimate { Nanoseconds }
 import ./halves
 import ./memory { Budget }
 import ./moduli
 import ./vote_table { CountsByWeight }
+import ./weights { Weight, common_unit, divides_all }
 
 // Returns each member's count, in the order of `weights`.
 pub fn decisive_counts(weights: [Size], threshold: Size, budget: Budget) -> List<Nat> {
@@ -148,24 +148,6 @@ fn no_power(weights: [Size], threshold: Size) -> List<Nat> {
 
   proof nobody_is_decisive(weights, threshold)
   List.filled(weights.size, Nat.zero())
-}
-
-// Votes that only come in hundreds, say, can be counted as hundreds.
-pub fn common_unit(weights: [Size]) -> Weight {
-  claim divides_all(result, weights)
-
-  var unit = 0
-  for at, weight in weights {
-    invariant unit >= 0, divides_all(unit, weights[..at])
-
-    unit = unit.gcd(weight)
-  }
-
-  max(unit, 1)
-}
-
-pub spec fn divides_all(unit: Int, weights: [Size]) -> Bool {
-  every weight in weights { weight == 0 or (unit > 0 and weight % unit == 0) }
 }
 
 // Returns the threshold in units, or the votes that block it if those are fewer, since both give

@@ -4,8 +4,8 @@
 // at every step, so that it's proved never to be too low.
 part proofs/bound
 
-import ./plane { Weight }
 import ./definition { decisive_count, lighter_than }
+import ./weights { Weight }
 
 // Returns a power of two that no count is above, as its exponent.
 pub fn count_bits(weights: [Weight], threshold: Weight) -> Size {

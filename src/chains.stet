@@ -4,9 +4,10 @@
 // vector.
 part proofs/chains
 
-import ./plane { Weight, lanes }
 import ./moduli { Residue, sum_mod }
+import ./plane { lanes }
 import ./proofs/sweeps { Sweep, trail_of }
+import ./weights { Weight }
 
 const rows = 16
 pub const entries_per_link = rows * lanes

@@ -3,9 +3,9 @@
 // each outer coalition, those whose totals are in some range are one run of the sorted inner ones.
 part proofs/coalitions, proofs/tallies
 
-import ./plane { Members, Weight }
 import ./definition { coalition_count, lighter_than }
 import ./proofs/scoring { Scoring }
+import ./weights { ProofWeights, Weight }
 
 pub const max_members = 31
 
@@ -16,7 +16,7 @@ pub type Total = Int where -(1 << 57) <= it <= 1 << 57
 pub type Group {
   pub readonly totals: List<Total>,
   members: List<u32>,
-  pub readonly weights: Members,
+  pub readonly weights: ProofWeights,
   pub readonly offset: ProofOnly<Int>,
 }
   claim is_rising(@totals), is_permutation(@totals, all_totals(@weights, @offset))
@@ -369,7 +369,7 @@ inline fn with_bit(members: u32, member: Size) -> u32 {
 
 // In the order of their bits, the last member's coalitions are the upper half. Adding those to the
 // lower half leaves the same problem for the other members.
-fn Group.margins(self, sums: [Int], others: Members, scores: ProofOnly<Scoring>) -> List<Int> {
+fn Group.margins(self, sums: [Int], others: ProofWeights, scores: ProofOnly<Scoring>) -> List<Int> {
   proved require @offset == 0, @has_sums(sums, others, scores)
 
   claim are_margins(result, scores, @weights, others)

@@ -4,15 +4,15 @@ part proofs/either
 
 import big { Nat }
 import ./banzhaf
-import ./plane { Weight }
 import ./definition { decisive_count, lighter_than }
 import ./estimate { Nanoseconds }
 import ./grid
 import ./memory { Budget }
-import ./vote_table
 import ./proofs/sized { below, either_count }
 import ./quarters
+import ./vote_table
 import ./voteless
+import ./weights { Weight, common_unit, divides_all }
 
 // A grid of this many takes a gigabyte on each core, and pairing needs next to none.
 const affordable_entries = 1 << 29
@@ -55,7 +55,7 @@ pub fn Either.decisive_counts(self, weights: [Size], budget: Budget) -> List<Nat
     :by_small => voteless.decisive_counts(weights, @votes, @members, :small)
     :by_quarters => voteless.decisive_counts(weights, @votes, @members, :quarters)
     :by_grid => {
-      unit = banzhaf.common_unit(weights)
+      unit = common_unit(weights)
       (scaled, units) = (in_units(weights, unit), @votes.ceil_div(unit))
       proof count_in_units(scaled, weights, unit, @votes, units, @members)
       grid.decisive_counts(scaled, units, @members, budget)
@@ -119,7 +119,7 @@ fn Either.usual_way(self, weights: [Size]) -> Way {
   if @votes > most_votes(weights, @members - 1) { return :by_members }
   if @members > weights.size { return :by_votes }
 
-  entries = i128(@votes.ceil_div(banzhaf.common_unit(weights))) * @members
+  entries = i128(@votes.ceil_div(common_unit(weights))) * @members
   if suits_quarters(voteless.counted(weights).size, entries) { :by_quarters } else { :by_grid }
 }
 
@@ -130,14 +130,14 @@ fn Either.time_by(self, way: Way, weights: [Size]) -> Nanoseconds {
     :by_small => voteless.time_to_count(weights, @votes, @members, :small)
     :by_quarters => voteless.time_to_count(weights, @votes, @members, :quarters)
     :by_grid => {
-      unit = banzhaf.common_unit(weights)
+      unit = common_unit(weights)
       grid.time_to_count(in_units(weights, unit), @votes.ceil_div(unit), @members)
     }
   }
 }
 
 fn Either.grid_bytes(self, weights: [Size]) -> i128 {
-  grid.plane_bytes(weights.size, @votes.ceil_div(banzhaf.common_unit(weights)), @members)
+  grid.plane_bytes(weights.size, @votes.ceil_div(common_unit(weights)), @members)
 }
 
 // Whether a grid is large enough that pairing is the usual way.
@@ -164,7 +164,7 @@ fn one_each(weights: [Size]) -> List<Size> {
 
 // A member with no votes stays, since it still counts as a member.
 fn in_units(weights: [Size], unit: Weight) -> List<Size> {
-  claim if banzhaf.divides_all(unit, weights) { are_in_units(result, weights, unit) }
+  claim if divides_all(unit, weights) { are_in_units(result, weights, unit) }
 
   weights.map(weight => Size(weight / unit))
 }

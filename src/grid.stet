@@ -5,13 +5,13 @@
 part proofs/grid
 
 import big { Nat }
-import ./plane { Members }
 import ./estimate { Nanoseconds }
 import ./memory { Budget }
 import ./moduli { Moduli, Number, Residue, difference_mod, sum_mod }
 import ./proofs/model
 import ./proofs/sized { below, either_count }
 import ./spread
+import ./weights { ProofWeights }
 
 // Starting the cores takes about as long as adding a member to this many entries, or restoring this
 // many counts.
@@ -138,7 +138,7 @@ fn add_member<R: Residue>(
   rows: Size,
   weight: Size,
   prime: R,
-  others: Members,
+  others: ProofWeights,
 ) {
   require rows > 0
   proved require prime.int() > 0, is_grid(entries, width, rows, others, prime.int())
@@ -164,7 +164,7 @@ fn add_to_row<R: Residue>(
   row: Size,
   weight: Size,
   prime: R,
-  others: Members,
+  others: ProofWeights,
 ) {
   require weight < width
   proved require prime.int() > 0, is_row(entries, width, row, others, prime.int())

@@ -9,9 +9,9 @@ part proofs/halves
 
 import parallel
 import ./coalitions { Coalitions, Cut, Tally, Total, count_below }
-import ./plane { Weight }
 import ./definition { coalition_count, count_for_weight, lighter_than }
 import ./proofs/scoring { Scoring }
+import ./weights { Weight }
 
 const max_members = 2 * coalitions.max_members  // Their coalitions' count has to fit in an Int.
 

@@ -5,12 +5,15 @@
 // The counts are long, so they're held as remainders (see moduli.stet). A plane has every entry's
 // remainder by one prime, and needs nothing from the others. So it can have a core to itself, and
 // be dropped once it's been read.
+//
+// A member with no votes would only double every count, so it's left out of the table.
 import ./chains
 import ./definition { count_for_weight }
 import ./estimate { Nanoseconds }
-import ./proofs/model { is_table }
 import ./moduli { Residue, sum_mod }
+import ./proofs/model { is_table }
 import ./proofs/sweeps { Sweep, trail_of }
+import ./weights { ProofWeights, Weight }
 
 pub const lanes = 32
 const rows = 4
@@ -25,18 +28,12 @@ const blocks_per_heavy_read = 8
 // A sweep goes back to each entry until it's a batch's votes behind, so those should fit the cache.
 const votes_per_batch = 400_000
 
-// A member with no votes would only double every count, so it's left out of the table.
-pub type Weight = Size where it > 0
-
-// The weights of the members that a table is of. Only the proofs keep them.
-pub type Members = ProofOnly<List<Size>>
-
 // `is_chained` says whether to add members by chains.stet, which never changes an entry.
 pub type Plane<R: Residue> {
   pub readonly entries: List<R>,
   pub readonly prime: R,
   is_chained: Bool,
-  pub readonly members: Members,
+  pub readonly members: ProofWeights,
 }
   claim @prime.int() > 1, @entries.size > 0
   claim is_table(@entries, @members, @prime.int())
@@ -66,7 +63,7 @@ pub fn Plane.of<R: Residue>(weights: [Weight], size: Size, prime: R, is_chained:
       min(votes / 16, size).clamp(entries_per_block, votes_per_batch),
     )
     needed = min((votes + batch.sum()).ceil_div(2).round_up(rows * lanes), size)
-    members: Members = proof_only(so_far)
+    members: ProofWeights = proof_only(so_far)
     reflect(edit entries[..needed], known, votes, coalitions, prime, members)
     sweep(edit entries[..needed], batch, entries_per_block, prime, is_chained, members)
 
@@ -97,7 +94,7 @@ pub fn Plane.multiply(edit self, weights: [Weight]) {
   var next = 0
   while next < light_enough.size {
     batch = first_batch(light_enough[next..], votes_per_batch)
-    members: Members = proof_only(@members + light_enough[..next])
+    members: ProofWeights = proof_only(@members + light_enough[..next])
     sweep(edit @entries, batch, entries_per_block, @prime, @is_chained, members)
     next += batch.size
   }
@@ -113,7 +110,7 @@ pub fn Plane.multiply(edit self, weights: [Weight]) {
 pub fn Plane.divide(
   edit self,
   weights: [Weight],
-  staying: Members,
+  staying: ProofWeights,
   block_size: Size = entries_per_block,
 ) {
   require block_size > 0
@@ -277,7 +274,7 @@ fn reflect<R: Residue>(
   votes: Size,
   coalitions: R,
   prime: R,
-  members: Members,
+  members: ProofWeights,
 ) {
   require known <= entries.size, known == entries.size or 2 * known >= votes
   proved require prime.int() > 0, is_table(entries[..known], members, prime.int())
@@ -320,7 +317,7 @@ fn sweep<R: Residue>(
   block_size: Size,
   prime: R,
   is_chained: Bool,
-  members: Members,
+  members: ProofWeights,
 ) {
   require block_size > 0
   proved require prime.int() > 0, is_table(entries, members, prime.int())

@@ -8,10 +8,10 @@
 part proofs/quarters
 
 import parallel
-import ./plane { Members }
 import ./estimate { Nanoseconds }
 import ./proofs/sized { below, either_count }
 import ./ranks { Coalition, Exactly, Ranks, Row, count_below, row_size }
+import ./weights { ProofWeights }
 
 // The number of coalitions that lose has to fit in an Int.
 pub const max_members = 63
@@ -88,7 +88,7 @@ fn half_counts(
 
 // A coalition is some of the outer members, joined with one of the inner coalitions. A walk tries
 // each choice of the first `left` outer members, once the rest have been chosen.
-type Half { outer: List<Size>, inner: Ranks, inner_weights: Members }
+type Half { outer: List<Size>, inner: Ranks, inner_weights: ProofWeights }
   claim @outer.size + @inner_weights.size <= ranks.max_members
   claim is_permutation(ranks.exactly(@inner.coalitions), ranks.all_of(@inner_weights))
   claim every limit in 0..row_size { @inner.lighter[limit] == 0 }
@@ -103,7 +103,7 @@ fn Half.of(outer: [Size], inner: [Size]) -> Half {
 
 // Counts the partners that are below any number of members, and any number of votes that's over
 // `low` and up to `high`.
-type Window { low: Int, high: Int, partners: Ranks, weights: Members }
+type Window { low: Int, high: Int, partners: Ranks, weights: ProofWeights }
   claim @low < @high
   claim every votes in @low + 1..@high + 1 {
     every members: Int {

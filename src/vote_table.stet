@@ -4,12 +4,13 @@ part proofs/vote_table
 
 import big { Nat }
 import ./bound
-import ./plane { Members, Plane, Weight }
 import ./definition { count_for_weight, decisive_count }
 import ./estimate { Nanoseconds }
 import ./memory { Budget }
 import ./moduli { Moduli, Number, Residue }
+import ./plane { Plane }
 import ./spread
+import ./weights { ProofWeights, Weight }
 
 // Starting the cores takes about as long as adding this many entries, or restoring this many
 // counts.
@@ -81,8 +82,8 @@ type Stage {
   leaving: List<Weight>,
   joining: List<Weight>,
   distinct_weights: List<Weight>,
-  before: Members,
-  staying: Members,
+  before: ProofWeights,
+  staying: ProofWeights,
   after: ProofOnly<List<Weight>>,
 }
   claim is_permutation(@before, @staying + @leaving), is_permutation(@staying + @joining, @after)
