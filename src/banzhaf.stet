@@ -1,4 +1,5 @@
-// Counts the coalitions that each member can tip, from one table that's as small as it can be.
+// Counts the coalitions that each member can tip, by votes alone. That takes one table that's as
+// small as it can be (vote_table.stet), unless the members are better paired (halves.stet).
 part proofs/banzhaf
 
 import big { Nat }
@@ -8,7 +9,7 @@ import ./halves
 import ./memory { Budget }
 import ./moduli
 import ./vote_table { CountsByWeight }
-import ./weights { Weight, common_unit, divides_all }
+import ./weights { Weight, common_unit, divides_all, in_units }
 
 // Returns each member's count, in the order of `weights`.
 pub fn decisive_counts(weights: [Size], threshold: Size, budget: Budget) -> List<Nat> {
@@ -19,18 +20,14 @@ pub fn decisive_counts(weights: [Size], threshold: Size, budget: Budget) -> List
   claim follows_weight(weights, result) by { true_counts_follow_weight(result, weights, threshold) }
   claim is_needed(bytes_to_count(weights, threshold))
 
-  unit = common_unit(weights)
-  size = table_size(Size(weights.sum()), threshold, unit)
-  if size == 0 { return no_power(weights, threshold) }
-
-  found = if needs_halves(weights, size) {
-    count_by_halves(weights, unit, size)
-  } else {
-    vote_table.decisive_counts([in_units(weights, unit)], size, budget)[0]
+  (reduced, found) = match way_for([weights], threshold) {
+    :no_power => return no_power(weights, threshold)
+    :by_halves(left) => (left, count_by_halves(left.voters[0], left.size))
+    :by_table(left) => (left, vote_table.decisive_counts(left.voters, left.size, budget)[0])
   }
 
-  counts = read_counts(found, weights, unit)
-  proof read_counts_are_true(counts, found, weights, threshold, unit, size)
+  counts = read_counts(found, weights, reduced.unit)
+  proof read_counts_are_true(counts, found, weights, threshold, reduced.unit, reduced.size)
   counts
 }
 
@@ -50,32 +47,21 @@ pub fn compare(before: [Size], after: [Size], threshold: Size, budget: Budget) -
 
   claim is_needed(bytes_to_compare(before, after, threshold))
 
-  unit = common_unit(before + after)
-  size = table_size(Size(before.sum()), threshold, unit)
-  if size == 0 {
-    return Comparison { before: no_power(before, threshold), after: no_power(after, threshold) }
-  }
-
   // With no table to share, each is counted in its own unit, and in the way that suits it.
-  if not shares_table(before, after, threshold, unit, size) {
-    return Comparison {
-      before: decisive_counts(before, threshold, budget),
-      after: decisive_counts(after, threshold, budget),
-    }
+  reduced = shared_table(before, after, threshold) else return Comparison {
+    before: decisive_counts(before, threshold, budget),
+    after: decisive_counts(after, threshold, budget),
   }
 
-  // This keeps the search for the table's room out of the estimates.
-  assemblies = [in_units(before, unit), in_units(after, unit)]
-  prove vote_table.plane_bytes(assemblies, size) == bytes_to_compare(before, after, threshold)
-  found = vote_table.decisive_counts(assemblies, size, budget)
+  found = vote_table.decisive_counts(reduced.voters, reduced.size, budget)
   counts = Comparison {
-    before: read_counts(found[0], before, unit),
-    after: read_counts(found[1], after, unit),
+    before: read_counts(found[0], before, reduced.unit),
+    after: read_counts(found[1], after, reduced.unit),
   }
 
   proof {
-    read_counts_are_true(counts.before, found[0], before, threshold, unit, size)
-    read_counts_are_true(counts.after, found[1], after, threshold, unit, size)
+    read_counts_are_true(counts.before, found[0], before, threshold, reduced.unit, reduced.size)
+    read_counts_are_true(counts.after, found[1], after, threshold, reduced.unit, reduced.size)
   }
 
   counts
@@ -83,39 +69,51 @@ pub fn compare(before: [Size], after: [Size], threshold: Size, budget: Budget) -
 
 // Returns the bytes of table that `decisive_counts` holds on each core, or 0 if it builds none.
 pub fn bytes_to_count(weights: [Size], threshold: Size) -> Int {
-  unit = common_unit(weights)
-  size = table_size(Size(weights.sum()), threshold, unit)
-  if size == 0 or needs_halves(weights, size) { return 0 }
-  vote_table.plane_bytes([in_units(weights, unit)], size)
+  :by_table(reduced) = way_for([weights], threshold) else return 0
+  vote_table.plane_bytes(reduced.voters, reduced.size)
 }
 
 // The same for `compare`. If it builds two tables, it drops the first before it starts the second.
 pub fn bytes_to_compare(before: [Size], after: [Size], threshold: Size) -> Int {
-  unit = common_unit(before + after)
-  size = table_size(Size(before.sum()), threshold, unit)
-  if size == 0 { return 0 }
-  if not shares_table(before, after, threshold, unit, size) {
-    return max(bytes_to_count(before, threshold), bytes_to_count(after, threshold))
+  match shared_table(before, after, threshold) {
+    some(reduced) => vote_table.plane_bytes(reduced.voters, reduced.size)
+    none => max(bytes_to_count(before, threshold), bytes_to_count(after, threshold))
   }
-
-  vote_table.plane_bytes([in_units(before, unit), in_units(after, unit)], size)
 }
 
 // Returns about how long `decisive_counts` takes over its table, or 0 if it builds none.
 pub fn time_to_count(weights: [Size], threshold: Size) -> Nanoseconds {
-  unit = common_unit(weights)
-  size = table_size(Size(weights.sum()), threshold, unit)
-  if size == 0 or needs_halves(weights, size) { return 0.0 }
-  vote_table.time_to_count([in_units(weights, unit)], size)
+  :by_table(reduced) = way_for([weights], threshold) else return 0.0
+  vote_table.time_to_count(reduced.voters, reduced.size)
 }
 
-// Starting afresh is quicker than changing many members, or than a table in a much smaller unit.
-fn shares_table(before: [Size], after: [Size], threshold: Size, unit: Weight, size: Size) -> Bool {
-  if needs_halves(before, size) or needs_halves(after, size) { return false }
+type Way = no_power | by_halves(Reduced) | by_table(Reduced)
 
-  shared = vote_table.time_to_count([in_units(before, unit), in_units(after, unit)], size)
+// What's left to count, in a unit that all the votes share. `voters` has a list for each assembly,
+// of its members that have votes. `size` is the threshold, and so the entries that a table needs.
+type Reduced { unit: Weight, voters: List<List<Weight>>, size: Size }
+
+// Decides how to count some assemblies together, each of which holds the same votes.
+fn way_for(assemblies: [List<Size>], threshold: Size) -> Way {
+  require assemblies.size > 0
+
+  unit = common_unit(assemblies.flat_map(weights => weights))
+  size = table_size(Size(assemblies[0].sum()), threshold, unit)
+  if size == 0 { return :no_power }
+
+  voters = assemblies.map(weights => voters_in_units(weights, unit))
+  is_paired = voters.any(weights => halves.is_better(weights.size, size))
+  reduced = Reduced { unit, voters, size }
+  if is_paired { :by_halves(reduced) } else { :by_table(reduced) }
+}
+
+// Returns none if the two have no table to share, or if starting afresh is clearly quicker. It is
+// if many members change, or if the table that they'd share has a much smaller unit.
+fn shared_table(before: [Size], after: [Size], threshold: Size) -> Reduced? {
+  :by_table(reduced) = way_for([before, after], threshold) else return none
+  shared = vote_table.time_to_count(reduced.voters, reduced.size)
   afresh = time_to_count(before, threshold) + time_to_count(after, threshold)
-  not estimate.is_clearly_less(afresh, shared)
+  if estimate.is_clearly_less(afresh, shared) { none } else { reduced }
 }
 
 // No more memory was asked for than a table that was built takes.
@@ -161,30 +159,25 @@ fn table_size(total: Size, threshold: Size, unit: Weight) -> Size {
   min(threshold, blocking).ceil_div(unit)
 }
 
-fn in_units(weights: [Size], unit: Weight) -> List<Weight> {
+fn voters_in_units(weights: [Size], unit: Weight) -> List<Weight> {
   claim result == units_of(weights, unit)
 
-  weights.filter(weight => weight > 0).map(weight => Weight(weight / unit))
+  in_units(weights.filter(weight => weight > 0), unit).map(weight => Weight(weight))
 }
 
-fn needs_halves(weights: [Size], size: Size) -> Bool {
-  halves.is_better(weights.count(weight => weight > 0), size)
-}
-
-fn count_by_halves(weights: [Size], unit: Weight, size: Size) -> CountsByWeight {
-  claim vote_table.are_counts(result, units_of(weights, unit), size)
+fn count_by_halves(voters: [Weight], size: Size) -> CountsByWeight {
+  claim vote_table.are_counts(result, voters, size)
 
   // The light half's totals are then close together, and many of the heavy half's are beyond them.
-  voting = in_units(weights, unit).sorted()
-  found = halves.decisive_counts(voting, size)
-  prove every weight in voting {
-    count_for_weight(voting, size, weight)
-      == count_for_weight(units_of(weights, unit), size, weight)
+  rising = voters.sorted()
+  found = halves.decisive_counts(rising, size)
+  prove every weight in rising {
+    count_for_weight(rising, size, weight) == count_for_weight(voters, size, weight)
   } by {
-    definition.count_ignores_order(units_of(weights, unit), voting, size, weight)
+    definition.count_ignores_order(voters, rising, size, weight)
   }
 
-  Map.of_pairs(List.filled_by(voting.size, at => (Size(voting[at]), Nat.from_u64(u64(found[at])))))
+  Map.of_pairs(List.filled_by(rising.size, at => (Size(rising[at]), Nat.from_u64(u64(found[at])))))
 }
 
 // `found` was counted in units, among the members that have votes.

@@ -117,8 +117,7 @@ test "counts are the same however many planes fit at once" {
 
 // Each member's count is the same either way, so only this can tell.
 fn is_shared(before: [Size], after: [Size]) -> Bool {
-  (threshold, unit) = (before.sum() / 2 + 1, common_unit(before + after))
-  shares_table(before, after, threshold, unit, table_size(before.sum(), threshold, unit))
+  shared_table(before, after, before.sum() / 2 + 1) is not none
 }
 
 test "a few changes are made in place, and many are counted afresh" {

@@ -12,7 +12,7 @@ import ./proofs/sized { below, either_count }
 import ./quarters
 import ./vote_table
 import ./voteless
-import ./weights { Weight, common_unit, divides_all }
+import ./weights { Weight, are_in_units, common_unit, in_units }
 
 // A grid of this many takes a gigabyte on each core, and pairing needs next to none.
 const affordable_entries = 1 << 29
@@ -160,11 +160,4 @@ fn one_each(weights: [Size]) -> List<Size> {
   claim result == ones(weights.size)
 
   List.filled(weights.size, Size(1))
-}
-
-// A member with no votes stays, since it still counts as a member.
-fn in_units(weights: [Size], unit: Weight) -> List<Size> {
-  claim if divides_all(unit, weights) { are_in_units(result, weights, unit) }
-
-  weights.map(weight => Size(weight / unit))
 }

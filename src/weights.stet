@@ -23,3 +23,14 @@ pub fn common_unit(weights: [Size]) -> Weight {
 pub spec fn divides_all(unit: Int, weights: [Size]) -> Bool {
   every weight in weights { weight == 0 or (unit > 0 and weight % unit == 0) }
 }
+
+// A member with no votes stays in the list.
+pub fn in_units(weights: [Size], unit: Weight) -> List<Size> {
+  claim if divides_all(unit, weights) { are_in_units(result, weights, unit) }
+
+  weights.map(weight => Size(weight / unit))
+}
+
+pub spec fn are_in_units(scaled: [Size], weights: [Size], unit: Int) -> Bool {
+  scaled.size == weights.size and every at, weight in weights { weight == scaled[at] * unit }
+}

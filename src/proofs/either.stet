@@ -49,10 +49,6 @@ proof fn count_by_votes(weights: [Size], votes: Int, members: Int) {
   }
 }
 
-spec fn are_in_units(scaled: [Size], weights: [Size], unit: Int) -> Bool {
-  scaled.size == weights.size and every at, weight in weights { weight == scaled[at] * unit }
-}
-
 // `units` is the votes in units, rounded up.
 proof fn below_in_units(
   scaled: [Size],
