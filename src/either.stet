@@ -10,6 +10,7 @@ import ./grid
 import ./memory { Budget }
 import ./proofs/sized { below, either_count }
 import ./quarters
+import ./small
 import ./vote_table
 import ./voteless
 import ./weights { Weight, are_in_units, common_unit, in_units }
@@ -52,8 +53,12 @@ pub fn Either.decisive_counts(self, weights: [Size], budget: Budget) -> List<Nat
       proof count_by_votes(weights, @votes, @members)
       banzhaf.decisive_counts(weights, @votes, budget)
     }
-    :by_small => voteless.decisive_counts(weights, @votes, @members, :small)
-    :by_quarters => voteless.decisive_counts(weights, @votes, @members, :quarters)
+    :by_small => voteless.decisive_counts(weights, @votes, @members, (few, needed) => {
+      small.decisive_counts(few, @votes, needed)
+    })
+    :by_quarters => voteless.decisive_counts(weights, @votes, @members, (few, needed) => {
+      quarters.decisive_counts(few, @votes, needed)
+    })
     :by_grid => {
       unit = common_unit(weights)
       (scaled, units) = (in_units(weights, unit), @votes.ceil_div(unit))
@@ -127,8 +132,10 @@ fn Either.time_by(self, way: Way, weights: [Size]) -> Nanoseconds {
   match way {
     :all_win | :by_members => 0.0
     :by_votes => banzhaf.time_to_count(weights, @votes)
-    :by_small => voteless.time_to_count(weights, @votes, @members, :small)
-    :by_quarters => voteless.time_to_count(weights, @votes, @members, :quarters)
+    :by_small =>
+      voteless.time_to_count(weights, @members, few => { small.time_to_count(few.size, @members) })
+    :by_quarters =>
+      voteless.time_to_count(weights, @members, few => { quarters.time_to_count(few, @votes) })
     :by_grid => {
       unit = common_unit(weights)
       grid.time_to_count(in_units(weights, unit), @votes.ceil_div(unit), @members)

@@ -5,15 +5,10 @@ part proofs/voteless
 import big { Nat }
 import ./estimate { Nanoseconds }
 import ./proofs/sized { either_count }
-import ./quarters
-import ./small
 import ./spread
 
 // Starting the cores takes about as long as adding this many members afterward.
 const spare_for_cores = 100
-
-// The modules that need no table.
-pub type Method = quarters | small
 
 // Returns the weights of the members that are counted.
 pub fn counted(weights: [Size]) -> List<Size> {
@@ -33,14 +28,36 @@ pub fn counted(weights: [Size]) -> List<Size> {
 }
 
 // Returns each member's count, if a coalition wins with `votes` votes or with `members` members.
-pub fn decisive_counts(weights: [Size], votes: Size, members: Size, method: Method) -> List<Nat> {
-  require method is :small or counted(weights).size <= quarters.max_members, votes > 0
-
-  claim sized.are_counts(result, weights, votes, members)
-
+// `count_few` does that for the counted members, given their weights and how many are needed. This
+// is inline so that each caller's proof shows that its `count_few` gives the true counts.
+pub inline fn decisive_counts(
+  weights: [Size],
+  votes: Size,
+  members: Size,
+  count_few: fn([Size], Size) -> List<Int>,
+) -> List<Nat> {
   few = counted(weights)
+  (least, most) = needed_range(few.size, weights.size - few.size, members)
+  counts = List.filled_by(most - least + 1, at => count_few(few, least + at))
+  add_the_rest(weights, Needs { least, counts, few, votes }, members)
+}
+
+// Returns the least and the most counted members that a coalition may need, since it may have any
+// number of the spare ones. Needing more than there are is all the same, and so is needing none or
+// fewer.
+fn needed_range(few: Size, spare: Size, members: Size) -> (Size, Size) {
+  ((members - spare).clamp(0, few + 1), min(members, few + 1))
+}
+
+// Turns the counts among the counted members into everyone's counts among them all.
+fn add_the_rest(weights: [Size], needs: Needs, members: Size) -> List<Nat> {
+  proved require stands_for(needs.few, weights)
+
+  claim sized.are_counts(result, weights, needs.votes, members)
+
+  few = needs.few
+  spec votes = needs.votes
   spare = weights.size - few.size
-  needs = Needs.of(few, votes, members - spare, members, method)
   by_member = spread.filled_by(few.size, spare >= spare_for_cores, member => {
     needs.count(member, members, spare)
   })
@@ -55,39 +72,26 @@ pub fn decisive_counts(weights: [Size], votes: Size, members: Size, method: Meth
   stand_ins.map(stand_in => copy by_member[stand_in])
 }
 
-// Returns about how long `decisive_counts` takes. It counts again for each number of members that
-// may be needed.
-pub fn time_to_count(weights: [Size], votes: Size, members: Size, method: Method) -> Nanoseconds {
+// Returns about how long `decisive_counts` takes, given the time that `count_few` takes for some
+// weights. It counts again for each number of members that may be needed.
+pub fn time_to_count(
+  weights: [Size],
+  members: Size,
+  time_for_few: fn([Size]) -> Nanoseconds,
+) -> Nanoseconds {
   few = counted(weights)
   spare = weights.size - few.size
-  needs = min(members, few.size + 1) - (members - spare).clamp(0, few.size + 1) + 1
-  each_time = match method {
-    :quarters => quarters.time_to_count(few, votes)
-    :small => small.time_to_count(few.size, members)
-  }
-
-  F64(needs) * each_time + 10.0 * F64(few.size) * F64(spare) * F64(min(spare, members))
+  (least, most) = needed_range(few.size, spare, members)
+  F64(most - least + 1) * time_for_few(few)
+    + 10.0 * F64(few.size) * F64(spare) * F64(min(spare, members))
 }
 
-// The counted members' counts for each number of them that may be needed, from `least` on. Needing
-// more than there are is all the same, and so is needing none or fewer.
+// The counted members' counts for each number of them that may be needed, from `least` on.
 type Needs { least: Int, counts: List<List<Int>>, few: List<Size>, votes: Size }
   claim every at, found in @counts {
     found.size == @few.size
       and every member, count in found { count == either_count(@few, @votes, @least + at, member) }
   }
-
-fn Needs.of(few: [Size], votes: Size, from: Int, to: Int, method: Method) -> Needs {
-  claim result.few == few, result.votes == votes
-
-  (least, most) = (from.clamp(0, few.size + 1), to.clamp(0, few.size + 1))
-  counts = List.filled_by(most - least + 1, at => match method {
-    :quarters => quarters.decisive_counts(few, votes, least + at)
-    :small => small.decisive_counts(few, votes, least + at)
-  })
-
-  Needs { least, counts, few, votes }
-}
 
 // A coalition that has some of the spare members needs that many fewer of the counted ones.
 fn Needs.count(self, member: Size, members: Size, spare: Size) -> Nat {
