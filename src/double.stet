@@ -15,7 +15,7 @@ import ./proofs/rules
 import ./proofs/sized { below, either_count }
 import ./rule { Conditions, Rule }
 
-// Estimating the other plans' times can take a tenth of this.
+// A plan that's quicker than this is kept, since estimating the others can take a tenth as long.
 const time_worth_saving: Nanoseconds = 250.0e6
 
 // Returns each member's count, in the order of `weights`.
@@ -100,30 +100,37 @@ pub spec fn are_true(counts: [Nat], weights: [Size], rule: Rule) -> Bool {
 // The counts of the rules that are added, less those of the ones that are taken.
 type Plan { added: List<Either>, taken: List<Either> }
 
-// A table can count the members inside a coalition, or those outside it who could block. All three
-// plans give the same counts, so this returns the one whose largest table is smallest, unless
-// another is clearly quicker and has the room.
+// A table can count the members inside a coalition, or those outside it who could block, so there
+// are up to three plans that give the same counts. This takes the one with the smallest tables,
+// unless the quickest passes each test in turn.
 fn Plan.best(weights: [Size], rule: Rule) -> Plan {
   claim result.is_for(weights, rule)
 
   plans = Plan.all(weights, rule)
-  smallest = plans.min_by(plan => plan.terms().map(term => term.entries(weights)).max() else 0)
-    else panic("there's a plan")
-  if smallest.time_to_count(weights) < time_worth_saving { return smallest }
+  smallest = plans.min_by(plan => plan.most_entries(weights)) else panic("there's a plan")
+  time_of_smallest = smallest.time_to_count(weights)
+  if time_of_smallest < time_worth_saving { return smallest }
 
-  quickest = plans.min_by(plan => plan.time_to_count(weights)) else panic("there's a plan")
-  if quickest != smallest and quickest.can_replace(smallest, weights) { quickest } else { smallest }
+  times = plans.map(plan => plan.time_to_count(weights))
+  quickest = times.find_min_by(time => time) else panic("there's a plan")
+  if not estimate.is_clearly_less(times[quickest], time_of_smallest) { return smallest }
+  if not plans[quickest].has_room_in_place_of(smallest, weights) { return smallest }
+
+  plans[quickest]
 }
 
-// A plan may need more memory only for a table by votes alone, which has to fit the default.
-fn Plan.can_replace(self, other: Plan, weights: [Size]) -> Bool {
+// A plan may need more memory than the other only if it builds no grid, and fits the default.
+fn Plan.has_room_in_place_of(self, other: Plan, weights: [Size]) -> Bool {
   bytes = @bytes_to_count(weights)
-  has_room = bytes <= other.bytes_to_count(weights)
-    or (estimate.fits_by_default(bytes) and not @terms().any(term => term.needs_grid(weights)))
-  has_room and estimate.is_clearly_less(@time_to_count(weights), other.time_to_count(weights))
+  if bytes <= other.bytes_to_count(weights) { return true }
+  estimate.fits_by_default(bytes) and not @terms().any(term => term.needs_grid(weights))
 }
 
 fn Plan.terms(self) -> List<Either> { @added + @taken }
+
+fn Plan.most_entries(self, weights: [Size]) -> i128 {
+  @terms().map(term => term.entries(weights)).max() else 0
+}
 
 fn Plan.time_to_count(self, weights: [Size]) -> Nanoseconds {
   @terms().sum(term => term.time_to_count(weights))
