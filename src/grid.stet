@@ -18,9 +18,6 @@ import ./weights { ProofWeights }
 const entries_for_cores = 1 << 16
 const counts_for_cores = 100
 
-// A plane of up to about this size stays in its core's cache.
-const cached_bytes = 1 << 21
-
 // Returns each member's count, if a coalition wins with `votes` votes or with `members` members.
 pub fn decisive_counts(weights: [Size], votes: Size, members: Size, budget: Budget) -> List<Nat> {
   require votes > 0, members > 0
@@ -58,8 +55,9 @@ pub fn time_to_count(weights: [Size], votes: Size, members: Size) -> Nanoseconds
   bytes = plane_bytes(weights.size, votes, members)
   additions = weights.sum(weight => F64(max(votes - weight, 0))) * F64(members - 1)
   entries = F64(votes) * F64(members)
-  plane_time = (additions + entries) * if bytes <= cached_bytes { 0.05 } else { 0.3 }
-  estimate.of_table(plane_time, bytes, count_bits(weights.size, members))
+  is_cached = bytes <= estimate.cached_bytes
+  each_time = if is_cached { estimate.cached_grid_entry } else { estimate.uncached_grid_entry }
+  estimate.of_table((additions + entries) * each_time, bytes, count_bits(weights.size, members))
 }
 
 // Returns a power of two that no count is above, as its exponent. A member only tips coalitions of

@@ -21,10 +21,14 @@ const modest_table_size = 1 << 22
 // A larger one takes over 128 MB on each core, and pairing needs next to none.
 const affordable_table_size = 1 << 26
 
+// Pairing goes through the coalitions of half of the members. Each takes very roughly as long as
+// this many entries of a table.
+const entries_per_coalition = 4
+
 // Whether the table would take too much memory, or is slow and far larger than the halves.
 pub fn is_better(members: Size, table_size: Size) -> Bool {
   if members > max_members or table_size <= modest_table_size { return false }
-  table_size > affordable_table_size or table_size > 4 << (members / 2)
+  table_size > affordable_table_size or table_size > entries_per_coalition << (members / 2)
 }
 
 // How the work is divided, which never changes a count.

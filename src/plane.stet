@@ -462,7 +462,7 @@ simd fn subtract_shifted<R: Residue>(edit entries: [R], shift: Weight, prime: R)
 
 // Returns about how long `Plane.of` takes.
 pub fn time_to_build(weights: [Weight], size: Size) -> Nanoseconds {
-  var time = 0.3 * F64(size), votes = 0
+  var time = estimate.fill_entry * F64(size), votes = 0
   for weight in weights.filter(each => each < size) {
     votes += weight
     time += sweep_time(weight) * F64(min(votes / 2, size))
@@ -473,24 +473,17 @@ pub fn time_to_build(weights: [Weight], size: Size) -> Nanoseconds {
 
 // The same for `Plane.divide` and then `Plane.multiply`, which go through all of the plane.
 pub fn time_to_change(leaving: [Weight], joining: [Weight], size: Size) -> Nanoseconds {
-  leaving.sum(weight => division_time(weight) * F64(max(size - weight, 0)))
+  leaving.sum(weight => estimate.divide_entry(weight) * F64(max(size - weight, 0)))
     + joining.sum(weight => sweep_time(weight) * F64(max(size - weight, 0)))
 }
 
 // The same for `Plane.decisive_counts`.
 pub fn time_to_read(weights: [Weight], size: Size) -> Nanoseconds {
-  weights.sum(weight => 0.3 * F64(size / weight))
+  weights.sum(weight => estimate.read_entry * F64(size / weight))
 }
 
 // A member's time for each entry. Those in a batch share the cost of loading it.
 fn sweep_time(weight: Weight) -> Nanoseconds {
-  0.05 + 0.2 * F64(min(weight, votes_per_batch)) / F64(votes_per_batch)
-}
-
-// A division has to wait for the entry that's `weight` before, so a light member is slow.
-table division_time(weight: Weight) -> Nanoseconds {
-  1        => 2.5
-  2..=31   => 0.9
-  32..=127 => 0.2
-  else     => 0.1
+  estimate.add_to_entry
+    + estimate.load_entry * F64(min(weight, votes_per_batch)) / F64(votes_per_batch)
 }

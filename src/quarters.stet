@@ -16,6 +16,14 @@ import ./weights { ProofWeights }
 // The number of coalitions that lose has to fit in an Int.
 pub const max_members = 63
 
+// An estimate looks for the coalitions' different totals. Looking for more than these allow would
+// take a noticeable part of the time that it's estimating.
+const coalitions_per_total_sought = 512
+const most_totals_sought = 1 << 15
+
+// An estimate rounds the weights, so that this many parts make up the votes that win.
+const rough_totals = 256
+
 // Returns each member's count, if a coalition wins with `votes` votes or with `members` members.
 // `most_sorted` is the most partners in a window, which never changes a count.
 pub fn decisive_counts(
@@ -285,15 +293,22 @@ pub fn time_to_count(weights: [Size], votes: Size) -> Nanoseconds {
   halves = [weights[..weights.size / 2], weights[weights.size / 2..]]
   short = halves.sum(half => roughly_short(half, votes))
 
-  // Looking for more totals than this would take a noticeable part of the time.
-  most = min(short / 512, 1 << 15)
+  most = min(short / coalitions_per_total_sought, most_totals_sought)
   totals = max(count_totals(halves[0], votes, most), count_totals(halves[1], votes, most))
-  F64(short) * if totals > most { 60.0 } else if totals > 1000 { 20.0 } else { 7.0 }
+  each_time = if totals > most {
+    estimate.pair_among_many_totals
+  } else if totals > estimate.few_totals {
+    estimate.pair_among_some_totals
+  } else {
+    estimate.pair_among_few_totals
+  }
+
+  F64(short) * each_time
 }
 
 // Returns about how many coalitions have fewer than this many votes, from a table of rounded ones.
 fn roughly_short(weights: [Size], votes: Size) -> Int {
-  var by_total = [0; 256]
+  var by_total = [0; rough_totals]
   by_total[0] = 1
   for weight in weights.filter(each => each < votes) {
     step = weight.mul_div(by_total.size, votes, :half_even) else panic("it's a part")

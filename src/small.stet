@@ -7,7 +7,11 @@ import ./proofs/sized { below, either_count }
 import ./spread
 
 // Starting the cores takes about this long.
-const time_for_cores = 100_000.0
+const time_for_cores: Nanoseconds = 100_000.0
+
+// A coalition is visited once for each of its members, which the cores share. It's also visited
+// once to count all that lose, and that's on one core, so it takes as long as this many.
+const unshared_visits = 4
 
 // Returns each member's count, if a coalition wins with `votes` votes or with `members` members.
 pub fn decisive_counts(weights: [Size], votes: Size, members: Size) -> List<Int> {
@@ -57,11 +61,11 @@ simd fn count_lighter(weights: [Size], votes: Int) -> Int {
 
 // Returns about how long `decisive_counts` takes, for an assembly of this many members.
 pub fn time_to_count(assembly_size: Size, members: Size) -> Nanoseconds {
-  // Each coalition is counted once for each of its members. The largest come a vector at a time.
-  var time = F64(assembly_size) * F64(assembly_size) * 0.2, coalitions = 1.0
+  var time = F64(assembly_size) * F64(assembly_size) * estimate.copy_weight, coalitions = 1.0
   for size in 1..min(members, assembly_size + 1) {
     coalitions *= F64(assembly_size + 1 - size) / F64(size)
-    time += coalitions * F64(size + 4) * if size == members - 1 { 0.04 } else { 1.5 }
+    each_time = if size == members - 1 { estimate.visit_in_vector } else { estimate.visit_by_call }
+    time += coalitions * F64(size + unshared_visits) * each_time
   }
 
   time

@@ -83,7 +83,7 @@ pub fn time_to_count(
   spare = weights.size - few.size
   (least, most) = needed_range(few.size, spare, members)
   F64(most - least + 1) * time_for_few(few)
-    + 10.0 * F64(few.size) * F64(spare) * F64(min(spare, members))
+    + estimate.add_long_counts * F64(few.size) * F64(spare) * F64(min(spare, members))
 }
 
 // The counted members' counts for each number of them that may be needed, from `least` on.
