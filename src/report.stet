@@ -1,12 +1,10 @@
-// Lays out what's printed. The exact numbers come last in each row, since they can have hundreds
-// of digits.
+// Lays out what's printed.
 import big { Nat }
-import unicode
 import ./banzhaf
 import ./brief
 import ./changes { Bloc, Change }
 import ./double
-import ./fraction { Fraction }
+import ./full
 import ./grid
 import ./memory { Budget }
 import ./vote_table
@@ -14,10 +12,6 @@ import ./power { Power }
 import ./roster { Member, Roster }
 import ./rule { Conditions, Rule }
 import ./shift { Shift }
-import ./spread
-
-// Most of a row's time goes on reducing its fractions, which are short if the members are few.
-const rows_for_cores = 100
 
 const no_shares = "\nNobody can be decisive, so there are no shares.\n"
 
@@ -153,7 +147,7 @@ fn members_text(members: Size) -> Text { members.with_noun("member", "members") 
 
 fn power_table(members: [Member], total: Size, power: Power, layout: Layout) -> Text {
   var lines = match layout {
-    :full => full_power_table(members, total, power)
+    :full => full.lay_out(members, total, power)
     :brief => brief.lay_out(members, power)
   }
 
@@ -162,29 +156,9 @@ fn power_table(members: [Member], total: Size, power: Power, layout: Layout) -> 
   lines
 }
 
-fn full_power_table(members: [Member], total: Size, power: Power) -> Text {
-  var rows: List<List<Text>> = [
-    ["Member", "Votes", "% of votes", "% of power", "Decisive in", "Exact share"],
-  ]
-  rows.append(spread.filled_by(members.size, members.size >= rows_for_cores, at => {
-    member = members[at]
-    of_votes = Fraction.of(Nat.from_u64(u64(member.weight)), Nat.from_u64(u64(total)))
-    [
-      member.name,
-      "{member.weight}",
-      of_votes?.percent_text() else "-",
-      power_cell(power, at),
-      "{power.counts[at]}",
-      power.share(at)?.exact_text() else "-",
-    ].list()
-  }))
-
-  unicode.format_table(rows, [:left, :right, :right, :right])
-}
-
 fn change_table(blocs: [Bloc], shift: Shift, layout: Layout) -> Text {
   var lines = match layout {
-    :full => full_change_table(blocs, shift)
+    :full => full.lay_out_change(blocs, shift)
     :brief => {
       members = blocs.map(bloc => Member { name: bloc.name(), weight: bloc.weight })
       brief.lay_out(members, shift.after)
@@ -194,39 +168,4 @@ fn change_table(blocs: [Bloc], shift: Shift, layout: Layout) -> Text {
   if shift.after.total.is_zero() and not shift.before.total.is_zero() { lines.add(no_shares) }
 
   lines
-}
-
-fn full_change_table(blocs: [Bloc], shift: Shift) -> Text {
-  var rows: List<List<Text>> = [
-    [
-      "Member", "Votes", "% before", "% after", "Change", "Decisive in", "Exact share",
-      "Exact change",
-    ],
-  ]
-  rows.append(spread.filled_by(blocs.size, blocs.size >= rows_for_cores, at => {
-    bloc = blocs[at]
-    change = shift.change(at)
-    [
-      bloc.name(),
-      "{bloc.weight}",
-      if bloc.origins.is_empty() { "new" } else { power_cell(shift.before, at) },
-      power_cell(shift.after, at),
-      change?.signed_percent_text() else "-",
-      "{shift.after.counts[at]}",
-      shift.after.share(at)?.exact_text() else "-",
-      change?.exact_text() else "-",
-    ].list()
-  }))
-
-  unicode.format_table(rows, [:left, :right, :right, :right, :right])
-}
-
-fn power_cell(power: Power, member: Int) -> Text {
-  require 0 <= member < power.counts.size
-
-  claim (result == "powerless") == (power.counts[member].value() == 0)
-
-  if power.is_powerless(member) { return "powerless" }
-  share = power.share(member) else panic("a member with a count has a share")
-  share.percent_text()
 }
