@@ -5,8 +5,8 @@
 // A run makes these choices, in this order. One that's by votes alone starts at the third.
 // 1. `Plan.best` in double.stet chooses some simpler rules whose counts add up to the run's.
 // 2. `Either.way` in either.stet chooses how to count each of those, which may be by votes alone.
-// 3. `way_for` in banzhaf.stet chooses a table or pairing, by size. If there are changes,
-//    `shared_table` chooses between making them in that table and counting afresh.
+// 3. `way_for` in banzhaf.stet chooses a table or pairing, by size. If a run by votes alone has
+//    changes, `shared_table` chooses between making them in that table and counting afresh.
 import ./memory { Budget }
 
 pub type Nanoseconds = F64

@@ -8,6 +8,7 @@ import cli
 import cores
 import io
 import system
+import ./analysis { Analysis }
 import ./changes { Change, Refusal }
 import ./memory { Budget, Megabytes, Shortfall, default_megabytes }
 import ./quota { Quota }
@@ -70,14 +71,15 @@ fn run(options: Options) {
   }
 
   budget = Budget { megabytes: options.memory, cores: cores.count() }
-  layout: Layout = if options.brief { :brief } else { :full }
-  output = report.text(assembly, conditions, options.changes, budget, layout) catch e {
+  found = Analysis.of(assembly, conditions, options.changes, budget) catch e {
     match e {
       Refusal(refusal) => fail Failure { exit_code: 1, message: refusal.message() }
       Shortfall(shortfall) => fail Failure { exit_code: 4, message: shortfall.message() }
     }
   }
 
+  layout: Layout = if options.brief { :brief } else { :full }
+  output = report.text(found, layout)
   io.with_stdout(add => add(output)) catch e {
     fail Failure { exit_code: 3, message: "the output is incomplete: {e}" }
   }
