@@ -11,7 +11,7 @@ from pathlib import Path
 
 sys.path.append(str(Path(__file__).parent.parent / "test"))
 from helpers import FEDERATION, FEDERATION_DIGEST, MEETING, MEETING_CHANGES, MEETING_DIGEST
-from helpers import digest, run
+from helpers import digest, printed_counts
 
 MODULUS = 1 << 31
 
@@ -38,12 +38,12 @@ def low_bits(counts):
     return [count % MODULUS for count in counts]
 
 
-before, after = run(MEETING, 6_000_001, *MEETING_CHANGES)
-m0, m1, m2, m3, m4, m5, *rest = MEETING
+before, after = printed_counts(MEETING, 6_000_001, *MEETING_CHANGES)
+m1, m2, m3, m4, m5, m6, *rest = MEETING
 assert low_bits(before) == recount(MEETING, 6_000_001)
-assert low_bits(after) == recount([m0, m1 + m2, m3 - 100, m4 + 100, m5 - 77, *rest, 77], 6_000_001)
+assert low_bits(after) == recount([m1, m2 + m3, m4 - 100, m5 + 100, m6 - 77, *rest, 77], 6_000_001)
 assert digest([before, after]) == MEETING_DIGEST
 
-[counts] = run(FEDERATION, 165_000_001)
+[counts] = printed_counts(FEDERATION, 165_000_001)
 assert low_bits(counts) == recount(FEDERATION, 165_000_001)
 assert digest([counts]) == FEDERATION_DIGEST

@@ -7,7 +7,7 @@ import sys
 from pathlib import Path
 
 sys.path.append(str(Path(__file__).parent.parent / "test"))
-from helpers import named, timed, within_twice
+from helpers import named, run, within_twice
 
 
 def squares(members, scale):
@@ -15,7 +15,7 @@ def squares(members, scale):
 
 
 def check_majority(weights, larger):
-    _, seconds = timed(named(larger), "--min-members", "1/2+")
+    seconds = run(named(larger), "--min-members", "1/2+").seconds
     within_twice(seconds, named(weights), "--min-members", "1/2+")
 
 
@@ -24,11 +24,11 @@ check_majority(squares(52, 650) + [0] * 20, squares(52, 650) + [1] * 20)
 
 countries = named([at + 1_400_000_000 // at for at in range(1, 61)])
 for threshold, rule in [("65%", ["--min-blockers", "4"]), ("20%", ["--min-members", "2"])]:
-    within_twice(timed(countries, "-t", threshold)[1], countries, "-t", threshold, *rule)
+    within_twice(run(countries, "-t", threshold).seconds, countries, "-t", threshold, *rule)
 
 # 200 small members merge.
 big = [at + 100_000_000 // at for at in range(1, 71)]
 small = [at % 20 + 1 for at in range(1, 201)]
-mergers = " ".join(f"--merge m71 m{at}" for at in range(72, 271)).split()
-fresh = timed(named(big + small))[1] + timed(named(big + [sum(small)]))[1]
+mergers = " ".join(f"--merge M71 M{at}" for at in range(72, 271)).split()
+fresh = run(named(big + small)).seconds + run(named(big + [sum(small)])).seconds
 within_twice(fresh, named(big + small), *mergers)

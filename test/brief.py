@@ -1,12 +1,10 @@
 #!/usr/bin/env python3
 """Runs the built program on large assemblies, and checks each brief table against the full one."""
-import os
 import random
-import subprocess
 from fractions import Fraction
 from itertools import groupby, pairwise
 
-from helpers import MEETING, MEETING_CHANGES, log_normal, run
+from helpers import MEETING, MEETING_CHANGES, log_normal, named, printed_counts, run, tables_in
 
 
 def tenths_in(cell):
@@ -28,8 +26,8 @@ def fair_totals(exact):
     return {total for _, total in states}
 
 
-def check_table(block, counts):
-    *rows, last = [line.split()[-2:] for line in block.splitlines()[1:]]
+def check_table(table, counts):
+    *rows, last = [row[-2:] for row in table]
     weights = [int(votes) for votes, _ in rows]
     figures = [tenths_in(cell) for _, cell in rows]
     total = sum(counts)
@@ -53,21 +51,19 @@ def check_table(block, counts):
 
 
 def check(weights, threshold, *options):
-    members = "".join(f"m{at} {weight}\n" for at, weight in enumerate(weights))
-    command = [os.environ["PROGRAM"], "--brief", "--threshold", str(threshold), *options]
-    output = subprocess.run(command, input=members, stdout=subprocess.PIPE, text=True, check=True)
-    blocks = output.stdout.split("\n\n")[1::2]
-    for block, counts in zip(blocks, run(weights, threshold, *options), strict=True):
-        check_table(block, counts)
+    output = run(named(weights), "--brief", "--threshold", str(threshold), *options).output
+    tables = tables_in(output)
+    for table, counts in zip(tables, printed_counts(weights, threshold, *options), strict=True):
+        check_table(table, counts)
 
 
 check(MEETING, 6_000_001, *MEETING_CHANGES)
-check(log_normal(34, 1 << 56), "2/3", "--merge", "m0", "m1")
-check(log_normal(190, 20_000), "85%", "--min-members", "3/5", "--split", "m0", "1", "new")
+check(log_normal(34, 1 << 56), "2/3", "--merge", "M1", "M2")
+check(log_normal(190, 20_000), "85%", "--min-members", "3/5", "--split", "M1", "1", "new")
 
 # Most of these shares are under a tenth, and then all of them are.
 check(list(range(1, 1201)), "1/2+")
-check([1] * 3000, "1/2+", "--defect", "m0", "1", "m1")
+check([1] * 3000, "1/2+", "--defect", "M1", "1", "M2")
 
 # Many of these members have equal votes.
 generator = random.Random(1)

@@ -3,15 +3,15 @@
 import random
 from itertools import product
 
-from helpers import log_normal, named, text_digest, timed, within_twice
+from helpers import digest, log_normal, named, run, tables_in, within_twice
 
 # 200 small members pool their votes. The owner gave this run's output, of which this is the digest.
 big = named([at + 10_000_000 // at for at in range(1, 71)], "big")
 small = [at % 20 + 1 for at in range(1, 201)]
 before, after = big + named(small, "small"), big + named([sum(small)] + [0] * 199, "small")
 pooling = " ".join(f"--defect small{at + 1} {small[at]} small1" for at in range(1, 200)).split()
-fresh = timed(before)[1] + timed(after)[1]
-assert text_digest(within_twice(fresh, before, "--brief", *pooling)) == "238c061b6f884918"
+fresh = run(before).seconds + run(after).seconds
+assert digest(within_twice(fresh, before, "--brief", *pooling)) == "238c061b6f884918"
 
 
 def check(weights, moves):
@@ -19,21 +19,20 @@ def check(weights, moves):
     after, options = dict(enumerate(weights)), []
     for source, votes, target in moves:
         if votes is None:
-            options += ["--merge", f"m{target + 1}", f"m{source + 1}"]
+            options += ["--merge", f"M{target + 1}", f"M{source + 1}"]
             after[target] += after.pop(source)
         else:
-            options += ["--defect", f"m{source + 1}", str(votes), f"m{target + 1}"]
+            options += ["--defect", f"M{source + 1}", str(votes), f"M{target + 1}"]
             after[source] -= votes
             after[target] += votes
 
-    fresh = [timed(named(members), "--brief") for members in [weights, after.values()]]
-    output = within_twice(sum(seconds for _, seconds in fresh), named(weights), "--brief", *options)
-    assert figures_in(output) == figures_in(fresh[0][0]) + figures_in(fresh[1][0])
+    fresh = [run(named(members), "--brief") for members in [weights, after.values()]]
+    output = within_twice(sum(ran.seconds for ran in fresh), named(weights), "--brief", *options)
+    assert figures_in(output) == figures_in(fresh[0].output) + figures_in(fresh[1].output)
 
 
 def figures_in(output):
-    tables = output.split("\n\n")[1::2]
-    return [line.split()[-2:] for table in tables for line in table.splitlines()]
+    return [row[-2:] for table in tables_in(output) for row in table]
 
 
 # Any number of members, however light, merge or lose a vote beside some heavy ones.

@@ -1,15 +1,11 @@
 #!/usr/bin/env python3
 """Runs the built program on large double majorities, and checks it with Python's own integers."""
-import hashlib
-import os
-import subprocess
-
-from helpers import count_under_rule, log_normal, run
+from helpers import count_under_rule, digest, log_normal, named, printed_counts, run
 
 
 def check(weights, threshold, min_members, min_blockers):
     options = ["--min-members", str(min_members), "--min-blockers", str(min_blockers)]
-    [counts] = run(weights, threshold, *options)
+    [counts] = printed_counts(weights, threshold, *options)
     rule = (threshold, min_members, min_blockers)
     expected = {
         weight: count_under_rule(weights, weights.index(weight), *rule) for weight in set(weights)
@@ -18,15 +14,14 @@ def check(weights, threshold, min_members, min_blockers):
 
 
 # The owner gave this run's output, of which this is the digest.
-members = "".join(f"M{at} {at * at % 23}\n" for at in range(1, 81))
-command = [os.environ["PROGRAM"], *"-t 60% --min-members 3/5 --min-blockers 30".split()]
-output = subprocess.run(command, input=members.encode(), stdout=subprocess.PIPE, check=True).stdout
-assert hashlib.sha256(output).hexdigest()[:16] == "522f04ef3bdba8fe"
+members = named([at * at % 23 for at in range(1, 81)])
+ran = run(members, *"-t 60% --min-members 3/5 --min-blockers 30".split())
+assert digest(ran.output) == "522f04ef3bdba8fe"
 
 # 190 members with 5 million votes amend the IMF's articles.
 weights = [825_001] + [200_003] * 9 + [30_011] * 60 + [4785] * 119
 weights.append(5_000_000 - sum(weights))
-[counts] = run(weights, "85%", "--min-members", "3/5")
+[counts] = printed_counts(weights, "85%", "--min-members", "3/5")
 for member in [0, 1, 10, 70, 189]:
     assert counts[member] == count_under_rule(weights, member, 4_250_000, min_members=114)
 
@@ -44,5 +39,5 @@ check(weights[:30] + [0] * 300, sum(weights) // 3, 170, 150)
 # Pairing and a grid agree, on votes that are scaled up too far for a grid and then nudged.
 weights = log_normal(40, 20_000)
 scaled = [(weight << 40) + at for at, weight in enumerate(weights)]
-options = ["--min-members", "55%", "--min-blockers", "12", "--merge", "m0", "m1"]
-assert run(scaled, 13_000 << 40, *options) == run(weights, 13_000, *options)
+options = ["--min-members", "55%", "--min-blockers", "12", "--merge", "M1", "M2"]
+assert printed_counts(scaled, 13_000 << 40, *options) == printed_counts(weights, 13_000, *options)

@@ -1,22 +1,74 @@
-"""What the scripts share: running the built program, and the two loads that it was tuned for."""
+"""What the scripts share: ways to run and measure the built program, a plain count to check it
+against, and some large assemblies.
+"""
 import hashlib
 import os
 import random
 import resource
 import subprocess
-from collections import Counter
+from collections import Counter, namedtuple
 from fractions import Fraction
 from math import ceil, comb
 
+# `output` includes any message, and `megabytes` is the most that the run held. `seconds` are those
+# on all cores together, which unlike the clock's hardly depend on what else the machine is doing.
+Run = namedtuple("Run", "exit_code output seconds megabytes")
 
-def run(weights, threshold, *changes):
+
+def named(weights, prefix="M"):
+    """Returns the input for members M1, M2 and so on."""
+    return "".join(f"{prefix}{at + 1} {weight}\n" for at, weight in enumerate(weights))
+
+
+def start(members, *options, cores=None, most_seconds=3600):
+    """Starts the built program, and gives it all of its input."""
+    program = subprocess.Popen(
+        [os.environ["PROGRAM"], *options],
+        stdin=subprocess.PIPE,
+        stdout=subprocess.PIPE,
+        stderr=subprocess.STDOUT,
+        text=True,
+        env=os.environ | ({"STET_CORES": str(cores)} if cores else {}),
+        preexec_fn=lambda: resource.setrlimit(resource.RLIMIT_CPU, (ceil(most_seconds) + 1,) * 2),
+    )
+    program.stdin.write(members)
+    program.stdin.close()
+    return program
+
+
+def measure(members, *options, **limits):
+    """Runs the program to its end, however that turns out."""
+    with start(members, *options, **limits) as program:
+        output = program.stdout.read()
+        _, status, usage = os.wait4(program.pid, 0)
+        program.returncode = os.waitstatus_to_exitcode(status)
+    return Run(program.returncode, output, usage.ru_utime + usage.ru_stime, usage.ru_maxrss / 1024)
+
+
+def run(members, *options, most_seconds=3600):
+    """The same for a run that has to succeed."""
+    ran = measure(members, *options, most_seconds=most_seconds)
+    assert ran.seconds <= most_seconds, f"{' '.join(options)[:60]} took over {most_seconds:.1f} s"
+    assert ran.exit_code == 0, ran.output[-200:]
+    return ran
+
+
+def within_twice(seconds, members, *options):
+    """Returns what a run prints, if it takes at most about twice as long as `seconds`."""
+    return run(members, *options, most_seconds=2.5 * seconds + 1).output
+
+
+def tables_in(output):
+    """Returns the rows below each table's heading, as lists of words."""
+    blocks = output.split("\n\n")[1::2]
+    return [[line.split() for line in block.splitlines()[1:]] for block in blocks]
+
+
+def printed_counts(weights, threshold, *options):
     """Returns the counts in each table that's printed, once its shares have been checked."""
-    members = "".join(f"m{at} {weight}\n" for at, weight in enumerate(weights))
-    command = [os.environ["PROGRAM"], "--threshold", str(threshold), *changes]
-    output = subprocess.run(command, input=members, stdout=subprocess.PIPE, text=True, check=True)
+    output = run(named(weights), "--threshold", str(threshold), *options).output
     tables = []
-    for block, count_column in zip(output.stdout.split("\n\n")[1::2], [-2, -3]):
-        rows = [line.split() for line in block.splitlines()[1:]]
+    for rows, count_column in zip(tables_in(output), [-2, -3]):
         counts = [int(row[count_column]) for row in rows]
         shares = [Fraction(row[count_column + 1]) for row in rows]
         total = sum(counts)
@@ -26,36 +78,9 @@ def run(weights, threshold, *changes):
     return tables
 
 
-def named(weights, prefix="m"):
-    return "".join(f"{prefix}{at + 1} {weight}\n" for at, weight in enumerate(weights))
-
-
-def timed(members, *options, limit=3600):
-    """Returns what a run prints, and the seconds that it takes on all cores together.
-
-    Unlike the time on the clock, those hardly depend on what else the machine is doing.
-    """
-    start = sum(resource.getrusage(resource.RUSAGE_CHILDREN)[:2])
-    ran = subprocess.run(
-        [os.environ["PROGRAM"], *options],
-        input=members,
-        stdout=subprocess.PIPE,
-        text=True,
-        preexec_fn=lambda: resource.setrlimit(resource.RLIMIT_CPU, (ceil(limit) + 1,) * 2),
-    )
-    seconds = sum(resource.getrusage(resource.RUSAGE_CHILDREN)[:2]) - start
-    assert seconds <= limit, f"{' '.join(options)[:60]} took over {limit:.1f} s"
-    assert ran.returncode == 0
-    return ran.stdout, seconds
-
-
-def within_twice(seconds, members, *options):
-    """Returns what a run prints, if it takes at most about twice as long as `seconds`."""
-    return timed(members, *options, limit=2.5 * seconds + 1)[0]
-
-
-def text_digest(output):
-    return hashlib.sha256(output.encode()).hexdigest()[:16]
+def digest(value):
+    """Stands for an output, or for some counts, that would be too long to write out."""
+    return hashlib.sha256(str(value).encode()).hexdigest()[:16]
 
 
 def count_under_rule(weights, member, threshold, min_members=0, min_blockers=0):
@@ -88,12 +113,9 @@ def log_normal(members, votes):
     return weights
 
 
-def digest(tables):
-    return hashlib.sha256(repr(tables).encode()).hexdigest()[:16]
-
-
+# A shareholders' meeting and a federation, with the digests of their `printed_counts`.
 MEETING = log_normal(800, 12_000_000)
-MEETING_CHANGES = "--merge m1 m2 --defect m3 100 m4 --split m5 77 new".split()
+MEETING_CHANGES = "--merge M2 M3 --defect M4 100 M5 --split M6 77 new".split()
 MEETING_DIGEST = "80d8a5d81ff1afa1"
 
 FEDERATION = log_normal(51, 330_000_000)

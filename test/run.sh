@@ -22,6 +22,9 @@ printf 'Red 50\nBlue 49\nGold 1\n' > in
 expect_exit 0 "$PROGRAM" in
 expect_text out '^Gold +1 +1\.0000 +20\.0000 +1 +1/5$'
 
+expect_exit 0 "$PROGRAM" < in
+expect_text out '^Gold +1 +1\.0000 +20\.0000 +1 +1/5$'
+
 expect_exit 2 "$PROGRAM" missing
 expect_text err 'no such file or folder'
 

@@ -1,10 +1,11 @@
 #!/usr/bin/env python3
 """Runs the built program on so many members that their counts need the 32-bit primes."""
-import os
-import subprocess
+import re
 import sys
 from fractions import Fraction
 from math import comb
+
+from helpers import named, start
 
 sys.set_int_max_str_digits(0)
 
@@ -25,12 +26,9 @@ expected = {
 }
 
 # The output is over 600 MB, so it's read a row at a time.
-command = [os.environ["PROGRAM"], "--threshold", str(threshold)]
-with subprocess.Popen(command, stdin=subprocess.PIPE, stdout=subprocess.PIPE, text=True) as program:
-    weights = [1] * small + [2] * large
-    program.stdin.write("".join(f"m{at} {weight}\n" for at, weight in enumerate(weights)))
-    program.stdin.close()
-    rows = (line.split() for line in program.stdout if line.startswith("m"))
+weights = [1] * small + [2] * large
+with start(named(weights), "--threshold", str(threshold)) as program:
+    rows = (line.split() for line in program.stdout if re.match(r"M\d", line))
     for weight, row in zip(weights, rows, strict=True):
         assert row[-2:] == expected[str(weight)]
 
