@@ -247,7 +247,7 @@ integers.
   codes.
 - The words that give the rule, and the line that says that nobody can be decisive.
 - Which way a run counts, and how long it takes. The choice goes by rough times from one machine.
-  test/changes.py and test/majorities.py compare the times of runs that should be about as quick,
+  test/change_times.py and test/double_times.py compare the times of runs that should be about as quick,
   and slow/waits.py does for larger ones.
 - That names which differ only in case or in the spaces between their words count as the same.
   Turkish capitals are an exception, so `Işık` and `IŞIK` are two members.

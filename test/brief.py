@@ -41,7 +41,7 @@ def check_table(table, counts):
             assert less < more and low <= high or low == high
     assert sum(figures) == min(fair_totals(exact), key=lambda n: (abs(n - 1000), n))
 
-    # The ticket's own rounding is followed unless it parts members with equal power.
+    # The missing tenths go to those that lost most, unless that parts members with equal power.
     by_loss = [share // 1 for share in exact]
     queue = sorted(range(len(rows)), key=lambda at: (exact[at] % 1, exact[at]))
     for _ in range(1000 - sum(by_loss)):

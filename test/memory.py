@@ -30,7 +30,7 @@ def check_limits(weights, *options):
         assert held < min(limit, cores * least) + OTHER_MEGABYTES, (limit, cores, held)
 
 
-# The owner gave this run's output, of which this is the digest.
+# One core's plane fits in this limit. The digest is of the whole output that's expected.
 rising = [1_000_001 + at for at in range(64)]
 ran = run_within(100, rising)
 assert ran.exit_code == 0 and digest(ran.output) == "422356f0c201b270"

@@ -12,7 +12,7 @@ for voters, voteless, votes, rule in product([30, 40], [0, 3, 40], [50_000, 1_00
     seconds = run(named(weights + [1] * max(voteless, 64 - voters)), *rule).seconds
     within_twice(seconds, named(weights + [0] * voteless), *rule)
 
-# Fewer than four can't block. The owner gave this run's output, of which this is the digest.
+# Fewer than four can't block. The digest is of the whole output that's expected.
 countries = named([at + 200_000_000 // at for at in range(1, 57)])
 seconds = run(countries, "-t", "65%").seconds
 output = within_twice(seconds, countries, "-t", "65%", "--min-blockers", "4")

@@ -5,7 +5,7 @@ from itertools import product
 
 from helpers import digest, log_normal, named, run, tables_in, within_twice
 
-# 200 small members pool their votes. The owner gave this run's output, of which this is the digest.
+# 200 small members pool their votes. The digest is of the whole output that's expected.
 big = named([at + 10_000_000 // at for at in range(1, 71)], "big")
 small = [at % 20 + 1 for at in range(1, 201)]
 before, after = big + named(small, "small"), big + named([sum(small)] + [0] * 199, "small")

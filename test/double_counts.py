@@ -1,5 +1,5 @@
 #!/usr/bin/env python3
-"""Runs the built program on large double majorities, and checks it with Python's own integers."""
+"""Checks the built program's counts for large double majorities with Python's own integers."""
 from helpers import count_under_rule, digest, log_normal, named, printed_counts, run
 
 
@@ -13,7 +13,7 @@ def check(weights, threshold, min_members, min_blockers):
     assert counts == [expected[weight] for weight in weights]
 
 
-# The owner gave this run's output, of which this is the digest.
+# 80 members have all three options. The digest is of the whole output that's expected.
 members = named([at * at % 23 for at in range(1, 81)])
 ran = run(members, *"-t 60% --min-members 3/5 --min-blockers 30".split())
 assert digest(ran.output) == "522f04ef3bdba8fe"
