@@ -1,31 +1,27 @@
 # power
 
-Prints the exact voting power of each member of an assembly. A member is *decisive* in a coalition
-that loses without it and wins with it, and its share of power is its count of those coalitions
-over everyone's (the normalized Banzhaf index).
+`power` is a command that works out the exact voting power of each member of an assembly, such as
+the parties in a parliament or the shareholders of a company. Votes can be a poor guide to
+influence, so it counts the coalitions that each member can tip. It also shows how a merger or a
+defection would change that.
 
-Build it with `stet build -o power`. The input is a file, or standard input, with a line for each
-member: its name, and then its votes. Blank lines are skipped.
+A member is *decisive* in a coalition that loses without it and wins with it. Its share of power is
+its count of those coalitions over the sum of everyone's, which is the normalized Banzhaf index.
 
-A `#` that follows white space begins a note, which is ignored to the end of the line, as in
-`Red 45 # seats since 2024`. It doesn't if a digit from 0 to 9 comes straight after it, so
-`Local #12 300` keeps its name, as `C# Guild 200` does. White space is Unicode's, which includes tabs
-and no-break spaces. There are two limits:
-- A line that starts with `#` is always skipped, even `#1 Party 5`, so no name can start with one.
-- Votes can't be written with spaces in them: `District 2 500` is "District 2" with 500 votes.
+## Running it
+Build it with `stet build -o power`. Give it a file, or standard input, with a line for each member
+that has its name and then its votes. Here is the Council of the EEC in 1958:
 
-A name can't have a tab inside it, in the file or as the new name in `--split`. So a row that's
-pasted with an extra column, such as `Red`, `45` and `12`, is refused. Tabs are fine before a name,
-on either side of the votes, in notes and skipped lines, and where a change names an existing
-member. That has a limit too: `District 9` with an empty cell after it is "District" with 9 votes.
+    $ cat examples/eec-1958.txt
+    # The Council of the EEC in 1958, where 12 votes carried a proposal.
+    France 4
+    Germany 4
+    Italy 4
+    Belgium 2
+    Netherlands 2
+    Luxembourg 1
 
-Two members can't share a name. Names are compared without regard to case, in the file and in
-changes, and any run of white space counts as one ordinary space. Invisible characters that aren't
-white space, such as a zero-width space, still tell names apart.
-
-For example:
-
-    $ ./power examples/eec-1958.txt --threshold 12 --merge Belgium Netherlands
+    $ ./power examples/eec-1958.txt --threshold 12
     6 members with 17 votes. A coalition wins with 12 votes.
 
     Member       Votes  % of votes  % of power  Decisive in  Exact share
@@ -36,6 +32,12 @@ For example:
     Netherlands      2     11.7647     14.2857  6            1/7
     Luxembourg       1      5.8824   powerless  0            0
 
+Luxembourg had a vote, but no coalition ever needed it, so it had no power. A percentage that would
+round to 0 or 100, but isn't exactly that, reads `<0.0001` or `>99.9999`.
+
+To see what a change would do, add it as an option. The same table is then followed by a second:
+
+    $ ./power examples/eec-1958.txt --threshold 12 --merge Belgium Netherlands | tail -n 8
     After the change:
 
     Member                 Votes   % before    % after   Change  Decisive in  Exact share  Exact change
@@ -45,21 +47,32 @@ For example:
     Belgium + Netherlands      4    28.5714    25.0000  -3.5714  6            1/4          -1/28
     Luxembourg                 1  powerless  powerless   0.0000  0            0            0
 
+These are all the options:
+
 | Option | Meaning |
 |-|-|
-| `-t`, `--threshold VOTES` | The votes that a coalition needs, as a number or a share. The default is more than half. |
-| `--min-members N` | The members that it needs as well, as a number from 0 to 2^56 or a share. |
+| `-t`, `--threshold VOTES` | A coalition needs at least these votes, as a number or a share. The default is more than half. |
+| `--min-members N` | It needs this many members as well, as a number from 0 to 2^56 or a share. |
 | `--min-blockers N` | It also wins if fewer than N members are outside it. N is from 1 to 2^56. |
-| `--memory MB` | The most that the table of counts may take at once, from 1 to 2^30. The default is 4096. |
+| `--memory MB` | The table of counts may take at most this much memory at once, from 1 to 2^30. The default is 4096. |
 | `--brief` | Print just the votes and the power, to one decimal, with a row of totals. |
 | `--merge FIRST SECOND` | Two members vote as one. |
 | `--defect FROM VOTES TO` | Some of a member's votes go to another member. |
 | `--split FROM VOTES NEW` | Some of a member's votes form a new member. |
 
-Changes can be repeated and mixed, and are made in order. The exit code is 1 for a mistake in the
-members or in a change, 2 for a wrong option or unreadable input, 3 if output was lost, 4 if the
-table doesn't fit in `--memory`, 102 if the system refused memory, and 141 if the output's reader
-went away, as with `| head`.
+The exit code is 1 for a mistake in the members or in a change, 2 for a wrong option or unreadable
+input, 3 if output was lost, 4 if the table doesn't fit in `--memory`, 102 if the system refused
+memory, and 141 if the output's reader went away, as it can with `| head`.
+
+## Mergers and defections
+Changes can be repeated and mixed, and are made in order. Votes that move are cast as a bloc with
+the member that they join or form, and a member that loses all its votes stays in the list.
+`--defect` needs a member that exists, and `--split` a name that's free, so a misspelled name never
+makes a new member by accident.
+
+A later change can call a merged member by the name of any of its parts, or by the name that's
+printed, such as `A + B`. **That stops being a name once the member merges again.** After
+`--merge A B --merge "A + B" C`, it can be called `A`, `B`, `C` or `A + B + C`, but not `A + B`.
 
 ## A brief table for print
 `--brief` works with every other option, and changes only the tables:
@@ -95,15 +108,13 @@ to 2^56, such as `2/3`. It means at least that share of all the votes, or of all
 The Council of the EU decides by 55% of its states with 65% of its people, and fewer than four
 states can't block. The first line gives the rule in whole numbers:
 
-    $ ./power examples/eu-council.txt -t 65% --min-members 55% --min-blockers 4
+    $ ./power examples/eu-council.txt -t 65% --min-members 55% --min-blockers 4 | head -n 6
     27 members with 449,206,580 votes. A coalition wins with 291,984,277 votes and 15 members, or with any 24 members.
 
     Member          Votes  % of votes  % of power  Decisive in  Exact share
     Germany      83445001     18.5761     12.1004  14156192     1769524/14623691
     France       68401997     15.2273     10.1328  11854278     5927139/58494764
-    ...
-    Luxembourg     672050      0.1496      1.7485  2045538      1022769/58494764
-    Malta          563443      0.1254      1.7355  2030326      1015163/58494764
+    Italy        58989749     13.1320      8.8115  10308582     5154291/58494764
 
 Either option may be given alone. Every row is one member, so one with no votes counts, and may have
 power. A split adds a member, and one that loses all its votes still counts. **A merged member is
@@ -112,6 +123,29 @@ one member, so a merger is not an alliance that keeps two seats.**
 After the changes, the threshold in votes is the same, and so is an N that was given as a whole
 number. A share of the members is worked out again, and the second heading gives the rule as it then
 is. If the changes leave nobody decisive where somebody was, a line after the second table says so.
+
+## Writing the list of members
+The last word of a line, before any note, is the member's votes, and all that comes before it is the
+name. Blank lines are skipped. That has two limits:
+- **A pasted heading or total that ends in a number becomes a member,** with no warning. So
+  `Party Seats 2024` has 2,024 votes, and `Total 100` has 100. Remove such lines, or start them
+  with `#`.
+- Votes can't be written with spaces in them: `District 2 500` is "District 2" with 500 votes.
+
+A `#` that follows white space begins a note, which is ignored to the end of the line, as in
+`Red 45 # seats since 2024`. It doesn't if a digit from 0 to 9 comes straight after it, so
+`Local #12 300` keeps its name, as `C# Guild 200` does. White space is Unicode's, which includes
+tabs and no-break spaces. A line that starts with `#` is always skipped, even `#1 Party 5`, so no
+name can start with one.
+
+A name can't have a tab inside it, in the file or as the new name in `--split`. So a row that's
+pasted with an extra column, such as `Red`, `45` and `12`, is refused. Tabs are fine before a name,
+on either side of the votes, in notes and skipped lines, and where a change names an existing
+member. That has a limit too: `District 9` with an empty cell after it is "District" with 9 votes.
+
+Two members can't share a name. Names are compared without regard to case, in the file and in
+changes, and any run of white space counts as one ordinary space. Invisible characters that aren't
+white space, such as a zero-width space, still tell names apart.
 
 ## The limit on memory
 `--memory` covers all cores together, before and after any changes, and an MB is 2^20 bytes. A run
@@ -132,7 +166,12 @@ It builds one table of how many coalitions weigh each total or less, and divides
 out in place. A change divides out and multiplies in just the members that it touches, unless a
 second table would be clearly quicker. So any number of changes take at most about twice as long as
 fresh runs on the members before and after. Merging thousands into one adds a second or more for its
-long name. src/plane.stet describes the layout, and src/estimate.stet the times behind each choice.
+long name. src/plane.stet describes the table's layout. src/estimate.stet lists the choices between
+ways of counting, in the order that a run makes them, and has the times that they go by.
+
+There's no shortcut for a plain answer. **A run takes the usual time and memory even if one member
+holds a majority,** so one with 6 billion votes, among 70 others with 2,485 between them, is refused
+unless it's given `--memory 5723`.
 
 The table has an entry for each vote up to the threshold, or up to the votes that block it if those
 are fewer, after dividing by any factor that all the weights share. Its long counts are held as
@@ -241,31 +280,45 @@ integers.
   assume that they're prime.
 - Reducing a fraction leaves no remainder.
 
-**Only tested:**
-- Reading the input, with its notes, and the options, including the text of a share, that the
-  threshold's share is taken of all the votes, the default threshold, and the messages and exit
-  codes.
-- The words that give the rule, and the line that says that nobody can be decisive.
-- Which way a run counts, and how long it takes. The choice goes by rough times from one machine.
-  test/change_times.py and test/double_times.py compare the times of runs that should be about as quick,
-  and slow/waits.py does for larger ones.
-- That names which differ only in case or in the spaces between their words count as the same.
-  Turkish capitals are an exception, so `Işık` and `IŞIK` are two members.
-- Turning a full table's numbers into text: the digits, the signs, which row and column each goes
-  in, the percentage of the votes, and that a fraction is in lowest terms. Every cell is compared
-  with a model for small assemblies.
-- That each row after the changes has the right name, in a full table or a brief one.
-- Which members get a brief table's missing tenths, that the total is 100.0 or else as near as it
-  can be, and when it's `-`. Small assemblies are compared with a model that tries every rounding,
-  and test/brief.py checks some of up to 3,000 members.
-- That a run holds no more of the table than its limit. test/memory.py measures the built program,
-  with 25 MB allowed for all else. That it uses as many cores as fit was only measured by hand.
-- That runs finish. The largest that are tried have 62 members with 2^56 votes, 800 members with 12
-  million, and 45,023 members, which need the 32-bit primes. Under a double majority they have 190
-  members with 5 million votes, 600 members, and 63 that are paired, in slow/pairs.py. Its 32-bit
-  primes are only tried on small assemblies.
+**Only tested,** and not proved:
+- The input, with its notes, and the options are read as this page says. That includes the text of a
+  share, taking the threshold's share of all the votes, and the default threshold.
+- Each mistake gets its message and its exit code.
+- Names that differ only in case or in the spaces between their words count as the same. Turkish
+  capitals are an exception, so `Işık` and `IŞIK` are two members.
+- The headings give the rule in the right words, and a line says when nobody can be decisive.
+- A full table's numbers are turned into the right text. That covers the digits, the signs, which
+  row and column each goes in, the percentage of the votes, and that a fraction is in lowest terms.
+- Each row after the changes has the right name, in a full table or a brief one.
+- A brief table's missing tenths go to the right members. Its total is 100.0 or else as near as it
+  can be, and is `-` just when nobody can be decisive.
+- A run holds no more of the table than its limit. That it uses as many cores as fit was only
+  measured by hand.
+- A run chooses a quick way to count, and finishes. The choice goes by rough times from one machine.
 
-The tests also check the definition and the built program, by other ways of counting: trying every
-coalition for small assemblies, a plain table for up to 150 members, and Python's integers for the
-large ones. The 800 members and the 51 states are compared with saved digests, and slow/loads.py,
-which is run by hand, recounts the low 31 bits of each of their counts.
+## How it's tested
+`stet prove --thorough` proves the claims, and `stet test --thorough --scripts` runs the tests and
+the scripts in test/. The scripts in slow/ are run by hand, as each one says at its top.
+
+Each module's tests are beside it. They check the definition and the program by other ways of
+counting, which are in src/plain.tests: trying every coalition for small assemblies, and a plain
+table for up to 150 members. src/main.tests and the files in src/command/ run the whole command. For
+small assemblies they compare every cell with a model, which tries every rounding of a brief table.
+
+The scripts try the built program, and check its large counts with Python's integers:
+
+| Script | What it checks |
+|-|-|
+| test/run.sh | The exit codes are right with real files, and when the system refuses memory. |
+| test/large.py | Counts by votes alone are right for up to 3,000 members, and for 62 with 2^56 votes. Those of 800 members with 12 million votes, and of 51 states, match saved digests. |
+| test/wide.py | Counts are right for 45,023 members, which need the 32-bit primes. |
+| test/double_counts.py | Counts under a double majority are right for 190 members with 5 million votes, and for 600 members. |
+| test/brief.py | Brief tables are rounded rightly for up to 3,000 members. |
+| test/memory.py | A run stays inside `--memory`, with 25 MB allowed for all but the table. |
+| test/change_times.py, test/double_times.py | Changes and double majorities take at most about twice as long as runs that do as much work. |
+| slow/waits.py | The same is true of larger runs. |
+| slow/loads.py | The low 31 bits of each count of the 800 members and the 51 states match a recount. |
+| slow/pairs.py | Counts under a double majority are right for 63 members that are paired. |
+
+Those are the largest runs that are tried. Under a double majority, the 32-bit primes are only tried
+on small assemblies.
